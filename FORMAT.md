@@ -21,3 +21,20 @@ The layouts' *fingerprint* is the XXH32, with seed 0, of an outline that has a l
     record Player name:own:2 bag:own:1 rival:link:0 health:int
     list Bag own:2
     text Name
+
+## A save's sectors
+A save is a series of 64-byte *sectors*. Each has 15 little-endian 32-bit *words*, and then a check. An *address* counts words from the start of the file, and leaves out the checks, so address `a` is at byte `a / 15 * 64 + a % 15 * 4`.
+
+Sector 0 is the header. The *heap* starts at address 15, and its last sector is padded with zeros.
+
+| Word | The header holds |
+|-|-|
+| 0 | the bytes `HSV1` |
+| 1 | the layouts' fingerprint |
+| 2 | the address at which the heap ends |
+| 3 | the save's *stamp* |
+| 4 to 14 | zeros |
+
+A sector's check is the XXH32 of its 60 bytes, seeded with the sector's number, XOR the stamp. The stamp only has to differ from one save to the next. This program uses the XXH32 of the heap's sectors while their checks are still zero, seeded with the fingerprint.
+
+A sector whose check is wrong is *ruined*, and none of its words is used. That includes a sector that's in the wrong place, or is left from another save. Each sector implies a stamp, so if the header is ruined, or at most half of its sectors agree with it, the stamp that most sectors imply is used.

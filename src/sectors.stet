@@ -1,0 +1,147 @@
+// The lowest layer of a save: 32-bit words in checksummed sectors. It tells which words can be
+// trusted, and knows nothing about objects.
+import xxh
+
+pub const sector_bytes = 64
+pub const sector_words = 15
+const payload_bytes = sector_words * 4
+const magic: u32 = 0x3156_5348  // "HSV1"
+
+// The header fills the first sector, and the heap starts after it.
+pub const heap_start = sector_words
+pub const max_address = 0xffff_ffff
+
+// The position of a word, counting from the start of the file and leaving out the checksums.
+pub type Address = Int where 0 <= it <= max_address
+
+pub data Header { fingerprint: u32, end: Address, stamp: u32 }
+
+// The bytes of a file from `start` up to, but not including, `end`.
+pub data ByteRange { start: Size, end: Size }
+
+pub type Image { file: [u8], is_sound: List<Bool>, pub readonly header: Header? }
+  where is_sound.size * sector_bytes <= file.size
+
+pub fn byte_offset(address: Address) -> Size {
+  address / sector_words * sector_bytes + address % sector_words * 4
+}
+
+// Returns none if no part of the file looks like a save.
+pub fn Image.open(file: [u8]) -> Image? {
+  count = min(file.size / sector_bytes, sectors_below(max_address))
+  stamps = List.filled_by(count, sector => stamp_of(file, sector))
+  header = read_header(file)
+  if header is some(found) {
+    image = Image.of(file, stamps.first_items(sectors_below(found.end)), found.stamp, header)
+    if image.is_sound.count(is_sound => is_sound) * 2 > image.is_sound.size { return image }
+  }
+
+  // The header is ruined, or may be all that's left of an earlier save, so the sectors vote.
+  (stamp, votes) = try most_common(stamps)
+  if header is some(found) and found.stamp == stamp {
+    return Image.of(file, stamps.first_items(sectors_below(found.end)), stamp, header)
+  }
+
+  // Any 64 bytes yield some stamp, so a single vote shows nothing.
+  if votes < 2 { none } else { Image.of(file, stamps, stamp, none) }
+}
+
+fn Image.of(file: [u8], stamps: [u32], stamp: u32, header: Header?) -> Image {
+  Image { file, is_sound: stamps.map(each => each == stamp), header }
+}
+
+fn sectors_below(end: Address) -> Size { end.ceil_div(sector_words) }
+
+fn checksum(file: [u8], sector: Size) -> u32 {
+  start = sector * sector_bytes
+  xxh.xxh32(file[start..start + payload_bytes], u32(sector))
+}
+
+// The stamp of the save that this sector would have to belong to, for its checksum to be right.
+fn stamp_of(file: [u8], sector: Size) -> u32 {
+  checksum(file, sector) ^ file.load_le32(sector * sector_bytes + payload_bytes)
+}
+
+fn read_header(file: [u8]) -> Header? {
+  if file.size < sector_bytes or file.load_le32(0) != magic { return none }
+  header = Header {
+    fingerprint: file.load_le32(4),
+    end: file.load_le32(8),
+    stamp: file.load_le32(12),
+  }
+
+  if header.stamp == stamp_of(file, 0) and header.end >= heap_start { header } else { none }
+}
+
+// Returns the winner and its votes. A tie goes to the one that comes first in the file.
+fn most_common(stamps: [u32]) -> (u32, Int)? {
+  var votes = Map<u32, Int>(), best: (u32, Int)? = none
+  for stamp in stamps { votes.increment(stamp) }
+  for stamp, count in votes {
+    if count > (best?.1 else 0) { best = (stamp, count) }
+  }
+
+  best
+}
+
+// Returns none if the word is ruined, or is past the end of the file.
+pub fn Image.word(self, address: Address) -> u32? {
+  sector = address / sector_words
+  if sector >= @is_sound.size or not @is_sound[sector] { return none }
+  @file.load_le32(byte_offset(address))
+}
+
+// No object goes past this. Without a header, the heap may have been of any size.
+pub fn Image.heap_end(self) -> Address { @header?.end else max_address }
+
+// Where the heap ends, or the file does if that's sooner.
+pub fn Image.present_end(self) -> Address { min(@heap_end(), @is_sound.size * sector_words) }
+
+// The stretches whose checksums are wrong, in order.
+pub fn Image.ruined_spans(self) -> List<ByteRange> {
+  var spans = List<ByteRange>()
+  for sector, is_sound in @is_sound {
+    if is_sound { continue }
+    start = sector * sector_bytes
+    if edit spans.last() is some(last) and last.end == start {
+      last.end += sector_bytes
+    } else {
+      spans.push(ByteRange { start, end: start + sector_bytes })
+    }
+  }
+
+  spans
+}
+
+// The sectors that the header promises and the file doesn't have whole.
+pub fn Image.missing_tail(self) -> ByteRange? {
+  promised = sectors_below((try @header).end)
+  if promised <= @is_sound.size { return none }
+  ByteRange { start: @is_sound.size * sector_bytes, end: promised * sector_bytes }
+}
+
+// Lays out words in sectors, from the start of the heap.
+pub type Writer { file: List<u8>, pub readonly next: Address }
+
+pub fn Writer.new(end: Address) -> Writer {
+  require end >= heap_start
+
+  Writer { file: List.filled(sectors_below(end) * sector_bytes, u8(0)), next: heap_start }
+}
+
+pub fn Writer.put(edit self, word: u32) {
+  @file.store_le32(byte_offset(@next), word)
+  @next += 1
+}
+
+pub fn Writer.finish(take self, fingerprint: u32) -> List<u8> {
+  Writer { file: written, next: end } = take self
+  var file = written
+  stamp = xxh.xxh32(file[sector_bytes..], fingerprint)
+  for index, word in [magic, fingerprint, u32(end), stamp] { file.store_le32(index * 4, word) }
+  for sector in 0..file.size / sector_bytes {
+    file.store_le32(sector * sector_bytes + payload_bytes, checksum(file, sector) ^ stamp)
+  }
+
+  file
+}
