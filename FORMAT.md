@@ -38,3 +38,16 @@ Sector 0 is the header. The *heap* starts at address 15, and its last sector is 
 A sector's check is the XXH32 of its 60 bytes, seeded with the sector's number, XOR the stamp. The stamp only has to differ from one save to the next. This program uses the XXH32 of the heap's sectors while their checks are still zero, seeded with the fingerprint.
 
 A sector whose check is wrong is *ruined*, and none of its words is used. That includes a sector that's in the wrong place, or is left from another save. Each sector implies a stamp, so if the header is ruined, or at most half of its sectors agree with it, the stamp that most sectors imply is used.
+
+## Listings
+A listing is a heap as text, with a line for each object, and the root first. A line that starts with `#` is a comment.
+
+    @ann Player name=@n bag=@b rival=none health=80
+    @n Name of @ann "Ann"
+    @b Bag of @ann none @rope
+    @rope Name of @b "50%25 of a rope"
+
+- Each line has a label, a type, `of` and the owner if there is one, and then the fields, the items or the text.
+- In a text, `%` and two hex digits stand for a byte.
+- A field that's left out is `none`, or has its fallback.
+- `of` can be left out, since it follows from the `own` references. A holder that can be reached from the root overrules it, and two such references can't own one object.

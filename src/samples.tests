@@ -1,0 +1,52 @@
+// What several modules' tests share.
+import ./heap { Heap }
+import ./layouts { Layouts }
+import ./listing
+
+pub const layouts_text = """
+  record Hero
+    name: own Name
+    weapon: own Sword
+    bag: own Bag
+    pet: own Pet
+    friend: link Pet
+    gold: int
+    health: int = 100
+
+  record Sword
+    gem: own Gem
+    damage: int = 1
+
+  record Pet
+    name: own Name
+    friend: link Pet
+    age: int
+
+  record Gem
+    worth: int
+
+  list Bag of own Gem
+  text Name
+  """
+
+pub fn types() -> Layouts {
+  layouts.parse(layouts_text) catch e { panic("{e}") }
+}
+
+pub fn objects(source: Str) -> Heap {
+  listing.parse(source, types()) catch e { panic("{e}") }
+}
+
+// It has every shape, a cycle, and garbage whose owner link is stale.
+pub const small_game = """
+  @0 Hero name=@1 weapon=@2 bag=@4 pet=@6 friend=@6 gold=-2147483648 health=7
+  @1 Name of @0 "Zo%C3%AB %22the 100%25%22 #1"
+  @2 Sword of @0 gem=@3 damage=12
+  @3 Gem of @2 worth=50
+  @4 Bag of @0 none @5
+  @5 Gem of @4 worth=5
+  @6 Pet of @0 name=@7 friend=@6 age=3
+  @7 Name of @6 ""
+  @8 Sword of @0 gem=none damage=2
+
+  """
