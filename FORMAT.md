@@ -51,3 +51,16 @@ A listing is a heap as text, with a line for each object, and the root first. A 
 - In a text, `%` and two hex digits stand for a byte.
 - A field that's left out is `none`, or has its fallback.
 - `of` can be left out, since it follows from the `own` references. A holder that can be reached from the root overrules it, and two such references can't own one object.
+
+## A save's objects
+The heap is a series of objects with no gaps, and the first is the root. An object can cross sectors.
+
+| Word | An object holds |
+|-|-|
+| 0 | its type's position in the layouts |
+| 1 | its length: a list's items, a text's bytes, or 0 for a record |
+| 2 | its *owner link*: the address of its owner, or 0 |
+| 3 | its *seal*: the XXH32 of its address and the three words above, seeded with the fingerprint |
+| 4 on | its references, each an address or 0 for null, and then its ints, or its text padded with zeros |
+
+If a reachable object owns another, the game has to keep that one's owner link pointing to it. The owner link of an object that has been dropped may be stale. An owner link keeps nothing alive.
