@@ -11,14 +11,10 @@ fn refusal(exit_code: Int, message: Str) -> CommandResult {
   CommandResult { exit_code, stderr: "salvage: {message}\n" }
 }
 
-fn small_save() -> List<u8> {
-  encoding.encode(samples.objects(samples.small_game), samples.types()) catch e { panic("{e}") }
-}
-
 test "pack makes a save, and never replaces a file" with scenarios {
   with_tool(() => {
     expect run_command("pack types game.txt -o game.sav") == CommandResult {}
-    expect read_file_bytes("game.sav") == small_save()
+    expect read_file_bytes("game.sav") == samples.save(samples.small_game)
     expect run_command("pack types game.txt -o game.txt")
       == refusal(3, "\"game.txt\": it already exists")
   })

@@ -1,7 +1,9 @@
 // What several modules' tests share.
+import ./encoding
 import ./heap { Heap }
 import ./layouts { Layouts }
 import ./listing
+import ./sectors { Address, Image }
 
 pub const layouts_text = """
   record Hero
@@ -50,3 +52,27 @@ pub const small_game = """
   @8 Sword of @0 gem=none damage=2
 
   """
+
+pub fn save(source: Str) -> List<u8> {
+  encoding.encode(objects(source), types()) catch e { panic("{e}") }
+}
+
+// Spoils the sector that holds each of these addresses.
+pub fn ruin(take file: List<u8>, addresses: [Address]) -> List<u8> {
+  var ruined = file
+  for address in addresses { ruined[address / 15 * 64..][..64].fill(0xee) }
+  ruined
+}
+
+// Changes one word and leaves every check right, as a bug in the game would.
+pub fn scribble(file: [u8], address: Address, word: u32) -> List<u8> {
+  image = open(file)
+  var writer = sectors.Writer.new(image.heap_end())
+  for at in sectors.heap_start..image.heap_end() {
+    writer.put(if at == address { word } else { image.word(at) else panic("it should be sound") })
+  }
+
+  writer.finish(types().fingerprint)
+}
+
+pub fn open(file: [u8]) -> Image { Image.open(file) else panic("it should open") }

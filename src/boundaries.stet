@@ -1,0 +1,47 @@
+// Finds where the objects start in an image that may be damaged.
+import ./encoding { Header, header_words }
+import ./layouts { Layouts }
+import ./sectors { Address, Image }
+
+pub data Site { address: u32, header: Header }
+
+// A stretch of the heap that belongs to no object whose header can be read.
+pub data Gap { start: Address, end: Address }
+
+// Both are in address order, and together they cover the heap.
+pub data Boundaries { sites: List<Site>, gaps: List<Gap> }
+
+// Steps from each object to the next by its size, even over ruined words, so an object's data is
+// never taken for a header. Where there's no header, it tries each word until it finds one.
+pub fn find(image: Image, types: Layouts) -> Boundaries {
+  var sites = List<Site>(), gaps = List<Gap>()
+  var at: Address = sectors.heap_start, covered: Address = sectors.heap_start
+  last_start = image.present_end() - header_words
+  while at <= last_start {
+    (header, end) = object_at(image, at, types) else {
+      at += 1
+      continue
+    }
+
+    if covered < at { gaps.push(Gap { start: covered, end: at }) }
+    sites.push(Site { address: u32(at), header })
+    at = end
+    covered = end
+  }
+
+  if covered < image.heap_end() { gaps.push(Gap { start: covered, end: image.heap_end() }) }
+  Boundaries { sites, gaps }
+}
+
+// Returns the object's header, and the address after its last word.
+fn object_at(image: Image, at: Address, types: Layouts) -> (Header, Address)? {
+  require at + header_words <= sectors.max_address
+
+  kind = try image.word(at)
+  layout = try types.types.get(kind)
+  header = Header { kind, length: try image.word(at + 1), owner: try image.word(at + 2) }
+  if layout.shape is :record(_, _) and header.length != 0 { return none }
+  if image.word(at + 3) != header.seal(at, types) { return none }
+  end = at + encoding.size_in_words(layout, header.length)
+  if end > image.heap_end() { none } else { (header, end) }
+}
