@@ -5,12 +5,14 @@ import system
 import ./encoding
 import ./layouts { Layouts }
 import ./listing
+import ./survey
 
 // Salvages a damaged saved game.
 data Options { command: Command }
 
 type Command =
   | pack(layouts: cli.File, listing: cli.File, Output)  // make a save from a listing
+  | show(layouts: cli.File, save: cli.File)             // print an undamaged save as a listing
 
 data Output {
   out: cli.File,  // what to create, which mustn't exist yet
@@ -35,9 +37,25 @@ fn pack(types: Layouts, file: cli.File, out: Path) -> u8 {
   0
 }
 
+fn read_save(file: cli.File) -> List<u8> {
+  io.read(file.path()) catch e { fail Failure.bad_input("{e}") }
+}
+
+fn print(text: Str) {
+  io.with_stdout(add => add(text)) catch e { fail Failure.write_failed("{e}") }
+}
+
+fn show(types: Layouts, file: cli.File) -> u8 {
+  save = read_save(file)
+  objects = survey.load(save, types) catch e { fail Failure.bad_input("{file.text()}: {e}") }
+  print(listing.print(objects, types))
+  0
+}
+
 fn run(command: Command) -> u8 {
   match command {
     :pack(types, file, output) => pack(read_layouts(types), file, output.out.path())
+    :show(types, file) => show(read_layouts(types), file)
   }
 }
 

@@ -31,3 +31,14 @@ test "a mistake in an input names its file" with scenarios {
     expect read_file_bytes("out") is none
   })
 }
+
+test "show prints a save, unless it's damaged" with scenarios {
+  with_tool(() => {
+    save = samples.save(samples.small_game)
+    write_file("good.sav", save)
+    write_file("bad.sav", samples.ruin(save, [45]))
+    expect run_command("show types good.sav") == CommandResult { stdout: samples.small_game }
+    expect run_command("show types bad.sav")
+      == refusal(2, "bad.sav: it's damaged, so repair it first")
+  })
+}

@@ -21,7 +21,8 @@ expect_text() {
 printf 'record Hero\n  name: own Name\ntext Name\n' > types
 printf '@0 Hero name=@1\n@1 Name of @0 "Ann"\n' > game.txt
 expect_exit 0 "$PROGRAM" pack types game.txt -o game.sav
-expect_text game.sav Ann
+expect_exit 0 "$PROGRAM" show types game.sav
+diff game.txt out
 
 expect_exit 2 "$PROGRAM" pack types missing -o other.sav
 expect_text err 'no such file or folder'
