@@ -1,9 +1,12 @@
 // Reads every object of an image into a Heap, and notes each field that can't be trusted. A broken
 // reference is left null, and a ruined value is replaced.
+//
+// An object whose header is ruined gets a stand-in, if a sound reference gives its address and
+// type. That recovers the fields of a record that lie beyond the damage.
 import ./boundaries { Gap, Site }
 import ./encoding { header_words }
 import ./heap { Heap, Id }
-import ./layouts { Layout, Layouts, Slot }
+import ./layouts { Kind, Layout, Layouts, Slot }
 import ./sectors { Address, ByteRange, Image }
 
 pub type Flaw =
@@ -13,14 +16,24 @@ pub type Flaw =
   | ruined_text(bytes: Size)
   | cut_short(full_length: u32)  // The file ends inside this list or text.
   | lost_owner                   // Its owner link leads to no object.
+  | lost_header                  // It's a stand-in, and some of its fields survived.
+  | destroyed                    // It's a stand-in, and nothing of it can be read.
 
 pub data Fault { id: Id, flaw: Flaw }
 
 // What's wrong with the file, apart from any one object.
 pub data Damage { has_header: Bool, ruined: List<ByteRange>, missing: ByteRange?, gaps: List<Gap> }
 
-// `sites` says where each of the objects was.
-pub data Survey { objects: Heap, sites: List<Site>, faults: List<Fault>, damage: Damage }
+// A sound `own` reference to a stand-in, which has no owner link of its own.
+pub data Holding { holder: Id, stand_in: Id }
+
+pub data Survey {
+  objects: Heap,
+  sites: List<Site>,  // Where each of the objects was.
+  faults: List<Fault>,
+  holdings: List<Holding>,
+  damage: Damage,
+}
 
 pub table Unreadable | message: Str {
   not_a_save         | "it isn't a save, or too little of it is left to tell"
@@ -56,14 +69,11 @@ pub fn examine(file: [u8], types: Layouts) -> Survey fails Unreadable {
 
   boundaries.Boundaries { sites, gaps } = boundaries.find(image, types)
   if image.header is none and sites.is_empty() { fail Unreadable.no_objects }
-  var directory = Directory.new(image, sites)
-  if directory.find(sectors.heap_start) is none
-      or directory.sites[heap.root].header.kind != layouts.root_kind {
-    fail Unreadable.no_root
-  }
+  directory = Directory.new(image, with_root(image, types, sites, gaps))
+  var reader = Reader { image, types, gaps, directory }
 
-  var reader = Reader { image, types, directory, objects: Heap {}, faults: [] }
-  for id in 0..reader.directory.sites.size { reader.read_object(Id(id)) }
+  // Reading an object may add stand-ins, which are read in their turn.
+  while reader.objects.objects.size < reader.directory.sites.size { reader.read_next() }
   reader.link_owners()
   damage = Damage {
     has_header: image.header is not none,
@@ -72,13 +82,42 @@ pub fn examine(file: [u8], types: Layouts) -> Survey fails Unreadable {
     gaps,
   }
 
-  Reader { directory: finished, objects, faults, .. } = take reader
-  Survey { objects, sites: take finished.sites, faults, damage }
+  Reader { directory: finished, objects, faults, holdings, .. } = take reader
+  Survey { objects, sites: take finished.sites, faults, holdings, damage }
+}
+
+// Makes sure that the first site is the root's.
+fn with_root(image: Image, types: Layouts, take found: List<Site>, gaps: [Gap]) -> List<Site> {
+  var sites = found
+  if stand_in(image, types, gaps, sectors.heap_start, layouts.root_kind) is some(root) {
+    sites.insert(0, root)
+  }
+
+  first = sites.first() else fail Unreadable.no_root
+  if first.address != sectors.heap_start or first.header.kind != layouts.root_kind {
+    fail Unreadable.no_root
+  }
+
+  sites
+}
+
+fn has_ruined_header(image: Image, address: Address) -> Bool {
+  image.word(address) is none or image.word(address + header_words - 1) is none
+}
+
+// Returns a site for an object that wasn't found, unless the image shows that it wasn't there.
+fn stand_in(image: Image, types: Layouts, gaps: [Gap], address: Address, kind: Kind) -> Site? {
+  gap = try gaps.get(gaps.partition_point(each => each.end <= address))
+  end = address + encoding.size_in_words(types.types[kind], 0)
+  if address < gap.start or end > gap.end or not has_ruined_header(image, address) { return none }
+  if image.word(address) is some(written) and written != kind { return none }
+  Site { address: u32(address), header: encoding.Header { kind, length: 0, owner: 0 } }
 }
 
 // Finds an object by its address. No two objects start less than a header apart, so `ids` needs
-// only one entry for each header's worth of words.
-type Directory { sites: List<Site>, ids: List<Id> }
+// only one entry for each header's worth of words. Stand-ins may lie past the end of the file, so
+// they go in a Map.
+type Directory { sites: List<Site>, ids: List<Id>, stand_ins: Map<Address, Id> = Map() }
 
 fn Directory.new(image: Image, take sites: List<Site>) -> Directory {
   var ids = List.filled(image.present_end() / header_words + 1, heap.root)
@@ -87,26 +126,41 @@ fn Directory.new(image: Image, take sites: List<Site>) -> Directory {
 }
 
 fn Directory.find(self, address: Address) -> Id? {
-  id = try @ids.get(address / header_words)
-  if @sites.get(id)?.address == u32(address) { id } else { none }
+  if @ids.get(address / header_words) is some(id) and @sites[id].address == address { return id }
+  @stand_ins.get(address)
+}
+
+fn Directory.add_stand_in(edit self, site: Site) -> Id {
+  id = Id(@sites.size)
+  @sites.push(site)
+  @stand_ins[site.address] = id
+  id
 }
 
 type Reader {
   image: read Image,
   types: read Layouts,
+  gaps: [Gap],
   directory: Directory,
-  objects: Heap,
-  faults: List<Fault>,
+  objects: Heap = Heap {},
+  faults: List<Fault> = [],
+  holdings: List<Holding> = [],
 }
 
 fn Reader.note(edit self, id: Id, flaw: Flaw) { @faults.push(Fault { id, flaw }) }
 
-fn Reader.read_object(edit self, id: Id) {
+fn Reader.read_next(edit self) {
+  id = Id(@objects.objects.size)
   site = @directory.sites[id]
   layout = @types.types[site.header.kind]
   body = Int(site.address) + header_words
-  length = length_within(layout, site.header.length, @image.present_end() - body)
+  length = length_within(layout, site.header.length, max(@image.present_end() - body, 0))
   if length < site.header.length { @note(id, :cut_short(site.header.length)) }
+
+  if has_ruined_header(@image, site.address) {
+    field_count = layout.ref_count(0) + layout.value_count(0)
+    @note(id, if @is_any_sound(body, field_count) { :lost_header } else { :destroyed })
+  }
 
   _ = @objects.add(site.header.kind, layout, length)
   ref_count = layout.ref_count(length)
@@ -122,8 +176,16 @@ fn Reader.read_object(edit self, id: Id) {
   }
 }
 
+fn Reader.is_any_sound(self, start: Address, count: Size) -> Bool {
+  for at in start..start + count {
+    if @image.word(at) is not none { return true }
+  }
+
+  false
+}
+
 // Cuts a length down to what the file has, so that a header can't call for more memory than that.
-fn length_within(layout: Layout, length: u32, words_left: Int) -> u32 {
+fn length_within(layout: Layout, length: u32, words_left: Size) -> u32 {
   match layout.shape {
     :record(_, _) => length
     :list(_) => u32(min(Int(length), words_left))
@@ -138,13 +200,23 @@ fn Reader.read_ref(edit self, id: Id, position: Size, at: Address, slot: Slot) -
   }
 
   if address == 0 { return none }
-  if @directory.find(address) is some(target)
-      and @directory.sites[target].header.kind == slot.target {
-    return target
+  target = @resolve(address, slot.target) else {
+    @note(id, :wild_ref(position))
+    return none
   }
 
-  @note(id, :wild_ref(position))
-  none
+  if slot.mode is :own and has_ruined_header(@image, address) {
+    @holdings.push(Holding { holder: id, stand_in: target })
+  }
+
+  target
+}
+
+fn Reader.resolve(edit self, address: Address, kind: Kind) -> Id? {
+  id = @directory.find(address)
+    else @directory.add_stand_in(try stand_in(@image, @types, @gaps, address, kind))
+
+  if @directory.sites[id].header.kind == kind { id } else { none }
 }
 
 fn Reader.read_ints(edit self, id: Id, start: Address, fields: [layouts.IntField]) {

@@ -61,3 +61,37 @@ test "what can't be read at all is refused" {
   expect examine(ruin(file, [0]), other) fails :no_objects
   expect examine(scribble(file, 15, 1), types()) fails :no_root
 }
+
+test "a record whose header is ruined keeps the fields beyond the damage" {
+  // The Sword is at 41, so its header ends one sector and its fields start the next.
+  game = "@0 Hero weapon=@2\n@1 Name \"{"x".repeat(44)}\"\n@2 Sword gem=@3 damage=9\n@3 Gem worth=4"
+  found = examine(ruin(save(game), [41]), types())
+  expect lines(found)[2..] == ["@2 Gem of @3 worth=4", "@3 Sword gem=@2 damage=9"]
+  expect found.faults.last() == Fault { id: 3, flaw: :lost_header }
+  expect found.holdings == [Holding { holder: 0, stand_in: 3 }]
+}
+
+test "the root always gets a stand-in" {
+  found = examine(ruin(save(small_game), [15]), types())
+  expect lines(found)[0]
+    == "@0 Hero name=none weapon=none bag=none pet=none friend=none gold=0 health=100"
+  expect lines(found)[1] == "@1 Sword of @0 gem=@2 damage=12"
+  expect found.faults[0] == Fault { id: 0, flaw: :destroyed }
+}
+
+test "objects past the end of the file are destroyed, and two references share one stand-in" {
+  found = examine(save(small_game)[..3 * 64], types())
+  destroyed = found.faults.filter(fault => fault.flaw is :destroyed)
+  expect destroyed.map(fault => found.sites[fault.id].address) == [46, 57]
+  expect found.objects.refs_of(0)[3] == 5 and found.objects.refs_of(0)[4] == 5
+}
+
+test "no stand-in is made where the image shows that there wasn't one" {
+  // The damage leaves a gap from 35 to 46. A Sword at 42 would run into the Bag.
+  overlapping = examine(ruin(scribble(save(small_game), 20, 42), [30]), types())
+  expect overlapping.faults.has(Fault { id: 0, flaw: :wild_ref(1) })
+
+  // The first word at 57 is sound, and says that it's a Pet.
+  mistyped = examine(ruin(scribble(save(small_game), 20, 57), [60]), types())
+  expect mistyped.faults.has(Fault { id: 0, flaw: :wild_ref(1) })
+}
