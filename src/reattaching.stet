@@ -1,0 +1,93 @@
+// Gathers a survey's broken fields and orphans, and makes the repairs that the matching allows.
+import ./heap { Heap, Id }
+import ./layouts { Layouts, Slot }
+import ./matching { Key, Verdict }
+import ./survey { Survey }
+
+// `position` is none for a slot in the part of a list that's gone.
+pub data BrokenField { holder: Id, slot: Slot, position: Size? }
+
+pub data Repair { holder: Id, position: Size, orphan: Id }
+
+// `contested` has each orphan that fits a broken field, but wasn't reattached.
+pub data Outcome { repairs: List<Repair>, contested: Map<Id, Verdict> }
+
+pub fn broken_fields(found: Survey, types: Layouts) -> List<BrokenField> {
+  var fields = List<BrokenField>()
+  for fault in found.faults {
+    layout = types.types[found.objects.objects[fault.id].kind]
+    match fault.flaw {
+      :ruined_ref(position) | :wild_ref(position) => {
+        fields.push(BrokenField { holder: fault.id, slot: layout.slot(position), position })
+      }
+
+      // Any number of a list's slots may be gone. Two stand for them all, since that's enough to
+      // keep an orphan from being a sole match.
+      :cut_short(_) | :destroyed => if layout.shape is :list(slot) {
+        fields.grow_by(2, BrokenField { holder: fault.id, slot, position: none })
+      }
+      :ruined_int(_) | :ruined_text(_) | :lost_owner | :lost_header => {}
+    }
+  }
+
+  fields
+}
+
+// Calls `visit` with each object that this one owns, and whose owner link agrees.
+pub inline fn each_held(objects: Heap, types: Layouts, holder: Id, visit: fn(Id)) {
+  layout = types.types[objects.objects[holder].kind]
+  for position, ref in objects.refs_of(holder) {
+    if ref is some(target) and layout.slot(position).mode is :own {
+      if objects.objects[target].owner == holder { visit(target) }
+    }
+  }
+}
+
+// Only a field that owns its target can be repaired, as nothing says where a link pointed.
+//
+// An orphan here is an object that its owner doesn't hold, even if a link still reaches it. So one
+// repair never depends on another, and the order of the objects doesn't matter.
+pub fn reattach(edit objects: Heap, types: Layouts, broken: [BrokenField]) -> Outcome {
+  fields = broken.filter(field => field.slot.mode is :own)
+  orphans = orphans_of(objects, types, fields.map(field => field.holder))
+  verdicts = matching.judge(
+    fields.map(field => Key { owner: field.holder, kind: field.slot.target }),
+    orphans.map(((_, key)) => key),
+  )
+
+  var outcome = Outcome { repairs: [], contested: Map() }
+  for at, (orphan, _) in orphans {
+    match verdicts[at] {
+      :reattach(index) => {
+        holder = fields[index].holder
+        position = fields[index].position else panic("a slot that's gone is never a sole match")
+        objects.refs_of(holder)[position] = orphan
+        outcome.repairs.push(Repair { holder, position, orphan })
+      }
+      :fits_several_fields | :has_rivals => outcome.contested[orphan] = verdicts[at]
+      :fits_nothing => {}
+    }
+  }
+
+  outcome
+}
+
+// The objects that name one of these owners, but that it doesn't hold.
+fn orphans_of(objects: Heap, types: Layouts, owners: [Id]) -> List<(Id, Key)> {
+  var is_wanted = List.filled(objects.objects.size, false)
+  var is_held = List.filled(objects.objects.size, false)
+  for owner in owners {
+    if not replace(edit is_wanted[owner], true) {
+      each_held(objects, types, owner, target => is_held[target] = true)
+    }
+  }
+
+  var orphans = List<(Id, Key)>()
+  for id, object in objects.objects {
+    if object.owner is some(owner) and is_wanted[owner] and not is_held[id] {
+      orphans.push((Id(id), Key { owner, kind: object.kind }))
+    }
+  }
+
+  orphans
+}
