@@ -1,0 +1,106 @@
+// The collector itself: it repairs what it can, gives each object a fate, and builds the new save.
+import ./doubts { Doubt }
+import ./encoding
+import ./heap { Heap, Id }
+import ./layouts { Layouts }
+import ./reattaching { Repair }
+import ./survey { Survey }
+
+pub type Fate = kept | set_aside | garbage | destroyed
+
+// A sound reference that was cleared, because nothing is left of its target.
+pub data Cut { holder: Id, position: Size, target: Id }
+
+pub data Salvage {
+  found: Survey,  // With its objects as they are after the repairs.
+  repairs: List<Repair>,
+  cuts: List<Cut>,
+  doubts: List<Doubt?>,
+  fates: List<Fate>,
+  new_ids: List<Id?>,
+  save: List<u8>,
+}
+
+pub fn run(file: [u8], types: Layouts) -> Salvage fails survey.Unreadable | encoding.TooLarge {
+  var found = survey.examine(file, types)
+  broken = reattaching.broken_fields(found, types)
+  outcome = reattaching.reattach(edit found.objects, types, broken)
+  doubted = doubts.find(found, types, broken, outcome.contested)
+  is_destroyed = destroyed_objects(found, outcome.repairs)
+  cuts = cut_references(edit found.objects, is_destroyed)
+
+  is_kept = found.objects.trace([heap.root])
+  is_doubtful = found.objects.trace(unkept_doubts(doubted, is_kept))
+  fates = List.filled_by(is_kept.size, id => fate(is_destroyed[id], is_kept[id], is_doubtful[id]))
+  settle_owners(edit found, fates)
+
+  new_ids = heap.renumber(is_kept)
+  save = encode_checked(found.objects.compact(new_ids), types)
+  Salvage { found, repairs: take outcome.repairs, cuts, doubts: doubted, fates, new_ids, save }
+}
+
+table fate(is_destroyed: Bool, is_kept: Bool, is_doubtful: Bool) -> Fate {
+  _    | true | _    => :kept
+  true | _    | _    => :destroyed
+  _    | _    | true => :set_aside
+  _    | _    | _    => :garbage
+}
+
+// A stand-in with nothing in it would be pure invention, so only the root's is used.
+fn destroyed_objects(found: Survey, repairs: [Repair]) -> List<Bool> {
+  var is_destroyed = List.filled(found.objects.objects.size, false)
+  for fault in found.faults {
+    if fault.flaw is :destroyed and fault.id != heap.root { is_destroyed[fault.id] = true }
+  }
+
+  for repair in repairs { is_destroyed[repair.holder] = false }
+  is_destroyed
+}
+
+fn cut_references(edit objects: Heap, is_destroyed: [Bool]) -> List<Cut> {
+  var cuts = List<Cut>()
+  for holder in 0..objects.objects.size {
+    for position, edit ref in objects.refs_of(Id(holder)) {
+      if ref is some(target) and is_destroyed[target] {
+        cuts.push(Cut { holder: Id(holder), position, target })
+        ref = none
+      }
+    }
+  }
+
+  cuts
+}
+
+fn unkept_doubts(doubted: [Doubt?], is_kept: [Bool]) -> List<Id> {
+  var ids = List<Id>()
+  for id, doubt in doubted {
+    if doubt is not none and not is_kept[id] { ids.push(Id(id)) }
+  }
+
+  ids
+}
+
+pub fn Fate.survives(self) -> Bool { self is :kept | :set_aside }
+
+// Gives each stand-in an owner link, and clears those that would dangle. Garbage may still hold
+// what it once owned, so a holder that's kept comes first.
+fn settle_owners(edit found: Survey, fates: [Fate]) {
+  for holding in found.holdings {
+    edit owner = found.objects.objects[holding.stand_in].owner
+    if fates[holding.holder] is :kept or (owner is none and fates[holding.holder].survives()) {
+      owner = holding.holder
+    }
+  }
+
+  for edit object in found.objects.objects {
+    if object.owner is some(owner) and not fates[owner].survives() { object.owner = none }
+  }
+}
+
+// A player gets this file, so it's loaded once here, rather than trusted to be right.
+fn encode_checked(objects: Heap, types: Layouts) -> List<u8> fails encoding.TooLarge {
+  save = encoding.encode(objects, types)
+  loaded = survey.load(save, types) catch e { panic("the salvaged save doesn't load: {e}") }
+  if loaded != objects { panic("the salvaged save loads as other objects") }
+  save
+}

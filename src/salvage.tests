@@ -1,0 +1,71 @@
+import ./listing
+import ./samples { ruin, save, scribble, small_game, types }
+
+fn salvaged(file: [u8]) -> Salvage {
+  run(file, types()) catch e { panic("it should be salvaged") }
+}
+
+fn saved_lines(result: Salvage) -> List<Text> {
+  loaded = survey.load(result.save, types()) catch e { panic("{e}") }
+  listing.print(loaded, types()).lines().map(line => Text(line))
+}
+
+// A quoted text of this many bytes, to move the objects after it to a sector's edge.
+fn padding(bytes: Size) -> Text { "\"{"x".repeat(bytes)}\"" }
+
+test "an undamaged save loses just its garbage" {
+  result = salvaged(save(small_game))
+  expect result.save == save(small_game.lines()[..8].join("\n"))
+  expect result.fates == List.filled(8, Fate.kept) + [Fate.garbage]
+}
+
+test "all that's behind a broken link comes back" {
+  file = save(small_game.lines()[..8].join("\n"))  // Without the stale Sword, which is a rival.
+  expect salvaged(scribble(file, each(19..23), 1)).save == file
+}
+
+test "a destroyed record is rebuilt if it carries an orphan" {
+  game = "@0 Hero weapon=@1\n@2 Name \"\"\n@1 Sword gem=@3 damage=9\n@4 Name {padding(20)}\n@3 Gem worth=4"
+  result = salvaged(ruin(save(game), [30]))
+  expect saved_lines(result)[1..] == ["@1 Gem of @2 worth=4", "@2 Sword of @0 gem=@1 damage=1"]
+}
+
+test "a destroyed record that carries nothing isn't made up" {
+  result = salvaged(ruin(save("@0 Hero weapon=@1\n@2 Name \"\"\n@1 Sword damage=9"), [30]))
+  expect saved_lines(result)
+    == ["@0 Hero name=none weapon=none bag=none pet=none friend=none gold=0 health=100"]
+  expect result.fates == [:kept, :garbage, :destroyed]
+  expect result.cuts == [Cut { holder: 0, position: 1, target: 2 }]
+}
+
+test "rivals are set aside with all that they hold, and other garbage isn't" {
+  game = "@0 Hero weapon=@1\n@1 Sword gem=@2\n@2 Gem\n@3 Sword of @0\n@4 Sword\n@5 Pet of @0"
+  result = salvaged(scribble(save(game), 20, 1))
+  expect result.fates == [:kept, :set_aside, :set_aside, :set_aside, :garbage, :garbage]
+  expect result.doubts[1..] == [Doubt.rivals, none, Doubt.rivals, none, none]
+}
+
+test "what only a lost link reached is set aside" {
+  result =
+    salvaged(scribble(save("@0 Hero friend=@1\n@1 Pet name=@2\n@2 Name \"\"\n@3 Gem"), 23, 1))
+  expect result.fates == [:kept, :set_aside, :set_aside, :garbage]
+}
+
+test "so is what an unknown object may have linked to" {
+  game = "@0 Hero pet=@1\n@2 Name \"\"\n@1 Pet friend=@4\n@3 Name {padding(16)}\n@4 Pet\n@5 Gem"
+  result = salvaged(ruin(scribble(save(game), 22, 1), [30]))
+  expect result.fates == [:kept, :garbage, :set_aside, :garbage]
+  expect result.doubts[2] == Doubt.lost_link
+}
+
+test "an orphan whose owner can't be found is set aside" {
+  result = salvaged(scribble(save("@0 Hero weapon=@1\n@1 Sword gem=@2\n@2 Gem"), 26, 99))
+  expect result.fates == [:kept, :set_aside] and result.doubts[1] == Doubt.lost_owner
+}
+
+test "a stand-in's owner is the holder that's kept, and not garbage that once held it" {
+  // The Gem at 56 loses its header and keeps its worth.
+  game = "@0 Hero bag=@b\n@old Sword gem=@g\n@b Bag @g\n@n Name {padding(60)}\n@g Gem worth=4"
+  expect saved_lines(salvaged(ruin(save(game), [56])))[1..]
+    == ["@1 Bag of @0 @2", "@2 Gem of @1 worth=4"]
+}
