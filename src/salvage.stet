@@ -104,3 +104,9 @@ fn encode_checked(objects: Heap, types: Layouts) -> List<u8> fails encoding.TooL
   if loaded != objects { panic("the salvaged save loads as other objects") }
   save
 }
+
+// An object in the new save has the label that `show` gives it. Any other is named by its old
+// address.
+pub fn Salvage.label(self, id: Id) -> Text {
+  if @new_ids[id] is some(new_id) { "@{new_id}" } else { "@old{@found.sites[id].address}" }
+}

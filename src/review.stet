@@ -1,0 +1,60 @@
+// The review file: a listing of the objects that were set aside, in groups.
+import ./doubts { Doubt }
+import ./heap { Id }
+import ./layouts { Layouts }
+import ./listing
+import ./reattaching { each_held }
+import ./salvage { Salvage }
+
+// An orphan, and then all that it owns, directly or not.
+pub data Group { members: List<Id>, doubt: Doubt? }
+
+pub fn Group.reason(self) -> Str {
+  if @doubt is some(doubt) { doubt.message } else { "another group refers to it" }
+}
+
+// Each object that was set aside is in exactly one group.
+pub fn groups(result: Salvage, types: Layouts) -> List<Group> {
+  var aside = List<Id>(), is_held = List.filled(result.fates.size, false)
+  for id, fate in result.fates {
+    if fate is not :set_aside { continue }
+    aside.push(Id(id))
+    each_held(result.found.objects, types, Id(id), target => is_held[target] = true)
+  }
+
+  // Objects that own each other in a circle have no head, so they're left for a second pass.
+  var is_waiting = result.fates.map(fate => fate is :set_aside), found = List<Group>()
+  for head in aside.filter(id => not is_held[id]) + aside {
+    if not replace(edit is_waiting[head], false) { continue }
+    var members: List<Id> = [head], next = 0
+    while next < members.size {
+      each_held(result.found.objects, types, members[next], target => {
+        if replace(edit is_waiting[target], false) { members.push(target) }
+      })
+
+      next += 1
+    }
+
+    found.push(Group { members, doubt: result.doubts[head] })
+  }
+
+  found
+}
+
+const preface = """
+  # The objects that were set aside. A label such as @7 names an object in the salvaged save.
+  # To put a group back, add this file to that save's listing, refer to the group, and pack it.
+
+  """
+
+pub fn text(result: Salvage, types: Layouts, all_groups: [Group]) -> Text {
+  var out: Text = preface
+  for group in all_groups {
+    out.add("\n# {result.label(group.members[0])}: {group.reason()}\n")
+    for id in group.members {
+      listing.add_line(edit out, result.found.objects, types, id, each => result.label(each))
+    }
+  }
+
+  out
+}

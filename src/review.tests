@@ -1,0 +1,44 @@
+import ./encoding
+import ./samples { save, scribble, types }
+
+fn reviewed(file: [u8]) -> List<Text> {
+  result = salvage.run(file, types()) catch _ { panic("it should be salvaged") }
+  text(result, types(), groups(result, types())).lines()[2..].map(line => Text(line))
+}
+
+test "nothing is set aside from an undamaged save" {
+  expect reviewed(save(samples.small_game)).is_empty()
+}
+
+test "a group starts with its head, and has all its values" {
+  game = """
+    @0 Hero pet=@pet
+    @name Name "Rex"
+    @pet Pet name=@name friend=@stray age=3
+    @stale Pet of @0 age=9
+    @stray Pet of @sword
+    @sword Sword
+    """
+
+  expect reviewed(scribble(save(game), 22, 1)) == [
+    "",
+    "# @old31: another orphan fits the same broken field",
+    "@old31 Pet of @0 name=@old26 friend=@old45 age=3",
+    "@old26 Name of @old31 \"Rex\"",
+    "",
+    "# @old38: another orphan fits the same broken field",
+    "@old38 Pet of @0 name=none friend=none age=9",
+    "",
+    "# @old45: another group refers to it",
+    "@old45 Pet name=none friend=none age=0",
+  ]
+}
+
+test "objects that own each other in a circle are still listed" {
+  ring = layouts.parse("record Node\nnext: own Node\nseen: link Node")
+  objects = listing.parse("@0 Node seen=@a\n@a Node next=@b\n@b Node next=@a", ring)
+  file = encoding.encode(objects, ring)
+  result = salvage.run(file, ring)
+  doubtful = Salvage { ..result, fates: [:kept, :set_aside, :set_aside] }
+  expect groups(doubtful, ring).map(group => group.members) == [[1, 2]]
+}
