@@ -6,7 +6,12 @@ import ./layouts { Layouts }
 import ./reattaching { Repair }
 import ./survey { Survey }
 
-pub type Fate = kept | set_aside | garbage | destroyed
+pub table Fate | words: Str {
+  kept         | "kept"
+  set_aside    | "set aside"
+  garbage      | "garbage"
+  destroyed    | "destroyed"
+}
 
 // A sound reference that was cleared, because nothing is left of its target.
 pub data Cut { holder: Id, position: Size, target: Id }

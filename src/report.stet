@@ -1,0 +1,140 @@
+// The list of repairs and losses. Each line starts with a word that says what it's about.
+import ./boundaries { Gap }
+import ./heap { Id }
+import ./layouts { Layout, Layouts }
+import ./review { Group }
+import ./salvage { Fate, Salvage }
+import ./sectors { byte_offset }
+import ./survey { Damage, Fault }
+
+pub fn summary(result: Salvage) -> Text {
+  counts = Fate.all.map(fate => "{result.fates.count(each => each == fate)} {fate.words}")
+  verdict = if result.found.is_clean() { "undamaged" } else { "damaged" }
+  "{verdict}: {counts.join(", ")}; {result.repairs.size.with_noun("orphan", "orphans")} reattached\n"
+}
+
+pub fn text(result: Salvage, types: Layouts, groups: [Group]) -> Text {
+  var report = Report { result, types, out: summary(result) }
+  report.add_damage(result.found.damage)
+  report.add_repairs()
+  report.add_losses()
+  report.add_orphans(groups)
+  take report.out
+}
+
+type Report { result: read Salvage, types: read Layouts, out: Text }
+
+fn Report.layout(self, id: Id) -> read Layout {
+  @types.types[@result.found.objects.objects[id].kind]
+}
+
+fn Report.name(self, id: Id) -> Text { "{@layout(id).name} {@result.label(id)}" }
+
+fn Report.field(self, id: Id, position: Size) -> Text {
+  match @layout(id).shape {
+    :record(refs, _) => "{@name(id)}.{refs[position].name}"
+    :list(_) | :text => "{@name(id)}[{position}]"
+  }
+}
+
+fn Report.add_damage(edit self, damage: Damage) {
+  if not damage.has_header {
+    @out.add("damage: the header is ruined, so the file may also have been cut short\n")
+  }
+
+  for span in damage.ruined {
+    @out.add("damage: bytes {span.start} to {span.end - 1} are ruined\n")
+  }
+
+  if damage.missing is some(span) {
+    @out.add("damage: bytes {span.start} to {span.end - 1} are missing\n")
+  }
+
+  for gap in damage.gaps {
+    @out.add("damage: no object header can be read {extent(gap)}\n")
+  }
+}
+
+fn extent(gap: Gap) -> Text {
+  start = "from byte {byte_offset(gap.start)}"
+  if gap.end == sectors.max_address {
+    "{start} on"
+  } else {
+    "{start} to {byte_offset(gap.end - 1) + 3}"
+  }
+}
+
+fn Report.add_repairs(edit self) {
+  for fault in @result.found.faults {
+    if fault.flaw is :lost_header | :destroyed and @result.fates[fault.id].survives() {
+      @out.add("rebuilt: {@name(fault.id)}, whose header was ruined\n")
+    }
+  }
+
+  for repair in @result.repairs {
+    @out.add("reattached: {@name(repair.orphan)} to {@field(repair.holder, repair.position)}\n")
+  }
+}
+
+fn Report.add_losses(edit self) {
+  for fault in @result.found.faults {
+    if @result.fates[fault.id].survives() {
+      if @loss(fault) is some(loss) { @out.add("lost: {loss}\n") }
+    } else if fault.flaw is :destroyed {
+      @out.add("lost: {@name(fault.id)} was destroyed\n")
+    }
+  }
+
+  for cut in @result.cuts {
+    if @result.fates[cut.holder].survives() {
+      field = @field(cut.holder, cut.position)
+      @out.add("lost: {field} pointed to {@result.label(cut.target)}, and is now none\n")
+    }
+  }
+}
+
+// Returns none for a fault that was repaired.
+fn Report.loss(self, fault: Fault) -> Text? {
+  id = fault.id
+  match fault.flaw {
+    :ruined_ref(position) | :wild_ref(position) => {
+      if @result.found.objects.refs_of(id)[position] is not none { return none }
+      problem = if fault.flaw is :ruined_ref(_) {
+        "was ruined"
+      } else {
+        "pointed to nothing that fits"
+      }
+
+      "{@field(id, position)} {problem}, and is now none"
+    }
+    :ruined_int(position) => {
+      :record(_, ints) = @layout(id).shape else panic("only a record has ints")
+      "{@name(id)}.{ints[position].name} was ruined, and is now {ints[position].fallback}"
+    }
+    :ruined_text(bytes) =>
+      "{@name(id)} has ? in place of {bytes.with_noun("ruined byte", "ruined bytes")}"
+    :cut_short(full_length) => {
+      "{@name(id)} was cut from a length of {full_length} to {@result.found.objects.objects[id].length}"
+    }
+    :lost_owner => "the owner of {@name(id)} can't be found"
+    :lost_header | :destroyed => none
+  }
+}
+
+fn Report.add_orphans(edit self, groups: [Group]) {
+  for group in groups {
+    size = group.members.size.with_noun("object", "objects")
+    @out.add("set aside: {@name(group.members[0])} ({size}): {group.reason()}\n")
+  }
+
+  var garbage = List.filled(@types.types.size, 0)
+  for id, object in @result.found.objects.objects {
+    if @result.fates[id] is :garbage { garbage[object.kind] += 1 }
+  }
+
+  for kind, count in garbage {
+    if count > 0 {
+      @out.add("garbage: {count} of type {@types.types[kind].name}\n")
+    }
+  }
+}
