@@ -1,16 +1,21 @@
 // The command line, and the only module that touches files.
 import cli
+import file_trees
 import io
 import system
 import ./encoding
 import ./layouts { Layouts }
 import ./listing
+import ./report
+import ./review
+import ./salvage
 import ./survey
 
-// Salvages a damaged saved game.
+// Salvages a damaged saved game. repair exits with 1 if it found damage and worked around it.
 data Options { command: Command }
 
 type Command =
+  | repair(layouts: cli.File, save: cli.File, Output)   // salvage a save into a new folder
   | pack(layouts: cli.File, listing: cli.File, Output)  // make a save from a listing
   | show(layouts: cli.File, save: cli.File)             // print an undamaged save as a listing
 
@@ -52,8 +57,30 @@ fn show(types: Layouts, file: cli.File) -> u8 {
   0
 }
 
+fn repair(types: Layouts, file: cli.File, out: Path) -> u8 {
+  result = salvage.run(read_save(file), types) catch e {
+    fail Failure.bad_input("{file.text()}: {e}")
+  }
+
+  groups = review.groups(result, types)
+
+  // The folder appears whole or not at all, so a save can't be taken without what it left out.
+  options = system.TreeOptions { max_total_bytes: Size.largest(), mode: 0o666 }
+  file_trees.save_tree_with(out, options, (edit folder) => {
+    folder.add_file("salvaged.sav", fill: add => add(result.save))
+    folder.add_file("report.txt", fill: add => add(report.text(result, types, groups)))
+    folder.add_file("review.txt", fill: add => add(review.text(result, types, groups)))
+  }) catch e {
+    fail Failure.write_failed("{e.detail()}")
+  }
+
+  print(report.summary(result))
+  if result.found.is_clean() { 0 } else { 1 }
+}
+
 fn run(command: Command) -> u8 {
   match command {
+    :repair(types, file, output) => repair(read_layouts(types), file, output.out.path())
     :pack(types, file, output) => pack(read_layouts(types), file, output.out.path())
     :show(types, file) => show(read_layouts(types), file)
   }

@@ -1,5 +1,8 @@
 // These tests run the real main on a simulated machine.
-import server/scenarios { CommandResult, read_file_bytes, run_command, write_file }
+import server/scenarios {
+  CommandResult, check_all_or_nothing, check_concurrent, read_file, read_file_bytes, run_command,
+  write_file,
+}
 import ./samples
 
 fn with_tool(scene: fn()) {
@@ -40,5 +43,64 @@ test "show prints a save, unless it's damaged" with scenarios {
     expect run_command("show types good.sav") == CommandResult { stdout: samples.small_game }
     expect run_command("show types bad.sav")
       == refusal(2, "bad.sav: it's damaged, so repair it first")
+  })
+}
+
+// The root is ruined, and two Swords name it as their owner.
+fn damaged_save() -> List<u8> { samples.ruin(samples.save(samples.small_game), [15]) }
+
+test "repair writes a save, a report and a review, and leaves its input alone" with scenarios {
+  with_tool(() => {
+    write_file("bad.sav", damaged_save())
+    summary = "damaged: 5 kept, 3 set aside, 0 garbage, 0 destroyed; 2 orphans reattached\n"
+    expect run_command("repair types bad.sav -o out")
+      == CommandResult { exit_code: 1, stdout: summary }
+    expect read_file_bytes("bad.sav") == damaged_save()
+    expect read_file("out/report.txt")?.starts_with(summary) == true
+    expect read_file("out/review.txt")?.contains("@old41 Gem of @old35 worth=50\n") == true
+    expect run_command("repair types out/salvaged.sav -o again").exit_code == 0
+    expect read_file_bytes("again/salvaged.sav") == read_file_bytes("out/salvaged.sav")
+  })
+}
+
+test "a group that was set aside can be put back by hand" with scenarios {
+  with_tool(() => {
+    write_file("bad.sav", damaged_save())
+    _ = run_command("repair types bad.sav -o out")
+    kept = run_command("show types out/salvaged.sav").stdout
+    write_file(
+      "edited",
+      kept.replace("weapon=none", "weapon=@old35") + (read_file("out/review.txt") else ""),
+    )
+    expect run_command("pack types edited -o edited.sav") == CommandResult {}
+    expect run_command("repair types edited.sav -o final").stdout
+      == "undamaged: 7 kept, 0 set aside, 1 garbage, 0 destroyed; 0 orphans reattached\n"
+  })
+}
+
+test "repair replaces nothing, and writes nothing for a file that it can't read" with scenarios {
+  with_tool(() => {
+    write_file("bad.sav", damaged_save())
+    expect run_command("repair types bad.sav -o bad.sav")
+      == refusal(3, "\"bad.sav\": it already exists")
+    expect read_file_bytes("bad.sav") == damaged_save()
+    expect run_command("repair types game.txt -o out")
+      == refusal(2, "game.txt: it isn't a save, or too little of it is left to tell")
+    expect read_file_bytes("out/report.txt") is none
+  })
+}
+
+test "whatever fails, the folder is whole or isn't there" with scenarios {
+  with_tool(() => {
+    write_file("good.sav", samples.save(samples.small_game))
+    check_all_or_nothing("repair types good.sav -o out")
+  })
+}
+
+test "two repairs into one folder don't mix their files" with scenarios {
+  with_tool(() => {
+    write_file("good.sav", samples.save(samples.small_game))
+    write_file("bad.sav", damaged_save())
+    check_concurrent("repair types good.sav -o out", "repair types bad.sav -o out")
   })
 }
