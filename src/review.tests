@@ -1,5 +1,7 @@
+import ./accidents
 import ./encoding
 import ./samples { save, scribble, types }
+import ./survey
 
 fn reviewed(file: [u8]) -> List<Text> {
   result = salvage.run(file, types()) catch _ { panic("it should be salvaged") }
@@ -41,4 +43,21 @@ test "objects that own each other in a circle are still listed" {
   result = salvage.run(file, ring)
   doubtful = Salvage { ..result, fates: [:kept, :set_aside, :set_aside] }
   expect groups(doubtful, ring).map(group => group.members) == [[1, 2]]
+}
+
+test "every doubtful object is listed once, with its values, and nothing dangles" (seed: Int) {
+  file = accidents.accident(seed, is_tidy: false).damaged
+  result = salvage.run(file, types()) catch survey.Unreadable(_) { return }
+  kept = survey.load(result.save, types())
+  all_groups = groups(result, types())
+  listed = all_groups.flat_map(group => group.members)
+  expect listed.size == result.fates.count(fate => fate is :set_aside)
+  expect Set.of(listed).size == listed.size and listed.all(id => result.fates[id] is :set_aside)
+
+  // The parser refuses a label that's missing or repeated.
+  both = listing.parse(listing.print(kept, types()) + text(result, types(), all_groups), types())
+  expect both.objects.size == kept.objects.size + listed.size
+  for at, id in listed {
+    expect both.values_of(Id(kept.objects.size + at)) == result.found.objects.values_of(id)
+  }
 }

@@ -1,4 +1,6 @@
+import ./accidents { Accident }
 import ./listing
+import ./model
 import ./samples { ruin, save, scribble, small_game, types }
 
 fn salvaged(file: [u8]) -> Salvage {
@@ -68,4 +70,99 @@ test "a stand-in's owner is the holder that's kept, and not garbage that once he
   game = "@0 Hero bag=@b\n@old Sword gem=@g\n@b Bag @g\n@n Name {padding(60)}\n@g Gem worth=4"
   expect saved_lines(salvaged(ruin(save(game), [56])))[1..]
     == ["@1 Bag of @0 @2", "@2 Gem of @1 worth=4"]
+}
+
+// The original position of each object that the salvage knows of. None is ever made up.
+fn origins(accident: Accident, result: Salvage) -> List<Int> {
+  result.found.sites.map(site => {
+    accident.things.find_where(thing => thing.address == site.address) else panic("it was made up")
+  })
+}
+
+fn check_against_model(accident: Accident) {
+  expected = model.salvage(accident) else {
+    expect run(accident.damaged, types()) fails survey.Unreadable(_)
+    return
+  }
+
+  result = salvaged(accident.damaged)
+  origin = origins(accident, result)
+  expect Set.of(result.repairs.map(repair => (origin[repair.holder], Int(repair.position))))
+    == expected.repairs
+
+  var kept = List<Int>()
+  for id, fate in result.fates {
+    if fate is :kept { kept.push(origin[id]) }
+  }
+
+  loaded = model.load(result.save)
+  expect Set.of(kept) == expected.kept and loaded.size == kept.size and kept[0] == 0
+  original_at = Map.of_pairs(List.filled_by(kept.size, at => (loaded[at].address, kept[at])))
+  for at, thing in loaded {
+    before = accident.things[kept[at]]
+    expect thing.kind == before.kind and thing.words == expected.words[kept[at]]
+    expect thing.refs.map(ref => ref.map(address => original_at[address]))
+      == expected.refs[kept[at]]
+    if accident.is_present(before.address + 3 + before.refs.size + before.words.size) {
+      expect thing.length == before.length
+    }
+
+    // An owner link is kept or cleared, and whatever is owned names its holder.
+    if thing.owner is some(owner) { expect original_at[owner] == before.owner }
+    for position, ref in thing.refs {
+      if ref is some(address) and not thing.is_link(position) {
+        expect loaded.first_where(other => other.address == address)?.owner == thing.address
+      }
+    }
+  }
+}
+
+test "the salvaged save is the one that the plain model makes" (seed: Int, is_tidy: Bool) {
+  check_against_model(accidents.accident(seed, is_tidy))
+}
+
+// These rules don't depend on the model, or on how the program decides.
+fn check_for_harm(accident: Accident, is_tidy: Bool) {
+  result = run(accident.damaged, types()) catch survey.Unreadable(_) { return }
+  origin = origins(accident, result)
+  was_live = accidents.reachable(accident.things.map(thing => thing.refs))
+  for index in 0..accident.things.size {
+    if accident.has_header(index) { expect origin.has(index) }
+  }
+
+  for id, fate in result.fates {
+    if was_live.has(origin[id]) { expect fate is not :garbage }
+    if accident.has_header(origin[id]) { expect fate is not :destroyed }
+    if accident.damaged == accident.original { expect fate is :kept | :garbage }
+    if is_tidy and fate is :kept { expect was_live.has(origin[id]) }
+  }
+
+  if is_tidy {
+    for repair in result.repairs {
+      expect accident.things[origin[repair.holder]].refs[repair.position] == origin[repair.orphan]
+    }
+  }
+}
+
+test "nothing live is called garbage, and true owner links give true repairs" (
+  seed: Int,
+  is_tidy: Bool,
+) {
+  check_for_harm(accidents.accident(seed, is_tidy), is_tidy)
+}
+
+test "the same, on a fixed run of accidents that has every outcome" {
+  set_time_limit(120s)
+  var fates = Set<Fate>(), seen = Set<Doubt>(), repairs = 0
+  for seed in 0..600 {
+    accident = accidents.accident(seed, seed % 2 == 0)
+    check_against_model(accident)
+    check_for_harm(accident, seed % 2 == 0)
+    result = run(accident.damaged, types()) catch survey.Unreadable(_) { continue }
+    fates.extend(result.fates)
+    seen.extend(result.doubts.filter_map(doubt => doubt))
+    repairs += result.repairs.size
+  }
+
+  expect fates.size == Fate.all.size and seen.size == Doubt.all.size and repairs > 200
 }

@@ -1,0 +1,146 @@
+// A slow, plain salvager, written from the spec and FORMAT.md. It calls none of the program's code,
+// and doesn't search for objects, since it's told where they were.
+import ./accidents { Accident, Thing, bag, fallbacks, name, reachable }
+
+// `refs` and `words` are by the objects' original positions, and `repairs` are (holder, position).
+pub data Expected {
+  kept: Set<Int>,
+  refs: List<List<Int?>>,
+  words: List<List<u32>>,
+  repairs: Set<(Int, Int)>,
+}
+
+// Returns none if the save should be refused.
+pub fn salvage(accident: Accident) -> Expected? {
+  all = List.filled_by(accident.things.size, index => index)
+  if not accident.is_sound(0) {
+    sound = List.filled_by(accident.original.size / 64, sector => accident.is_sound(sector * 15))
+    if sound.count(each => each) < 2 or not all.any(index => accident.has_header(index)) {
+      return none
+    }
+  }
+
+  var refs = all.map(index => readable_refs(accident, index))
+  var known = Set.of(all.filter(index => index == 0 or accident.has_header(index)))
+  for _ in all {
+    for index in known.keys() { known.extend(refs[index].filter_map(ref => ref)) }
+  }
+
+  var repairs = Set<(Int, Int)>()
+  for holder in known {
+    for position in 0..refs[holder].size {
+      orphan = sole_match(accident, holder, position) else continue
+      refs[holder][position] = orphan
+      repairs.add((holder, position))
+    }
+  }
+
+  is_real = all.map(index => {
+    index == 0 or has_something_left(accident, index) or repairs.any(repair => repair.0 == index)
+  })
+
+  refs = refs.map(each => each.map(ref => if ref is some(target) and is_real[target] {
+    ref
+  } else {
+    none
+  }))
+
+  Expected {
+    kept: reachable(refs),
+    refs,
+    words: all.map(index => readable_words(accident, index)),
+    repairs,
+  }
+}
+
+fn is_field_sound(accident: Accident, thing: Thing, position: Int) -> Bool {
+  accident.is_sound(thing.address + 4 + position)
+}
+
+fn readable_refs(accident: Accident, index: Int) -> List<Int?> {
+  thing = accident.things[index]
+  var refs = List<Int?>()
+  for position, ref in thing.refs {
+    is_gone =
+      not accident.has_header(index) or not accident.is_present(thing.address + 4 + position)
+    if thing.kind == bag and is_gone { break }
+    refs.push(if is_field_sound(accident, thing, position) { ref } else { none })
+  }
+
+  refs
+}
+
+fn readable_words(accident: Accident, index: Int) -> List<u32> {
+  thing = accident.things[index]
+  var words = List<u32>()
+  for position, word in thing.words {
+    if is_field_sound(accident, thing, thing.refs.size + position) {
+      words.push(word)
+    } else if thing.kind != name {
+      words.push(fallbacks[thing.kind][position])
+    } else if accident.is_present(thing.address + 4 + position) {
+      words.push(u32("????".first_bytes(thing.length - 4 * position).bytes.load_le64_padded()))
+    }
+  }
+
+  words
+}
+
+fn has_something_left(accident: Accident, index: Int) -> Bool {
+  thing = accident.things[index]
+  if accident.has_header(index) { return true }
+  if thing.kind == bag or thing.kind == name { return false }
+  List
+    .filled_by(thing.refs.size + thing.words.size, at => is_field_sound(accident, thing, at))
+    .has(true)
+}
+
+fn fits(accident: Accident, orphan: Int, holder: Int, position: Int) -> Bool {
+  thing = accident.things[holder]
+  is_held = List.filled_by(thing.refs.size, at => at).any(at => {
+    thing.refs[at] == orphan and not thing.is_link(at) and is_field_sound(accident, thing, at)
+  })
+
+  not is_field_sound(accident, thing, position)
+    and not thing.is_link(position)
+    and accident.has_header(orphan)
+    and accident.things[orphan].owner == holder
+    and accident.things[orphan].kind == thing.target(position)
+    and not is_held
+}
+
+fn sole_match(accident: Accident, holder: Int, position: Int) -> Int? {
+  all = List.filled_by(accident.things.size, index => index)
+  [orphan] = all.filter(index => fits(accident, index, holder, position)) else return none
+  for other, thing in accident.things {
+    for at in 0..thing.refs.size {
+      if (other, at) != (holder, position) and fits(accident, orphan, other, at) { return none }
+    }
+  }
+
+  orphan
+}
+
+// Reads an undamaged save's objects. Their references are addresses, and not positions.
+pub fn load(file: [u8]) -> List<Thing> {
+  var words = List<u32>(), things = List<Thing>(), address = 15
+  for sector in file.chunks(64) { words.extend(sector[..60].load_le32s(word => word)) }
+  while address < words[2] {
+    (kind, length) = (Int(words[address]), Int(words[address + 1]))
+    ref_count = if kind == bag { length } else { accidents.targets[kind].size }
+    word_count = if kind == name { (length + 3) / 4 } else { fallbacks[kind].size }
+    body = words[address + 4..][..ref_count + word_count]
+    refs = body[..ref_count].map(word => nullable(word))
+    owner = nullable(words[address + 2])
+    things.push(Thing { kind, address, length, owner, refs, words: copy body[ref_count..] })
+    address += 4 + body.size
+  }
+
+  // It's compact: there's nothing after the last object but padding.
+  expect address == words[2] and words.size < address + 15
+  things
+}
+
+fn nullable(word: u32) -> Int? {
+  if word == 0 { none } else { Int(word) }
+}
