@@ -166,3 +166,7 @@ test "the same, on a fixed run of accidents that has every outcome" {
 
   expect fates.size == Fate.all.size and seen.size == Doubt.all.size and repairs > 200
 }
+
+test "an accident that once had two damaged checks outvote the sound sectors" {
+  check_against_model(accidents.accident(26050, is_tidy: true))
+}

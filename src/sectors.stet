@@ -59,7 +59,17 @@ fn checksum(file: [u8], sector: Size) -> u32 {
 
 // The stamp of the save that this sector would have to belong to, for its checksum to be right.
 fn stamp_of(file: [u8], sector: Size) -> u32 {
-  checksum(file, sector) ^ file.load_le32(sector * sector_bytes + payload_bytes)
+  checksum(file, sector) ^ unscramble(file.load_le32(sector * sector_bytes + payload_bytes))
+}
+
+// Without this, two checks that were damaged alike would agree on a wrong stamp, and vote for it.
+fn scramble(word: u32) -> u32 { mix(word, 0x045d_9f3b) }
+fn unscramble(word: u32) -> u32 { mix(word, 0x119d_e1f3) }
+
+fn mix(word: u32, factor: u32) -> u32 {
+  once = (word ^ (word >> 16)) *% factor
+  twice = (once ^ (once >> 16)) *% factor
+  twice ^ (twice >> 16)
 }
 
 fn read_header(file: [u8]) -> Header? {
@@ -140,7 +150,7 @@ pub fn Writer.finish(take self, fingerprint: u32) -> List<u8> {
   stamp = xxh.xxh32(file[sector_bytes..], fingerprint)
   for index, word in [magic, fingerprint, u32(end), stamp] { file.store_le32(index * 4, word) }
   for sector in 0..file.size / sector_bytes {
-    file.store_le32(sector * sector_bytes + payload_bytes, checksum(file, sector) ^ stamp)
+    file.store_le32(sector * sector_bytes + payload_bytes, scramble(checksum(file, sector) ^ stamp))
   }
 
   file

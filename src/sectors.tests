@@ -55,6 +55,16 @@ test "damage that's the same in most sectors doesn't win the vote" {
   expect open(file).ruined_spans() == [range(0, 8 * 64)]
 }
 
+test "nor does the same flipped bit in most checks" {
+  for bit in 0..32 {
+    var file = counting(9)
+    for sector in 0..8 { file[sector * 64 + 60 + bit / 8] ^= u8(1) << (bit % 8) }
+    expect open(file).ruined_spans() == [range(0, 8 * 64)]
+  }
+}
+
+test "scrambling can be undone" (word: u32) { expect unscramble(scramble(word)) == word }
+
 test "the end of a longer, earlier save is ignored" {
   file = counting(1) + counting(9, base: 1)[128..]
   image = open(file)
