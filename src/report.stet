@@ -124,7 +124,7 @@ fn Report.loss(self, fault: Fault) -> Text? {
 fn Report.add_orphans(edit self, groups: [Group]) {
   for group in groups {
     size = group.members.size.with_noun("object", "objects")
-    @out.add("set aside: {@name(group.members[0])} ({size}): {group.reason()}\n")
+    @out.add("set aside: {@name(group.members[0])} ({size}): {group.reason(@result)}\n")
   }
 
   var garbage = List.filled(@types.types.size, 0)

@@ -48,7 +48,7 @@ test "a wild reference and a lost owner" {
     "damage: no object header can be read from byte 108 to 131",
     "lost: Hero @0.bag pointed to nothing that fits, and is now none",
     "lost: the owner of Gem @old31 can't be found",
-    "set aside: Gem @old31 (1 object): its owner can't be found",
+    "set aside: Gem @old31 (1 object): its owner can't be found (owner link: @old26)",
   ]
 }
 

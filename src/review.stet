@@ -9,8 +9,13 @@ import ./salvage { Salvage }
 // An orphan, and then all that it owns, directly or not.
 pub data Group { members: List<Id>, doubt: Doubt? }
 
-pub fn Group.reason(self) -> Str {
-  if @doubt is some(doubt) { doubt.message } else { "another group refers to it" }
+// Why it was set aside. An owner that's gone is named here, since the listing can't refer to it.
+pub fn Group.reason(self, result: Salvage) -> Text {
+  doubt = if @doubt is some(known) { known.message } else { "another group refers to it" }
+  head = @members[0]
+  owner = result.found.sites[head].header.owner
+  is_owner_gone = owner != 0 and result.found.objects.objects[head].owner is none
+  if is_owner_gone { "{doubt} (owner link: @old{owner})" } else { doubt }
 }
 
 // Each object that was set aside is in exactly one group.
@@ -50,7 +55,7 @@ const preface = """
 pub fn text(result: Salvage, types: Layouts, all_groups: [Group]) -> Text {
   var out: Text = preface
   for group in all_groups {
-    out.add("\n# {result.label(group.members[0])}: {group.reason()}\n")
+    out.add("\n# {result.label(group.members[0])}: {group.reason(result)}\n")
     for id in group.members {
       listing.add_line(edit out, result.found.objects, types, id, each => result.label(each))
     }

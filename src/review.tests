@@ -31,7 +31,7 @@ test "a group starts with its head, and has all its values" {
     "# @old38: another orphan fits the same broken field",
     "@old38 Pet of @0 name=none friend=none age=9",
     "",
-    "# @old45: another group refers to it",
+    "# @old45: another group refers to it (owner link: @old52)",
     "@old45 Pet name=none friend=none age=0",
   ]
 }
