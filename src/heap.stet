@@ -36,11 +36,45 @@ pub fn Heap.values_of(self, id: Id) -> edit [u32] {
 
 // Marks the objects that can be reached from `starts`. Owner links aren't followed.
 pub fn Heap.trace(self, starts: [Id]) -> List<Bool> {
+  claim result.size == @objects.size and every id in starts { result[id] }
+
+  // Nothing that's marked refers to anything that isn't, so keeping those leaves nothing dangling.
+  claim every id in 0..result.size {
+    if result[id] { @has_marked_targets(id, result) }
+  }
+
   var is_marked = List.filled(@objects.size, false), pending = copy starts
-  for id in starts { is_marked[id] = true }
+  for at, id in starts {
+    invariant every earlier in starts[..at] { is_marked.get(earlier) == true }
+    invariant every other in 0..is_marked.size {
+      if is_marked[other] { pending.any(each => each == other) }
+    }
+
+    is_marked[id] = true
+  }
+
   while pending.pop() is some(id) {
-    for ref in @refs_of(id) {
-      if ref is some(target) and not is_marked[target] {
+    invariant every start in starts { is_marked.get(start) == true }
+    invariant every other in 0..is_marked.size {
+      if is_marked[other] {
+        pending.any(each => each == other) or @has_marked_targets(other, is_marked)
+      }
+    }
+
+    span = @objects[id].refs
+    for at in span.start..span.end {
+      invariant every start in starts { is_marked.get(start) == true }
+      invariant every other in 0..is_marked.size {
+        if is_marked[other] and other != id {
+          pending.any(each => each == other) or @has_marked_targets(other, is_marked)
+        }
+      }
+
+      invariant every done in span.start..at {
+        if @refs.get(done) is some(some(target)) { is_marked.get(target) == true }
+      }
+
+      if @refs[at] is some(target) and not is_marked[target] {
         is_marked[target] = true
         pending.push(target)
       }
@@ -50,34 +84,102 @@ pub fn Heap.trace(self, starts: [Id]) -> List<Bool> {
   is_marked
 }
 
-// Numbers the objects that are kept from 0, in their present order.
-pub fn renumber(is_kept: [Bool]) -> List<Id?> {
+pub spec fn Heap.has_marked_targets(self, id: Int, is_marked: [Bool]) -> Bool {
+  span = @objects[id].refs
+  every at in span.start..span.end {
+    if @refs.get(at) is some(some(target)) { is_marked.get(target) == true }
+  }
+}
+
+// `new_ids` says what became of each of the old objects.
+pub data Compacted { objects: Heap, new_ids: List<Id?> }
+
+// Copies the objects that are kept, in order. An owner link to one that isn't is cleared.
+pub fn Heap.compact(self, is_kept: [Bool]) -> Compacted {
+  require is_kept.size == @objects.size
+  claim is_numbering(result.new_ids, is_kept)
+  claim result.objects.objects.size == is_kept.count(keep => keep)
+  claim every id, new_id in result.new_ids {
+    if new_id is some(place) { is_copy(self, id, result.objects, place, result.new_ids) }
+  }
+
+  new_ids = renumber(is_kept)
+  var kept = Heap {}
+  for id in 0..@objects.size {
+    invariant kept.objects.size == is_kept[..id].count(keep => keep)
+    invariant every done in 0..id {
+      if new_ids[done] is some(place) { is_copy(self, done, kept, place, new_ids) }
+    }
+
+    if is_kept[id] { kept.add_copy(self, Id(id), new_ids) }
+  }
+
+  Compacted { objects: kept, new_ids }
+}
+
+fn Heap.add_copy(edit self, from: Heap, id: Id, new_ids: [Id?]) {
+  claim @objects.size == (old @objects).size + 1
+  claim is_copy(from, id, self, (old @objects).size, new_ids)
+  claim @objects.starts_with(old @objects)
+  claim @refs.starts_with(old @refs) and @values.starts_with(old @values)
+
+  object = from.objects[id]
+  (first_ref, first_value) = (@refs.size, @values.size)
+  for ref in from.refs_of(id) { @refs.push(forward(ref, new_ids)) }
+  @values.extend(from.values_of(id))
+  @objects.push(Object {
+    ..object,
+    owner: forward(object.owner, new_ids),
+    refs: Span { start: first_ref, end: @refs.size },
+    values: Span { start: first_value, end: @values.size },
+  })
+}
+
+// Each object that's kept has the number of those before it, so no two share one.
+pub spec fn is_numbering(new_ids: [Id?], is_kept: [Bool]) -> Bool {
+  new_ids.size == is_kept.size and every id, new_id in new_ids {
+    if new_id is some(place) {
+      is_kept[id] and place == is_kept[..id].count(keep => keep)
+    } else {
+      not is_kept[id]
+    }
+  }
+}
+
+// The copy has the same type, length and values, and refers to the copies of the same objects.
+pub spec fn is_copy(from: Heap, id: Int, to: Heap, place: Int, new_ids: [Id?]) -> Bool {
+  before = from.objects.get(id) else return false
+  after = to.objects.get(place) else return false
+  before.kind == after.kind
+    and before.length == after.length
+    and after.values.end <= to.values.size
+    and after.refs.end <= to.refs.size
+    and after.values.end - after.values.start == before.values.end - before.values.start
+    and after.refs.end - after.refs.start == before.refs.end - before.refs.start
+    and (every at in 0..before.values.end - before.values.start {
+      to.values.get(after.values.start + at) == from.values.get(before.values.start + at)
+    })
+    and (every at in 0..before.refs.end - before.refs.start {
+      match from.refs.get(before.refs.start + at) {
+        some(some(target)) => new_ids.get(target) == some(to.refs[after.refs.start + at])
+        else => to.refs[after.refs.start + at] is none
+      }
+    })
+}
+
+fn renumber(is_kept: [Bool]) -> List<Id?> {
+  claim is_numbering(result, is_kept)
+
   var new_ids = List<Id?>(), count: Id = 0
-  for keep in is_kept {
+  for id, keep in is_kept {
+    invariant count == is_kept[..id].count(each => each)
+    invariant is_numbering(new_ids, is_kept[..id])
+
     new_ids.push(if keep { count } else { none })
     if keep { count += 1 }
   }
 
   new_ids
-}
-
-// Copies the objects that have new ids. An owner link to one that doesn't is cleared.
-pub fn Heap.compact(self, new_ids: [Id?]) -> Heap {
-  var kept = Heap {}
-  for id, object in @objects {
-    if new_ids[id] is none { continue }
-    (first_ref, first_value) = (kept.refs.size, kept.values.size)
-    for ref in @refs_of(Id(id)) { kept.refs.push(forward(ref, new_ids)) }
-    kept.values.extend(@values_of(Id(id)))
-    kept.objects.push(Object {
-      ..object,
-      owner: forward(object.owner, new_ids),
-      refs: Span { start: first_ref, end: kept.refs.size },
-      values: Span { start: first_value, end: kept.values.size },
-    })
-  }
-
-  kept
 }
 
 fn forward(ref: Id?, new_ids: [Id?]) -> Id? { new_ids[try ref] }

@@ -38,7 +38,7 @@ test "compacting closes the gaps, and clears an owner link to garbage" {
     Node { left: none, right: 0, owner: 1, value: 13 },
   ])
 
-  expect heap.compact(renumber(heap.trace([root]))) == heap_of([
+  expect heap.compact(heap.trace([root])).objects == heap_of([
     Node { left: 1, right: 2, owner: none, value: 10 },
     Node { left: none, right: 1, owner: 0, value: 12 },
     Node { left: none, right: 0, owner: none, value: 13 },

@@ -39,8 +39,8 @@ pub fn run(file: [u8], types: Layouts) -> Salvage fails survey.Unreadable | enco
   fates = List.filled_by(is_kept.size, id => fate(is_destroyed[id], is_kept[id], is_doubtful[id]))
   settle_owners(edit found, fates)
 
-  new_ids = heap.renumber(is_kept)
-  save = encode_checked(found.objects.compact(new_ids), types)
+  heap.Compacted { objects: kept, new_ids } = found.objects.compact(is_kept)
+  save = encode_checked(kept, types)
   Salvage { found, repairs: take outcome.repairs, cuts, doubts: doubted, fates, new_ids, save }
 }
 
