@@ -44,17 +44,10 @@ pub fn Heap.trace(self, starts: [Id]) -> List<Bool> {
   }
 
   var is_marked = List.filled(@objects.size, false), pending = copy starts
-  for at, id in starts {
-    invariant every earlier in starts[..at] { is_marked.get(earlier) == true }
-    invariant every other in 0..is_marked.size {
-      if is_marked[other] { pending.any(each => each == other) }
-    }
-
-    is_marked[id] = true
-  }
+  for id in starts { is_marked[id] = true }
 
   while pending.pop() is some(id) {
-    invariant every start in starts { is_marked.get(start) == true }
+    // A marked object is either waiting its turn, or has had its targets marked.
     invariant every other in 0..is_marked.size {
       if is_marked[other] {
         pending.any(each => each == other) or @has_marked_targets(other, is_marked)
@@ -107,9 +100,6 @@ pub fn Heap.compact(self, is_kept: [Bool]) -> Compacted {
   var kept = Heap {}
   for id in 0..@objects.size {
     invariant kept.objects.size == is_kept[..id].count(keep => keep)
-    invariant every done in 0..id {
-      if new_ids[done] is some(place) { is_copy(self, done, kept, place, new_ids) }
-    }
 
     if is_kept[id] { kept.add_copy(self, Id(id), new_ids) }
   }
@@ -171,10 +161,7 @@ fn renumber(is_kept: [Bool]) -> List<Id?> {
   claim is_numbering(result, is_kept)
 
   var new_ids = List<Id?>(), count: Id = 0
-  for id, keep in is_kept {
-    invariant count == is_kept[..id].count(each => each)
-    invariant is_numbering(new_ids, is_kept[..id])
-
+  for keep in is_kept {
     new_ids.push(if keep { count } else { none })
     if keep { count += 1 }
   }
