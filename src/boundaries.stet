@@ -14,6 +14,9 @@ pub data Boundaries { sites: List<Site>, gaps: List<Gap> }
 // Steps from each object to the next by its size, even over ruined words, so an object's data is
 // never taken for a header. Where there's no header, it tries each word until it finds one.
 pub fn find(image: Image, types: Layouts) -> Boundaries {
+  claim never panics
+  claim terminates
+
   var sites = List<Site>(), gaps = List<Gap>()
   var at: Address = sectors.heap_start, covered: Address = sectors.heap_start
   last_start = image.present_end() - header_words

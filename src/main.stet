@@ -11,6 +11,17 @@ import ./review
 import ./salvage
 import ./survey
 
+// Files are only read or newly made, so the damaged save is never changed.
+claim never uses files except [
+  io.read,
+  io.read_text,
+  io.save_new,
+  file_trees.save_tree_with,
+  file_trees.TreeWriter.add_file,
+]
+
+claim before file_trees.save_tree_with(_, options, _) { not options.replace_target }
+
 // Salvages a damaged saved game. repair exits with 1 if it found damage and worked around it.
 data Options { command: Command }
 

@@ -28,6 +28,8 @@ pub fn byte_offset(address: Address) -> Size {
 
 // Returns none if no part of the file looks like a save.
 pub fn Image.open(file: [u8]) -> Image? {
+  claim never panics
+
   count = min(file.size / sector_bytes, sectors_below(max_address))
   stamps = List.filled_by(count, sector => stamp_of(file, sector))
   header = read_header(file)
