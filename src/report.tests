@@ -1,3 +1,5 @@
+import ./encoding
+import ./survey
 import ./samples { ruin, save, scribble, small_game, types }
 
 fn reported(file: [u8]) -> List<Text> {
@@ -63,4 +65,44 @@ test "a file that's cut short, with and without its header" {
     "damage: no object header can be read from byte 212 on",
     "lost: Bag @1 was cut from a length of 20 to 15",
   ]
+}
+
+type Word = Int where 15 <= it < 70
+
+// Changes that get past the checksums, as a bug in the game or a forger could make.
+type Tampering =
+  | write(Word, u32)
+  | point(Word, Word)
+  | forge(at: Word, kind: u8, length: u32, owner: Word)
+
+fn tampered(file: [u8], step: Tampering) -> List<u8> {
+  match step {
+    :write(at, word) => scribble(file, at, word)
+    :point(at, target) => scribble(file, at, u32(target))
+    :forge(at, kind, length, owner) => {
+      header = encoding.Header { kind: kind % 6, length, owner: u32(owner) }
+      var forged = copy file
+      for index, word in [header.kind, length, header.owner, header.seal(at, types())] {
+        forged = scribble(forged, at + index, word)
+      }
+
+      forged
+    }
+  }
+}
+
+test "a save that was tampered with is refused, or gives one that loads" (
+  steps: List<Tampering>,
+  ruined: [u8?; 2],
+  cut: u8,
+) {
+  var file = save(small_game)
+  for step in steps { file = tampered(file, step) }
+  file = ruin(file, ruined.filter_map(address => address.map(each => Int(each) % 74)))
+  result = salvage.run(file[..file.size - cut], types()) catch survey.Unreadable(_) { return }
+  groups = review.groups(result, types())
+  expect text(result, types(), groups).starts_with(summary(result))
+  expect review.text(result, types(), groups).count("\n@")
+    == result.fates.count(fate => fate is :set_aside)
+  expect survey.load(result.save, types()).objects.size == result.fates.count(fate => fate is :kept)
 }
