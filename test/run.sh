@@ -18,13 +18,28 @@ expect_text() {
   grep -qF -- "$2" "$1" || { echo "expected '$2' in $1, but got: $(cat "$1")"; exit 1; }
 }
 
-printf 'record Hero\n  name: own Name\ntext Name\n' > types
-printf '@0 Hero name=@1\n@1 Name of @0 "Ann"\n' > game.txt
-expect_exit 0 "$PROGRAM" pack types game.txt -o game.sav
-expect_exit 0 "$PROGRAM" show types game.sav
-diff game.txt out
+# The README's example.
+demo=$(dirname "$0")/../demo
+types=$demo/game.layouts
+expect_exit 0 "$PROGRAM" pack "$types" "$demo/game.txt" -o game.sav
+dd if=/dev/zero of=game.sav bs=1 seek=270 count=20 conv=notrunc 2> /dev/null
+cp game.sav before.sav
+expect_exit 2 "$PROGRAM" show "$types" game.sav
 
-expect_exit 2 "$PROGRAM" pack types missing -o other.sav
+expect_exit 1 "$PROGRAM" repair "$types" game.sav -o salvaged
+expect_text out 'damaged: 10 kept, 3 set aside, 2 garbage, 2 destroyed; 2 orphans reattached'
+expect_text salvaged/report.txt 'reattached: Stable @6 to Village @9.stable'
+expect_text salvaged/review.txt '@old79 Gem worth=120'
+cmp game.sav before.sav
+
+expect_exit 0 "$PROGRAM" show "$types" salvaged/salvaged.sav
+expect_text out '"Millbrook-under-Hill"'
+expect_exit 0 "$PROGRAM" repair "$types" salvaged/salvaged.sav -o again
+cmp salvaged/salvaged.sav again/salvaged.sav
+
+expect_exit 3 "$PROGRAM" repair "$types" game.sav -o salvaged
+expect_text err 'already exists'
+expect_exit 2 "$PROGRAM" repair "$types" missing -o other
 expect_text err 'no such file or folder'
 
 expect_exit 0 "$PROGRAM" --help
