@@ -67,8 +67,8 @@ pub fn ruin(take file: List<u8>, addresses: [Address]) -> List<u8> {
 // Changes one word and leaves every check right, as a bug in the game would.
 pub fn scribble(file: [u8], address: Address, word: u32) -> List<u8> {
   image = open(file)
-  var writer = sectors.Writer.new(image.heap_end())
-  for at in sectors.heap_start..image.heap_end() {
+  var writer = sectors.Writer.new(image.present_end())
+  for at in sectors.heap_start..image.present_end() {
     writer.put(if at == address { word } else { image.word(at) else panic("it should be sound") })
   }
 
