@@ -12,6 +12,17 @@ SPEC.md leaves these open. Each has the answer that the program goes by today.
 1. An intact object that the player could still reach keeps its values.
 2. The salvaged save loads, and no reference dangles, in it or in the review file.
 3. An orphan is reattached only when it's the sole match for a broken field, and fits no other.
-4. Nothing that survived, and that the player could reach before the damage, is discarded. It's in the save, or set aside for review.
+4. An object that the player could reach before the damage, and whose header survived, is never discarded. It's in the save, or set aside for review.
 5. A ruined value is never passed off as real. It's reset, and the report says so.
 6. The damaged save is never changed, and a salvaged save never appears without its report and review file.
+
+## Other rules
+- Damage is taken to overwrite bytes, or cut the file short. If bytes are inserted or removed, all that follows counts as ruined.
+- If more of a file's sectors come from another save than from its header's, the other save is the one that's salvaged. Bytes after the heap that a sound header describes are ignored.
+- A reference whose sector is sound, but that leads to no object of its type, is a broken field too. An object's header that's wrong in a sound sector is skipped, and if it's the root's, the save is refused.
+- An object that a link still reaches, but whose owner's field is broken, is matched like any orphan, and counts as a rival.
+- A record whose header is ruined is only known if a sound reference leads to it. A list or a text whose header is ruined is destroyed, since its length is gone, and what the list owned is set aside. The report gives each stretch that has no readable header.
+- A ruined int gets its fallback, a ruined byte of text becomes `?`, and a broken slot of a list stays in place as null. A list or a text is shortened only where the file ends inside it.
+- An unreachable object is set aside if it's damaged, fits a broken field, has an owner that can't be found, or is of a type that a lost link may have pointed to. So is whatever those reach. The rest is garbage, which the report only counts.
+- An owner link in the new save is cleared if that owner isn't in it.
+- Objects keep their order, except that rebuilt ones go last. The root is always first.
