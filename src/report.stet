@@ -8,7 +8,8 @@ import ./sectors { byte_offset }
 import ./survey { Damage, Fault }
 
 pub fn summary(result: Salvage) -> Text {
-  counts = Fate.all.map(fate => "{result.fates.count(each => each == fate)} {fate.words}")
+  counts =
+    Fate.all.map(fate => "{result.fates.count(each => each == fate).with_commas()} {fate.words}")
   verdict = if result.found.is_clean() { "undamaged" } else { "damaged" }
   "{verdict}: {counts.join(", ")}; {result.repairs.size.with_noun("orphan", "orphans")} reattached\n"
 }
@@ -134,7 +135,7 @@ fn Report.add_orphans(edit self, groups: [Group]) {
 
   for kind, count in garbage {
     if count > 0 {
-      @out.add("garbage: {count} of type {@types.types[kind].name}\n")
+      @out.add("garbage: {count.with_commas()} of type {@types.types[kind].name}\n")
     }
   }
 }

@@ -20,7 +20,7 @@ done
 code=0
 "$PROGRAM" repair types game.sav -o out > summary || code=$?
 test $code = 1
-echo 'damaged: 1000000 kept, 0 set aside, 999996 garbage, 0 destroyed; 4 orphans reattached' | diff - summary
+echo 'damaged: 1,000,000 kept, 0 set aside, 999,996 garbage, 0 destroyed; 4 orphans reattached' | diff - summary
 
 # The chain is whole again, and every node but those four has its number.
 "$PROGRAM" show types out/salvaged.sav | awk '
