@@ -69,10 +69,8 @@ fn show(types: Layouts, file: cli.File) -> u8 {
 }
 
 fn repair(types: Layouts, file: cli.File, out: Path) -> u8 {
-  result = salvage.run(read_save(file), types) catch e {
-    fail Failure.bad_input("{file.text()}: {e}")
-  }
-
+  save = read_save(file)
+  result = salvage.run(save, types) catch e { fail Failure.bad_input("{file.text()}: {e}") }
   groups = review.groups(result, types)
 
   // The folder appears whole or not at all, so a save can't be taken without what it left out.

@@ -35,6 +35,21 @@ test "a mistake in an input names its file" with scenarios {
   })
 }
 
+test "every command says the same of an input that's missing" with scenarios {
+  with_tool(() => {
+    for command in [
+      "repair types nope -o out",
+      "repair nope game.txt -o out",
+      "pack types nope -o out",
+      "pack nope game.txt -o out",
+      "show types nope",
+      "show nope game.txt",
+    ] {
+      expect run_command(command) == refusal(2, "\"nope\": no such file or folder")
+    }
+  })
+}
+
 test "show prints a save, unless it's damaged" with scenarios {
   with_tool(() => {
     save = samples.save(samples.small_game)

@@ -18,6 +18,10 @@ expect_text() {
   grep -qF -- "$2" "$1" || { echo "expected '$2' in $1, but got: $(cat "$1")"; exit 1; }
 }
 
+expect_error() {
+  printf 'salvage: %s\n' "$1" | diff - err
+}
+
 # The README's example.
 demo=$(dirname "$0")/../demo
 types=$demo/game.layouts
@@ -25,6 +29,7 @@ expect_exit 0 "$PROGRAM" pack "$types" "$demo/game.txt" -o game.sav
 dd if=/dev/zero of=game.sav bs=1 seek=270 count=20 conv=notrunc 2> /dev/null
 cp game.sav before.sav
 expect_exit 2 "$PROGRAM" show "$types" game.sav
+expect_error "game.sav: it's damaged, so repair it first"
 
 expect_exit 1 "$PROGRAM" repair "$types" game.sav -o salvaged
 expect_text out 'damaged: 10 kept, 3 set aside, 2 garbage, 2 destroyed; 2 orphans reattached'
@@ -38,9 +43,9 @@ expect_exit 0 "$PROGRAM" repair "$types" salvaged/salvaged.sav -o again
 cmp salvaged/salvaged.sav again/salvaged.sav
 
 expect_exit 3 "$PROGRAM" repair "$types" game.sav -o salvaged
-expect_text err 'already exists'
+expect_error '"salvaged": it already exists'
 expect_exit 2 "$PROGRAM" repair "$types" missing -o other
-expect_text err 'no such file or folder'
+expect_error '"missing": no such file or folder'
 
 expect_exit 0 "$PROGRAM" --help
 expect_text out usage
