@@ -3,13 +3,14 @@
 import random { Rng }
 import ./encoding
 import ./heap { Heap, Id }
-
-import ./samples
+import ./layouts { Layouts }
+import ./plans { Plan, Pointer }
 
 // An object as the game had it. It refers to others by their positions, and `words` has its ints
 // or its text.
 pub data Thing {
   kind: Int,
+  plan: Frozen<Plan>,
   address: Int = 0,
   length: Int = 0,
   owner: Int? = none,
@@ -17,56 +18,78 @@ pub data Thing {
   words: List<u32> = [],
 }
 
-pub data Accident { things: List<Thing>, original: List<u8>, damaged: List<u8> }
-
-pub const pet = 2
-pub const bag = 4
-pub const name = 5
-
-// For each type in samples.layouts_text, the types of its references. The Pet is the only type
-// that's linked to, by the last reference of a Hero or a Pet.
-pub const targets: List<List<Int>> = [[5, 1, 4, 2, 2], [3], [5, 2], [], [], []]
-pub const fallbacks: List<List<u32>> = [[0, 100], [1], [0], [0], [], []]
-
-pub fn Thing.target(self, position: Int) -> Int {
-  if @kind == bag { 3 } else { targets[@kind][position] }
+pub fn Thing.pointer(self, position: Int) -> read Pointer {
+  @plan.pointers[if @plan.form is :list { 0 } else { position }]
 }
 
-pub fn Thing.is_link(self, position: Int) -> Bool { (@kind, position) is (0, 4) | (2, 1) }
+pub data Accident {
+  plans: List<Frozen<Plan>>,
+  types: Layouts,
+  things: List<Thing>,
+  original: List<u8>,
+  damaged: List<u8>,
+}
 
 // With `is_tidy`, the game clears the owner link of whatever it drops.
-pub fn accident(seed: Int, is_tidy: Bool) -> Accident {
-  var rng = random.new(seed), things = List<Thing>()
-  _ = grow(edit things, edit rng, 0, none)
-  for _ in 0..rng.below(8) {
-    stale_owner = if is_tidy { none } else { rng.below(things.size) }
-    _ = grow(edit things, edit rng, rng.below(6), stale_owner)
+pub data Recipe { seed: Int, is_tidy: Bool, has_drawn_layouts: Bool }
+
+// A fixed series. Its first 600 games have the sample layouts.
+pub fn Recipe.numbered(seed: Int) -> Recipe {
+  Recipe { seed, is_tidy: seed % 2 == 0, has_drawn_layouts: seed >= 600 }
+}
+
+pub fn accident(recipe: Recipe) -> Accident {
+  var rng = random.new(recipe.seed)
+  chosen = if recipe.has_drawn_layouts { plans.drawn(edit rng) } else { plans.sample() }
+  var game = Game { plans: chosen.map(plan => Frozen.of(plan)), rng }
+  _ = game.grow(0, none, 0, max_tree)
+  for _ in 0..game.rng.below(8) {
+    stale_owner = if recipe.is_tidy { none } else { game.rng.below(game.things.size) }
+    kind = game.rng.below(chosen.size)
+    room = if recipe.has_drawn_layouts { 4 } else { max_tree }
+    _ = game.grow(kind, stale_owner, 0, game.things.size + room)
   }
 
-  add_shared_references(edit things, edit rng)
-  things = shuffled(things, edit rng)
-  var address = 15
+  game.add_shared_references()
+  var things = shuffled(game.things, edit game.rng), address = 15
   for edit thing in things {
     thing.address = address
     address += 4 + thing.refs.size + thing.words.size
   }
 
-  original = encode(things)
-  Accident { things, damaged: damage(original, edit rng), original }
+  types = plans.types(chosen)
+  original = encode(things, types)
+  damaged = damage(original, edit game.rng)
+  Accident { plans: game.plans, types, things, original, damaged }
 }
 
-// Adds an object and a tree of those that it owns.
-fn grow(edit things: List<Thing>, edit rng: Rng, kind: Int, owner: Int?) -> Int {
-  length = if kind == bag { rng.below(20) } else if kind == name { rng.below(70) } else { 0 }
-  var bytes = rng.bytes(if kind == name { length } else { 4 * fallbacks[kind].size })
+// These stop a type that owns its own type. The sample layouts never reach them.
+const max_tree = 30
+const max_depth = 4
+
+type Game { plans: List<Frozen<Plan>>, rng: Rng, things: List<Thing> = [] }
+
+// Adds an object and a tree of those that it owns, until the game has `limit` objects.
+fn Game.grow(edit self, kind: Int, owner: Int?, depth: Int, limit: Int) -> Int {
+  plan = @plans[kind]
+  length = match plan.form {
+    :record => 0
+    :list => @rng.below(20)
+    :text => @rng.below(70)
+  }
+
+  var bytes = @rng.bytes(if plan.form is :text { length } else { 4 * plan.numbers.size })
   bytes.grow_to(bytes.size.round_up(4), 0)
-  refs: List<Int?> = List.filled(if kind == bag { length } else { targets[kind].size }, none)
-  index = things.size
-  things.push(Thing { kind, length, owner, refs, words: bytes.load_le32s(word => word) })
+  refs: List<Int?> = List.filled(if plan.form is :list { length } else { plan.pointers.size }, none)
+  index = @things.size
+  thing = Thing { kind, plan, length, owner, refs, words: bytes.load_le32s(word => word) }
+  @things.push(thing)
   for position in 0..refs.size {
-    if not things[index].is_link(position) and rng.chance(if kind == bag { 0.3 } else { 0.85 }) {
-      child = grow(edit things, edit rng, things[index].target(position), index)
-      things[index].refs[position] = child
+    pointer = thing.pointer(position)
+    if pointer.is_link or depth == max_depth or @things.size >= limit { continue }
+    if @rng.chance(if plan.form is :list { 0.3 } else { 0.85 }) {
+      child = @grow(pointer.target, index, depth + 1, limit)
+      @things[index].refs[position] = child
     }
   }
 
@@ -74,19 +97,24 @@ fn grow(edit things: List<Thing>, edit rng: Rng, kind: Int, owner: Int?) -> Int 
 }
 
 // Adds links, and has garbage hold objects that have since moved to another owner.
-fn add_shared_references(edit things: List<Thing>, edit rng: Rng) {
-  for index in 0..things.size {
-    is_droppable = index > 0 and things[index].kind != pet and things[index].owner is none
-    for position in 0..things[index].refs.size {
-      if things[index].refs[position] is not none or rng.chance(0.4) { continue }
-      if things[index].is_link(position) or is_droppable {
-        kind = things[index].target(position)
-        choices =
-          List.filled_by(things.size, each => each).filter(each => things[each].kind == kind)
-        things[index].refs[position] = rng.choice(choices)
-      }
+fn Game.add_shared_references(edit self) {
+  for index, thing in copy @things {
+    is_droppable = index > 0 and thing.owner is none and not @is_linkable(thing.kind)
+    for position, ref in thing.refs {
+      if ref is not none or @rng.chance(0.4) { continue }
+      if thing.pointer(position).is_link or is_droppable { @point_anywhere(index, position) }
     }
   }
+}
+
+fn Game.is_linkable(self, kind: Int) -> Bool {
+  @plans.any(plan => plan.pointers.any(pointer => pointer.is_link and pointer.target == kind))
+}
+
+fn Game.point_anywhere(edit self, index: Int, position: Int) {
+  kind = @things[index].pointer(position).target
+  choices = List.filled_by(@things.size, each => each).filter(each => @things[each].kind == kind)
+  @things[index].refs[position] = @rng.choice(choices)
 }
 
 // The root stays first.
@@ -101,8 +129,7 @@ fn shuffled(things: [Thing], edit rng: Rng) -> List<Thing> {
   moved
 }
 
-fn encode(things: [Thing]) -> List<u8> {
-  types = samples.types()
+fn encode(things: [Thing], types: Layouts) -> List<u8> {
   var objects = Heap {}
   for thing in things {
     id = objects.add(u32(thing.kind), types.types[thing.kind], u32(thing.length))

@@ -1,6 +1,7 @@
 // A slow, plain salvager, written from the spec and FORMAT.md. It calls none of the program's code,
 // and doesn't search for objects, since it's told where they were.
-import ./accidents { Accident, Thing, bag, fallbacks, name, reachable }
+import ./accidents { Accident, Thing, reachable }
+import ./plans { Plan }
 
 // `refs` and `words` are by the objects' original positions, and `repairs` are (holder, position).
 pub data Expected {
@@ -63,7 +64,7 @@ fn readable_refs(accident: Accident, index: Int) -> List<Int?> {
   for position, ref in thing.refs {
     is_gone =
       not accident.has_header(index) or not accident.is_present(thing.address + 4 + position)
-    if thing.kind == bag and is_gone { break }
+    if thing.plan.form is :list and is_gone { break }
     refs.push(if is_field_sound(accident, thing, position) { ref } else { none })
   }
 
@@ -76,8 +77,8 @@ fn readable_words(accident: Accident, index: Int) -> List<u32> {
   for position, word in thing.words {
     if is_field_sound(accident, thing, thing.refs.size + position) {
       words.push(word)
-    } else if thing.kind != name {
-      words.push(fallbacks[thing.kind][position])
+    } else if thing.plan.form is :record {
+      words.push(u32.wrap(thing.plan.numbers[position].fallback))
     } else if accident.is_present(thing.address + 4 + position) {
       words.push(u32("????".first_bytes(thing.length - 4 * position).bytes.load_le64_padded()))
     }
@@ -89,24 +90,29 @@ fn readable_words(accident: Accident, index: Int) -> List<u32> {
 fn has_something_left(accident: Accident, index: Int) -> Bool {
   thing = accident.things[index]
   if accident.has_header(index) { return true }
-  if thing.kind == bag or thing.kind == name { return false }
+  if thing.plan.form is not :record { return false }
   List
     .filled_by(thing.refs.size + thing.words.size, at => is_field_sound(accident, thing, at))
     .has(true)
 }
 
+fn is_held(accident: Accident, orphan: Int, holder: Int) -> Bool {
+  thing = accident.things[holder]
+  List.filled_by(thing.refs.size, at => at).any(at => {
+    thing.refs[at] == orphan
+      and not thing.pointer(at).is_link
+      and is_field_sound(accident, thing, at)
+  })
+}
+
 fn fits(accident: Accident, orphan: Int, holder: Int, position: Int) -> Bool {
   thing = accident.things[holder]
-  is_held = List.filled_by(thing.refs.size, at => at).any(at => {
-    thing.refs[at] == orphan and not thing.is_link(at) and is_field_sound(accident, thing, at)
-  })
-
-  not is_field_sound(accident, thing, position)
-    and not thing.is_link(position)
+  accident.things[orphan].owner == holder
+    and accident.things[orphan].kind == thing.pointer(position).target
+    and not thing.pointer(position).is_link
+    and not is_field_sound(accident, thing, position)
     and accident.has_header(orphan)
-    and accident.things[orphan].owner == holder
-    and accident.things[orphan].kind == thing.target(position)
-    and not is_held
+    and not is_held(accident, orphan, holder)
 }
 
 fn sole_match(accident: Accident, holder: Int, position: Int) -> Int? {
@@ -122,17 +128,18 @@ fn sole_match(accident: Accident, holder: Int, position: Int) -> Int? {
 }
 
 // Reads an undamaged save's objects. Their references are addresses, and not positions.
-pub fn load(file: [u8]) -> List<Thing> {
+pub fn load(file: [u8], plans: [Frozen<Plan>]) -> List<Thing> {
   var words = List<u32>(), things = List<Thing>(), address = 15
   for sector in file.chunks(64) { words.extend(sector[..60].load_le32s(word => word)) }
   while address < words[2] {
     (kind, length) = (Int(words[address]), Int(words[address + 1]))
-    ref_count = if kind == bag { length } else { accidents.targets[kind].size }
-    word_count = if kind == name { (length + 3) / 4 } else { fallbacks[kind].size }
+    plan = plans[kind]
+    ref_count = if plan.form is :list { length } else { plan.pointers.size }
+    word_count = if plan.form is :text { (length + 3) / 4 } else { plan.numbers.size }
     body = words[address + 4..][..ref_count + word_count]
     refs = body[..ref_count].map(word => nullable(word))
     owner = nullable(words[address + 2])
-    things.push(Thing { kind, address, length, owner, refs, words: copy body[ref_count..] })
+    things.push(Thing { kind, plan, address, length, owner, refs, words: copy body[ref_count..] })
     address += 4 + body.size
   }
 

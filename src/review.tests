@@ -1,4 +1,4 @@
-import ./accidents
+import ./accidents { Recipe }
 import ./encoding
 import ./samples { save, scribble, types }
 import ./survey
@@ -45,17 +45,20 @@ test "objects that own each other in a circle are still listed" {
   expect groups(doubtful, ring).map(group => group.members) == [[1, 2]]
 }
 
-test "every doubtful object is listed once, with its values, and nothing dangles" (seed: Int) {
-  file = accidents.accident(seed, is_tidy: false).damaged
-  result = salvage.run(file, types()) catch survey.Unreadable(_) { return }
-  kept = survey.load(result.save, types())
-  all_groups = groups(result, types())
+test "every doubtful object is listed once, with its values, and nothing dangles" (recipe: Recipe) {
+  accident = accidents.accident(recipe)
+  result = salvage.run(accident.damaged, accident.types) catch survey.Unreadable(_) { return }
+  kept = survey.load(result.save, accident.types)
+  all_groups = groups(result, accident.types)
   listed = all_groups.flat_map(group => group.members)
   expect listed.size == result.fates.count(fate => fate is :set_aside)
   expect Set.of(listed).size == listed.size and listed.all(id => result.fates[id] is :set_aside)
 
   // The parser refuses a label that's missing or repeated.
-  both = listing.parse(listing.print(kept, types()) + text(result, types(), all_groups), types())
+  both = listing.parse(
+    listing.print(kept, accident.types) + text(result, accident.types, all_groups),
+    accident.types,
+  )
   expect both.objects.size == kept.objects.size + listed.size
   for at, id in listed {
     expect both.values_of(Id(kept.objects.size + at)) == result.found.objects.values_of(id)

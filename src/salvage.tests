@@ -1,4 +1,4 @@
-import ./accidents { Accident }
+import ./accidents { Accident, Recipe }
 import ./listing
 import ./model
 import ./samples { ruin, save, scribble, small_game, types }
@@ -81,11 +81,11 @@ fn origins(accident: Accident, result: Salvage) -> List<Int> {
 
 fn check_against_model(accident: Accident) {
   expected = model.salvage(accident) else {
-    expect run(accident.damaged, types()) fails survey.Unreadable(_)
+    expect run(accident.damaged, accident.types) fails survey.Unreadable(_)
     return
   }
 
-  result = salvaged(accident.damaged)
+  result = run(accident.damaged, accident.types)
   origin = origins(accident, result)
   expect Set.of(result.repairs.map(repair => (origin[repair.holder], Int(repair.position))))
     == expected.repairs
@@ -95,7 +95,7 @@ fn check_against_model(accident: Accident) {
     if fate is :kept { kept.push(origin[id]) }
   }
 
-  loaded = model.load(result.save)
+  loaded = model.load(result.save, accident.plans)
   expect Set.of(kept) == expected.kept and loaded.size == kept.size and kept[0] == 0
   original_at = Map.of_pairs(List.filled_by(kept.size, at => (loaded[at].address, kept[at])))
   for at, thing in loaded {
@@ -110,20 +110,20 @@ fn check_against_model(accident: Accident) {
     // An owner link is kept or cleared, and whatever is owned names its holder.
     if thing.owner is some(owner) { expect original_at[owner] == before.owner }
     for position, ref in thing.refs {
-      if ref is some(address) and not thing.is_link(position) {
+      if ref is some(address) and not thing.pointer(position).is_link {
         expect loaded.first_where(other => other.address == address)?.owner == thing.address
       }
     }
   }
 }
 
-test "the salvaged save is the one that the plain model makes" (seed: Int, is_tidy: Bool) {
-  check_against_model(accidents.accident(seed, is_tidy))
+test "the salvaged save is the one that the plain model makes" (recipe: Recipe) {
+  check_against_model(accidents.accident(recipe))
 }
 
 // These rules don't depend on the model, or on how the program decides.
 fn check_for_harm(accident: Accident, is_tidy: Bool) {
-  result = run(accident.damaged, types()) catch survey.Unreadable(_) { return }
+  result = run(accident.damaged, accident.types) catch survey.Unreadable(_) { return }
   origin = origins(accident, result)
   was_live = accidents.reachable(accident.things.map(thing => thing.refs))
   for index in 0..accident.things.size {
@@ -144,21 +144,19 @@ fn check_for_harm(accident: Accident, is_tidy: Bool) {
   }
 }
 
-test "nothing live is called garbage, and true owner links give true repairs" (
-  seed: Int,
-  is_tidy: Bool,
-) {
-  check_for_harm(accidents.accident(seed, is_tidy), is_tidy)
+test "nothing live is called garbage, and true owner links give true repairs" (recipe: Recipe) {
+  check_for_harm(accidents.accident(recipe), recipe.is_tidy)
 }
 
 test "the same, on a fixed run of accidents that has every outcome" {
   set_time_limit(120s)
   var fates = Set<Fate>(), seen = Set<Doubt>(), repairs = 0
-  for seed in 0..600 {
-    accident = accidents.accident(seed, seed % 2 == 0)
+  for seed in 0..1200 {
+    recipe = Recipe.numbered(seed)
+    accident = accidents.accident(recipe)
     check_against_model(accident)
-    check_for_harm(accident, seed % 2 == 0)
-    result = run(accident.damaged, types()) catch survey.Unreadable(_) { continue }
+    check_for_harm(accident, recipe.is_tidy)
+    result = run(accident.damaged, accident.types) catch survey.Unreadable(_) { continue }
     fates.extend(result.fates)
     seen.extend(result.doubts.filter_map(doubt => doubt))
     repairs += result.repairs.size
@@ -168,5 +166,6 @@ test "the same, on a fixed run of accidents that has every outcome" {
 }
 
 test "an accident that once had two damaged checks outvote the sound sectors" {
-  check_against_model(accidents.accident(26050, is_tidy: true))
+  recipe = Recipe { seed: 26050, is_tidy: true, has_drawn_layouts: false }
+  check_against_model(accidents.accident(recipe))
 }
