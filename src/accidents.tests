@@ -1,6 +1,7 @@
 // Random games with random damage. A test knows what each game was before, which the program
 // doesn't.
 import random { Rng }
+import ./boundaries { Site }
 import ./encoding
 import ./heap { Heap, Id }
 import ./layouts { Layouts }
@@ -166,6 +167,13 @@ pub fn Accident.is_sound(self, address: Int) -> Bool {
 
 pub fn Accident.has_header(self, index: Int) -> Bool {
   @is_sound(@things[index].address) and @is_sound(@things[index].address + 3)
+}
+
+// The original position of each object that a salvage knows of. None is ever made up.
+pub fn Accident.origins(self, sites: [Site]) -> List<Int> {
+  sites.map(site => {
+    @things.find_where(thing => thing.address == site.address) else panic("it was made up")
+  })
 }
 
 // The objects that can be reached from the first, by a slow search.

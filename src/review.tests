@@ -1,5 +1,6 @@
-import ./accidents { Recipe }
+import ./accidents { Accident, Recipe }
 import ./encoding
+import ./model
 import ./samples { save, scribble, types }
 import ./survey
 
@@ -45,22 +46,44 @@ test "objects that own each other in a circle are still listed" {
   expect groups(doubtful, ring).map(group => group.members) == [[1, 2]]
 }
 
-test "every doubtful object is listed once, with its values, and nothing dangles" (recipe: Recipe) {
-  accident = accidents.accident(recipe)
-  result = salvage.run(accident.damaged, accident.types) catch survey.Unreadable(_) { return }
-  kept = survey.load(result.save, accident.types)
+// Reads the new save's listing and the review file as one, as support would, and compares each
+// object with the game's. Returns how many references the review file has.
+fn check_review(accident: Accident) -> Int {
+  expected = model.salvage(accident) else return 0
+  result = salvage.run(accident.damaged, accident.types)
   all_groups = groups(result, accident.types)
   listed = all_groups.flat_map(group => group.members)
   expect listed.size == result.fates.count(fate => fate is :set_aside)
   expect Set.of(listed).size == listed.size and listed.all(id => result.fates[id] is :set_aside)
 
   // The parser refuses a label that's missing or repeated.
-  both = listing.parse(
-    listing.print(kept, accident.types) + text(result, accident.types, all_groups),
-    accident.types,
-  )
-  expect both.objects.size == kept.objects.size + listed.size
-  for at, id in listed {
-    expect both.values_of(Id(kept.objects.size + at)) == result.found.objects.values_of(id)
+  shown = listing.print(survey.load(result.save, accident.types), accident.types)
+  both = listing.parse(shown + text(result, accident.types, all_groups), accident.types)
+
+  origin = accident.origins(result.found.sites)
+  kept = List.filled_by(origin.size, id => Id(id)).filter(id => result.fates[id] is :kept)
+  originals = (kept + listed).map(id => origin[id])
+  expect both.objects.size == originals.size
+  for line, index in originals {
+    expect both.objects[line].kind == accident.things[index].kind
+    expect both.values_of(Id(line)) == expected.words[index]
+    expect both.refs_of(Id(line)).map(ref => ref.map(target => originals[target]))
+      == expected.refs[index]
   }
+
+  listed.sum(id => expected.refs[origin[id]].count(ref => ref is not none))
+}
+
+test "every doubtful object is listed once, with its values and references" (recipe: Recipe) {
+  _ = check_review(accidents.accident(recipe))
+}
+
+test "the same, on a fixed run of accidents whose review files have many references" {
+  set_time_limit(120s)
+  var references = 0
+  for seed in 0..1200 {
+    references += check_review(accidents.accident(Recipe.numbered(seed)))
+  }
+
+  expect references > 1000
 }

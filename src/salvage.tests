@@ -72,13 +72,6 @@ test "a stand-in's owner is the holder that's kept, and not garbage that once he
     == ["@1 Bag of @0 @2", "@2 Gem of @1 worth=4"]
 }
 
-// The original position of each object that the salvage knows of. None is ever made up.
-fn origins(accident: Accident, result: Salvage) -> List<Int> {
-  result.found.sites.map(site => {
-    accident.things.find_where(thing => thing.address == site.address) else panic("it was made up")
-  })
-}
-
 fn check_against_model(accident: Accident) {
   expected = model.salvage(accident) else {
     expect run(accident.damaged, accident.types) fails survey.Unreadable(_)
@@ -86,7 +79,7 @@ fn check_against_model(accident: Accident) {
   }
 
   result = run(accident.damaged, accident.types)
-  origin = origins(accident, result)
+  origin = accident.origins(result.found.sites)
   expect Set.of(result.repairs.map(repair => (origin[repair.holder], Int(repair.position))))
     == expected.repairs
 
@@ -124,7 +117,7 @@ test "the salvaged save is the one that the plain model makes" (recipe: Recipe) 
 // These rules don't depend on the model, or on how the program decides.
 fn check_for_harm(accident: Accident, is_tidy: Bool) {
   result = run(accident.damaged, accident.types) catch survey.Unreadable(_) { return }
-  origin = origins(accident, result)
+  origin = accident.origins(result.found.sites)
   was_live = accidents.reachable(accident.things.map(thing => thing.refs))
   for index in 0..accident.things.size {
     if accident.has_header(index) { expect origin.has(index) }
