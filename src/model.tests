@@ -5,6 +5,8 @@ import ./plans { Plan }
 
 // `refs` and `words` are by the objects' original positions, and `repairs` are (holder, position).
 pub data Expected {
+  known: Set<Int>,
+  destroyed: Set<Int>,
   kept: Set<Int>,
   refs: List<List<Int?>>,
   words: List<List<u32>>,
@@ -47,6 +49,8 @@ pub fn salvage(accident: Accident) -> Expected? {
   }))
 
   Expected {
+    known,
+    destroyed: Set.of(known.keys().filter(index => not is_real[index])),
     kept: reachable(refs),
     refs,
     words: all.map(index => readable_words(accident, index)),

@@ -1,4 +1,6 @@
+import ./accidents { Accident, Recipe }
 import ./encoding
+import ./model { Expected }
 import ./survey
 import ./samples { ruin, save, scribble, small_game, types }
 
@@ -65,6 +67,115 @@ test "a file that's cut short, with and without its header" {
     "damage: no object header can be read from byte 212 on",
     "lost: Bag @1 was cut from a length of 20 to 15",
   ]
+}
+
+// Works out what the report owes its reader, from what the game was and which sectors were hit.
+type Auditor { accident: read Accident, expected: read Expected, kept: List<Int> }
+
+fn Auditor.label(self, index: Int) -> Text {
+  if @kept.find(index) is some(place) {
+    "@{place}"
+  } else {
+    "@old{@accident.things[index].address}"
+  }
+}
+
+fn Auditor.name(self, index: Int) -> Text { "{@accident.things[index].plan.name} {@label(index)}" }
+
+fn Auditor.about_header(self, index: Int) -> Text? {
+  if not @accident.has_header(index) { return "rebuilt: {@name(index)}, whose header was ruined" }
+  if @expected.known.has(try @accident.things[index].owner) { return none }
+  "lost: the owner of {@name(index)} can't be found"
+}
+
+fn Auditor.about_refs(self, index: Int) -> List<Text> {
+  thing = @accident.things[index]
+  refs = @expected.refs[index]
+  var lines = List<Text>()
+  for at, ref in refs {
+    field = @name(index)
+      + if thing.plan.form is :list { "[{at}]" } else { ".{thing.pointer(at).name}" }
+    if @accident.is_sound(thing.address + 4 + at) {
+      if ref is none and thing.refs[at] is some(target) {
+        lines.push("lost: {field} pointed to {@label(target)}, and is now none")
+      }
+    } else if ref is some(orphan) {
+      lines.push("reattached: {@name(orphan)} to {field}")
+    } else {
+      lines.push("lost: {field} was ruined, and is now none")
+    }
+  }
+
+  if refs.size < thing.refs.size { lines.push(@shortened(index, refs.size)) }
+  lines
+}
+
+fn Auditor.about_values(self, index: Int) -> List<Text> {
+  thing = @accident.things[index]
+  start = thing.address + 4 + thing.refs.size
+  var lines = List<Text>()
+  for at, number in thing.plan.numbers {
+    if not @accident.is_sound(start + at) {
+      lines.push("lost: {@name(index)}.{number.name} was ruined, and is now {number.fallback}")
+    }
+  }
+
+  if thing.plan.form is not :text { return lines }
+  left =
+    List.filled_by(thing.length, byte => start + byte / 4).filter(at => @accident.is_present(at))
+  if left.size < thing.length { lines.push(@shortened(index, left.size)) }
+  ruined = left.count(at => not @accident.is_sound(at))
+  if ruined > 0 {
+    noun = if ruined == 1 { "byte" } else { "bytes" }
+    lines.push("lost: {@name(index)} has ? in place of {ruined} ruined {noun}")
+  }
+
+  lines
+}
+
+fn Auditor.shortened(self, index: Int, length: Int) -> Text {
+  "lost: {@name(index)} was cut from a length of {@accident.things[index].length} to {length}"
+}
+
+// Returns the lines about repairs and losses.
+fn check_report(accident: Accident) -> List<Text> {
+  expected = model.salvage(accident) else return []
+  result = salvage.run(accident.damaged, accident.types)
+  var kept = List<Int>(), aside = List<Int>()
+  for id, index in accident.origins(result.found.sites) {
+    if result.fates[id] is :kept { kept.push(index) }
+    if result.fates[id] is :set_aside { aside.push(index) }
+  }
+
+  auditor = Auditor { accident, expected, kept }
+  var owed = expected.destroyed.map(index => "lost: {auditor.name(index)} was destroyed")
+  for index in kept + aside {
+    if auditor.about_header(index) is some(line) { owed.push(line) }
+    owed += auditor.about_refs(index) + auditor.about_values(index)
+  }
+
+  report = text(result, accident.types, review.groups(result, accident.types))
+  given = report.lines().filter(line => line.cut(':').0 is "lost" | "rebuilt" | "reattached")
+  expect given.map(line => Text(line)).sorted() == owed.sorted()
+  owed
+}
+
+test "the report names each value that was reset or repaired, and no other" (recipe: Recipe) {
+  _ = check_report(accidents.accident(recipe))
+}
+
+test "the same, on a fixed run of accidents that has every kind of loss" {
+  set_time_limit(120s)
+  var lines = List<Text>()
+  for seed in 0..1200 {
+    lines += check_report(accidents.accident(Recipe.numbered(seed)))
+  }
+
+  for phrase in [
+    "] was ruined", "is now -", "has ?", "was cut", "pointed to", "destroyed", "owner",
+  ] {
+    expect lines.count(line => line.contains(phrase)) >= 10
+  }
 }
 
 type Word = Int where 15 <= it < 70
