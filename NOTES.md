@@ -20,6 +20,7 @@ SPEC.md leaves these open. Each has the answer that the program goes by today.
 - Damage is taken to overwrite bytes, or cut the file short. If bytes are inserted or removed, all that follows counts as ruined.
 - If more of a file's sectors come from another save than from its header's, the other save is the one that's salvaged. Bytes after the heap that a sound header describes are ignored.
 - A reference whose sector is sound, but that leads to no object of its type, is a broken field too. An object's header that's wrong in a sound sector is skipped, and if it's the root's, the save is refused.
+- It's damage too if a reachable object breaks FORMAT.md's rule for owners, so `show` refuses the save. A wrong owner link is set to the holder, and reported as `relinked`. Of several references that own one object, the one that its owner link names stays, or else the first, and the rest are broken fields.
 - An object that a link still reaches, but whose owner's field is broken, is matched like any orphan, and counts as a rival.
 - A record whose header is ruined is only known if a sound reference leads to it. A list or a text whose header is ruined is destroyed, since its length is gone, and what the list owned is set aside. The report gives each stretch that has no readable header.
 - A ruined int gets its fallback, a ruined byte of text becomes `?`, and a broken slot of a list stays in place as null. A list or a text is shortened only where the file ends inside it.

@@ -29,7 +29,7 @@ pub fn find(
     if is_linkable[object.kind] { Doubt.lost_link } else { none }
   })
 
-  // An object's lost owner is noted after its other faults, so that doubt wins.
+  // An object's lost owner is noted after its ruined fields, so that doubt wins.
   for fault in found.faults {
     doubts[fault.id] = if fault.flaw is :lost_owner { :lost_owner } else { :damaged }
   }

@@ -2,6 +2,7 @@
 import ./heap { Heap, Id }
 import ./layouts { Layouts, Slot }
 import ./matching { Key, Verdict }
+import ./ownership { each_held }
 import ./survey { Survey }
 
 // `position` is none for a slot in the part of a list that's gone.
@@ -17,7 +18,7 @@ pub fn broken_fields(found: Survey, types: Layouts) -> List<BrokenField> {
   for fault in found.faults {
     layout = types.types[found.objects.objects[fault.id].kind]
     match fault.flaw {
-      :ruined_ref(position) | :wild_ref(position) => {
+      :ruined_ref(position) | :wild_ref(position) | :taken_ref(position) => {
         fields.push(BrokenField { holder: fault.id, slot: layout.slot(position), position })
       }
 
@@ -26,21 +27,12 @@ pub fn broken_fields(found: Survey, types: Layouts) -> List<BrokenField> {
       :cut_short(_) | :destroyed => if layout.shape is :list(slot) {
         fields.grow_by(2, BrokenField { holder: fault.id, slot, position: none })
       }
-      :ruined_int(_) | :ruined_text(_) | :lost_owner | :lost_header => {}
+      :ruined_int(_) | :ruined_text(_) | :lost_header => {}
+      :lost_owner | :wrong_owner | :owned_twice => {}
     }
   }
 
   fields
-}
-
-// Calls `visit` with each object that this one owns, and whose owner link agrees.
-pub inline fn each_held(objects: Heap, types: Layouts, holder: Id, visit: fn(Id)) {
-  layout = types.types[objects.objects[holder].kind]
-  for position, ref in objects.refs_of(holder) {
-    if ref is some(target) and layout.slot(position).mode is :own {
-      if objects.objects[target].owner == holder { visit(target) }
-    }
-  }
 }
 
 // Only a field that owns its target can be repaired, as nothing says where a link pointed.

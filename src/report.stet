@@ -67,8 +67,11 @@ fn extent(gap: Gap) -> Text {
 
 fn Report.add_repairs(edit self) {
   for fault in @result.found.faults {
-    if fault.flaw is :lost_header | :destroyed and @result.fates[fault.id].survives() {
+    if not @result.fates[fault.id].survives() { continue }
+    if fault.flaw is :lost_header | :destroyed {
       @out.add("rebuilt: {@name(fault.id)}, whose header was ruined\n")
+    } else if fault.flaw is :wrong_owner {
+      @out.add("relinked: {@name(fault.id)}, whose owner link didn't name its owner\n")
     }
   }
 
@@ -98,16 +101,9 @@ fn Report.add_losses(edit self) {
 fn Report.loss(self, fault: Fault) -> Text? {
   id = fault.id
   match fault.flaw {
-    :ruined_ref(position) | :wild_ref(position) => {
-      if @result.found.objects.refs_of(id)[position] is not none { return none }
-      problem = if fault.flaw is :ruined_ref(_) {
-        "was ruined"
-      } else {
-        "pointed to nothing that fits"
-      }
-
-      "{@field(id, position)} {problem}, and is now none"
-    }
+    :ruined_ref(position) => @lost_ref(id, position, "was ruined")
+    :wild_ref(position) => @lost_ref(id, position, "pointed to nothing that fits")
+    :taken_ref(position) => @lost_ref(id, position, "pointed to something that's already owned")
     :ruined_int(position) => {
       :record(_, ints) = @layout(id).shape else panic("only a record has ints")
       "{@name(id)}.{ints[position].name} was ruined, and is now {ints[position].fallback}"
@@ -118,8 +114,13 @@ fn Report.loss(self, fault: Fault) -> Text? {
       "{@name(id)} was cut from a length of {full_length} to {@result.found.objects.objects[id].length}"
     }
     :lost_owner => "the owner of {@name(id)} can't be found"
-    :lost_header | :destroyed => none
+    :wrong_owner | :owned_twice | :lost_header | :destroyed => none
   }
+}
+
+fn Report.lost_ref(self, id: Id, position: Size, problem: Str) -> Text? {
+  if @result.found.objects.refs_of(id)[position] is not none { return none }
+  "{@field(id, position)} {problem}, and is now none"
 }
 
 fn Report.add_orphans(edit self, groups: [Group]) {

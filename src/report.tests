@@ -56,6 +56,18 @@ test "a wild reference and a lost owner" {
   ]
 }
 
+test "a wrong owner link, and a second owner" {
+  expect reported(samples.misowned(4))[..2] == [
+    "damaged: 8 kept, 0 set aside, 1 garbage, 0 destroyed; 0 orphans reattached",
+    "relinked: Gem @3, whose owner link didn't name its owner",
+  ]
+
+  expect reported(scribble(save(small_game), 50, 41))[1..] == [
+    "lost: Bag @4[0] pointed to something that's already owned, and is now none",
+    "garbage: 1 of type Sword",
+  ]
+}
+
 test "a file that's cut short, with and without its header" {
   file = save("@0 Hero bag=@1\n@1 Bag {"none ".repeat(20)}")[..200]
   expect reported(file)[1..]

@@ -3,7 +3,7 @@ import ./doubts { Doubt }
 import ./heap { Id }
 import ./layouts { Layouts }
 import ./listing
-import ./reattaching { each_held }
+import ./ownership { each_held }
 import ./salvage { Salvage }
 
 // An orphan, and then all that it owns, directly or not.

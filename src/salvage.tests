@@ -72,6 +72,25 @@ test "a stand-in's owner is the holder that's kept, and not garbage that once he
     == ["@1 Bag of @0 @2", "@2 Gem of @1 worth=4"]
 }
 
+test "a wrong owner link is mended, and the owner link says which of two owners is right" {
+  mended = salvaged(save(small_game)).save
+  expect salvaged(samples.misowned(none)).save == mended
+  expect salvaged(samples.misowned(Id(each(0..9)))).save == mended
+  expect salvaged(scribble(save(small_game), 50, 41)).save == mended
+}
+
+test "a field that was pointed at another's object gets its own back" {
+  (address, word) = each((39, u32(52)), (51, 41))
+  expect salvaged(scribble(save(small_game), address, word)).save == salvaged(save(small_game)).save
+}
+
+test "what only a second owner reached is set aside" {
+  chain = layouts.parse("record Node\nnext: own Node")
+  var objects = listing.parse("@0 Node\n@1 Node next=@2\n@2 Node next=@1", chain)
+  objects.refs_of(0)[0] = 1
+  expect run(encoding.encode(objects, chain), chain).fates == [:kept, :set_aside, :set_aside]
+}
+
 fn check_against_model(accident: Accident) {
   expected = model.salvage(accident) else {
     expect run(accident.damaged, accident.types) fails survey.Unreadable(_)

@@ -1,6 +1,6 @@
 // What several modules' tests share.
 import ./encoding
-import ./heap { Heap }
+import ./heap { Heap, Id }
 import ./layouts { Layouts }
 import ./listing
 import ./sectors { Address, Image }
@@ -55,6 +55,13 @@ pub const small_game = """
 
 pub fn save(source: Str) -> List<u8> {
   encoding.encode(objects(source), types()) catch e { panic("{e}") }
+}
+
+// The small game, saved with the wrong owner link in the Sword's Gem.
+pub fn misowned(owner: Id?) -> List<u8> {
+  var game = objects(small_game)
+  game.objects[3].owner = owner
+  encoding.encode(game, types()) catch e { panic("{e}") }
 }
 
 // Spoils the sector that holds each of these addresses.

@@ -7,24 +7,28 @@ import ./boundaries { Gap, Site }
 import ./encoding { header_words }
 import ./heap { Heap, Id }
 import ./layouts { Kind, Layout, Layouts, Slot }
+import ./ownership
 import ./sectors { Address, ByteRange, Image }
 
 pub type Flaw =
   | ruined_ref(position: Size)
-  | wild_ref(position: Size)  // Its word is sound, but leads to no object of the right type.
+  | wild_ref(position: Size)   // Its word is sound, but leads to no object of the right type.
+  | taken_ref(position: Size)  // It would own an object that another reference owns.
   | ruined_int(position: Size)
   | ruined_text(bytes: Size)
   | cut_short(full_length: u32)  // The file ends inside this list or text.
-  | lost_owner                   // Its owner link leads to no object.
-  | lost_header                  // It's a stand-in, and some of its fields survived.
-  | destroyed                    // It's a stand-in, and nothing of it can be read.
+  | lost_owner  // Its owner link leads to no object.
+  | wrong_owner  // Its owner link was changed to name the reachable object that owns it.
+  | owned_twice  // A taken_ref led to it.
+  | lost_header  // It's a stand-in, and some of its fields survived.
+  | destroyed  // It's a stand-in, and nothing of it can be read.
 
 pub data Fault { id: Id, flaw: Flaw }
 
 // What's wrong with the file, apart from any one object.
 pub data Damage { has_header: Bool, ruined: List<ByteRange>, missing: ByteRange?, gaps: List<Gap> }
 
-// A sound `own` reference to a stand-in, which has no owner link of its own.
+// A sound `own` reference to a stand-in that has no owner link, since no reachable object owns it.
 pub data Holding { holder: Id, stand_in: Id }
 
 pub data Survey {
@@ -75,6 +79,7 @@ pub fn examine(file: [u8], types: Layouts) -> Survey fails Unreadable {
   // Reading an object may add stand-ins, which are read in their turn.
   while reader.objects.objects.size < reader.directory.sites.size { reader.read_next() }
   reader.link_owners()
+  reader.mend_owners()
   damage = Damage {
     has_header: image.header is not none,
     ruined: image.ruined_spans(),
@@ -252,4 +257,35 @@ fn Reader.link_owners(edit self) {
     if owner is none { @note(Id(id), :lost_owner) }
     @objects.objects[id].owner = owner
   }
+}
+
+// Makes the reachable objects keep the rule for owners. A holder overrules an owner link, unless
+// its target already has a reachable owner. Then it's the reference that's broken.
+fn Reader.mend_owners(edit self) {
+  holds = ownership.unconfirmed(@objects, @types)
+  if holds.is_empty() { return }
+  is_live = @objects.trace([heap.root])
+  var is_owned = List.filled(is_live.size, false)
+  for id in 0..is_live.size {
+    if is_live[id] {
+      ownership.each_held(@objects, @types, Id(id), held => is_owned[held] = true)
+    }
+  }
+
+  for hold in holds {
+    if not is_live[hold.holder] { continue }
+    if replace(edit is_owned[hold.target], true) {
+      @objects.refs_of(hold.holder)[hold.position] = none
+      @note(hold.holder, :taken_ref(hold.position))
+
+      // That may have been the only way to the target. With a fault, it's never called garbage.
+      @note(hold.target, :owned_twice)
+    } else {
+      @objects.objects[hold.target].owner = hold.holder
+      is_stand_in = has_ruined_header(@image, @directory.sites[hold.target].address)
+      if not is_stand_in { @note(hold.target, :wrong_owner) }
+    }
+  }
+
+  @holdings.retain(holding => not is_owned[holding.stand_in])
 }

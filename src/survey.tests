@@ -66,9 +66,23 @@ test "a record whose header is ruined keeps the fields beyond the damage" {
   // The Sword is at 41, so its header ends one sector and its fields start the next.
   game = "@0 Hero weapon=@2\n@1 Name \"{"x".repeat(44)}\"\n@2 Sword gem=@3 damage=9\n@3 Gem worth=4"
   found = examine(ruin(save(game), [41]), types())
-  expect lines(found)[2..] == ["@2 Gem of @3 worth=4", "@3 Sword gem=@2 damage=9"]
+  expect lines(found)[2..] == ["@2 Gem of @3 worth=4", "@3 Sword of @0 gem=@2 damage=9"]
   expect found.faults.last() == Fault { id: 3, flaw: :lost_header }
-  expect found.holdings == [Holding { holder: 0, stand_in: 3 }]
+  expect found.holdings == []
+}
+
+test "a stand-in has no owner yet if its holder can't be reached" {
+  game = "@0 Hero\n@1 Sword gem=@3\n@2 Name \"{"x".repeat(80)}\"\n@3 Gem worth=4"
+  found = examine(ruin(save(game), [56]), types())
+  expect lines(found)[3] == "@3 Gem worth=4"
+  expect found.holdings == [Holding { holder: 1, stand_in: 3 }]
+}
+
+test "a save doesn't load if a reachable object breaks the rule for owners" {
+  expect load(samples.misowned(4), types()) fails :damaged
+
+  // The Bag's empty slot is at 50.
+  expect load(scribble(save(small_game), 50, each(41, 52)), types()) fails :damaged
 }
 
 test "the root always gets a stand-in" {
