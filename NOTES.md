@@ -4,7 +4,7 @@
 SPEC.md leaves these open. Each has the answer that the program goes by today.
 
 - **Can a shared link be repaired?** No. An owner link says who held an object, but nothing says who linked to it, and a type alone is a guess. So only a field that owns its target can "fit" an orphan, and a broken link is cleared.
-- **Does the game clear an owner link when it drops an object?** It isn't required to. If it doesn't, a dropped object can be the sole match for a broken field of its former owner, and is reattached. The save holds nothing that tells it from the real one.
+- **Does the game clear an owner link when it drops an object?** It isn't required to. If it doesn't, a dropped object can be the sole match for a broken field of its former owner, and is reattached. The only sign that tells it from the real one is a stale `own` reference, and then it's set aside.
 - **What about several broken slots in one list?** Each slot is a field, so an orphan fits them all, and is set aside. The list's order isn't guessed.
 - **Should a destroyed object be made up again?** Only a record, and only if one of its fields survived or can be repaired. The root always is. Otherwise the references to it are cleared, even in an intact object, since they would dangle.
 
@@ -21,6 +21,7 @@ SPEC.md leaves these open. Each has the answer that the program goes by today.
 - If more of a file's sectors come from another save than from its header's, the other save is the one that's salvaged. Bytes after the heap that a sound header describes are ignored.
 - A reference whose sector is sound, but that leads to no object of its type, is a broken field too. An object's header that's wrong in a sound sector is skipped, and if it's the root's, the save is refused.
 - It's damage too if a reachable object breaks FORMAT.md's rule for owners, so `show` refuses the save. A wrong owner link is set to the holder, and reported as `relinked`. Of several references that own one object, the one that its owner link names stays, or else the first, and the rest are broken fields.
+- A sole match is set aside if it, or anything that it leads to, has an `own` reference that its target's owner link doesn't vouch for. If that link is ruined, the reference is believed, unless the root or a sole match also leads to another that owns the same object.
 - An object that a link still reaches, but whose owner's field is broken, is matched like any orphan, and counts as a rival.
 - A record whose header is ruined is only known if a sound reference leads to it. A list or a text whose header is ruined is destroyed, since its length is gone, and what the list owned is set aside. The report gives each stretch that has no readable header.
 - A ruined int gets its fallback, a ruined byte of text becomes `?`, and a broken slot of a list stays in place as null. A list or a text is shortened only where the file ends inside it.

@@ -31,12 +31,17 @@ pub data Accident {
   damaged: List<u8>,
 }
 
-// With `is_tidy`, the game clears the owner link of whatever it drops.
-pub data Recipe { seed: Int, is_tidy: Bool, has_drawn_layouts: Bool }
+// What the game leaves in an object that it drops.
+pub type Habit =
+  | tidy      // It clears the owner link, but may leave `own` references.
+  | untidy    // It leaves a stale owner link.
+  | careless  // It leaves both.
 
-// A fixed series. Its first 600 games have the sample layouts.
+pub data Recipe { seed: Int, habit: Habit, has_drawn_layouts: Bool }
+
+// A fixed series. Its first 900 games have the sample layouts.
 pub fn Recipe.numbered(seed: Int) -> Recipe {
-  Recipe { seed, is_tidy: seed % 2 == 0, has_drawn_layouts: seed >= 600 }
+  Recipe { seed, habit: Habit.all[seed % 3], has_drawn_layouts: seed >= 900 }
 }
 
 pub fn accident(recipe: Recipe) -> Accident {
@@ -45,13 +50,14 @@ pub fn accident(recipe: Recipe) -> Accident {
   var game = Game { plans: chosen.map(plan => Frozen.of(plan)), rng }
   _ = game.grow(0, none, 0, max_tree)
   for _ in 0..game.rng.below(8) {
-    stale_owner = if recipe.is_tidy { none } else { game.rng.below(game.things.size) }
+    stale_owner = if recipe.habit is :tidy { none } else { game.rng.below(game.things.size) }
     kind = game.rng.below(chosen.size)
     room = if recipe.has_drawn_layouts { 4 } else { max_tree }
     _ = game.grow(kind, stale_owner, 0, game.things.size + room)
   }
 
   game.add_shared_references()
+  if recipe.habit is :careless { game.add_stale_references() }
   var things = shuffled(game.things, edit game.rng), address = 15
   for edit thing in things {
     thing.address = address
@@ -106,6 +112,29 @@ fn Game.add_shared_references(edit self) {
       if thing.pointer(position).is_link or is_droppable { @point_anywhere(index, position) }
     }
   }
+}
+
+// Gives dropped objects former owners that could have held them, and things that have since moved.
+fn Game.add_stale_references(edit self) {
+  live = reachable(@things.map(thing => thing.refs))
+  for index, thing in copy @things {
+    if live.has(index) { continue }
+    if thing.owner is some(owner) and not @things[owner].refs.has(index) {
+      @things[index].owner = @rng.choice(@possible_owners(thing.kind)) else owner
+    }
+
+    for position in 0..thing.refs.size {
+      if not thing.pointer(position).is_link and @rng.chance(0.3) {
+        @point_anywhere(index, position)
+      }
+    }
+  }
+}
+
+fn Game.possible_owners(self, kind: Int) -> List<Int> {
+  List.filled_by(@things.size, each => each).filter(each => {
+    @things[each].plan.pointers.any(pointer => not pointer.is_link and pointer.target == kind)
+  })
 }
 
 fn Game.is_linkable(self, kind: Int) -> Bool {
@@ -169,6 +198,9 @@ pub fn Accident.has_header(self, index: Int) -> Bool {
   @is_sound(@things[index].address) and @is_sound(@things[index].address + 3)
 }
 
+// The objects that the player could reach before the damage.
+pub fn Accident.live(self) -> Set<Int> { reachable(@things.map(thing => thing.refs)) }
+
 // The original position of each object that a salvage knows of. None is ever made up.
 pub fn Accident.origins(self, sites: [Site]) -> List<Int> {
   sites.map(site => {
@@ -176,9 +208,9 @@ pub fn Accident.origins(self, sites: [Site]) -> List<Int> {
   })
 }
 
-// The objects that can be reached from the first, by a slow search.
-pub fn reachable(refs: [List<Int?>]) -> Set<Int> {
-  var reached = Set.of([0])
+// The objects that can be reached from these, by a slow search.
+pub fn reachable(refs: [List<Int?>], starts: [Int] = [0]) -> Set<Int> {
+  var reached = Set.of(starts)
   loop {
     before = reached.size
     for index in reached.keys() { reached.extend(refs[index].filter_map(ref => ref)) }

@@ -3,15 +3,14 @@
 // If an object could be reached before the damage and can't be now, some reference on the way to it
 // is gone. The last such reference led to an object that has a doubt below, and the way on from
 // there is sound. So whatever can't be reached from the root or from a doubt is true garbage.
-import ./heap { Id }
 import ./layouts { Layouts, Slot }
-import ./matching { Verdict }
-import ./reattaching { BrokenField }
+import ./reattaching { BrokenField, Outcome }
 import ./survey { Survey }
 
 pub table Doubt  | message: Str {
   several_fields | "it fits more than one broken field"
   rivals         | "another orphan fits the same broken field"
+  stale          | "it may have been dropped, since something in it has another owner"
   lost_owner     | "its owner can't be found"
   damaged        | "it's damaged, and nothing that's kept refers to it"
   lost_link      | "a link that was lost may have pointed to it"
@@ -22,7 +21,7 @@ pub fn find(
   found: Survey,
   types: Layouts,
   broken: [BrokenField],
-  contested: Map<Id, Verdict>,
+  outcome: Outcome,
 ) -> List<Doubt?> {
   is_linkable = linkable_kinds(types, broken, not found.damage.gaps.is_empty())
   var doubts: List<Doubt?> = found.objects.objects.map(object => {
@@ -34,10 +33,11 @@ pub fn find(
     doubts[fault.id] = if fault.flaw is :lost_owner { :lost_owner } else { :damaged }
   }
 
-  for id, verdict in contested {
+  for id, verdict in outcome.contested {
     doubts[id] = if verdict is :has_rivals { :rivals } else { :several_fields }
   }
 
+  for repair in outcome.withheld { doubts[repair.orphan] = :stale }
   doubts
 }
 

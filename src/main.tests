@@ -93,6 +93,20 @@ test "a group that was set aside can be put back by hand" with scenarios {
   })
 }
 
+test "a salvaged save can be packed again, though a dropped Sword still has its Gem"
+    with scenarios {
+  with_tool(() => {
+    game = "@hero Hero bag=@b\n@n Name \"\"\n@s Sword of @hero gem=@g\n@b Bag @g\n@g Gem"
+    write_file("bad.sav", samples.ruin(samples.save(game), [15]))
+    expect run_command("repair types bad.sav -o out").stdout
+      == "damaged: 3 kept, 1 set aside, 0 garbage, 0 destroyed; 1 orphan reattached\n"
+    expect read_file("out/review.txt")?.ends_with("\n@old30 Sword of @0 gem=@2 damage=1\n") == true
+    write_file("shown", run_command("show types out/salvaged.sav").stdout)
+    expect run_command("pack types shown -o again.sav") == CommandResult {}
+    expect read_file_bytes("again.sav") == read_file_bytes("out/salvaged.sav")
+  })
+}
+
 test "repair replaces nothing, and writes nothing for a file that it can't read" with scenarios {
   with_tool(() => {
     write_file("bad.sav", damaged_save())

@@ -29,14 +29,17 @@ pub fn salvage(accident: Accident) -> Expected? {
     for index in known.keys() { known.extend(refs[index].filter_map(ref => ref)) }
   }
 
-  var repairs = Set<(Int, Int)>()
+  var matches = Map<(Int, Int), Int>()
   for holder in known {
     for position in 0..refs[holder].size {
-      orphan = sole_match(accident, holder, position) else continue
-      refs[holder][position] = orphan
-      repairs.add((holder, position))
+      matches[(holder, position)] = sole_match(accident, holder, position) else continue
     }
   }
+
+  stale = stale_holders(accident, refs, matches.values())
+  matches.retain((_, orphan) => not reachable(refs, [orphan]).has_any(stale))
+  for (holder, position), orphan in matches { refs[holder][position] = orphan }
+  repairs = Set.of(matches.keys())
 
   is_real = all.map(index => {
     index == 0 or has_something_left(accident, index) or repairs.any(repair => repair.0 == index)
@@ -129,6 +132,30 @@ fn sole_match(accident: Accident, holder: Int, position: Int) -> Int? {
   }
 
   orphan
+}
+
+// The holders that would break the rule for owners, if all these orphans were taken back.
+fn stale_holders(accident: Accident, refs: [List<Int?>], orphans: List<Int>) -> Set<Int> {
+  var holds = List<(Int, Int)>(), stale = Set<Int>()
+  for holder in reachable(refs, orphans + [0]) {
+    for position, ref in refs[holder] {
+      if ref is some(target) and not accident.things[holder].pointer(position).is_link {
+        holds.push((holder, target))
+      }
+    }
+  }
+
+  for (holder, target) in holds {
+    is_rightful = if accident.has_header(target) {
+      accident.things[target].owner == holder and holds.count(hold => hold == (holder, target)) == 1
+    } else {
+      holds.count(hold => hold.1 == target) == 1
+    }
+
+    if not is_rightful { stale.add(holder) }
+  }
+
+  stale.difference(reachable(refs))
 }
 
 // Reads an undamaged save's objects. Their references are addresses, and not positions.

@@ -3,6 +3,7 @@ import ./heap { Heap, Id }
 import ./layouts { Layouts, Slot }
 import ./matching { Key, Verdict }
 import ./ownership { each_held }
+import ./staleness
 import ./survey { Survey }
 
 // `position` is none for a slot in the part of a list that's gone.
@@ -10,8 +11,12 @@ pub data BrokenField { holder: Id, slot: Slot, position: Size? }
 
 pub data Repair { holder: Id, position: Size, orphan: Id }
 
-// `contested` has each orphan that fits a broken field, but wasn't reattached.
-pub data Outcome { repairs: List<Repair>, contested: Map<Id, Verdict> }
+// Each orphan that fits a broken field is in one of these.
+pub data Outcome {
+  repairs: List<Repair>,
+  withheld: List<Repair>,  // Sole matches that may have been dropped before the damage.
+  contested: Map<Id, Verdict>,
+}
 
 pub fn broken_fields(found: Survey, types: Layouts) -> List<BrokenField> {
   var fields = List<BrokenField>()
@@ -35,11 +40,24 @@ pub fn broken_fields(found: Survey, types: Layouts) -> List<BrokenField> {
   fields
 }
 
+pub fn reattach(edit found: Survey, types: Layouts, broken: [BrokenField]) -> Outcome {
+  Matches { sole, contested } = find_matches(found.objects, types, broken)
+  is_suspect = staleness.suspects(found, types, sole.map(repair => repair.orphan))
+  repairs = sole.filter(repair => not is_suspect[repair.orphan])
+  for repair in repairs {
+    found.objects.refs_of(repair.holder)[repair.position] = repair.orphan
+  }
+
+  Outcome { repairs, withheld: sole.filter(repair => is_suspect[repair.orphan]), contested }
+}
+
+type Matches { sole: List<Repair>, contested: Map<Id, Verdict> }
+
 // Only a field that owns its target can be repaired, as nothing says where a link pointed.
 //
 // An orphan here is an object that its owner doesn't hold, even if a link still reaches it. So one
-// repair never depends on another, and the order of the objects doesn't matter.
-pub fn reattach(edit objects: Heap, types: Layouts, broken: [BrokenField]) -> Outcome {
+// match never depends on another, and the order of the objects doesn't matter.
+fn find_matches(objects: Heap, types: Layouts, broken: [BrokenField]) -> Matches {
   fields = broken.filter(field => field.slot.mode is :own)
   orphans = orphans_of(objects, types, fields.map(field => field.holder))
   verdicts = matching.judge(
@@ -47,21 +65,20 @@ pub fn reattach(edit objects: Heap, types: Layouts, broken: [BrokenField]) -> Ou
     orphans.map(((_, key)) => key),
   )
 
-  var outcome = Outcome { repairs: [], contested: Map() }
+  var matches = Matches { sole: [], contested: Map() }
   for at, (orphan, _) in orphans {
     match verdicts[at] {
       :reattach(index) => {
         holder = fields[index].holder
         position = fields[index].position else panic("a slot that's gone is never a sole match")
-        objects.refs_of(holder)[position] = orphan
-        outcome.repairs.push(Repair { holder, position, orphan })
+        matches.sole.push(Repair { holder, position, orphan })
       }
-      :fits_several_fields | :has_rivals => outcome.contested[orphan] = verdicts[at]
+      :fits_several_fields | :has_rivals => matches.contested[orphan] = verdicts[at]
       :fits_nothing => {}
     }
   }
 
-  outcome
+  matches
 }
 
 // The objects that name one of these owners, but that it doesn't hold.

@@ -4,7 +4,7 @@ import ./samples { ruin, save, scribble, types }
 fn outcome(file: [u8]) -> Text {
   var found = survey.examine(file, types()) catch e { panic("{e}") }
   broken = broken_fields(found, types())
-  result = reattach(edit found.objects, types(), broken)
+  result = reattach(edit found, types(), broken)
   for repair in result.repairs {
     expect found.objects.refs_of(repair.holder)[repair.position] == repair.orphan
   }

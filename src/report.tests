@@ -179,7 +179,7 @@ test "the report names each value that was reset or repaired, and no other" (rec
 test "the same, on a fixed run of accidents that has every kind of loss" {
   set_time_limit(120s)
   var lines = List<Text>()
-  for seed in 0..1200 {
+  for seed in 0..1800 {
     lines += check_report(accidents.accident(Recipe.numbered(seed)))
   }
 

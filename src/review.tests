@@ -81,7 +81,7 @@ test "every doubtful object is listed once, with its values and references" (rec
 test "the same, on a fixed run of accidents whose review files have many references" {
   set_time_limit(120s)
   var references = 0
-  for seed in 0..1200 {
+  for seed in 0..1800 {
     references += check_review(accidents.accident(Recipe.numbered(seed)))
   }
 

@@ -29,8 +29,8 @@ pub data Salvage {
 pub fn run(file: [u8], types: Layouts) -> Salvage fails survey.Unreadable | encoding.TooLarge {
   var found = survey.examine(file, types)
   broken = reattaching.broken_fields(found, types)
-  outcome = reattaching.reattach(edit found.objects, types, broken)
-  doubted = doubts.find(found, types, broken, outcome.contested)
+  outcome = reattaching.reattach(edit found, types, broken)
+  doubted = doubts.find(found, types, broken, outcome)
   is_destroyed = destroyed_objects(found, outcome.repairs)
   cuts = cut_references(edit found.objects, is_destroyed)
 

@@ -91,6 +91,27 @@ test "what only a second owner reached is set aside" {
   expect run(encoding.encode(objects, chain), chain).fates == [:kept, :set_aside, :set_aside]
 }
 
+test "a dropped object isn't reattached if what it owned has moved" {
+  game = "@0 Hero bag=@b\n@n Name \"\"\n@old Sword of @0 gem=@g\n@b Bag @g\n@g Gem worth=4"
+  result = salvaged(ruin(save(game), [15]))
+  expect saved_lines(result)[1..] == ["@1 Bag of @0 @2", "@2 Gem of @1 worth=4"]
+  expect result.fates == [:kept, :set_aside, :kept, :kept] and result.doubts[1] == Doubt.stale
+}
+
+test "neither holder is reattached if the owner link that would tell is ruined" {
+  // The Gem at 56 loses its header and keeps its worth.
+  game = "@0 Hero bag=@b\n@m Name \"\"\n@old Sword of @0 gem=@g\n@b Bag @g\n@n Name {padding(44)}\n@g Gem"
+  result = salvaged(ruin(save(game), [15, 56]))
+  expect result.fates == [:kept, :set_aside, :set_aside, :set_aside, :set_aside]
+  expect result.doubts[1..3] == [Doubt.stale, Doubt.stale]
+}
+
+test "a dropped holder is believed if it's the only one left, and the owner link is ruined" {
+  game = "@0 Hero bag=@b\n@b Bag @g\n@old Sword of @0 gem=@g\n@n Name {padding(60)}\n@g Gem worth=4"
+  expect saved_lines(salvaged(ruin(save(game), [15, 56])))[1..]
+    == ["@1 Sword of @0 gem=@2 damage=1", "@2 Gem of @1 worth=4"]
+}
+
 fn check_against_model(accident: Accident) {
   expected = model.salvage(accident) else {
     expect run(accident.damaged, accident.types) fails survey.Unreadable(_)
@@ -119,13 +140,25 @@ fn check_against_model(accident: Accident) {
       expect thing.length == before.length
     }
 
-    // An owner link is kept or cleared, and whatever is owned names its holder.
-    if thing.owner is some(owner) { expect original_at[owner] == before.owner }
+    check_owner(accident, kept, kept[at], thing.owner.map(owner => original_at[owner]))
+
+    // Whatever is owned names its holder.
     for position, ref in thing.refs {
       if ref is some(address) and not thing.pointer(position).is_link {
         expect loaded.first_where(other => other.address == address)?.owner == thing.address
       }
     }
+  }
+}
+
+// An owner link that survived is kept if its owner is. One that's ruined may go to a dropped object
+// that still held it, since nothing in the save says otherwise.
+fn check_owner(accident: Accident, kept: [Int], index: Int, owner: Int?) {
+  before = accident.things[index].owner
+  if accident.has_header(index) {
+    expect owner == if before is some(was) and kept.has(was) { before } else { none }
+  } else if owner is some(holder) and owner != before {
+    expect accident.things[holder].refs.has(index) and not accident.live().has(holder)
   }
 }
 
@@ -137,7 +170,7 @@ test "the salvaged save is the one that the plain model makes" (recipe: Recipe) 
 fn check_for_harm(accident: Accident, is_tidy: Bool) {
   result = run(accident.damaged, accident.types) catch survey.Unreadable(_) { return }
   origin = accident.origins(result.found.sites)
-  was_live = accidents.reachable(accident.things.map(thing => thing.refs))
+  was_live = accident.live()
   for index in 0..accident.things.size {
     if accident.has_header(index) { expect origin.has(index) }
   }
@@ -147,6 +180,12 @@ fn check_for_harm(accident: Accident, is_tidy: Bool) {
     if accident.has_header(origin[id]) { expect fate is not :destroyed }
     if accident.damaged == accident.original { expect fate is :kept | :garbage }
     if is_tidy and fate is :kept { expect was_live.has(origin[id]) }
+
+    // Only a ruined owner link can get a live object taken for a dropped one.
+    if result.doubts[id] == Doubt.stale and was_live.has(origin[id]) {
+      behind = accidents.reachable(accident.things.map(thing => thing.refs), [origin[id]])
+      expect behind.any(index => not accident.has_header(index))
+    }
   }
 
   if is_tidy {
@@ -157,17 +196,17 @@ fn check_for_harm(accident: Accident, is_tidy: Bool) {
 }
 
 test "nothing live is called garbage, and true owner links give true repairs" (recipe: Recipe) {
-  check_for_harm(accidents.accident(recipe), recipe.is_tidy)
+  check_for_harm(accidents.accident(recipe), recipe.habit is :tidy)
 }
 
 test "the same, on a fixed run of accidents that has every outcome" {
   set_time_limit(120s)
   var fates = Set<Fate>(), seen = Set<Doubt>(), repairs = 0
-  for seed in 0..1200 {
+  for seed in 0..1800 {
     recipe = Recipe.numbered(seed)
     accident = accidents.accident(recipe)
     check_against_model(accident)
-    check_for_harm(accident, recipe.is_tidy)
+    check_for_harm(accident, recipe.habit is :tidy)
     result = run(accident.damaged, accident.types) catch survey.Unreadable(_) { continue }
     fates.extend(result.fates)
     seen.extend(result.doubts.filter_map(doubt => doubt))
@@ -178,6 +217,6 @@ test "the same, on a fixed run of accidents that has every outcome" {
 }
 
 test "an accident that once had two damaged checks outvote the sound sectors" {
-  recipe = Recipe { seed: 26050, is_tidy: true, has_drawn_layouts: false }
+  recipe = Recipe { seed: 26050, habit: :tidy, has_drawn_layouts: false }
   check_against_model(accidents.accident(recipe))
 }

@@ -1,0 +1,55 @@
+// Finds the orphans that show signs of having been dropped before the damage.
+//
+// The game keeps the rule for owners in all that it can reach. So if an orphan leads to a holder
+// that breaks the rule, the game had let go of it, and reattaching it would give something two
+// owners.
+import ./heap { Heap, Id }
+import ./layouts { Layouts }
+import ./ownership
+import ./survey { Survey }
+
+// Marks those of these orphans that mustn't be reattached. It may mark other objects too.
+pub fn suspects(found: Survey, types: Layouts, orphans: [Id]) -> List<Bool> {
+  is_behind = found.objects.trace(orphans)
+  stale = stale_holders(found, types, is_behind)
+  if stale.is_empty() { return List.filled(is_behind.size, false) }
+  leading_to(found.objects, stale, is_behind)
+}
+
+// A stand-in has no owner link to say which of its holders is right. One holder is believed, and
+// several are all in doubt.
+fn stale_holders(found: Survey, types: Layouts, among: [Bool]) -> List<Id> {
+  var holder_counts = Map<Id, Int>()
+  for holding in found.holdings {
+    if among[holding.holder] { holder_counts.increment(holding.stand_in) }
+  }
+
+  ownership.unconfirmed(found.objects, types)
+    .filter(hold => among[hold.holder] and holder_counts.get(hold.target) != 1)
+    .map(hold => hold.holder)
+}
+
+type Arrow { holder: Id, target: Id }
+
+// Traces backward from `ends`, through the objects that `among` marks.
+fn leading_to(objects: Heap, ends: [Id], among: [Bool]) -> List<Bool> {
+  var arrows = List<Arrow>()
+  for holder, is_among in among {
+    if not is_among { continue }
+    for ref in objects.refs_of(Id(holder)) {
+      if ref is some(target) { arrows.push(Arrow { holder: Id(holder), target }) }
+    }
+  }
+
+  arrows.sort_by_int(arrow => arrow.target)
+  var is_marked = List.filled(among.size, false), pending = copy ends
+  while pending.pop() is some(id) {
+    if replace(edit is_marked[id], true) { continue }
+    for arrow in arrows[arrows.partition_point(each => each.target < id)..] {
+      if arrow.target != id { break }
+      pending.push(arrow.holder)
+    }
+  }
+
+  is_marked
+}
