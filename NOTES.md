@@ -10,7 +10,7 @@ SPEC.md leaves these open. Each has the answer that the program goes by today.
 
 ## Rules that must always hold
 1. An intact object that the player could still reach keeps its values.
-2. The salvaged save loads, and no reference dangles, in it or in the review file.
+2. The salvaged save loads, and keeps FORMAT.md's rule for owners. No reference dangles, in it or in the review file.
 3. An orphan is reattached only when it's the sole match for a broken field, and fits no other.
 4. An object that the player could reach before the damage, and whose header survived, is never discarded. It's in the save, or set aside for review.
 5. A ruined value is never passed off as real. It's reset, and the report says so.

@@ -173,6 +173,28 @@ fn encode(things: [Thing], types: Layouts) -> List<u8> {
   encoding.encode(objects, types) catch e { panic("{e}") }
 }
 
+// Points some references and owner links elsewhere before the save is written, as a bug in the game
+// would. The model doesn't cover these.
+pub fn Accident.with_bugs(self, seed: Int) -> Accident {
+  var game = Game { plans: @plans, rng: random.new(seed), things: @things }
+  for _ in 0..1 + game.rng.below(6) {
+    index = game.rng.below(@things.size)
+    position = game.rng.below(@things[index].refs.size + 1)
+    if position < @things[index].refs.size {
+      game.point_anywhere(index, position)
+    } else {
+      game.things[index].owner = if game.rng.chance(0.2) {
+        none
+      } else {
+        game.rng.below(@things.size)
+      }
+    }
+  }
+
+  original = encode(game.things, @types)
+  Accident { ..self, things: game.things, damaged: damage(original, edit game.rng), original }
+}
+
 fn damage(original: [u8], edit rng: Rng) -> List<u8> {
   var file = copy original
   for _ in 0..rng.below(4) {

@@ -65,7 +65,7 @@ fn is_field_sound(accident: Accident, thing: Thing, position: Int) -> Bool {
   accident.is_sound(thing.address + 4 + position)
 }
 
-fn readable_refs(accident: Accident, index: Int) -> List<Int?> {
+pub fn readable_refs(accident: Accident, index: Int) -> List<Int?> {
   thing = accident.things[index]
   var refs = List<Int?>()
   for position, ref in thing.refs {

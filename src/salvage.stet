@@ -3,6 +3,7 @@ import ./doubts { Doubt }
 import ./encoding
 import ./heap { Heap, Id }
 import ./layouts { Layouts }
+import ./ownership
 import ./reattaching { Repair }
 import ./survey { Survey }
 
@@ -104,6 +105,10 @@ fn settle_owners(edit found: Survey, fates: [Fate]) {
 
 // A player gets this file, so it's loaded once here, rather than trusted to be right.
 fn encode_checked(objects: Heap, types: Layouts) -> List<u8> fails encoding.TooLarge {
+  if not ownership.unconfirmed(objects, types).is_empty() {
+    panic("the salvaged save breaks the rule for owners")
+  }
+
   save = encoding.encode(objects, types)
   loaded = survey.load(save, types) catch e { panic("the salvaged save doesn't load: {e}") }
   if loaded != objects { panic("the salvaged save loads as other objects") }

@@ -220,3 +220,54 @@ test "an accident that once had two damaged checks outvote the sound sectors" {
   recipe = Recipe { seed: 26050, habit: :tidy, has_drawn_layouts: false }
   check_against_model(accidents.accident(recipe))
 }
+
+// Returns whether the game had broken the rule for owners.
+fn check_owners_are_mended(accident: Accident) -> Bool {
+  result = run(accident.damaged, accident.types) catch survey.Unreadable(_) { return false }
+  loaded = model.load(result.save, accident.plans)
+  var owned = Set<Int>()
+  for thing in loaded {
+    for position, ref in thing.refs {
+      if ref is some(address) and not thing.pointer(position).is_link {
+        expect not owned.has(address)
+        expect loaded.first_where(other => other.address == address)?.owner == thing.address
+        owned.add(address)
+      }
+    }
+  }
+
+  shown = listing.print(survey.load(result.save, accident.types), accident.types)
+  expect encoding.encode(listing.parse(shown, accident.types), accident.types) == result.save
+  expect run(result.save, accident.types).save == result.save
+
+  // Behind a ruined field, an object with the wrong owner link looks just like garbage. But
+  // whatever sound references reach has to survive the mending.
+  refs = List.filled_by(accident.things.size, index => model.readable_refs(accident, index))
+  reached = accidents.reachable(refs)
+  for id, index in accident.origins(result.found.sites) {
+    if reached.has(index) { expect result.fates[id] is not :garbage }
+  }
+
+  result.found.faults.any(fault => fault.flaw is :wrong_owner | :owned_twice)
+}
+
+test "whatever a game did with its references, each object ends with one owner at most" (
+  recipe: Recipe,
+  seed: Int,
+) {
+  accident = accidents.accident(recipe)
+  expect not check_owners_are_mended(accident)
+  _ = check_owners_are_mended(accident.with_bugs(seed))
+}
+
+test "the same, on a fixed run of games that often break the rule" {
+  set_time_limit(120s)
+  var mended = 0
+  for seed in 0..1800 {
+    if check_owners_are_mended(accidents.accident(Recipe.numbered(seed)).with_bugs(seed)) {
+      mended += 1
+    }
+  }
+
+  expect mended > 500
+}
