@@ -42,7 +42,7 @@ pub fn broken_fields(found: Survey, types: Layouts) -> List<BrokenField> {
 
 pub fn reattach(edit found: Survey, types: Layouts, broken: [BrokenField]) -> Outcome {
   Matches { sole, contested } = find_matches(found.objects, types, broken)
-  is_suspect = staleness.suspects(found, types, sole.map(repair => repair.orphan))
+  is_suspect = staleness.suspects(found, sole.map(repair => repair.orphan))
   repairs = sole.filter(repair => not is_suspect[repair.orphan])
   for repair in repairs {
     found.objects.refs_of(repair.holder)[repair.position] = repair.orphan

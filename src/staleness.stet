@@ -4,27 +4,26 @@
 // that breaks the rule, the game had let go of it, and reattaching it would give something two
 // owners.
 import ./heap { Heap, Id }
-import ./layouts { Layouts }
-import ./ownership
 import ./survey { Survey }
 
 // Marks those of these orphans that mustn't be reattached. It may mark other objects too.
-pub fn suspects(found: Survey, types: Layouts, orphans: [Id]) -> List<Bool> {
+pub fn suspects(found: Survey, orphans: [Id]) -> List<Bool> {
+  if found.unconfirmed.is_empty() { return List.filled(found.objects.objects.size, false) }
   is_behind = found.objects.trace(orphans)
-  stale = stale_holders(found, types, is_behind)
+  stale = stale_holders(found, is_behind)
   if stale.is_empty() { return List.filled(is_behind.size, false) }
   leading_to(found.objects, stale, is_behind)
 }
 
 // A stand-in has no owner link to say which of its holders is right. One holder is believed, and
 // several are all in doubt.
-fn stale_holders(found: Survey, types: Layouts, among: [Bool]) -> List<Id> {
+fn stale_holders(found: Survey, among: [Bool]) -> List<Id> {
   var holder_counts = Map<Id, Int>()
   for holding in found.holdings {
     if among[holding.holder] { holder_counts.increment(holding.stand_in) }
   }
 
-  ownership.unconfirmed(found.objects, types)
+  found.unconfirmed
     .filter(hold => among[hold.holder] and holder_counts.get(hold.target) != 1)
     .map(hold => hold.holder)
 }

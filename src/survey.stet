@@ -7,7 +7,7 @@ import ./boundaries { Gap, Site }
 import ./encoding { header_words }
 import ./heap { Heap, Id }
 import ./layouts { Kind, Layout, Layouts, Slot }
-import ./ownership
+import ./ownership { Hold }
 import ./sectors { Address, ByteRange, Image }
 
 pub type Flaw =
@@ -36,6 +36,7 @@ pub data Survey {
   sites: List<Site>,  // Where each of the objects was.
   faults: List<Fault>,
   holdings: List<Holding>,
+  unconfirmed: List<Hold>,  // None of their holders can be reached from the root.
   damage: Damage,
 }
 
@@ -79,7 +80,7 @@ pub fn examine(file: [u8], types: Layouts) -> Survey fails Unreadable {
   // Reading an object may add stand-ins, which are read in their turn.
   while reader.objects.objects.size < reader.directory.sites.size { reader.read_next() }
   reader.link_owners()
-  reader.mend_owners()
+  unconfirmed = reader.mend_owners()
   damage = Damage {
     has_header: image.header is not none,
     ruined: image.ruined_spans(),
@@ -88,7 +89,7 @@ pub fn examine(file: [u8], types: Layouts) -> Survey fails Unreadable {
   }
 
   Reader { directory: finished, objects, faults, holdings, .. } = take reader
-  Survey { objects, sites: take finished.sites, faults, holdings, damage }
+  Survey { objects, sites: take finished.sites, faults, holdings, unconfirmed, damage }
 }
 
 // Makes sure that the first site is the root's.
@@ -261,9 +262,10 @@ fn Reader.link_owners(edit self) {
 
 // Makes the reachable objects keep the rule for owners. A holder overrules an owner link, unless
 // its target already has a reachable owner. Then it's the reference that's broken.
-fn Reader.mend_owners(edit self) {
+// Returns the holds that are still unconfirmed.
+fn Reader.mend_owners(edit self) -> List<Hold> {
   holds = ownership.unconfirmed(@objects, @types)
-  if holds.is_empty() { return }
+  if holds.is_empty() { return [] }
   is_live = @objects.trace([heap.root])
   var is_owned = List.filled(is_live.size, false)
   for id in 0..is_live.size {
@@ -288,4 +290,11 @@ fn Reader.mend_owners(edit self) {
   }
 
   @holdings.retain(holding => not is_owned[holding.stand_in])
+
+  // An owner link that was changed may have vouched for another hold.
+  if @faults.any(fault => fault.flaw is :wrong_owner) {
+    return ownership.unconfirmed(@objects, @types)
+  }
+
+  holds.filter(hold => not is_live[hold.holder])
 }
