@@ -34,6 +34,12 @@ pub fn Heap.values_of(self, id: Id) -> edit [u32] {
   @values[span.start..span.end]
 }
 
+// Returns none if the reference is null, or there's no such reference.
+pub spec fn Heap.ref_at(self, holder: Int, position: Int) -> Id? {
+  span = (try @objects.get(holder)).refs
+  if 0 <= position < span.end - span.start { try @refs.get(span.start + position) } else { none }
+}
+
 // Marks the objects that can be reached from `starts`. Owner links aren't followed.
 pub fn Heap.trace(self, starts: [Id]) -> List<Bool> {
   claim result.size == @objects.size and every id in starts { result[id] }

@@ -53,6 +53,15 @@ pub fn Layout.slot(self, position: Size) -> Slot {
   }
 }
 
+// Returns none if no object of this type has such a reference.
+pub spec fn Layout.slot_at(self, position: Int) -> Slot? {
+  match @shape {
+    :record(refs, _) => refs.get(position)?.slot
+    :list(slot) => slot
+    :text => none
+  }
+}
+
 pub fn parse(source: Str) -> Layouts fails LineError {
   lines = significant_lines(source)
 

@@ -28,6 +28,9 @@ pub data Salvage {
 }
 
 pub fn run(file: [u8], types: Layouts) -> Salvage fails survey.Unreadable | encoding.TooLarge {
+  // The new save loads, and keeps the rule for owners. That's checked on every run.
+  claim if succeeds { ownership.keeps_rule(survey.load(result.save, types), types) }
+
   var found = survey.examine(file, types)
   broken = reattaching.broken_fields(found, types)
   outcome = reattaching.reattach(edit found, types, broken)
@@ -105,6 +108,10 @@ fn settle_owners(edit found: Survey, fates: [Fate]) {
 
 // A player gets this file, so it's loaded once here, rather than trusted to be right.
 fn encode_checked(objects: Heap, types: Layouts) -> List<u8> fails encoding.TooLarge {
+  claim if succeeds {
+    survey.load(result, types) == objects and ownership.keeps_rule(objects, types)
+  }
+
   if not ownership.unconfirmed(objects, types).is_empty() {
     panic("the salvaged save breaks the rule for owners")
   }
