@@ -16,6 +16,12 @@ pub spec fn owned_at(objects: Heap, types: Layouts, holder: Int, position: Int) 
   if slot.mode is :own { objects.ref_at(holder, position) } else { none }
 }
 
+pub spec fn is_holding(objects: Heap, types: Layouts, holder: Int, target: Int) -> Bool {
+  any position: Size {
+    owned_at(objects, types, holder, position) is some(id) and id == target
+  }
+}
+
 // Whether the target's owner link names this holder, which doesn't own it twice.
 pub spec fn is_confirmed(objects: Heap, types: Layouts, holder: Int, position: Int) -> Bool {
   target = owned_at(objects, types, holder, position) else return true
@@ -37,6 +43,54 @@ pub inline fn each_held(objects: Heap, types: Layouts, holder: Id, visit: fn(Id)
   for position, ref in objects.refs_of(holder) {
     if ref is some(target) and layout.slot(position).mode is :own {
       if objects.objects[target].owner == holder { visit(target) }
+    }
+  }
+}
+
+// Marks each object whose owner link names one of these holders, if that holder does own it.
+pub fn held_by(objects: Heap, types: Layouts, is_holder: [Bool]) -> List<Bool> {
+  claim result.size == objects.objects.size
+  claim every id, object in objects.objects {
+    if object.owner is some(owner) and is_holder.get(owner) == true {
+      result[id] == is_holding(objects, types, owner, id)
+    }
+  }
+
+  var is_held = List.filled(objects.objects.size, false)
+  for holder, is_wanted in is_holder {
+    invariant is_held.size == objects.objects.size
+    invariant every id, object in objects.objects {
+      if object.owner is some(owner) and is_holder.get(owner) == true {
+        is_held[id] == (owner < holder and is_holding(objects, types, owner, id))
+      }
+    }
+
+    if is_wanted { mark_held(edit is_held, objects, types, Id(holder)) }
+  }
+
+  is_held
+}
+
+fn mark_held(edit is_held: [Bool], objects: Heap, types: Layouts, holder: Id) {
+  proved require is_held.size == objects.objects.size
+  claim every id, object in objects.objects {
+    is_held[id]
+      == ((old is_held)[id] or (object.owner == holder and is_holding(objects, types, holder, id)))
+  }
+
+  layout = types.types[objects.objects[holder].kind]
+  for position, ref in objects.refs_of(holder) {
+    invariant every id, object in objects.objects {
+      is_held[id]
+        == ((old is_held)[id]
+          or (object.owner == holder and any done in 0..position {
+            owned_at(objects, types, holder, done) is some(held) and held == id
+          }))
+    }
+
+    if ref is some(target) and layout.slot(position).mode is :own {
+      prove owned_at(objects, types, holder, position) == target
+      if objects.objects[target].owner == holder { is_held[target] = true }
     }
   }
 }

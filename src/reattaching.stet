@@ -1,10 +1,11 @@
 // Gathers a survey's broken fields and orphans, and makes the repairs that the matching allows.
+import ./fitting { breaks, fits, fits_a_field, is_broken, is_orphan_of, is_sole_match }
 import ./heap { Heap, Id }
 import ./layouts { Layouts, Slot }
 import ./matching { Key, Verdict }
-import ./ownership { each_held }
+import ./ownership { slot_at }
 import ./staleness
-import ./survey { Survey }
+import ./survey { Fault, Survey }
 
 // `position` is none for a slot in the part of a list that's gone.
 pub data BrokenField { holder: Id, slot: Slot, position: Size? }
@@ -18,9 +19,46 @@ pub data Outcome {
   contested: Map<Id, Verdict>,
 }
 
+pub spec fn BrokenField.stands_for(
+  self,
+  objects: Heap,
+  types: Layouts,
+  holder: Id,
+  position: Size,
+) -> Bool {
+  @holder == holder
+    and slot_at(objects, types, holder, position) == @slot
+    and (@position is none or @position == position)
+}
+
+// Whether these are all the survey's broken fields, and no others.
+pub spec fn are_the_broken(fields: [BrokenField], found: Survey, types: Layouts) -> Bool {
+  (every field in fields { is_really_broken(field, found, types) })
+    and every fault in found.faults { is_listed(fault, fields, found.objects, types) }
+}
+
+pub spec fn is_really_broken(field: BrokenField, found: Survey, types: Layouts) -> Bool {
+  position = field.position else return true
+  is_broken(found, types, field.holder, position)
+    and slot_at(found.objects, types, field.holder, position) == field.slot
+}
+
+pub spec fn is_listed(fault: Fault, fields: [BrokenField], objects: Heap, types: Layouts) -> Bool {
+  every position: Size {
+    if breaks(objects, types, fault, position) {
+      any field in fields { field.stands_for(objects, types, fault.id, position) }
+    }
+  }
+}
+
 pub fn broken_fields(found: Survey, types: Layouts) -> List<BrokenField> {
+  claim are_the_broken(result, found, types)
+
   var fields = List<BrokenField>()
-  for fault in found.faults {
+  for at, fault in found.faults {
+    invariant every field in fields { is_really_broken(field, found, types) }
+    invariant every done in 0..at { is_listed(found.faults[done], fields, found.objects, types) }
+
     layout = types.types[found.objects.objects[fault.id].kind]
     match fault.flaw {
       :ruined_ref(position) | :wild_ref(position) | :taken_ref(position) => {
@@ -41,7 +79,12 @@ pub fn broken_fields(found: Survey, types: Layouts) -> List<BrokenField> {
 }
 
 pub fn reattach(edit found: Survey, types: Layouts, broken: [BrokenField]) -> Outcome {
-  Matches { sole, contested } = find_matches(found.objects, types, broken)
+  proved require are_the_broken(broken, found, types)
+  claim every repair in result.repairs {
+    is_sole_match(old found, types, repair.orphan, repair.holder, repair.position)
+  }
+
+  Matches { sole, contested } = find_matches(found, types, broken)
   is_suspect = staleness.suspects(found, sole.map(repair => repair.orphan))
   repairs = sole.filter(repair => not is_suspect[repair.orphan])
   for repair in repairs {
@@ -57,9 +100,14 @@ type Matches { sole: List<Repair>, contested: Map<Id, Verdict> }
 //
 // An orphan here is an object that its owner doesn't hold, even if a link still reaches it. So one
 // match never depends on another, and the order of the objects doesn't matter.
-fn find_matches(objects: Heap, types: Layouts, broken: [BrokenField]) -> Matches {
+fn find_matches(found: Survey, types: Layouts, broken: [BrokenField]) -> Matches {
+  proved require are_the_broken(broken, found, types)
+  claim every repair in result.sole {
+    is_sole_match(found, types, repair.orphan, repair.holder, repair.position)
+  }
+
   fields = broken.filter(field => field.slot.mode is :own)
-  orphans = orphans_of(objects, types, fields.map(field => field.holder))
+  orphans = orphans_of(found.objects, types, fields.map(field => field.holder))
   verdicts = matching.judge(
     fields.map(field => Key { owner: field.holder, kind: field.slot.target }),
     orphans.map(((_, key)) => key),
@@ -67,6 +115,10 @@ fn find_matches(objects: Heap, types: Layouts, broken: [BrokenField]) -> Matches
 
   var matches = Matches { sole: [], contested: Map() }
   for at, (orphan, _) in orphans {
+    invariant every repair in matches.sole {
+      is_sole_match(found, types, repair.orphan, repair.holder, repair.position)
+    }
+
     match verdicts[at] {
       :reattach(index) => {
         holder = fields[index].holder
@@ -83,16 +135,43 @@ fn find_matches(objects: Heap, types: Layouts, broken: [BrokenField]) -> Matches
 
 // The objects that name one of these owners, but that it doesn't hold.
 fn orphans_of(objects: Heap, types: Layouts, owners: [Id]) -> List<(Id, Key)> {
-  var is_wanted = List.filled(objects.objects.size, false)
-  var is_held = List.filled(objects.objects.size, false)
-  for owner in owners {
-    if not replace(edit is_wanted[owner], true) {
-      each_held(objects, types, owner, target => is_held[target] = true)
+  claim every entry in result {
+    is_orphan_of(objects, types, entry.0, entry.1.owner)
+      and objects.objects[entry.0].kind == entry.1.kind
+  }
+
+  claim every id, object in objects.objects {
+    if object.owner is some(owner)
+        and owners.has(owner)
+        and is_orphan_of(objects, types, id, owner) {
+      any entry in result { entry.0 == id }
     }
   }
 
+  var is_wanted = List.filled(objects.objects.size, false)
+  for at, owner in owners {
+    invariant every done in 0..at { is_wanted.get(owners[done]) == true }
+
+    is_wanted[owner] = true
+  }
+
+  is_held = ownership.held_by(objects, types, is_wanted)
+
   var orphans = List<(Id, Key)>()
   for id, object in objects.objects {
+    invariant every entry in orphans {
+      is_orphan_of(objects, types, entry.0, entry.1.owner)
+        and objects.objects[entry.0].kind == entry.1.kind
+    }
+
+    invariant every done in 0..id {
+      if objects.objects[done].owner is some(owner)
+          and owners.has(owner)
+          and is_orphan_of(objects, types, done, owner) {
+        any entry in orphans { entry.0 == done }
+      }
+    }
+
     if object.owner is some(owner) and is_wanted[owner] and not is_held[id] {
       orphans.push((Id(id), Key { owner, kind: object.kind }))
     }

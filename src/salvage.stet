@@ -1,6 +1,7 @@
 // The collector itself: it repairs what it can, gives each object a fate, and builds the new save.
 import ./doubts { Doubt }
 import ./encoding
+import ./fitting { is_sole_match }
 import ./heap { Heap, Id }
 import ./layouts { Layouts }
 import ./ownership
@@ -30,6 +31,13 @@ pub data Salvage {
 pub fn run(file: [u8], types: Layouts) -> Salvage fails survey.Unreadable | encoding.TooLarge {
   // The new save loads, and keeps the rule for owners. That's checked on every run.
   claim if succeeds { ownership.keeps_rule(survey.load(result.save, types), types) }
+
+  // An orphan is reattached only if it's the sole match for a broken field, and fits no other.
+  claim if succeeds and survey.examine(file, types) returns before {
+    every repair in result.repairs {
+      is_sole_match(before, types, repair.orphan, repair.holder, repair.position)
+    }
+  }
 
   var found = survey.examine(file, types)
   broken = reattaching.broken_fields(found, types)

@@ -267,13 +267,7 @@ fn Reader.mend_owners(edit self) -> List<Hold> {
   holds = ownership.unconfirmed(@objects, @types)
   if holds.is_empty() { return [] }
   is_live = @objects.trace([heap.root])
-  var is_owned = List.filled(is_live.size, false)
-  for id in 0..is_live.size {
-    if is_live[id] {
-      ownership.each_held(@objects, @types, Id(id), held => is_owned[held] = true)
-    }
-  }
-
+  var is_owned = ownership.held_by(@objects, @types, is_live)
   for hold in holds {
     if not is_live[hold.holder] { continue }
     if replace(edit is_owned[hold.target], true) {
