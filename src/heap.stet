@@ -14,8 +14,18 @@ pub data Object { kind: Kind, length: u32, owner: Id?, refs: Span, values: Span 
 
 pub data Heap { objects: List<Object> = [], refs: List<Id?> = [], values: List<u32> = [] }
 
+// No two objects share a place in `refs`, so a change to one leaves the others alone.
+pub spec fn Heap.has_separate_refs(self) -> Bool {
+  every id, object in @objects {
+    object.refs.end <= @refs.size
+      and every earlier in 0..id { @objects[earlier].refs.end <= object.refs.start }
+  }
+}
+
 // Adds an object with no owner, whose references are null and whose values are zero.
 pub fn Heap.add(edit self, kind: Kind, layout: Layout, length: u32) -> Id {
+  claim if (old self).has_separate_refs() { @has_separate_refs() }
+
   refs = Span { start: @refs.size, end: @refs.size + layout.ref_count(length) }
   values = Span { start: @values.size, end: @values.size + layout.value_count(length) }
   @refs.grow_to(refs.end, none)
@@ -38,6 +48,26 @@ pub fn Heap.values_of(self, id: Id) -> edit [u32] {
 pub spec fn Heap.ref_at(self, holder: Int, position: Int) -> Id? {
   span = (try @objects.get(holder)).refs
   if 0 <= position < span.end - span.start { try @refs.get(span.start + position) } else { none }
+}
+
+pub fn Heap.set_ref(edit self, holder: Id, position: Size, target: Id?) {
+  proved require @has_separate_refs()
+  claim @has_separate_refs() and @objects == old @objects and @values == old @values
+  claim every id: Id {
+    every at: Size {
+      @ref_at(id, at)
+        == if id == holder and at == position { target } else { (old self).ref_at(id, at) }
+    }
+  }
+
+  @refs_of(holder)[position] = target
+}
+
+// Whether these are the same objects with the same values. References and owners may differ.
+pub spec fn Heap.has_values_of(self, other: Heap) -> Bool {
+  @values == other.values and @objects.size == other.objects.size and every id, object in @objects {
+    object == Object { ..other.objects[id], owner: object.owner }
+  }
 }
 
 // Marks the objects that can be reached from `starts`. Owner links aren't followed.

@@ -80,18 +80,53 @@ pub fn broken_fields(found: Survey, types: Layouts) -> List<BrokenField> {
 
 pub fn reattach(edit found: Survey, types: Layouts, broken: [BrokenField]) -> Outcome {
   proved require are_the_broken(broken, found, types)
+  proved require found.objects.has_separate_refs()
   claim every repair in result.repairs {
     is_sole_match(old found, types, repair.orphan, repair.holder, repair.position)
   }
 
+  // It makes those repairs, and changes nothing else.
+  claim is_repaired(found.objects, old found.objects, result.repairs)
+
   Matches { sole, contested } = find_matches(found, types, broken)
   is_suspect = staleness.suspects(found, sole.map(repair => repair.orphan))
   repairs = sole.filter(repair => not is_suspect[repair.orphan])
-  for repair in repairs {
-    found.objects.refs_of(repair.holder)[repair.position] = repair.orphan
+  make_repairs(edit found.objects, repairs)
+  Outcome { repairs, withheld: sole.filter(repair => is_suspect[repair.orphan]), contested }
+}
+
+pub spec fn is_repaired(after: Heap, before: Heap, repairs: [Repair]) -> Bool {
+  after.objects == before.objects
+    and after.values == before.values
+    and after.has_separate_refs()
+    and (every repair in repairs {
+      after.ref_at(repair.holder, repair.position) == repair.orphan
+    })
+    and every holder: Id {
+      every position: Size {
+        after.ref_at(holder, position) == before.ref_at(holder, position)
+          or any repair in repairs { repair.holder == holder and repair.position == position }
+      }
+    }
+}
+
+fn make_repairs(edit objects: Heap, repairs: [Repair]) {
+  proved require objects.has_separate_refs()
+  proved require every one in repairs {
+    every other in repairs {
+      if one.holder == other.holder and one.position == other.position {
+        one.orphan == other.orphan
+      }
+    }
   }
 
-  Outcome { repairs, withheld: sole.filter(repair => is_suspect[repair.orphan]), contested }
+  claim is_repaired(objects, old objects, repairs)
+
+  for at, repair in repairs {
+    invariant is_repaired(objects, old objects, repairs[..at])
+
+    objects.set_ref(repair.holder, repair.position, repair.orphan)
+  }
 }
 
 type Matches { sole: List<Repair>, contested: Map<Id, Verdict> }

@@ -1,7 +1,7 @@
 // The collector itself: it repairs what it can, gives each object a fate, and builds the new save.
 import ./doubts { Doubt }
 import ./encoding
-import ./fitting { is_sole_match }
+import ./fitting { is_broken, is_sole_match }
 import ./heap { Heap, Id }
 import ./layouts { Layouts }
 import ./ownership
@@ -39,21 +39,79 @@ pub fn run(file: [u8], types: Layouts) -> Salvage fails survey.Unreadable | enco
     }
   }
 
+  // No value changes. A reference changes only by a repair, or if its target was destroyed.
+  claim if succeeds and survey.examine(file, types) returns before {
+    result.found.objects.has_values_of(before.objects)
+      and has_refs_of(result.found.objects, before, result.repairs)
+  }
+
+  // The root is kept, and so is all that a kept object refers to. The new save has a copy of each.
+  claim if succeeds {
+    keeps_all_reachable(result.found.objects, result.fates)
+      and result.is_saved_as(survey.load(result.save, types))
+  }
+
   var found = survey.examine(file, types)
   broken = reattaching.broken_fields(found, types)
   outcome = reattaching.reattach(edit found, types, broken)
   doubted = doubts.find(found, types, broken, outcome)
   is_destroyed = destroyed_objects(found, outcome.repairs)
   cuts = cut_references(edit found.objects, is_destroyed)
-
-  is_kept = found.objects.trace([heap.root])
-  is_doubtful = found.objects.trace(unkept_doubts(doubted, is_kept))
-  fates = List.filled_by(is_kept.size, id => fate(is_destroyed[id], is_kept[id], is_doubtful[id]))
+  fates = give_fates(found.objects, doubted, is_destroyed)
   settle_owners(edit found, fates)
 
+  is_kept = fates.map(each => each is :kept)
   heap.Compacted { objects: kept, new_ids } = found.objects.compact(is_kept)
   save = encode_checked(kept, types)
   Salvage { found, repairs: take outcome.repairs, cuts, doubts: doubted, fates, new_ids, save }
+}
+
+// Each reference has what a repair gave it, or else what it had, unless that was destroyed.
+pub spec fn has_refs_of(after: Heap, before: Survey, repairs: [Repair]) -> Bool {
+  (every repair in repairs {
+    is_same_or_cut(after.ref_at(repair.holder, repair.position), repair.orphan, before)
+  })
+    and every holder: Id {
+      every position: Size {
+        is_same_or_cut(
+          after.ref_at(holder, position),
+          before.objects.ref_at(holder, position),
+          before,
+        ) or any repair in repairs { repair.holder == holder and repair.position == position }
+      }
+    }
+}
+
+pub spec fn is_same_or_cut(now: Id?, was: Id?, before: Survey) -> Bool {
+  now == was or (now is none and was is some(target) and before.was_destroyed(target))
+}
+
+pub spec fn keeps_all_reachable(objects: Heap, fates: [Fate]) -> Bool {
+  fates.get(heap.root) == Fate.kept and every id, each in fates {
+    every position: Size {
+      if each is :kept and objects.ref_at(id, position) is some(target) {
+        fates.get(target) == Fate.kept
+      }
+    }
+  }
+}
+
+// The kept objects, and no others, have copies in `loaded`, in the same order.
+pub spec fn Salvage.is_saved_as(self, loaded: Heap) -> Bool {
+  is_kept = @fates.map(fate => fate is :kept)
+  heap.is_numbering(@new_ids, is_kept)
+    and loaded.objects.size == is_kept.count(keep => keep)
+    and every id, new_id in @new_ids {
+      if new_id is some(place) { heap.is_copy(@found.objects, id, loaded, place, @new_ids) }
+    }
+}
+
+fn give_fates(objects: Heap, doubted: [Doubt?], is_destroyed: [Bool]) -> List<Fate> {
+  claim result.size == objects.objects.size and keeps_all_reachable(objects, result)
+
+  is_kept = objects.trace([heap.root])
+  is_doubtful = objects.trace(unkept_doubts(doubted, is_kept))
+  List.filled_by(is_kept.size, id => fate(is_destroyed[id], is_kept[id], is_doubtful[id]))
 }
 
 table fate(is_destroyed: Bool, is_kept: Bool, is_doubtful: Bool) -> Fate {
@@ -65,6 +123,10 @@ table fate(is_destroyed: Bool, is_kept: Bool, is_doubtful: Bool) -> Fate {
 
 // A stand-in with nothing in it would be pure invention, so only the root's is used.
 fn destroyed_objects(found: Survey, repairs: [Repair]) -> List<Bool> {
+  claim every id, is_gone in result {
+    if is_gone { found.was_destroyed(id) }
+  }
+
   var is_destroyed = List.filled(found.objects.objects.size, false)
   for fault in found.faults {
     if fault.flaw is :destroyed and fault.id != heap.root { is_destroyed[fault.id] = true }
@@ -75,17 +137,45 @@ fn destroyed_objects(found: Survey, repairs: [Repair]) -> List<Bool> {
 }
 
 fn cut_references(edit objects: Heap, is_destroyed: [Bool]) -> List<Cut> {
+  proved require objects.has_separate_refs()
+  claim is_cut(objects, old objects, is_destroyed, objects.objects.size, 0)
+
   var cuts = List<Cut>()
   for holder in 0..objects.objects.size {
-    for position, edit ref in objects.refs_of(Id(holder)) {
-      if ref is some(target) and is_destroyed[target] {
+    invariant is_cut(objects, old objects, is_destroyed, holder, 0)
+
+    for position in 0..objects.refs_of(Id(holder)).size {
+      invariant is_cut(objects, old objects, is_destroyed, holder, position)
+
+      if objects.refs_of(Id(holder))[position] is some(target) and is_destroyed[target] {
         cuts.push(Cut { holder: Id(holder), position, target })
-        ref = none
+        objects.set_ref(Id(holder), position, none)
       }
     }
   }
 
   cuts
+}
+
+// Whether the references to destroyed objects are cleared, up to this holder and position.
+spec fn is_cut(
+  after: Heap,
+  before: Heap,
+  is_destroyed: [Bool],
+  holder: Int,
+  position: Int,
+) -> Bool {
+  after.objects == before.objects
+    and after.values == before.values
+    and after.has_separate_refs()
+    and every id: Id {
+      every at: Size {
+        ref = before.ref_at(id, at)
+        is_done = id < holder or (id == holder and at < position)
+        is_gone = ref is some(target) and is_destroyed.get(target) == true
+        after.ref_at(id, at) == if is_done and is_gone { none } else { ref }
+      }
+    }
 }
 
 fn unkept_doubts(doubted: [Doubt?], is_kept: [Bool]) -> List<Id> {
@@ -102,6 +192,8 @@ pub fn Fate.survives(self) -> Bool { self is :kept | :set_aside }
 // Gives each stand-in an owner link, and clears those that would dangle. Garbage may still hold
 // what it once owned, so a holder that's kept comes first.
 fn settle_owners(edit found: Survey, fates: [Fate]) {
+  claim found.objects.has_values_of(old found.objects)
+
   for holding in found.holdings {
     edit owner = found.objects.objects[holding.stand_in].owner
     if fates[holding.holder] is :kept or (owner is none and fates[holding.holder].survives()) {

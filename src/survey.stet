@@ -66,7 +66,13 @@ pub fn Survey.is_clean(self) -> Bool {
     and @damage.gaps.is_empty()
 }
 
+pub spec fn Survey.was_destroyed(self, id: Int) -> Bool {
+  any fault in @faults { fault.id == id and fault.flaw is :destroyed }
+}
+
 pub fn examine(file: [u8], types: Layouts) -> Survey fails Unreadable {
+  claim if succeeds { result.objects.has_separate_refs() }
+
   image = Image.open(file) else fail Unreadable.not_a_save
   if image.header is some(header) and header.fingerprint != types.fingerprint {
     fail Unreadable.other_layouts
@@ -78,7 +84,12 @@ pub fn examine(file: [u8], types: Layouts) -> Survey fails Unreadable {
   var reader = Reader { image, types, gaps, directory }
 
   // Reading an object may add stand-ins, which are read in their turn.
-  while reader.objects.objects.size < reader.directory.sites.size { reader.read_next() }
+  while reader.objects.objects.size < reader.directory.sites.size {
+    invariant reader.objects.has_separate_refs()
+
+    reader.read_next()
+  }
+
   reader.link_owners()
   unconfirmed = reader.mend_owners()
   damage = Damage {
@@ -156,6 +167,8 @@ type Reader {
 fn Reader.note(edit self, id: Id, flaw: Flaw) { @faults.push(Fault { id, flaw }) }
 
 fn Reader.read_next(edit self) {
+  claim if (old @objects).has_separate_refs() { @objects.has_separate_refs() }
+
   id = Id(@objects.objects.size)
   site = @directory.sites[id]
   layout = @types.types[site.header.kind]
@@ -251,6 +264,8 @@ fn Reader.read_text(edit self, id: Id, start: Address, length: u32) {
 }
 
 fn Reader.link_owners(edit self) {
+  claim if (old @objects).has_separate_refs() { @objects.has_separate_refs() }
+
   for id in 0..@directory.sites.size {
     address = @directory.sites[id].header.owner
     if address == 0 { continue }
@@ -264,6 +279,8 @@ fn Reader.link_owners(edit self) {
 // its target already has a reachable owner. Then it's the reference that's broken.
 // Returns the holds that are still unconfirmed.
 fn Reader.mend_owners(edit self) -> List<Hold> {
+  claim if (old @objects).has_separate_refs() { @objects.has_separate_refs() }
+
   holds = ownership.unconfirmed(@objects, @types)
   if holds.is_empty() { return [] }
   is_live = @objects.trace([heap.root])
