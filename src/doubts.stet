@@ -3,7 +3,8 @@
 // If an object could be reached before the damage and can't be now, some reference on the way to it
 // is gone. The last such reference led to an object that has a doubt below, and the way on from
 // there is sound. So whatever can't be reached from the root or from a doubt is true garbage.
-import ./layouts { Layouts, Slot }
+import ./fitting { has_slot, is_way_to_link }
+import ./layouts { Kind, Layouts, Slot }
 import ./reattaching { BrokenField, Outcome }
 import ./survey { Survey }
 
@@ -23,7 +24,19 @@ pub fn find(
   broken: [BrokenField],
   outcome: Outcome,
 ) -> List<Doubt?> {
-  is_linkable = linkable_kinds(types, broken, not found.damage.gaps.is_empty())
+  claim result.size == found.objects.objects.size
+  claim every fault in found.faults { is_doubted(result, fault.id) }
+  claim every id, _ in outcome.contested { is_doubted(result, id) }
+  claim every repair in outcome.withheld { is_doubted(result, repair.orphan) }
+  claim every id, object in found.objects.objects {
+    if may_link(types, broken, not found.damage.gaps.is_empty(), object.kind) {
+      is_doubted(result, id)
+    }
+  }
+
+  lost = lost_slots(types, broken, not found.damage.gaps.is_empty())
+  is_linkable =
+    List.filled_by(types.types.size, kind => lost.has(Slot { mode: :link, target: Kind(kind) }))
   var doubts: List<Doubt?> = found.objects.objects.map(object => {
     if is_linkable[object.kind] { Doubt.lost_link } else { none }
   })
@@ -41,19 +54,79 @@ pub fn find(
   doubts
 }
 
-// The types that a lost link may have pointed to. If the heap has a gap, a broken field may have
-// led to an object there that nobody knows of, and all of that one's references are lost too.
-fn linkable_kinds(types: Layouts, broken: [BrokenField], has_gaps: Bool) -> List<Bool> {
-  var is_linkable = List.filled(types.types.size, false)
-  var is_opened = List.filled(types.types.size, false)
-  var lost: List<Slot> = broken.map(field => field.slot)
-  while lost.pop() is some(slot) {
-    if slot.mode is :link { is_linkable[slot.target] = true }
-    if has_gaps and not replace(edit is_opened[slot.target], true) {
-      layout = types.types[slot.target]
-      for position in 0..layout.ref_count(1) { lost.push(layout.slot(position)) }
+pub spec fn is_doubted(doubts: [Doubt?], id: Int) -> Bool { doubts.get(id) is some(some(_)) }
+
+pub spec fn may_link(types: Layouts, broken: [BrokenField], has_gaps: Bool, kind: Kind) -> Bool {
+  any path: List<Slot> {
+    is_way_to_link(path, types, kind)
+      and (path.size == 1 or has_gaps)
+      and any field in broken { field.slot == path[0] }
+  }
+}
+
+// What the lost references may have been. If the heap has a gap, a broken field may have led to an
+// object there that nobody knows of, and all of that one's references are lost too.
+fn lost_slots(types: Layouts, broken: [BrokenField], has_gaps: Bool) -> Set<Slot> {
+  claim every kind: Kind {
+    if may_link(types, broken, has_gaps, kind) { result.has(Slot { mode: :link, target: kind }) }
+  }
+
+  var lost = Set<Slot>(), pending: List<Slot> = broken.map(field => field.slot)
+  while pending.pop() is some(slot) {
+    invariant every field in broken { lost.has(field.slot) or pending.has(field.slot) }
+    invariant if has_gaps { is_closed(lost, pending, types) }
+
+    if lost.has(slot) { continue }
+    lost.add(slot)
+    if has_gaps { pending += slots_of(types, slot.target) }
+  }
+
+  prove every path: List<Slot> {
+    every kind: Kind {
+      if has_gaps and is_way_to_link(path, types, kind) and lost.has(path[0]) {
+        lost.has(path[path.size - 1])
+      }
+    }
+  } by {
+    follow(path, path.size - 1, lost, types)
+  }
+
+  lost
+}
+
+fn slots_of(types: Layouts, kind: Kind) -> List<Slot> {
+  claim every slot: Slot {
+    if has_slot(types, kind, slot) { result.has(slot) }
+  }
+
+  match types.types[kind].shape {
+    :record(refs, _) => refs.map(field => field.slot)
+    :list(slot) => [slot]
+    :text => []
+  }
+}
+
+// The slots behind each lost one are lost too, or are waiting their turn.
+spec fn is_closed(lost: Set<Slot>, pending: [Slot], types: Layouts) -> Bool {
+  every slot: Slot {
+    every next: Slot {
+      if lost.has(slot) and has_slot(types, slot.target, next) {
+        lost.has(next) or pending.has(next)
+      }
+    }
+  }
+}
+
+proof fn follow(path: [Slot], end: Int, lost: Set<Slot>, types: Layouts) {
+  decreases max(end, 0)
+  claim every kind: Kind {
+    if 0 <= end < path.size
+        and is_closed(lost, [], types)
+        and is_way_to_link(path, types, kind)
+        and lost.has(path[0]) {
+      lost.has(path[end])
     }
   }
 
-  is_linkable
+  if end > 0 { follow(path, end - 1, lost, types) }
 }

@@ -1,7 +1,7 @@
 // SPEC.md's terms for matching an orphan to a field, as claims use them. They're stated on a
 // survey's objects and faults, and share no code with the search that they check.
 import ./heap { Heap, Id }
-import ./layouts { Layouts }
+import ./layouts { Kind, Layouts, Slot }
 import ./ownership { is_holding, slot_at }
 import ./survey { Fault, Survey }
 
@@ -60,4 +60,29 @@ pub spec fn fits_a_field(found: Survey, types: Layouts, orphan: Int) -> Bool {
   any holder: Id {
     any position: Size { fits(found, types, orphan, holder, position) }
   }
+}
+
+// Whether a link that's lost could have pointed to this type. That's a broken link, or if the heap
+// has a gap, one in an unknown object that a broken field led to, perhaps by way of others.
+pub spec fn fits_a_lost_link(found: Survey, types: Layouts, kind: Kind) -> Bool {
+  any path: List<Slot> {
+    is_way_to_link(path, types, kind)
+      and (path.size == 1 or not found.damage.gaps.is_empty())
+      and any holder: Id {
+        any position: Size {
+          is_broken(found, types, holder, position)
+            and slot_at(found.objects, types, holder, position) == path[0]
+        }
+      }
+  }
+}
+
+// Each slot belongs to the type that the one before it points to, and the last links to `kind`.
+pub spec fn is_way_to_link(path: [Slot], types: Layouts, kind: Kind) -> Bool {
+  path.last() == Slot { mode: :link, target: kind }
+    and every at in 1..path.size { has_slot(types, path[at - 1].target, path[at]) }
+}
+
+pub spec fn has_slot(types: Layouts, kind: Int, slot: Slot) -> Bool {
+  types.types.get(kind) is some(layout) and any position: Size { layout.slot_at(position) == slot }
 }

@@ -14,9 +14,10 @@ pub data Object { kind: Kind, length: u32, owner: Id?, refs: Span, values: Span 
 
 pub data Heap { objects: List<Object> = [], refs: List<Id?> = [], values: List<u32> = [] }
 
-// No two objects share a place in `refs`, so a change to one leaves the others alone.
-pub spec fn Heap.has_separate_refs(self) -> Bool {
-  every id, object in @objects {
+// Each object has an Id, and no two share a place in `refs`, so a change to one leaves the others
+// alone.
+pub spec fn Heap.is_well_formed(self) -> Bool {
+  @objects.size <= 1 << 32 and every id, object in @objects {
     object.refs.end <= @refs.size
       and every earlier in 0..id { @objects[earlier].refs.end <= object.refs.start }
   }
@@ -24,7 +25,7 @@ pub spec fn Heap.has_separate_refs(self) -> Bool {
 
 // Adds an object with no owner, whose references are null and whose values are zero.
 pub fn Heap.add(edit self, kind: Kind, layout: Layout, length: u32) -> Id {
-  claim if (old self).has_separate_refs() { @has_separate_refs() }
+  claim if (old self).is_well_formed() { @is_well_formed() }
 
   refs = Span { start: @refs.size, end: @refs.size + layout.ref_count(length) }
   values = Span { start: @values.size, end: @values.size + layout.value_count(length) }
@@ -51,8 +52,8 @@ pub spec fn Heap.ref_at(self, holder: Int, position: Int) -> Id? {
 }
 
 pub fn Heap.set_ref(edit self, holder: Id, position: Size, target: Id?) {
-  proved require @has_separate_refs()
-  claim @has_separate_refs() and @objects == old @objects and @values == old @values
+  proved require @is_well_formed()
+  claim @is_well_formed() and @objects == old @objects and @values == old @values
   claim every id: Id {
     every at: Size {
       @ref_at(id, at)

@@ -19,6 +19,18 @@ pub data Outcome {
   contested: Map<Id, Verdict>,
 }
 
+pub spec fn Outcome.has_all_that_fit(self, found: Survey, types: Layouts) -> Bool {
+  every id: Id {
+    if fits_a_field(found, types, id) {
+      has_orphan(@repairs, id) or has_orphan(@withheld, id) or @contested.has(id)
+    }
+  }
+}
+
+pub spec fn has_orphan(repairs: [Repair], id: Int) -> Bool {
+  any repair in repairs { repair.orphan == id }
+}
+
 pub spec fn BrokenField.stands_for(
   self,
   objects: Heap,
@@ -80,10 +92,12 @@ pub fn broken_fields(found: Survey, types: Layouts) -> List<BrokenField> {
 
 pub fn reattach(edit found: Survey, types: Layouts, broken: [BrokenField]) -> Outcome {
   proved require are_the_broken(broken, found, types)
-  proved require found.objects.has_separate_refs()
+  proved require found.objects.is_well_formed()
   claim every repair in result.repairs {
     is_sole_match(old found, types, repair.orphan, repair.holder, repair.position)
   }
+
+  claim result.has_all_that_fit(old found, types)
 
   // It makes those repairs, and changes nothing else.
   claim is_repaired(found.objects, old found.objects, result.repairs)
@@ -98,7 +112,7 @@ pub fn reattach(edit found: Survey, types: Layouts, broken: [BrokenField]) -> Ou
 pub spec fn is_repaired(after: Heap, before: Heap, repairs: [Repair]) -> Bool {
   after.objects == before.objects
     and after.values == before.values
-    and after.has_separate_refs()
+    and after.is_well_formed()
     and (every repair in repairs {
       after.ref_at(repair.holder, repair.position) == repair.orphan
     })
@@ -111,7 +125,7 @@ pub spec fn is_repaired(after: Heap, before: Heap, repairs: [Repair]) -> Bool {
 }
 
 fn make_repairs(edit objects: Heap, repairs: [Repair]) {
-  proved require objects.has_separate_refs()
+  proved require objects.is_well_formed()
   proved require every one in repairs {
     every other in repairs {
       if one.holder == other.holder and one.position == other.position {
@@ -141,6 +155,10 @@ fn find_matches(found: Survey, types: Layouts, broken: [BrokenField]) -> Matches
     is_sole_match(found, types, repair.orphan, repair.holder, repair.position)
   }
 
+  claim every id: Id {
+    if fits_a_field(found, types, id) { has_orphan(result.sole, id) or result.contested.has(id) }
+  }
+
   fields = broken.filter(field => field.slot.mode is :own)
   orphans = orphans_of(found.objects, types, fields.map(field => field.holder))
   verdicts = matching.judge(
@@ -152,6 +170,12 @@ fn find_matches(found: Survey, types: Layouts, broken: [BrokenField]) -> Matches
   for at, (orphan, _) in orphans {
     invariant every repair in matches.sole {
       is_sole_match(found, types, repair.orphan, repair.holder, repair.position)
+    }
+
+    invariant every done in 0..at {
+      verdicts[done] is :fits_nothing
+        or has_orphan(matches.sole, orphans[done].0)
+        or matches.contested.has(orphans[done].0)
     }
 
     match verdicts[at] {

@@ -1,7 +1,7 @@
 // The collector itself: it repairs what it can, gives each object a fate, and builds the new save.
-import ./doubts { Doubt }
+import ./doubts { Doubt, is_doubted }
 import ./encoding
-import ./fitting { is_broken, is_sole_match }
+import ./fitting { fits_a_field, fits_a_lost_link, is_sole_match }
 import ./heap { Heap, Id }
 import ./layouts { Layouts }
 import ./ownership
@@ -51,13 +51,46 @@ pub fn run(file: [u8], types: Layouts) -> Salvage fails survey.Unreadable | enco
       and result.is_saved_as(survey.load(result.save, types))
   }
 
+  // Nothing in the save or the review file refers to an object that's in neither.
+  claim if succeeds { has_nothing_dangling(result.found.objects, result.fates) }
+
+  // An object is discarded only if none of it could be read, or the damage can't have cut it off.
+  claim if succeeds and survey.examine(file, types) returns before {
+    result.fates.size == before.objects.objects.size and every id, each in result.fates {
+      match each {
+        :kept | :set_aside => true
+        :destroyed => before.was_destroyed(id)
+        :garbage => not may_be_cut_off(before, types, id)
+      }
+    }
+  }
+
   var found = survey.examine(file, types)
+  spec before = found
   broken = reattaching.broken_fields(found, types)
   outcome = reattaching.reattach(edit found, types, broken)
   doubted = doubts.find(found, types, broken, outcome)
   is_destroyed = destroyed_objects(found, outcome.repairs)
   cuts = cut_references(edit found.objects, is_destroyed)
   fates = give_fates(found.objects, doubted, is_destroyed)
+
+  // A repaired field's holder has a fault, so it survives, and its orphan survives with it.
+  prove every repair in outcome.repairs { fates.get(repair.orphan) != Fate.garbage } by {
+    prove fates.get(repair.holder) is some(:kept | :set_aside)
+  }
+
+  prove every id, object in before.objects.objects {
+    if fits_a_lost_link(before, types, object.kind) { is_doubted(doubted, id) }
+  }
+
+  prove every id, each in fates {
+    if fits_a_field(before, types, id) { each is not :garbage }
+  }
+
+  prove every id, each in fates {
+    if may_be_cut_off(before, types, id) { each is not :garbage }
+  }
+
   settle_owners(edit found, fates)
 
   is_kept = fates.map(each => each is :kept)
@@ -96,6 +129,24 @@ pub spec fn keeps_all_reachable(objects: Heap, fates: [Fate]) -> Bool {
   }
 }
 
+pub spec fn has_nothing_dangling(objects: Heap, fates: [Fate]) -> Bool {
+  every id, each in fates {
+    every position: Size {
+      if each is :kept | :set_aside and objects.ref_at(id, position) is some(target) {
+        fates.get(target) is some(:kept | :set_aside)
+      }
+    }
+  }
+}
+
+// An owner that can't be found is one of the faults.
+pub spec fn may_be_cut_off(found: Survey, types: Layouts, id: Int) -> Bool {
+  object = found.objects.objects.get(id) else return false
+  (any fault in found.faults { fault.id == id })
+    or fits_a_field(found, types, id)
+    or fits_a_lost_link(found, types, object.kind)
+}
+
 // The kept objects, and no others, have copies in `loaded`, in the same order.
 pub spec fn Salvage.is_saved_as(self, loaded: Heap) -> Bool {
   is_kept = @fates.map(fate => fate is :kept)
@@ -107,7 +158,18 @@ pub spec fn Salvage.is_saved_as(self, loaded: Heap) -> Bool {
 }
 
 fn give_fates(objects: Heap, doubted: [Doubt?], is_destroyed: [Bool]) -> List<Fate> {
+  proved require every id in 0..objects.objects.size {
+    every position: Size {
+      if objects.ref_at(id, position) is some(target) { is_destroyed.get(target) != true }
+    }
+  }
+
   claim result.size == objects.objects.size and keeps_all_reachable(objects, result)
+  claim has_nothing_dangling(objects, result)
+  claim every id, each in result {
+    (if each is :destroyed { is_destroyed.get(id) == true })
+      and (if each is :garbage { not is_doubted(doubted, id) })
+  }
 
   is_kept = objects.trace([heap.root])
   is_doubtful = objects.trace(unkept_doubts(doubted, is_kept))
@@ -127,6 +189,8 @@ fn destroyed_objects(found: Survey, repairs: [Repair]) -> List<Bool> {
     if is_gone { found.was_destroyed(id) }
   }
 
+  claim every repair in repairs { result.get(repair.holder) == false }
+
   var is_destroyed = List.filled(found.objects.objects.size, false)
   for fault in found.faults {
     if fault.flaw is :destroyed and fault.id != heap.root { is_destroyed[fault.id] = true }
@@ -137,7 +201,7 @@ fn destroyed_objects(found: Survey, repairs: [Repair]) -> List<Bool> {
 }
 
 fn cut_references(edit objects: Heap, is_destroyed: [Bool]) -> List<Cut> {
-  proved require objects.has_separate_refs()
+  proved require objects.is_well_formed()
   claim is_cut(objects, old objects, is_destroyed, objects.objects.size, 0)
 
   var cuts = List<Cut>()
@@ -167,7 +231,7 @@ spec fn is_cut(
 ) -> Bool {
   after.objects == before.objects
     and after.values == before.values
-    and after.has_separate_refs()
+    and after.is_well_formed()
     and every id: Id {
       every at: Size {
         ref = before.ref_at(id, at)
@@ -179,6 +243,12 @@ spec fn is_cut(
 }
 
 fn unkept_doubts(doubted: [Doubt?], is_kept: [Bool]) -> List<Id> {
+  claim every id in 0..doubted.size {
+    if is_doubted(doubted, id) {
+      is_kept.get(id) == true or any each in result { each == id }
+    }
+  }
+
   var ids = List<Id>()
   for id, doubt in doubted {
     if doubt is not none and not is_kept[id] { ids.push(Id(id)) }

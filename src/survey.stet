@@ -71,7 +71,7 @@ pub spec fn Survey.was_destroyed(self, id: Int) -> Bool {
 }
 
 pub fn examine(file: [u8], types: Layouts) -> Survey fails Unreadable {
-  claim if succeeds { result.objects.has_separate_refs() }
+  claim if succeeds { result.objects.is_well_formed() }
 
   image = Image.open(file) else fail Unreadable.not_a_save
   if image.header is some(header) and header.fingerprint != types.fingerprint {
@@ -85,7 +85,7 @@ pub fn examine(file: [u8], types: Layouts) -> Survey fails Unreadable {
 
   // Reading an object may add stand-ins, which are read in their turn.
   while reader.objects.objects.size < reader.directory.sites.size {
-    invariant reader.objects.has_separate_refs()
+    invariant reader.objects.is_well_formed()
 
     reader.read_next()
   }
@@ -167,7 +167,7 @@ type Reader {
 fn Reader.note(edit self, id: Id, flaw: Flaw) { @faults.push(Fault { id, flaw }) }
 
 fn Reader.read_next(edit self) {
-  claim if (old @objects).has_separate_refs() { @objects.has_separate_refs() }
+  claim if (old @objects).is_well_formed() { @objects.is_well_formed() }
 
   id = Id(@objects.objects.size)
   site = @directory.sites[id]
@@ -264,7 +264,7 @@ fn Reader.read_text(edit self, id: Id, start: Address, length: u32) {
 }
 
 fn Reader.link_owners(edit self) {
-  claim if (old @objects).has_separate_refs() { @objects.has_separate_refs() }
+  claim if (old @objects).is_well_formed() { @objects.is_well_formed() }
 
   for id in 0..@directory.sites.size {
     address = @directory.sites[id].header.owner
@@ -279,7 +279,7 @@ fn Reader.link_owners(edit self) {
 // its target already has a reachable owner. Then it's the reference that's broken.
 // Returns the holds that are still unconfirmed.
 fn Reader.mend_owners(edit self) -> List<Hold> {
-  claim if (old @objects).has_separate_refs() { @objects.has_separate_refs() }
+  claim if (old @objects).is_well_formed() { @objects.is_well_formed() }
 
   holds = ownership.unconfirmed(@objects, @types)
   if holds.is_empty() { return [] }
