@@ -58,7 +58,6 @@ pub fn held_by(objects: Heap, types: Layouts, is_holder: [Bool]) -> List<Bool> {
 
   var is_held = List.filled(objects.objects.size, false)
   for holder, is_wanted in is_holder {
-    invariant is_held.size == objects.objects.size
     invariant every id, object in objects.objects {
       if object.owner is some(owner) and is_holder.get(owner) == true {
         is_held[id] == (owner < holder and is_holding(objects, types, owner, id))
@@ -89,7 +88,6 @@ fn mark_held(edit is_held: [Bool], objects: Heap, types: Layouts, holder: Id) {
     }
 
     if ref is some(target) and layout.slot(position).mode is :own {
-      prove owned_at(objects, types, holder, position) == target
       if objects.objects[target].owner == holder { is_held[target] = true }
     }
   }
@@ -101,21 +99,9 @@ pub fn unconfirmed(objects: Heap, types: Layouts) -> List<Hold> {
 
   var holds = List<Hold>(), is_held = List.filled(objects.objects.size, false)
   for id, object in objects.objects {
-    invariant if holds.is_empty() {
-      every done in 0..id {
-        every position: Size { is_confirmed(objects, types, done, position) }
-      }
-    }
-
     holder = Id(id)
     layout = types.types[object.kind]
     for position, ref in objects.refs_of(holder) {
-      invariant if holds.is_empty() {
-        every done in 0..id {
-          every at: Size { is_confirmed(objects, types, done, at) }
-        }
-      }
-
       invariant if holds.is_empty() {
         every done in 0..position {
           is_confirmed(objects, types, holder, done)

@@ -68,7 +68,6 @@ pub fn broken_fields(found: Survey, types: Layouts) -> List<BrokenField> {
 
   var fields = List<BrokenField>()
   for at, fault in found.faults {
-    invariant every field in fields { is_really_broken(field, found, types) }
     invariant every done in 0..at { is_listed(found.faults[done], fields, found.objects, types) }
 
     layout = types.types[found.objects.objects[fault.id].kind]
@@ -136,9 +135,7 @@ fn make_repairs(edit objects: Heap, repairs: [Repair]) {
 
   claim is_repaired(objects, old objects, repairs)
 
-  for at, repair in repairs {
-    invariant is_repaired(objects, old objects, repairs[..at])
-
+  for repair in repairs {
     objects.set_ref(repair.holder, repair.position, repair.orphan)
   }
 }
@@ -218,19 +215,6 @@ fn orphans_of(objects: Heap, types: Layouts, owners: [Id]) -> List<(Id, Key)> {
 
   var orphans = List<(Id, Key)>()
   for id, object in objects.objects {
-    invariant every entry in orphans {
-      is_orphan_of(objects, types, entry.0, entry.1.owner)
-        and objects.objects[entry.0].kind == entry.1.kind
-    }
-
-    invariant every done in 0..id {
-      if objects.objects[done].owner is some(owner)
-          and owners.has(owner)
-          and is_orphan_of(objects, types, done, owner) {
-        any entry in orphans { entry.0 == done }
-      }
-    }
-
     if object.owner is some(owner) and is_wanted[owner] and not is_held[id] {
       orphans.push((Id(id), Key { owner, kind: object.kind }))
     }

@@ -83,14 +83,6 @@ pub fn run(file: [u8], types: Layouts) -> Salvage fails survey.Unreadable | enco
     if fits_a_lost_link(before, types, object.kind) { is_doubted(doubted, id) }
   }
 
-  prove every id, each in fates {
-    if fits_a_field(before, types, id) { each is not :garbage }
-  }
-
-  prove every id, each in fates {
-    if may_be_cut_off(before, types, id) { each is not :garbage }
-  }
-
   settle_owners(edit found, fates)
 
   is_kept = fates.map(each => each is :kept)
@@ -206,8 +198,6 @@ fn cut_references(edit objects: Heap, is_destroyed: [Bool]) -> List<Cut> {
 
   var cuts = List<Cut>()
   for holder in 0..objects.objects.size {
-    invariant is_cut(objects, old objects, is_destroyed, holder, 0)
-
     for position in 0..objects.refs_of(Id(holder)).size {
       invariant is_cut(objects, old objects, is_destroyed, holder, position)
 

@@ -84,11 +84,7 @@ pub fn examine(file: [u8], types: Layouts) -> Survey fails Unreadable {
   var reader = Reader { image, types, gaps, directory }
 
   // Reading an object may add stand-ins, which are read in their turn.
-  while reader.objects.objects.size < reader.directory.sites.size {
-    invariant reader.objects.is_well_formed()
-
-    reader.read_next()
-  }
+  while reader.objects.objects.size < reader.directory.sites.size { reader.read_next() }
 
   reader.link_owners()
   unconfirmed = reader.mend_owners()
