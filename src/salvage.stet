@@ -1,4 +1,6 @@
 // The collector itself: it repairs what it can, gives each object a fate, and builds the new save.
+part promises
+
 import ./doubts { Doubt, is_doubted }
 import ./encoding
 import ./fitting { fits_a_field, fits_a_lost_link, is_sole_match }
@@ -51,10 +53,10 @@ pub fn run(file: [u8], types: Layouts) -> Salvage fails survey.Unreadable | enco
       and result.is_saved_as(survey.load(result.save, types))
   }
 
-  // Nothing in the save or the review file refers to an object that's in neither.
+  // Nothing that's kept or set aside refers to an object that's discarded.
   claim if succeeds { has_nothing_dangling(result.found.objects, result.fates) }
 
-  // An object is discarded only if none of it could be read, or the damage can't have cut it off.
+  // An object is discarded only if none of it could be read, or no sign says that it was cut off.
   claim if succeeds and survey.examine(file, types) returns before {
     result.fates.size == before.objects.objects.size and every id, each in result.fates {
       match each {
@@ -89,64 +91,6 @@ pub fn run(file: [u8], types: Layouts) -> Salvage fails survey.Unreadable | enco
   heap.Compacted { objects: kept, new_ids } = found.objects.compact(is_kept)
   save = encode_checked(kept, types)
   Salvage { found, repairs: take outcome.repairs, cuts, doubts: doubted, fates, new_ids, save }
-}
-
-// Each reference has what a repair gave it, or else what it had, unless that was destroyed.
-pub spec fn has_refs_of(after: Heap, before: Survey, repairs: [Repair]) -> Bool {
-  (every repair in repairs {
-    is_same_or_cut(after.ref_at(repair.holder, repair.position), repair.orphan, before)
-  })
-    and every holder: Id {
-      every position: Size {
-        is_same_or_cut(
-          after.ref_at(holder, position),
-          before.objects.ref_at(holder, position),
-          before,
-        ) or any repair in repairs { repair.holder == holder and repair.position == position }
-      }
-    }
-}
-
-pub spec fn is_same_or_cut(now: Id?, was: Id?, before: Survey) -> Bool {
-  now == was or (now is none and was is some(target) and before.was_destroyed(target))
-}
-
-pub spec fn keeps_all_reachable(objects: Heap, fates: [Fate]) -> Bool {
-  fates.get(heap.root) == Fate.kept and every id, each in fates {
-    every position: Size {
-      if each is :kept and objects.ref_at(id, position) is some(target) {
-        fates.get(target) == Fate.kept
-      }
-    }
-  }
-}
-
-pub spec fn has_nothing_dangling(objects: Heap, fates: [Fate]) -> Bool {
-  every id, each in fates {
-    every position: Size {
-      if each is :kept | :set_aside and objects.ref_at(id, position) is some(target) {
-        fates.get(target) is some(:kept | :set_aside)
-      }
-    }
-  }
-}
-
-// An owner that can't be found is one of the faults.
-pub spec fn may_be_cut_off(found: Survey, types: Layouts, id: Int) -> Bool {
-  object = found.objects.objects.get(id) else return false
-  (any fault in found.faults { fault.id == id })
-    or fits_a_field(found, types, id)
-    or fits_a_lost_link(found, types, object.kind)
-}
-
-// The kept objects, and no others, have copies in `loaded`, in the same order.
-pub spec fn Salvage.is_saved_as(self, loaded: Heap) -> Bool {
-  is_kept = @fates.map(fate => fate is :kept)
-  heap.is_numbering(@new_ids, is_kept)
-    and loaded.objects.size == is_kept.count(keep => keep)
-    and every id, new_id in @new_ids {
-      if new_id is some(place) { heap.is_copy(@found.objects, id, loaded, place, @new_ids) }
-    }
 }
 
 fn give_fates(objects: Heap, doubted: [Doubt?], is_destroyed: [Bool]) -> List<Fate> {
