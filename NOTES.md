@@ -5,6 +5,8 @@ SPEC.md leaves these open. Each has the answer that the program goes by today.
 
 - **Can a shared link be repaired?** No. An owner link says who held an object, but nothing says who linked to it, and a type alone is a guess. So only a field that owns its target can "fit" an orphan, and a broken link is cleared.
 - **Does the game clear an owner link when it drops an object?** It isn't required to. If it doesn't, a dropped object can be the sole match for a broken field of its former owner, and is reattached. The only sign that tells it from the real one is a stale `own` reference, and then it's set aside.
+- **What if a sole match owns something that has another owner?** It's set aside with all that it holds, however much that is. Reattaching it without that one reference would save more, but could give the player back something that they'd dropped.
+- **What if the game itself broke FORMAT.md's rule for owners?** Where the objects can still be reached, that counts as damage, and is mended. Behind a ruined field it can't be seen, so an object with the wrong owner link looks like garbage there. Rule 4 relies on the game for that.
 - **What about several broken slots in one list?** Each slot is a field, so an orphan fits them all, and is set aside. The list's order isn't guessed.
 - **Should a destroyed object be made up again?** Only a record, and only if one of its fields survived or can be repaired. The root always is. Otherwise the references to it are cleared, even in an intact object, since they would dangle.
 

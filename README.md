@@ -28,16 +28,27 @@ The exit code is 0 for success, 1 if `repair` found damage and salvaged the save
 FORMAT.md describes saves, layouts and listings, and NOTES.md has the finer rules. A 270 MB save with 9 million objects takes about 2.5 seconds and 2 GB of memory.
 
 ## What's proved
-- Given the broken fields and the orphans, an orphan is chosen for a field exactly when it's that field's sole match and fits no other. Gathering the fields and orphans, and making the repair, are only tested.
-- Tracing marks its starting points, and everything that a marked object refers to. That it marks no more is only tested.
-- Compacting gives each kept object its own copy, with the same type, length and values, whose references lead to the copies of the same kept objects.
+`repair` starts with a *survey*, which finds the objects, reads their fields, and notes which are broken. These hold for any file that's salvaged, from what the survey found. They're the claims on `salvage.run`.
+- **Reachable objects keep their values.** The root is kept, and so is all that a kept object refers to. No int or text changes. A reference changes only if it's repaired, or is cleared because its target was destroyed. Compacting gives each kept object its own copy, whose references lead to the copies of the same objects.
+- **An orphan is reattached only if it's the sole match.** Its type and owner link fit a broken field, no other orphan's fit that field, and they fit no other field. The repair puts it in that field.
+- **Nothing doubtful is discarded.** An object is called garbage only if it's undamaged, its owner isn't missing, it fits no broken field, and no lost link could have pointed to its type. It's called destroyed only if the survey could read none of it.
+- **Nothing dangles.** No field of an object that's kept or set aside refers to one that's discarded.
+
+And of the rest of the program:
 - No bytes can make the reading of sectors or the search for object boundaries crash, and that search always ends.
 - The program only reads files and makes new ones. It never asks to replace one.
 
 ## What's checked on every run
-Before anything is written, the new save is loaded again. It has to have no dangling reference, and to equal the compacted objects.
+Before anything is written, the new save is loaded again. It has to have no dangling reference, to equal the compacted objects, and to keep the rule for owners: no object is owned twice, and each that's owned has an owner link to its holder. If it doesn't, `repair` crashes and writes nothing. That this never happens is only tested.
 
 ## What's only tested
-Random games with random damage are compared with a plain model, and with what each game was before. That covers finding the objects, reading their values, and what's repaired and kept. It also checks that nothing that was reachable is called garbage, that repairs are right if the owner links were true, and that the review file has every doubtful object and no dangling reference.
+Random games with random damage are compared with a plain model, and with what each game was before. Their layouts are random too, and what they've dropped may have stale owner links and stale `own` references. That covers where the proofs stop:
+- The survey. So it's tested, and not proved, that its values are those that were saved, and that nothing that was reachable before the damage is called garbage.
+- That a sole match does get reattached, unless it shows signs of having been dropped, and that the new save has no garbage.
+- That repairs are right if the owner links were true, and which owner links the new save keeps.
+- That the report names each value that was reset or repaired, and no other.
+- That the review file has every doubtful object, with its values, and references that lead to the right objects.
 
-Examples cover the report and the two text formats. Simulated kills, power cuts and disk failures check that the output folder is whole or absent.
+Other random games break the rule for owners. They check that the new save keeps it, and that `pack` makes the same save from what `show` prints.
+
+Examples cover the rest of the report, the messages and the two text formats. Simulated kills, power cuts and disk failures check that the output folder is whole or absent.
