@@ -112,6 +112,13 @@ test "a dropped holder is believed if it's the only one left, and the owner link
     == ["@1 Sword of @0 gem=@2 damage=1", "@2 Gem of @1 worth=4"]
 }
 
+test "a badly damaged save isn't given up for the end of a longer, earlier one" {
+  file = ruin(save("@0 Hero gold=1450\n@1 Name {padding(120)}"), [30, 45])
+  earlier = save("@0 Hero\n@1 Name {padding(600)}\n@2 Gem")
+  expect saved_lines(salvaged(file + earlier[file.size..]))
+    == ["@0 Hero name=none weapon=none bag=none pet=none friend=none gold=1450 health=100"]
+}
+
 fn check_against_model(accident: Accident) {
   expected = model.salvage(accident) else {
     expect run(accident.damaged, accident.types) fails survey.Unreadable(_)
