@@ -71,6 +71,38 @@ test "the end of a longer, earlier save is ignored" {
   expect image.heap_end() == 30 and image.ruined_spans().is_empty() and image.word(30) is none
 }
 
+// What's in one of the sectors that a header describes.
+type Content = its_own | another_save | noise
+
+test "of two saves in a header's heap, the one with more sectors is read, whatever follows" (
+  heap: List<Content>,
+  leftovers: u8,
+) {
+  contents = [Content.its_own] + heap
+  own = counting(heap.size)
+  var file = counting(heap.size + leftovers, base: 1000)
+  for sector, content in contents {
+    if content is :its_own {
+      file[sector * 64..][..64].copy_from(own[sector * 64..][..64])
+    }
+
+    if content is :noise { file[sector * 64..][..64].fill(0xee) }
+  }
+
+  // A tie, or a single sector, shows nothing.
+  ours = contents.count(content => content is :its_own)
+  theirs = contents.count(content => content is :another_save)
+  if ours == theirs or max(ours, theirs) < 2 { return }
+
+  (winner, base) = if ours > theirs { (Content.its_own, 0) } else { (Content.another_save, 1000) }
+  image = open(file)
+  expect (image.header is not none) == (ours > theirs)
+  for sector in 1..contents.size {
+    expect image.word(sector * 15)
+      == if contents[sector] == winner { u32(sector * 15 + base) } else { none }
+  }
+}
+
 test "a file that's cut short loses its last, partial sector" {
   file = counting(3)
   image = open(file[..150])
