@@ -37,7 +37,7 @@ Sector 0 is the header. The *heap* starts at address 15, and its last sector is 
 
 A sector's check is the XXH32 of its 60 bytes, seeded with the sector's number, XOR the stamp, and then scrambled: `x ^= x >> 16` three times, with `x *= 0x045d9f3b` in between each two. The stamp only has to differ from one save to the next. This program uses the XXH32 of the heap's sectors while their checks are still zero, seeded with the fingerprint.
 
-A sector whose check is wrong is *ruined*, and none of its words is used. That includes a sector that's in the wrong place, or is left from another save. Each sector implies a stamp, so if the header is ruined, or at most half of its sectors agree with it, the stamp that most sectors imply is used.
+A sector whose check is wrong is *ruined*, and none of its words is used. That includes a sector that's in the wrong place, or is left from another save. Each sector implies a stamp. A sound header's is used if more of the sectors that it describes imply that one than any other. Otherwise, the stamp that most of the file's sectors imply is used.
 
 ## Listings
 A listing is a heap as text, with a line for each object, and the root first. A line that starts with `#` is a comment.

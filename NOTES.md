@@ -20,7 +20,7 @@ SPEC.md leaves these open. Each has the answer that the program goes by today.
 
 ## Other rules
 - Damage is taken to overwrite bytes, or cut the file short. If bytes are inserted or removed, all that follows counts as ruined.
-- If more of a file's sectors come from another save than from its header's, the other save is the one that's salvaged. Bytes after the heap that a sound header describes are ignored.
+- Bytes after the heap that a sound header describes are ignored, unless FORMAT.md's vote goes to another save.
 - A reference whose sector is sound, but that leads to no object of its type, is a broken field too. An object's header that's wrong in a sound sector is skipped, and if it's the root's, the save is refused.
 - It's damage too if a reachable object breaks FORMAT.md's rule for owners, so `show` refuses the save. A wrong owner link is set to the holder, and reported as `relinked`. Of several references that own one object, the one that its owner link names stays, or else the first, and the rest are broken fields.
 - A sole match is set aside if it, or anything that it leads to, has an `own` reference that its target's owner link doesn't vouch for. If that link is ruined, the reference is believed, unless the root or a sole match also leads to another that owns the same object.

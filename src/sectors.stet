@@ -34,8 +34,8 @@ pub fn Image.open(file: [u8]) -> Image? {
   stamps = List.filled_by(count, sector => stamp_of(file, sector))
   header = read_header(file)
   if header is some(found) {
-    image = Image.of(file, stamps.first_items(sectors_below(found.end)), found.stamp, header)
-    if image.is_sound.count(is_sound => is_sound) * 2 > image.is_sound.size { return image }
+    described = stamps.first_items(sectors_below(found.end))
+    if is_ahead(found.stamp, described) { return Image.of(file, described, found.stamp, header) }
   }
 
   // The header is ruined, or may be all that's left of an earlier save, so the sectors vote.
@@ -83,6 +83,12 @@ fn read_header(file: [u8]) -> Header? {
   }
 
   if header.stamp == stamp_of(file, 0) and header.end >= heap_start { header } else { none }
+}
+
+// Whether this stamp has more votes than any other.
+fn is_ahead(stamp: u32, stamps: [u32]) -> Bool {
+  others = stamps.filter(each => each != stamp)
+  stamps.size - others.size > (most_common(others)?.1 else 0)
 }
 
 // Returns the winner and its votes. A tie goes to the one that comes first in the file.
