@@ -119,6 +119,19 @@ test "a badly damaged save isn't given up for the end of a longer, earlier one" 
     == ["@0 Hero name=none weapon=none bag=none pet=none friend=none gold=1450 health=100"]
 }
 
+test "a text survives if the damage ends just after its type" {
+  // The Name is at 44, the last word of a sector.
+  game = "@0 Hero name=@1\n@2 Name {padding(56)}\n@1 Name \"Ann\""
+  expect saved_lines(salvaged(ruin(save(game), [44])))[1..] == ["@1 Name of @0 \"Ann\""]
+}
+
+test "a record is reattached if the damage that broke its field ends before its owner link" {
+  // The Sword is at 43 or 44.
+  game = "@0 Hero weapon=@1\n@2 Name {padding(each(52, 56))}\n@1 Sword damage=9"
+  expect saved_lines(salvaged(ruin(save(game), [15, 30])))[1..]
+    == ["@1 Sword of @0 gem=none damage=9"]
+}
+
 fn check_against_model(accident: Accident) {
   expected = model.salvage(accident) else {
     expect run(accident.damaged, accident.types) fails survey.Unreadable(_)
