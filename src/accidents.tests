@@ -216,8 +216,13 @@ pub fn Accident.is_sound(self, address: Int) -> Bool {
   @damaged.slice(start, start + 64) == @original[start..start + 64]
 }
 
+// Whether enough is left to know the header for sure. The seal tells the type, and a record has no
+// length.
 pub fn Accident.has_header(self, index: Int) -> Bool {
-  @is_sound(@things[index].address) and @is_sound(@things[index].address + 3)
+  thing = @things[index]
+  (thing.plan.form is :record or @is_sound(thing.address + 1))
+    and @is_sound(thing.address + 2)
+    and @is_sound(thing.address + 3)
 }
 
 // The objects that the player could reach before the damage.

@@ -1,3 +1,4 @@
+import ./accidents { Recipe }
 import ./samples { open, ruin, save, small_game }
 
 fn outline(file: [u8]) -> Text {
@@ -33,4 +34,18 @@ test "a header that the game scribbled on is skipped" {
 test "the last gap runs to the heap's end, even past the file's" {
   expect outline(save(small_game)[..3 * 64]) == "[15, 26, 35, 41] [(46, 74)]"
   expect outline(ruin(save(small_game), [0])).ends_with("68] [(74, 4294967295)]")
+}
+
+test "each header that can be known is found as it was written, and no other" (recipe: Recipe) {
+  accident = accidents.accident(recipe)
+  image = Image.open(accident.damaged) else return
+  var expected = List<Site>()
+  for index, thing in accident.things {
+    if not accident.has_header(index) { continue }
+    owner = thing.owner.map(each => accident.things[each].address) else 0
+    header = Header { kind: u32(thing.kind), length: u32(thing.length), owner: u32(owner) }
+    expected.push(Site { address: u32(thing.address), header })
+  }
+
+  expect find(image, accident.types).sites == expected
 }
