@@ -25,7 +25,8 @@ SPEC.md leaves these open. Each has the answer that the program goes by today.
 - It's damage too if a reachable object breaks FORMAT.md's rule for owners, so `show` refuses the save. A wrong owner link is set to the holder, and reported as `relinked`. Of several references that own one object, the one that its owner link names stays, or else the first, and the rest are broken fields.
 - A sole match is set aside if it, or anything that it leads to, has an `own` reference that its target's owner link doesn't vouch for. If that link is ruined, the reference is believed, unless the root or a sole match also leads to another that owns the same object.
 - An object that a link still reaches, but whose owner's field is broken, is matched like any orphan, and counts as a rival.
-- A record whose header is ruined is only known if a sound reference leads to it. A list or a text whose header is ruined is destroyed, since its length is gone, and what the list owned is set aside. The report gives each stretch that has no readable header.
+- An object's header doesn't count as ruined if it lost only its type, or a record's lost only its type and length. The seal says what they were, so the object is read like any other, and the report doesn't name it.
+- A record whose header is ruined is only known if a sound reference leads to it. A list or a text whose header is ruined is destroyed, and what the list owned is set aside. The report gives each stretch that has no readable header.
 - A ruined int gets its fallback, a ruined byte of text becomes `?`, and a broken slot of a list stays in place as null. A list or a text is shortened only where the file ends inside it.
 - An unreachable object is set aside if it's damaged, fits a broken field, has an owner that can't be found, or is of a type that a lost link may have pointed to. So is whatever those reach. The rest is garbage, which the report only counts.
 - An owner link in the new save is cleared if that owner isn't in it.

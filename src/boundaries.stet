@@ -1,6 +1,6 @@
 // Finds where the objects start in an image that may be damaged.
 import ./encoding { Header, header_words }
-import ./layouts { Layouts }
+import ./layouts { Kind, Layout, Layouts }
 import ./sectors { Address, Image }
 
 pub data Site { address: u32, header: Header }
@@ -40,11 +40,34 @@ pub fn find(image: Image, types: Layouts) -> Boundaries {
 fn object_at(image: Image, at: Address, types: Layouts) -> (Header, Address)? {
   require at + header_words <= sectors.max_address
 
-  kind = try image.word(at)
+  if image.word(at) is some(kind) { return object_of_kind(image, at, kind, types) }
+  if image.word(at + 2) is none { return none }
+
+  // A damaged span ends inside this header, if it is one. Only its true type gives its seal.
+  for kind in 0..types.types.size {
+    if object_of_kind(image, at, try Kind.of(kind), types) is some(found) { return found }
+  }
+
+  none
+}
+
+fn object_of_kind(image: Image, at: Address, kind: Kind, types: Layouts) -> (Header, Address)? {
+  require at + header_words <= sectors.max_address
+
   layout = try types.types.get(kind)
-  header = Header { kind, length: try image.word(at + 1), owner: try image.word(at + 2) }
+  if has_ruined_header(image, at, layout) { return none }
+  header = Header { kind, length: image.word(at + 1) else 0, owner: try image.word(at + 2) }
   if layout.shape is :record(_, _) and header.length != 0 { return none }
   if image.word(at + 3) != header.seal(at, types) { return none }
   end = at + encoding.size_in_words(layout, header.length)
   if end > image.heap_end() { none } else { (header, end) }
+}
+
+// Whether too little is left to tell if such an object is here. That takes its seal, its owner link
+// and its length, which for a record is always 0.
+pub fn has_ruined_header(image: Image, at: Address, layout: Layout) -> Bool {
+  require at + header_words <= sectors.max_address
+
+  first_needed = if layout.shape is :record(_, _) { at + 2 } else { at + 1 }
+  image.word(first_needed) is none or image.word(at + 3) is none
 }

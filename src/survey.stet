@@ -3,7 +3,7 @@
 //
 // An object whose header is ruined gets a stand-in, if a sound reference gives its address and
 // type. That recovers the fields of a record that lie beyond the damage.
-import ./boundaries { Gap, Site }
+import ./boundaries { Gap, Site, has_ruined_header }
 import ./encoding { header_words }
 import ./heap { Heap, Id }
 import ./layouts { Kind, Layout, Layouts, Slot }
@@ -114,15 +114,12 @@ fn with_root(image: Image, types: Layouts, take found: List<Site>, gaps: [Gap]) 
   sites
 }
 
-fn has_ruined_header(image: Image, address: Address) -> Bool {
-  image.word(address) is none or image.word(address + header_words - 1) is none
-}
-
 // Returns a site for an object that wasn't found, unless the image shows that it wasn't there.
 fn stand_in(image: Image, types: Layouts, gaps: [Gap], address: Address, kind: Kind) -> Site? {
   gap = try gaps.get(gaps.partition_point(each => each.end <= address))
-  end = address + encoding.size_in_words(types.types[kind], 0)
-  if address < gap.start or end > gap.end or not has_ruined_header(image, address) { return none }
+  layout = types.types[kind]
+  if address < gap.start or address + encoding.size_in_words(layout, 0) > gap.end { return none }
+  if not has_ruined_header(image, address, layout) { return none }
   if image.word(address) is some(written) and written != kind { return none }
   Site { address: u32(address), header: encoding.Header { kind, length: 0, owner: 0 } }
 }
@@ -162,6 +159,11 @@ type Reader {
 
 fn Reader.note(edit self, id: Id, flaw: Flaw) { @faults.push(Fault { id, flaw }) }
 
+fn Reader.is_stand_in(self, id: Id) -> Bool {
+  site = @directory.sites[id]
+  has_ruined_header(@image, site.address, @types.types[site.header.kind])
+}
+
 fn Reader.read_next(edit self) {
   claim if (old @objects).is_well_formed() { @objects.is_well_formed() }
 
@@ -172,7 +174,7 @@ fn Reader.read_next(edit self) {
   length = length_within(layout, site.header.length, max(@image.present_end() - body, 0))
   if length < site.header.length { @note(id, :cut_short(site.header.length)) }
 
-  if has_ruined_header(@image, site.address) {
+  if @is_stand_in(id) {
     field_count = layout.ref_count(0) + layout.value_count(0)
     @note(id, if @is_any_sound(body, field_count) { :lost_header } else { :destroyed })
   }
@@ -220,7 +222,7 @@ fn Reader.read_ref(edit self, id: Id, position: Size, at: Address, slot: Slot) -
     return none
   }
 
-  if slot.mode is :own and has_ruined_header(@image, address) {
+  if slot.mode is :own and @is_stand_in(target) {
     @holdings.push(Holding { holder: id, stand_in: target })
   }
 
@@ -291,8 +293,7 @@ fn Reader.mend_owners(edit self) -> List<Hold> {
       @note(hold.target, :owned_twice)
     } else {
       @objects.objects[hold.target].owner = hold.holder
-      is_stand_in = has_ruined_header(@image, @directory.sites[hold.target].address)
-      if not is_stand_in { @note(hold.target, :wrong_owner) }
+      if not @is_stand_in(hold.target) { @note(hold.target, :wrong_owner) }
     }
   }
 
