@@ -132,6 +132,21 @@ test "a record is reattached if the damage that broke its field ends before its 
     == ["@1 Sword of @0 gem=none damage=9"]
 }
 
+test "an object is set aside if its field was pointed into the damage, or at garbage" {
+  // The second Sword is at 37, and the heap ends at 77.
+  game = "@0 Hero weapon=@1\n@1 Sword gem=@2\n@2 Gem\n@3 Sword\n@4 Name {padding(120)}"
+  (target, ruined) = each((u32(1000), 0), (37, 60))
+  result = salvaged(ruin(scribble(save(game), 20, target), [ruined]))
+  expect result.fates[1..3] == [:set_aside, :set_aside]
+}
+
+test "an object is set aside if its ruined owner was taken for another type" {
+  // The Sword is at 30, and the Hero's link to a Pet is pointed at it.
+  game = "@0 Hero\n@n Name \"\"\n@s Sword gem=@g\n@m Name {padding(20)}\n@g Gem"
+  expect salvaged(ruin(save(game), [30])).fates[2] is :set_aside
+  expect salvaged(ruin(scribble(save(game), 23, 30), [30])).fates[2] is :set_aside
+}
+
 fn check_against_model(accident: Accident) {
   expected = model.salvage(accident) else {
     expect run(accident.damaged, accident.types) fails survey.Unreadable(_)
