@@ -6,6 +6,7 @@ import ./encoding
 import ./heap { Heap, Id }
 import ./layouts { Layouts }
 import ./plans { Plan, Pointer }
+import ./samples
 
 // An object as the game had it. It refers to others by their positions, and `words` has its ints
 // or its text.
@@ -193,6 +194,24 @@ pub fn Accident.with_bugs(self, seed: Int) -> Accident {
 
   original = encode(game.things, @types)
   Accident { ..self, things: game.things, damaged: damage(original, edit game.rng), original }
+}
+
+// Points one `own` reference of a live object elsewhere, behind its sector's check. `things` still
+// says where it should lead. Returns none unless the owner links tell the two targets apart.
+pub fn Accident.with_wild_reference(self, seed: Int) -> Accident? {
+  var rng = random.new(seed)
+  index = try rng.choice(@live().keys())
+  holder = @things[index]
+  position = try rng.choice(List.filled_by(holder.refs.size, at => at).filter(at => {
+    holder.refs[at] is not none and not holder.pointer(at).is_link
+  }))
+
+  other = @things[rng.below(@things.size)]
+  address = if rng.chance(0.5) { other.address } else { 1 + rng.below(@original.size / 3) }
+  original = samples.scribble(@original, holder.address + 4 + position, u32(address))
+  changed = Accident { ..self, damaged: damage(original, edit rng), original }
+  is_vouched_for = @things.any(thing => thing.address == address and thing.owner == index)
+  if is_vouched_for or not changed.has_header(try holder.refs[position]) { none } else { changed }
 }
 
 fn damage(original: [u8], edit rng: Rng) -> List<u8> {

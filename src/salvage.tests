@@ -256,6 +256,35 @@ test "an accident that once had two damaged checks outvote the sound sectors" {
   check_against_model(accidents.accident(recipe))
 }
 
+// Returns whether the accident could be salvaged.
+fn check_wild_reference(recipe: Recipe, seed: Int) -> Bool {
+  accident = accidents.accident(recipe).with_wild_reference(seed) else return false
+  result = run(accident.damaged, accident.types) catch survey.Unreadable(_) { return false }
+  live_addresses = accident.live().map(index => accident.things[index].address)
+  for id, site in result.found.sites {
+    if live_addresses.has(site.address) { expect result.fates[id] is not :garbage }
+  }
+
+  true
+}
+
+test "wherever an own reference is pointed, nothing live is called garbage" (
+  recipe: Recipe,
+  seed: Int,
+) {
+  _ = check_wild_reference(recipe, seed)
+}
+
+test "the same, on a fixed run of wild references" {
+  set_time_limit(120s)
+  var salvaged_count = 0
+  for seed in 0..1800 {
+    if check_wild_reference(Recipe.numbered(seed), seed) { salvaged_count += 1 }
+  }
+
+  expect salvaged_count > 900
+}
+
 // Returns whether the game had broken the rule for owners.
 fn check_owners_are_mended(accident: Accident) -> Bool {
   result = run(accident.damaged, accident.types) catch survey.Unreadable(_) { return false }

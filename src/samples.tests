@@ -79,7 +79,7 @@ pub fn scribble(file: [u8], address: Address, word: u32) -> List<u8> {
     writer.put(if at == address { word } else { image.word(at) else panic("it should be sound") })
   }
 
-  writer.finish(types().fingerprint)
+  writer.finish(image.header?.fingerprint else panic("it should have a header"))
 }
 
 pub fn open(file: [u8]) -> Image { Image.open(file) else panic("it should open") }
