@@ -28,6 +28,6 @@ SPEC.md leaves these open. Each has the answer that the program goes by today.
 - An object's header doesn't count as ruined if it lost only its type, or a record's lost only its type and length. The seal says what they were, so the object is read like any other, and the report doesn't name it.
 - A record whose header is ruined is only known if a sound reference leads to it. A list or a text whose header is ruined is destroyed, and what the list owned is set aside. The report gives each stretch that has no readable header.
 - A ruined int gets its fallback, a ruined byte of text becomes `?`, and a broken slot of a list stays in place as null. A list or a text is shortened only where the file ends inside it.
-- An unreachable object is set aside if it's damaged, fits a broken field, has an owner that can't be found, or is of a type that a lost link may have pointed to. So is whatever those reach. The rest is garbage, which the report only counts.
+- An unreachable object is set aside if it's damaged, fits a broken field, has an owner that can't be found, or is of a type that a lost link may have pointed to. In a damaged save, so is an orphan that fits an `own` field whose target has a ruined or a wrong owner link, and one whose owner, other than the root, has a ruined header. So is whatever those reach. The rest is garbage, which the report only counts.
 - An owner link in the new save is cleared if that owner isn't in it.
 - Objects keep their order, except that rebuilt ones go last. The root is always first.

@@ -199,13 +199,15 @@ pub fn Accident.with_bugs(self, seed: Int) -> Accident {
 // Points one `own` reference of a live object elsewhere, behind its sector's check. `things` still
 // says where it should lead. Returns none unless the owner links tell the two targets apart.
 pub fn Accident.with_wild_reference(self, seed: Int) -> Accident? {
-  var rng = random.new(seed)
-  index = try rng.choice(@live().keys())
-  holder = @things[index]
-  position = try rng.choice(List.filled_by(holder.refs.size, at => at).filter(at => {
-    holder.refs[at] is not none and not holder.pointer(at).is_link
-  }))
+  var rng = random.new(seed), holds = List<(Int, Int)>()
+  for id in @live() {
+    for at, ref in @things[id].refs {
+      if ref is not none and not @things[id].pointer(at).is_link { holds.push((id, at)) }
+    }
+  }
 
+  (index, position) = try rng.choice(holds)
+  holder = @things[index]
   other = @things[rng.below(@things.size)]
   address = if rng.chance(0.5) { other.address } else { 1 + rng.below(@original.size / 3) }
   original = samples.scribble(@original, holder.address + 4 + position, u32(address))

@@ -1,11 +1,14 @@
 // Works out which objects the damage may have cut off.
 //
 // If an object could be reached before the damage and can't be now, some reference on the way to it
-// is gone. The last such reference led to an object that has a doubt below, and the way on from
-// there is sound. So whatever can't be reached from the root or from a doubt is true garbage.
+// is gone, or was pointed elsewhere. The last such reference led to an object that has a doubt
+// below, and the way on from there is sound. So whatever can't be reached from the root or from a
+// doubt is true garbage. NOTES.md lists the misdirections that this can't see.
 import ./fitting { has_slot, is_way_to_link }
+import ./heap { Id }
 import ./layouts { Kind, Layouts, Slot }
-import ./reattaching { BrokenField, Outcome }
+import ./matching { Key }
+import ./reattaching { BrokenField, Outcome, orphans_of }
 import ./survey { Survey }
 
 pub table Doubt  | message: Str {
@@ -14,6 +17,8 @@ pub table Doubt  | message: Str {
   stale          | "it may have been dropped, since something in it has another owner"
   lost_owner     | "its owner can't be found"
   damaged        | "it's damaged, and nothing that's kept refers to it"
+  displaced      | "its owner's field may have been pointed elsewhere"
+  ruined_owner   | "its owner's header is ruined"
   lost_link      | "a link that was lost may have pointed to it"
 }
 
@@ -41,6 +46,9 @@ pub fn find(
     if is_linkable[object.kind] { Doubt.lost_link } else { none }
   })
 
+  for id in orphans_of_stand_ins(found, types) { doubts[id] = :ruined_owner }
+  for id in displaced(found, types) { doubts[id] = :displaced }
+
   // An object's lost owner is noted after its ruined fields, so that doubt wins.
   for fault in found.faults {
     doubts[fault.id] = if fault.flaw is :lost_owner { :lost_owner } else { :damaged }
@@ -52,6 +60,28 @@ pub fn find(
 
   for repair in outcome.withheld { doubts[repair.orphan] = :stale }
   doubts
+}
+
+// A stand-in's type comes from a reference that may be wild, so it may have had any fields.
+fn orphans_of_stand_ins(found: Survey, types: Layouts) -> List<Id> {
+  stand_ins = found.faults
+    .filter(fault => fault.flaw is :lost_header | :destroyed and fault.id != heap.root)
+    .map(fault => fault.id)
+
+  orphans_of(found.objects, types, stand_ins).map(((id, _)) => id)
+}
+
+// The orphans that fit a field whose target has no owner link to vouch for it. In an undamaged save
+// only garbage has such fields.
+fn displaced(found: Survey, types: Layouts) -> List<Id> {
+  if found.is_clean() { return [] }
+  fields = Set.of(found.questionable.map(hold => {
+    Key { owner: hold.holder, kind: found.objects.objects[hold.target].kind }
+  }))
+
+  orphans_of(found.objects, types, fields.map(key => key.owner))
+    .filter(((_, key)) => fields.has(key))
+    .map(((id, _)) => id)
 }
 
 pub spec fn is_doubted(doubts: [Doubt?], id: Int) -> Bool { doubts.get(id) is some(some(_)) }

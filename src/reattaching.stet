@@ -190,7 +190,7 @@ fn find_matches(found: Survey, types: Layouts, broken: [BrokenField]) -> Matches
 }
 
 // The objects that name one of these owners, but that it doesn't hold.
-fn orphans_of(objects: Heap, types: Layouts, owners: [Id]) -> List<(Id, Key)> {
+pub fn orphans_of(objects: Heap, types: Layouts, owners: [Id]) -> List<(Id, Key)> {
   claim every entry in result {
     is_orphan_of(objects, types, entry.0, entry.1.owner)
       and objects.objects[entry.0].kind == entry.1.kind

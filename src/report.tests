@@ -36,13 +36,13 @@ test "a ruined root" {
 
 test "a ruined text and destroyed objects" {
   expect reported(ruin(save(small_game), [30])) == [
-    "damaged: 6 kept, 0 set aside, 1 garbage, 1 destroyed; 0 orphans reattached",
+    "damaged: 6 kept, 1 set aside, 0 garbage, 1 destroyed; 0 orphans reattached",
     "damage: bytes 128 to 191 are ruined",
     "damage: no object header can be read from byte 148 to 195",
     "lost: Name @1 has ? in place of 18 ruined bytes",
     "lost: Sword @old35 was destroyed",
     "lost: Hero @0.weapon pointed to @old35, and is now none",
-    "garbage: 1 of type Sword",
+    "set aside: Sword @old68 (1 object): its owner's field may have been pointed elsewhere",
   ]
 }
 

@@ -36,7 +36,8 @@ pub data Survey {
   sites: List<Site>,  // Where each of the objects was.
   faults: List<Fault>,
   holdings: List<Holding>,
-  unconfirmed: List<Hold>,  // None of their holders can be reached from the root.
+  questionable: List<Hold>,  // Those that were unconfirmed before the owner links were mended.
+  unconfirmed: List<Hold>,   // None of their holders can be reached from the root.
   damage: Damage,
 }
 
@@ -87,7 +88,8 @@ pub fn examine(file: [u8], types: Layouts) -> Survey fails Unreadable {
   while reader.objects.objects.size < reader.directory.sites.size { reader.read_next() }
 
   reader.link_owners()
-  unconfirmed = reader.mend_owners()
+  questionable = ownership.unconfirmed(reader.objects, types)
+  unconfirmed = reader.mend_owners(questionable)
   damage = Damage {
     has_header: image.header is not none,
     ruined: image.ruined_spans(),
@@ -96,7 +98,15 @@ pub fn examine(file: [u8], types: Layouts) -> Survey fails Unreadable {
   }
 
   Reader { directory: finished, objects, faults, holdings, .. } = take reader
-  Survey { objects, sites: take finished.sites, faults, holdings, unconfirmed, damage }
+  Survey {
+    objects,
+    sites: take finished.sites,
+    faults,
+    holdings,
+    questionable,
+    unconfirmed,
+    damage,
+  }
 }
 
 // Makes sure that the first site is the root's.
@@ -275,11 +285,10 @@ fn Reader.link_owners(edit self) {
 
 // Makes the reachable objects keep the rule for owners. A holder overrules an owner link, unless
 // its target already has a reachable owner. Then it's the reference that's broken.
-// Returns the holds that are still unconfirmed.
-fn Reader.mend_owners(edit self) -> List<Hold> {
+// Takes the unconfirmed holds, and returns those that are unconfirmed afterward.
+fn Reader.mend_owners(edit self, holds: [Hold]) -> List<Hold> {
   claim if (old @objects).is_well_formed() { @objects.is_well_formed() }
 
-  holds = ownership.unconfirmed(@objects, @types)
   if holds.is_empty() { return [] }
   is_live = @objects.trace([heap.root])
   var is_owned = ownership.held_by(@objects, @types, is_live)
