@@ -46,6 +46,16 @@ test "objects that own each other in a circle are still listed" {
   expect groups(doubtful, ring).map(group => group.members) == [[1, 2]]
 }
 
+test "a group that's set aside for one of its members says which" {
+  homes = layouts.parse(
+    "record R\nn: int\nrecord Home\npet: own Pet\nrecord Pet\nhome: link Home\nage: int"
+  )
+  file = encoding.encode(listing.parse("@r R\n@h Home pet=@p\n@p Pet home=@h", homes), homes)
+  result = salvage.run(samples.ruin(file, [30]), homes)
+  expect groups(result, homes).map(group => group.reason(result))
+    == ["it holds @old25: it's damaged, and nothing that's kept refers to it"]
+}
+
 // Reads the new save's listing and the review file as one, as support would, and compares each
 // object with the game's. Returns how many references the review file has.
 fn check_review(accident: Accident) -> Int {
