@@ -56,6 +56,21 @@ test "a group that's set aside for one of its members says which" {
     == ["it holds @old25: it's damaged, and nothing that's kept refers to it"]
 }
 
+// A reason is a doubt about one of the members, or else a reference from outside the group.
+fn check_reason(group: Group, result: Salvage, listed: [Id]) {
+  reason = group.reason(result)
+  known = group.members.filter_map(id => result.doubts[id])
+  if known.is_empty() {
+    expect reason.starts_with("another group refers to it")
+    outside = listed.filter(id => not group.members.has(id))
+    expect outside.any(
+      id => group.members.any(member => result.found.objects.refs_of(id).has(member))
+    )
+  } else {
+    expect known.any(doubt => reason.contains(doubt.message))
+  }
+}
+
 // Reads the new save's listing and the review file as one, as support would, and compares each
 // object with the game's. Returns how many references the review file has.
 fn check_review(accident: Accident) -> Int {
@@ -65,6 +80,7 @@ fn check_review(accident: Accident) -> Int {
   listed = all_groups.flat_map(group => group.members)
   expect listed.size == result.fates.count(fate => fate is :set_aside)
   expect Set.of(listed).size == listed.size and listed.all(id => result.fates[id] is :set_aside)
+  for group in all_groups { check_reason(group, result, listed) }
 
   // The parser refuses a label that's missing or repeated.
   shown = listing.print(survey.load(result.save, accident.types), accident.types)
