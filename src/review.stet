@@ -1,5 +1,4 @@
 // The review file: a listing of the objects that were set aside, in groups.
-import ./doubts { Doubt }
 import ./heap { Id }
 import ./layouts { Layouts }
 import ./listing
@@ -7,15 +6,24 @@ import ./ownership { each_held }
 import ./salvage { Salvage }
 
 // An orphan, and then all that it owns, directly or not.
-pub data Group { members: List<Id>, doubt: Doubt? }
+pub data Group { members: List<Id> }
 
 // Why it was set aside. An owner that's gone is named here, since the listing can't refer to it.
 pub fn Group.reason(self, result: Salvage) -> Text {
-  doubt = if @doubt is some(known) { known.message } else { "another group refers to it" }
+  doubt = @first_doubt(result) else "another group refers to it"
   head = @members[0]
   owner = result.found.sites[head].header.owner
   is_owner_gone = owner != 0 and result.found.objects.objects[head].owner is none
   if is_owner_gone { "{doubt} (owner link: @old{owner})" } else { doubt }
+}
+
+fn Group.first_doubt(self, result: Salvage) -> Text? {
+  for at, id in @members {
+    doubt = result.doubts[id] else continue
+    return if at == 0 { doubt.message } else { "it holds {result.label(id)}: {doubt.message}" }
+  }
+
+  none
 }
 
 // Each object that was set aside is in exactly one group.
@@ -40,7 +48,7 @@ pub fn groups(result: Salvage, types: Layouts) -> List<Group> {
       next += 1
     }
 
-    found.push(Group { members, doubt: result.doubts[head] })
+    found.push(Group { members })
   }
 
   found
