@@ -68,6 +68,16 @@ test "a wrong owner link, and a second owner" {
   ]
 }
 
+// The small game, in which the owner link of the Sword's Gem is this word.
+fn with_owner_link(owner: u32) -> List<u8> {
+  seal = encoding.Header { kind: 3, length: 0, owner }.seal(41, types())
+  scribble(scribble(save(small_game), 43, owner), 44, seal)
+}
+
+test "an owner link that led nowhere isn't called a loss once it's mended" {
+  expect not reported(with_owner_link(99)).any(line => line.starts_with("lost:"))
+}
+
 test "a file that's cut short, with and without its header" {
   file = save("@0 Hero bag=@1\n@1 Bag {"none ".repeat(20)}")[..200]
   expect reported(file)[1..]
