@@ -78,6 +78,13 @@ test "an owner link that led nowhere isn't called a loss once it's mended" {
   expect not reported(with_owner_link(99)).any(line => line.starts_with("lost:"))
 }
 
+test "wherever a wrong owner link led, the report has its repair and no loss" {
+  owner = u32(each(0..80))
+  if owner == 35 { return }  // That's the Sword.
+  expect reported(with_owner_link(owner))[1..]
+    == ["relinked: Gem @3, whose owner link didn't name its owner", "garbage: 1 of type Sword"]
+}
+
 test "a file that's cut short, with and without its header" {
   file = save("@0 Hero bag=@1\n@1 Bag {"none ".repeat(20)}")[..200]
   expect reported(file)[1..]
