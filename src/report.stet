@@ -113,6 +113,7 @@ fn Report.loss(self, fault: Fault) -> Text? {
     :cut_short(full_length) => {
       "{@name(id)} was cut from a length of {full_length} to {@result.found.objects.objects[id].length}"
     }
+    :lost_owner if @result.found.objects.objects[id].owner is not none => none
     :lost_owner => "the owner of {@name(id)} can't be found"
     :wrong_owner | :owned_twice | :lost_header | :destroyed => none
   }
