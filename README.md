@@ -28,10 +28,10 @@ The exit code is 0 for success, 1 if `repair` found damage and salvaged the save
 FORMAT.md describes saves, layouts and listings, and NOTES.md has the finer rules. A 270 MB save with 9 million objects takes about 2.5 seconds and 2 GB of memory.
 
 ## What's proved
-`repair` starts with a *survey*, which finds the objects, reads their fields, and notes which are broken. These hold for any file that's salvaged, from what the survey found. They're the claims on `salvage.run`.
+`repair` starts with a *survey*, which finds the objects and reads their fields. It resets ruined values, clears broken references and mends wrong owner links. These hold for any file that's salvaged, starting from what the survey leaves. They're the claims on `salvage.run`.
 - **Reachable objects keep their values.** The root is kept, and so is all that a kept object refers to. No int or text changes. A reference changes only if it's repaired, or is cleared because its target was destroyed. Compacting gives each kept object its own copy, whose references lead to the copies of the same objects.
 - **An orphan is reattached only if it's the sole match.** Its type and owner link fit a broken field, no other orphan's fit that field, and they fit no other field. The repair puts it in that field.
-- **Nothing doubtful is discarded.** An object is called garbage only if it's undamaged, its owner isn't missing, it fits no broken field, and no lost link could have pointed to its type. It's called destroyed only if the survey could read none of it.
+- **Nothing doubtful is discarded.** An object is called garbage only if it's undamaged, its owner isn't missing, it fits no broken field, and no lost link could have pointed to its type. It's called destroyed only if the survey says so, as it does of any list or text whose header is ruined.
 - **Nothing dangles.** No field of an object that's kept or set aside refers to one that's discarded.
 
 And of the rest of the program:
@@ -44,11 +44,13 @@ Before anything is written, the new save is loaded again. It has to have no dang
 ## What's only tested
 Random games with random damage are compared with a plain model, and with what each game was before. Their layouts are random too, and what they've dropped may have stale owner links and stale `own` references. That covers where the proofs stop:
 - The survey. So it's tested, and not proved, that its values are those that were saved, and that nothing that was reachable before the damage is called garbage.
-- That a sole match does get reattached, unless it shows signs of having been dropped, and that the new save has no garbage.
+- That a save is salvaged at all, and which one, if a file has parts of two.
+- That an object is set aside if its field was pointed elsewhere, and the survey believed that field.
+- That a sole match does get reattached, unless it shows signs of having been dropped or its slot is past the end of the file, and that the new save has no garbage.
 - That repairs are right if the owner links were true, and which owner links the new save keeps.
 - That the report names each value that was reset or repaired, and no other.
-- That the review file has every doubtful object, with its values, and references that lead to the right objects.
+- That the review file has every doubtful object, with its values, references that lead to the right objects, and a true reason for each group.
 
 Other random games break the rule for owners. They check that the new save keeps it, and that `pack` makes the same save from what `show` prints.
 
-Examples cover the rest of the report, the messages and the two text formats. Simulated kills, power cuts and disk failures check that the output folder is whole or absent.
+Examples cover the rest of the report, the messages, the two text formats, and that a damaged save's true garbage isn't set aside. Simulated kills, power cuts and disk failures check that the output folder is whole or absent.
