@@ -119,6 +119,21 @@ test "a badly damaged save isn't given up for the end of a longer, earlier one" 
     == ["@0 Hero name=none weapon=none bag=none pet=none friend=none gold=1450 health=100"]
 }
 
+test "a whole save with a ruined header is kept, though more of an earlier one follows it" {
+  whole = save(small_game)
+  earlier = save("@0 Hero\n@1 Name {padding(900)}\n@2 Gem")
+  var file = whole + earlier[whole.size..]
+  file[0] ^= 1
+  expect salvaged(file).save == salvaged(whole).save
+}
+
+test "a write that stopped before halfway keeps what it wrote" {
+  game = "@0 Hero name=@1 gold=1450\n@1 Name \"Ann\""
+  stopped = save("{game}\n@2 Name {padding(900)}")[..3 * 64]
+  earlier = save("@0 Hero\n@1 Name {padding(900)}\n@2 Gem")
+  expect salvaged(stopped + earlier[stopped.size..]).save == save(game)
+}
+
 test "a text survives if the damage ends just after its type" {
   // The Name is at 44, the last word of a sector.
   game = "@0 Hero name=@1\n@2 Name {padding(56)}\n@1 Name \"Ann\""
