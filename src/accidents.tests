@@ -216,6 +216,20 @@ pub fn Accident.with_wild_reference(self, seed: Int) -> Accident? {
   if is_vouched_for or not changed.has_header(try holder.refs[position]) { none } else { changed }
 }
 
+// Writes the save over another file. The write may stop early, and any sector may be ruined, except
+// for the root's and the next. Returns none if the save doesn't have those two.
+pub fn Accident.written_over(self, earlier: [u8], seed: Int) -> Accident? {
+  intact = try @original.slice(64, 3 * 64)
+  var rng = random.new(seed), file = copy @original
+  if rng.chance(0.5) { file.truncate(64 * (3 + rng.below(file.size / 64 - 2))) }
+  file.extend(earlier[min(file.size, earlier.size)..])
+  file = damage(file, edit rng)
+  file.grow_to(3 * 64, 0)
+  file[64..3 * 64].copy_from(intact)
+  if rng.chance(0.5) { file[rng.below(64)] ^= 1 }
+  Accident { ..self, damaged: file }
+}
+
 fn damage(original: [u8], edit rng: Rng) -> List<u8> {
   var file = copy original
   for _ in 0..rng.below(4) {

@@ -271,6 +271,34 @@ test "an accident that once had two damaged checks outvote the sound sectors" {
   check_against_model(accidents.accident(recipe))
 }
 
+// The model takes the earlier save's sectors for ruined ones, so none of their words may get
+// through. Returns whether the earlier save has most of the file.
+fn check_written_over(recipe: Recipe, seed: Int) -> Bool {
+  earlier = accidents.accident(Recipe { ..recipe, seed }).original
+  accident = accidents.accident(recipe).written_over(earlier, seed) else return false
+  check_against_model(accident)
+  check_for_harm(accident, recipe.habit is :tidy)
+  sectors = accident.damaged.chunks(64).list()
+  2 * sectors.count(sector => earlier.contains(sector)) > sectors.size
+}
+
+test "a save with an intact root comes back, whatever it was written over" (
+  recipe: Recipe,
+  seed: Int,
+) {
+  _ = check_written_over(recipe, seed)
+}
+
+test "the same, on a fixed run of saves that are often outnumbered" {
+  set_time_limit(120s)
+  var outnumbered = 0
+  for seed in 0..1800 {
+    if check_written_over(Recipe.numbered(seed), seed + 1) { outnumbered += 1 }
+  }
+
+  expect outnumbered > 200
+}
+
 // Returns whether the accident could be salvaged.
 fn check_wild_reference(recipe: Recipe, seed: Int) -> Bool {
   accident = accidents.accident(recipe).with_wild_reference(seed) else return false

@@ -19,8 +19,12 @@ pub data Header { fingerprint: u32, end: Address, stamp: u32 }
 // The bytes of a file from `start` up to, but not including, `end`.
 pub data ByteRange { start: Size, end: Size }
 
-pub type Image { file: [u8], is_sound: List<Bool>, pub readonly header: Header? }
+// One save in a file, which may have parts of others.
+pub type Image { file: [u8], stamp: u32, is_sound: List<Bool>, pub readonly header: Header? }
   where is_sound.size * sector_bytes <= file.size
+  // It never mixes two saves.
+  claim every sector, is_sound in @is_sound { is_sound == (stamp_of(@file, sector) == @stamp) }
+  claim if @header is some(header) { header.stamp == @stamp }
 
 pub fn byte_offset(address: Address) -> Size {
   address / sector_words * sector_bytes + address % sector_words * 4
@@ -29,6 +33,12 @@ pub fn byte_offset(address: Address) -> Size {
 // Returns none if no part of the file looks like a save.
 pub fn Image.open(file: [u8]) -> Image? {
   claim never panics
+
+  // A save with its root's sector and the next is only given up for a sound header's.
+  claim if file.size >= 3 * sector_bytes and stamp_of(file, 1) == stamp_of(file, 2) {
+    result is some(image)
+      and (image.stamp == stamp_of(file, 1) or read_header(file)?.stamp == image.stamp)
+  }
 
   count = min(file.size / sector_bytes, sectors_below(max_address))
   stamps = List.filled_by(count, sector => stamp_of(file, sector))
@@ -49,7 +59,10 @@ pub fn Image.open(file: [u8]) -> Image? {
 }
 
 fn Image.of(file: [u8], stamps: [u32], stamp: u32, header: Header?) -> Image {
-  Image { file, is_sound: stamps.map(each => each == stamp), header }
+  proved require every sector, each in stamps { each == stamp_of(file, sector) }
+  proved require if header is some(found) { found.stamp == stamp }
+
+  Image { file, stamp, is_sound: stamps.map(each => each == stamp), header }
 }
 
 fn sectors_below(end: Address) -> Size { end.ceil_div(sector_words) }
@@ -104,6 +117,8 @@ fn most_common(stamps: [u32]) -> (u32, Int)? {
 
 // Returns none if the word is ruined, or is past the end of the file.
 pub fn Image.word(self, address: Address) -> u32? {
+  claim if result is not none { stamp_of(@file, address / sector_words) == @stamp }
+
   sector = address / sector_words
   if sector >= @is_sound.size or not @is_sound[sector] { return none }
   @file.load_le32(byte_offset(address))

@@ -43,9 +43,16 @@ test "a sector in the wrong place, or from another save, is ruined" {
 
 test "a header that's left from an earlier save is outvoted" {
   var file = counting(4)
+  file[..64].copy_from(counting(4, base: 1)[..64])
+  image = open(file)
+  expect image.header is none and image.ruined_spans() == [range(0, 64)]
+}
+
+test "but not if its save has the root's sector too" {
+  var file = counting(4)
   file[..128].copy_from(counting(4, base: 1)[..128])
   image = open(file)
-  expect image.header is none and image.ruined_spans() == [range(0, 128)]
+  expect image.header is not none and image.ruined_spans() == [range(128, 320)]
 }
 
 test "damage that's the same in most sectors doesn't win the vote" {
@@ -71,37 +78,102 @@ test "the end of a longer, earlier save is ignored" {
   expect image.heap_end() == 30 and image.ruined_spans().is_empty() and image.word(30) is none
 }
 
-// What's in one of the sectors that a header describes.
-type Content = its_own | another_save | noise
+// Which of three saves a sector is from. 0 is for noise.
+type Source = Int where 0 <= it <= 3
 
-test "of two saves in a header's heap, the one with more sectors is read, whatever follows" (
-  heap: List<Content>,
-  leftovers: u8,
-) {
-  contents = [Content.its_own] + heap
-  own = counting(heap.size)
-  var file = counting(heap.size + leftovers, base: 1000)
-  for sector, content in contents {
-    if content is :its_own {
-      file[sector * 64..][..64].copy_from(own[sector * 64..][..64])
+// A file with parts of several saves. If its header is sound, `described` says how many sectors
+// that describes, itself included.
+data Mix { sources: List<Source>, described: Size? }
+
+fn Mix.stamps(self) -> List<u32> {
+  List.filled_by(@sources.size, at => u32(if @sources[at] == 0 { 100 + at } else { @sources[at] }))
+}
+
+// Each word of the heap is the stamp of the save that it's from.
+fn Mix.file(self) -> List<u8> {
+  var file = List<u8>()
+  for sector, stamp in @stamps() {
+    var words = [stamp; sector_words]
+    if sector == 0 and @described is some(size) {
+      words[..3].copy_from([magic, 7, u32(size * sector_words)])
     }
 
-    if content is :noise { file[sector * 64..][..64].fill(0xee) }
+    for word in words { file.put_le32(word) }
+    file.put_le32(scramble(checksum(file, sector) ^ stamp))
   }
 
-  // A tie, or a single sector, shows nothing.
-  ours = contents.count(content => content is :its_own)
-  theirs = contents.count(content => content is :another_save)
-  if ours == theirs or max(ours, theirs) < 2 { return }
+  file
+}
 
-  (winner, base) = if ours > theirs { (Content.its_own, 0) } else { (Content.another_save, 1000) }
-  image = open(file)
-  expect (image.header is not none) == (ours > theirs)
-  for sector in 1..contents.size {
-    expect image.word(sector * 15)
-      == if contents[sector] == winner { u32(sector * 15 + base) } else { none }
+fn Mix.has_save(self, stamp: u32) -> Bool {
+  stamps = @stamps()
+  List.filled_by(stamps.size, at => stamps.slice(at, at + 2) == [stamp, stamp]).has(true)
+}
+
+fn votes(stamps: [u32], stamp: u32) -> Int { stamps.count(each => each == stamp) }
+
+// The stamp of the save that should be read, by FORMAT.md's rule.
+fn Mix.choice(self) -> u32? {
+  stamps = @stamps()
+  first = try stamps.first()
+  if @described is some(size) {
+    heap = stamps.first_items(size)
+    if heap.all(each => each == first or votes(heap, each) < votes(heap, first)) { return first }
+  }
+
+  if stamps.get(1) is some(root) and @has_save(root) { return root }
+  winner = try stamps.first_where(stamp => {
+    stamps.all(each => votes(stamps, each) <= votes(stamps, stamp))
+  })
+
+  if votes(stamps, winner) >= 2 or (@described is not none and winner == first) {
+    winner
+  } else {
+    none
   }
 }
+
+// All of that save can be read, as far as its header allows, and nothing of any other.
+fn Mix.expect_only(self, stamp: u32, image: Image) {
+  stamps = @stamps()
+  described = if stamps[0] == stamp { @described } else { none }
+  expect image.header.map(header => header.end / sector_words) == described
+  for sector in 1..stamps.size {
+    is_read = stamps[sector] == stamp and sector < (described else stamps.size)
+    expect image.word(sector * sector_words) == if is_read { stamp } else { none }
+  }
+}
+
+fn check_choice(mix: Mix) {
+  file = mix.file()
+  if mix.choice() is some(stamp) {
+    mix.expect_only(stamp, open(file))
+  } else {
+    expect Image.open(file) is none
+  }
+}
+
+// Tries every file of six sectors, with a ruined header and with each sound one.
+fn each_small_mix(check: fn(Mix)) {
+  for digits in 0..4.pow(6) {
+    sources = List.filled_by(6, at => Source(digits / 4.pow(at) % 4))
+    check(Mix { sources, described: none })
+    for size in 1..=7 { check(Mix { sources, described: size }) }
+  }
+}
+
+fn drawn_mix(sources: [Source], heap_sectors: u8?) -> Mix {
+  Mix { sources, described: heap_sectors.map(count => Int(count) + 1) }
+}
+
+test "of several saves, a leading header's is read, or else the root's, or else the largest" (
+  sources: List<Source>,
+  heap_sectors: u8?,
+) {
+  check_choice(drawn_mix(sources, heap_sectors))
+}
+
+test "the same, for every small file" { each_small_mix(check_choice) }
 
 test "a file that's cut short loses its last, partial sector" {
   file = counting(3)
