@@ -37,7 +37,14 @@ Sector 0 is the header. The *heap* starts at address 15, and its last sector is 
 
 A sector's check is the XXH32 of its 60 bytes, seeded with the sector's number, XOR the stamp, and then scrambled: `x ^= x >> 16` three times, with `x *= 0x045d9f3b` in between each two. The stamp only has to differ from one save to the next. This program uses the XXH32 of the heap's sectors while their checks are still zero, seeded with the fingerprint.
 
-A sector whose check is wrong is *ruined*, and none of its words is used. That includes a sector that's in the wrong place, or is left from another save. Each sector implies a stamp. A sound header's is used if more of the sectors that it describes imply that one than any other. Otherwise, the stamp that most of the file's sectors imply is used.
+A sector whose check is wrong is *ruined*, and none of its words is used. That includes a sector that's in the wrong place, or is left from another save.
+
+Each sector implies a stamp. A save is *in the file* if two sectors in a row imply its stamp. Its sectors are all those that imply that stamp, anywhere in the file, the header's included. The save that's read is the first of these that applies:
+1. A sound header's, if more of the sectors that it describes imply its stamp than any other.
+2. The one that has the root's sector, sector 1, if that save is in the file.
+3. The one with the most sectors, or the first of them in a tie. It needs two, unless it has a sound header.
+
+A sound header is used if it has that save's stamp, and otherwise counts as ruined.
 
 ## Listings
 A listing is a heap as text, with a line for each object, and the root first. A line that starts with `#` is a comment.

@@ -3,7 +3,6 @@
 ## Open questions
 SPEC.md leaves these open. Each has the answer that the program goes by today.
 
-- **Which save is wanted, if a file has parts of two?** The one that wins FORMAT.md's vote, since stamps don't say which is newer. The other's sectors are reported as ruined, and none of its objects goes to review. So a write that stopped before halfway loses to the save under it, and so does a whole save with a ruined header, if more of an earlier one follows it. Rules 1 and 4 hold only for the winner. The other choice is to prefer the save that has the root, or to let support pick.
 - **Can a shared link be repaired?** No. An owner link says who held an object, but nothing says who linked to it, and a type alone is a guess. So only a field that owns its target can "fit" an orphan, and a broken link is cleared.
 - **Does the game clear an owner link when it drops an object?** It isn't required to. If it doesn't, a dropped object can be the sole match for a broken field of its former owner, and is reattached. The only sign that tells it from the real one is a stale `own` reference, and then it's set aside.
 - **What if a sole match owns something that has another owner?** It's set aside with all that it holds, however much that is. Reattaching it without that one reference would save more, but could give the player back something that they'd dropped.
@@ -23,10 +22,12 @@ SPEC.md leaves these open. Each has the answer that the program goes by today.
 4. An object that the player could reach before the damage, and whose header survived, is never discarded. It's in the save, or set aside for review.
 5. A ruined value is never passed off as real. It's reset, and the report says so.
 6. The damaged save is never changed, and a salvaged save never appears without its report and review file.
+7. If a save's root and the sector after it are intact, and no sound header claims the file for another save, its intact reachable objects come back with their values, whatever it was written over.
+8. A salvaged save never mixes words from two saves. So rules 1 and 4 are about the save that's salvaged, and another's objects don't go to review.
 
 ## Other rules
 - Damage is taken to overwrite bytes, or cut the file short. If bytes are inserted or removed, all that follows counts as ruined.
-- Bytes after the heap that a sound header describes are ignored, unless FORMAT.md's vote goes to another save.
+- Bytes after the heap that a sound header describes are no part of its save, and don't count as damage.
 - A reference whose sector is sound, but that leads to no object of its type, is a broken field too. An object's header that's wrong in a sound sector is skipped, and if it's the root's, the save is refused.
 - It's damage too if a reachable object breaks FORMAT.md's rule for owners, so `show` refuses the save. A wrong owner link is set to the holder, and reported as `relinked`. Of several references that own one object, the one that its owner link names stays, or else the first, and the rest are broken fields.
 - A sole match is set aside if it, or anything that it leads to, has an `own` reference that its target's owner link doesn't vouch for. If that link is ruined, the reference is believed, unless the root or a sole match also leads to another that owns the same object.

@@ -9,6 +9,7 @@ const magic: u32 = 0x3156_5348  // "HSV1"
 
 // The header fills the first sector, and the heap starts after it.
 pub const heap_start = sector_words
+const root_sector = 1
 pub const max_address = 0xffff_ffff
 
 // The position of a word, counting from the start of the file and leaving out the checksums.
@@ -21,7 +22,7 @@ pub data ByteRange { start: Size, end: Size }
 
 // One save in a file, which may have parts of others.
 pub type Image { file: [u8], stamp: u32, is_sound: List<Bool>, pub readonly header: Header? }
-  where is_sound.size * sector_bytes <= file.size
+  where is_sound.size <= sectors_in(file)
   // It never mixes two saves.
   claim every sector, is_sound in @is_sound { is_sound == (stamp_of(@file, sector) == @stamp) }
   claim if @header is some(header) { header.stamp == @stamp }
@@ -34,38 +35,44 @@ pub fn byte_offset(address: Address) -> Size {
 pub fn Image.open(file: [u8]) -> Image? {
   claim never panics
 
-  // A save with its root's sector and the next is only given up for a sound header's.
+  // A save with its root's sector and the next is only given up for a header that's ahead.
   claim if file.size >= 3 * sector_bytes and stamp_of(file, 1) == stamp_of(file, 2) {
-    result is some(image)
-      and (image.stamp == stamp_of(file, 1) or read_header(file)?.stamp == image.stamp)
+    is_claimed = read_header(file) is some(header)
+      and header.stamp != stamp_of(file, 1)
+      and header.is_ahead(stamps_of(file))
+    is_claimed or result?.stamp == stamp_of(file, 1)
   }
 
-  count = min(file.size / sector_bytes, sectors_below(max_address))
-  stamps = List.filled_by(count, sector => stamp_of(file, sector))
-  header = read_header(file)
-  if header is some(found) {
-    described = stamps.first_items(sectors_below(found.end))
-    if is_ahead(found.stamp, described) { return Image.of(file, described, found.stamp, header) }
-  }
-
-  // The header is ruined, or may be all that's left of an earlier save, so the sectors vote.
-  (stamp, votes) = try most_common(stamps)
-  if header is some(found) and found.stamp == stamp {
-    return Image.of(file, stamps.first_items(sectors_below(found.end)), stamp, header)
-  }
-
-  // Any 64 bytes yield some stamp, so a single vote shows nothing.
-  if votes < 2 { none } else { Image.of(file, stamps, stamp, none) }
+  stamps = stamps_of(file)
+  found = read_header(file)
+  stamp = try choose(stamps, found)
+  header = if found?.stamp == stamp { found } else { none }
+  described = stamps.first_items(sectors_below(header?.end else max_address))
+  Image { file, stamp, is_sound: described.map(each => each == stamp), header }
 }
 
-fn Image.of(file: [u8], stamps: [u32], stamp: u32, header: Header?) -> Image {
-  proved require every sector, each in stamps { each == stamp_of(file, sector) }
-  proved require if header is some(found) { found.stamp == stamp }
+// Picks the save to read. Nothing tells which is newer, so this may not be the one that's wanted.
+fn choose(stamps: [u32], header: Header?) -> u32? {
+  if header is some(found) and found.is_ahead(stamps) { return found.stamp }
+  if stamps.get(root_sector) is some(stamp) and has_save(stamps, stamp) { return stamp }
 
-  Image { file, stamp, is_sound: stamps.map(each => each == stamp), header }
+  // Any 64 bytes yield some stamp, so a single vote shows nothing, unless it's a sound header's.
+  (winner, votes) = try most_common(stamps)
+  if votes >= 2 or header?.stamp == winner { winner } else { none }
+}
+
+// A save is in the file if two sectors in a row imply its stamp.
+fn has_save(stamps: [u32], stamp: u32) -> Bool {
+  for sector in 1..stamps.size {
+    if stamps[sector - 1] == stamp and stamps[sector] == stamp { return true }
+  }
+
+  false
 }
 
 fn sectors_below(end: Address) -> Size { end.ceil_div(sector_words) }
+
+fn sectors_in(file: [u8]) -> Size { min(file.size / sector_bytes, sectors_below(max_address)) }
 
 fn checksum(file: [u8], sector: Size) -> u32 {
   start = sector * sector_bytes
@@ -74,7 +81,15 @@ fn checksum(file: [u8], sector: Size) -> u32 {
 
 // The stamp of the save that this sector would have to belong to, for its checksum to be right.
 fn stamp_of(file: [u8], sector: Size) -> u32 {
+  require sector < sectors_in(file)
+  claim never panics
+  claim terminates
+
   checksum(file, sector) ^ unscramble(file.load_le32(sector * sector_bytes + payload_bytes))
+}
+
+fn stamps_of(file: [u8]) -> List<u32> {
+  List.filled_by(sectors_in(file), sector => stamp_of(file, sector))
 }
 
 // Without this, two checks that were damaged alike would agree on a wrong stamp, and vote for it.
@@ -98,10 +113,11 @@ fn read_header(file: [u8]) -> Header? {
   if header.stamp == stamp_of(file, 0) and header.end >= heap_start { header } else { none }
 }
 
-// Whether this stamp has more votes than any other.
-fn is_ahead(stamp: u32, stamps: [u32]) -> Bool {
-  others = stamps.filter(each => each != stamp)
-  stamps.size - others.size > (most_common(others)?.1 else 0)
+// Whether its stamp has more votes than any other, among the sectors that it describes.
+fn Header.is_ahead(self, stamps: [u32]) -> Bool {
+  described = stamps.first_items(sectors_below(@end))
+  others = described.filter(each => each != @stamp)
+  described.size - others.size > (most_common(others)?.1 else 0)
 }
 
 // Returns the winner and its votes. A tie goes to the one that comes first in the file.
