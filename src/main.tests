@@ -3,6 +3,7 @@ import server/scenarios {
   CommandResult, check_all_or_nothing, check_concurrent, read_file, read_file_bytes, run_command,
   write_file,
 }
+import ./overwrites
 import ./samples
 
 fn with_tool(scene: fn()) {
@@ -116,6 +117,74 @@ test "repair replaces nothing, and writes nothing for a file that it can't read"
     expect run_command("repair types game.txt -o out")
       == refusal(2, "game.txt: it isn't a save, or too little of it is left to tell")
     expect read_file_bytes("out/report.txt") is none
+  })
+}
+
+fn with_quest(save: [u8], scene: fn()) {
+  with_tool(() => {
+    write_file("game.layouts", overwrites.layouts_text)
+    write_file("game.sav", save)
+    scene()
+  })
+}
+
+// The report starts with the same lines that are printed, and names no more saves.
+fn expect_repair(options: Str, exit_code: Int, lines: [Str]) {
+  stdout = lines.join("\n") + "\n"
+  expect run_command("repair game.layouts game.sav -o out {options}")
+    == CommandResult { exit_code, stdout }
+  expect read_file("out/report.txt")?.strip_prefix(stdout)?.contains("other save") == false
+}
+
+test "a save with a ruined header is kept, and the one under it is named" with scenarios {
+  with_quest(overwrites.flipped_header(), () => {
+    expect_repair("", 1, [
+      "damaged: 3 kept, 0 set aside, 0 garbage, 0 destroyed; 0 orphans reattached",
+      "other save: stamp 264e4c1b, 4 sectors in bytes 192 to 447",
+    ])
+
+    stdout = """
+      @0 Quest rogue=@2 history=@1 keys=75
+      @1 Diary of @0 "rooms 78 52 54 41 11 11 11 11 11 11 11 11 11 1"
+      @2 Name of @0 "Anna"
+
+      """
+
+    expect run_command("show game.layouts out/salvaged.sav") == CommandResult { stdout }
+  })
+}
+
+test "so is a write that stopped before halfway" with scenarios {
+  with_quest(overwrites.stopped_write(), () => {
+    expect_repair("", 1, [
+      "damaged: 2 kept, 0 set aside, 0 garbage, 1 destroyed; 0 orphans reattached",
+      "other save: stamp 264e4c1b, 4 sectors in bytes 192 to 447",
+    ])
+  })
+}
+
+test "a sound header that's ahead beats the root's save, which is named" with scenarios {
+  with_quest(overwrites.header_never_written(), () => {
+    expect_repair("", 1, [
+      "damaged: 2 kept, 0 set aside, 0 garbage, 0 destroyed; 1 orphan reattached",
+      "other save: stamp 17375012, 2 sectors in bytes 64 to 191",
+    ])
+  })
+}
+
+test "the root's sector alone isn't a save, so it's neither chosen nor named" with scenarios {
+  with_quest(overwrites.only_the_root_written(), () => {
+    expect_repair("", 1, [
+      "damaged: 2 kept, 0 set aside, 0 garbage, 0 destroyed; 1 orphan reattached",
+    ])
+  })
+}
+
+test "no other save is named after one that's undamaged" with scenarios {
+  with_quest(overwrites.undamaged(), () => {
+    expect_repair("", 0, [
+      "undamaged: 3 kept, 0 set aside, 0 garbage, 0 destroyed; 0 orphans reattached",
+    ])
   })
 }
 
