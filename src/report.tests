@@ -98,6 +98,60 @@ test "a file that's cut short, with and without its header" {
   ]
 }
 
+// Three saves, of 3, 7 and 20 sectors.
+fn gem_saves() -> List<List<u8>> {
+  [3, 15, 54].map(count => {
+    save("@hero Hero\n" + List.filled_by(count, at => "@{at} Gem worth={count}").join("\n"))
+  })
+}
+
+// Which of them a sector is from. It's noise if there's no such save, or no such sector.
+type Source = Int where 0 <= it <= 3
+
+// Returns how many other saves the report had to name.
+fn check_other_saves(saves: [List<u8>], sources: [Source]) -> Int {
+  var file = List<u8>(), sectors_of = Map<u32, List<Int>>()
+  for sector, source in sources {
+    bytes = saves.get(source)?.slice(sector * 64, sector * 64 + 64) else {
+      file.grow_by(64, 0xee)
+      continue
+    }
+
+    file.extend(bytes)
+    sectors_of.get_or_insert(saves[source].load_le32(12), []).push(sector)
+  }
+
+  chosen = (sectors.Image.open(file) else return 0).stamp
+  is_damaged = not saves.any(each => file.starts_with(each))
+  var owed = List<Text>()
+  for stamp, found in sectors_of {
+    if is_damaged and stamp != chosen and found.any(sector => found.has(sector + 1)) {
+      bytes = "{found[0] * 64} to {found[found.size - 1] * 64 + 63}"
+      owed.push("other save: stamp {Int(stamp).hex(8)}, {found.size} sectors in bytes {bytes}")
+    }
+  }
+
+  lines = reported(file)
+  expect lines[1..].starts_with(owed)
+  expect lines.count(line => line.starts_with("other save")) == owed.size
+  owed.size
+}
+
+test "a damaged save's report names each other save in the file, in order" (sources: List<Source>) {
+  _ = check_other_saves(gem_saves(), sources)
+}
+
+test "the same, for every file of seven sectors" {
+  set_time_limit(120s)
+  saves = gem_saves()
+  var counts = Set<Int>()
+  for digits in 0..4.pow(7) {
+    counts.add(check_other_saves(saves, List.filled_by(7, at => Source(digits / 4.pow(at) % 4))))
+  }
+
+  expect counts == Set.of([0, 1, 2])
+}
+
 // Works out what the report owes its reader, from what the game was and which sectors were hit.
 type Auditor { accident: read Accident, expected: read Expected, kept: List<Int> }
 

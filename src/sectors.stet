@@ -21,7 +21,7 @@ pub data Header { fingerprint: u32, end: Address, stamp: u32 }
 pub data ByteRange { start: Size, end: Size }
 
 // One save in a file, which may have parts of others.
-pub type Image { file: [u8], stamp: u32, is_sound: List<Bool>, pub readonly header: Header? }
+pub type Image { file: [u8], pub readonly stamp: u32, is_sound: List<Bool>, pub readonly header: Header? }
   where is_sound.size <= sectors_in(file)
   // It never mixes two saves.
   claim every sector, is_sound in @is_sound { is_sound == (stamp_of(@file, sector) == @stamp) }
