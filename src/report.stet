@@ -7,11 +7,20 @@ import ./salvage { Fate, Salvage }
 import ./sectors { byte_offset }
 import ./survey { Damage, Fault }
 
+// What's printed, and starts the report: the counts, and then any saves that support could try.
 pub fn summary(result: Salvage) -> Text {
   counts =
     Fate.all.map(fate => "{result.fates.count(each => each == fate).with_commas()} {fate.words}")
-  verdict = if result.found.is_clean() { "undamaged" } else { "damaged" }
-  "{verdict}: {counts.join(", ")}; {result.repairs.size.with_noun("orphan", "orphans")} reattached\n"
+  totals = "{counts.join(", ")}; {result.repairs.size.with_noun("orphan", "orphans")} reattached"
+  if result.found.is_clean() { return "undamaged: {totals}\n" }
+  var out = "damaged: {totals}\n"
+  for other in result.found.other_saves {
+    place =
+      "{other.sectors.with_commas()} sectors in bytes {other.bytes.start} to {other.bytes.end - 1}"
+    out.add("other save: stamp {Int(other.stamp).hex(8)}, {place}\n")
+  }
+
+  out
 }
 
 pub fn text(result: Salvage, types: Layouts, groups: [Group]) -> Text {

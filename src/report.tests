@@ -98,6 +98,22 @@ test "a file that's cut short, with and without its header" {
   ]
 }
 
+test "another save's count has commas, and its stamp keeps its leading zeros" {
+  file = ruin(save(small_game), [0])
+  earlier = save("@0 Hero gold=15\n@1 Name \"{"x".repeat(90_000)}\"")
+  expect reported(file + earlier[file.size..])[1]
+    == "other save: stamp 028d4df2, 1,497 sectors in bytes 320 to 96127"
+}
+
+test "a save whose only damage is a wrong owner link has the next one named too" {
+  file = samples.misowned(4)
+  earlier = save("@0 Hero\n@1 Name \"{"x".repeat(300)}\"")
+  expect reported(file + earlier[file.size..])[1..3] == [
+    "other save: stamp 62dc8112, 2 sectors in bytes 320 to 447",
+    "relinked: Gem @3, whose owner link didn't name its owner",
+  ]
+}
+
 // Three saves, of 3, 7 and 20 sectors.
 fn gem_saves() -> List<List<u8>> {
   [3, 15, 54].map(count => {

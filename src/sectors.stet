@@ -20,9 +20,17 @@ pub data Header { fingerprint: u32, end: Address, stamp: u32 }
 // The bytes of a file from `start` up to, but not including, `end`.
 pub data ByteRange { start: Size, end: Size }
 
+// `bytes` runs from its first sector to its last, and may take in some that aren't its own.
+pub data OtherSave { stamp: u32, sectors: Size, bytes: ByteRange }
+
 // One save in a file, which may have parts of others.
-pub type Image { file: [u8], pub readonly stamp: u32, is_sound: List<Bool>, pub readonly header: Header? }
-  where is_sound.size <= sectors_in(file)
+pub type Image {
+  file: [u8],
+  pub readonly stamp: u32,
+  is_sound: List<Bool>,
+  pub readonly header: Header?,
+  pub readonly other_saves: List<OtherSave>,
+} where is_sound.size <= sectors_in(file)
   // It never mixes two saves.
   claim every sector, is_sound in @is_sound { is_sound == (stamp_of(@file, sector) == @stamp) }
   claim if @header is some(header) { header.stamp == @stamp }
@@ -43,12 +51,28 @@ pub fn Image.open(file: [u8]) -> Image? {
     is_claimed or result?.stamp == stamp_of(file, 1)
   }
 
+  // Each other save in the file is listed, and nothing else is.
+  claim if result is some(image) {
+    every stamp: u32 {
+      image.other_saves.any(other => other.stamp == stamp)
+        == (stamp != image.stamp and is_in_file(file, stamp))
+    }
+  }
+
   stamps = stamps_of(file)
   found = read_header(file)
   stamp = try choose(stamps, found)
   header = if found?.stamp == stamp { found } else { none }
   described = stamps.first_items(sectors_below(header?.end else max_address))
-  Image { file, stamp, is_sound: described.map(each => each == stamp), header }
+  is_sound = described.map(each => each == stamp)
+  Image { file, stamp, is_sound, header, other_saves: saves_besides(stamp, stamps) }
+}
+
+// A save is in the file if two sectors in a row imply its stamp.
+pub spec fn is_in_file(file: [u8], stamp: u32) -> Bool {
+  any sector in 1..sectors_in(file) {
+    stamp_of(file, sector - 1) == stamp and stamp_of(file, sector) == stamp
+  }
 }
 
 // Picks the save to read. Nothing tells which is newer, so this may not be the one that's wanted.
@@ -61,13 +85,54 @@ fn choose(stamps: [u32], header: Header?) -> u32? {
   if votes >= 2 or header?.stamp == winner { winner } else { none }
 }
 
-// A save is in the file if two sectors in a row imply its stamp.
 fn has_save(stamps: [u32], stamp: u32) -> Bool {
   for sector in 1..stamps.size {
     if stamps[sector - 1] == stamp and stamps[sector] == stamp { return true }
   }
 
   false
+}
+
+// They're in order of their first sectors.
+fn saves_besides(chosen: u32, stamps: [u32]) -> List<OtherSave> {
+  require stamps.size <= sectors_below(max_address)
+  claim every stamp: u32 {
+    result.any(other => other.stamp == stamp)
+      == (stamp != chosen and has_pair(stamps, stamp, stamps.size))
+  }
+
+  var others = Set<u32>(), saves = Map<u32, OtherSave>()
+  for sector in 1..stamps.size {
+    invariant every each: u32 {
+      others.has(each) == (each != chosen and has_pair(stamps, each, sector))
+    }
+
+    stamp = stamps[sector]
+    if stamp != chosen and stamp == stamps[sector - 1] { others.add(stamp) }
+  }
+
+  for sector, stamp in stamps {
+    invariant every key, save in saves {
+      save.stamp == key and others.has(key) and save.sectors <= sector
+    }
+
+    invariant every done in 0..sector {
+      if others.has(stamps[done]) { saves.has(stamps[done]) }
+    }
+
+    if not others.has(stamp) { continue }
+    bytes = ByteRange { start: sector * sector_bytes, end: (sector + 1) * sector_bytes }
+    edit save = saves.get_or_insert(stamp, OtherSave { stamp, sectors: 0, bytes })
+    save.sectors += 1
+    save.bytes.end = bytes.end
+  }
+
+  saves.values()
+}
+
+// Whether two sectors in a row have this stamp, before `end`.
+spec fn has_pair(stamps: [u32], stamp: u32, end: Int) -> Bool {
+  any sector in 1..min(end, stamps.size) { stamps[sector - 1] == stamp and stamps[sector] == stamp }
 }
 
 fn sectors_below(end: Address) -> Size { end.ceil_div(sector_words) }

@@ -8,7 +8,7 @@ import ./encoding { header_words }
 import ./heap { Heap, Id }
 import ./layouts { Kind, Layout, Layouts, Slot }
 import ./ownership { Hold }
-import ./sectors { Address, ByteRange, Image }
+import ./sectors { Address, ByteRange, Image, OtherSave }
 
 pub type Flaw =
   | ruined_ref(position: Size)
@@ -39,6 +39,7 @@ pub data Survey {
   questionable: List<Hold>,  // Those that were unconfirmed before the owner links were mended.
   unconfirmed: List<Hold>,   // None of their holders can be reached from the root.
   damage: Damage,
+  other_saves: List<OtherSave>,
 }
 
 pub table Unreadable | message: Str {
@@ -106,6 +107,7 @@ pub fn examine(file: [u8], types: Layouts) -> Survey fails Unreadable {
     questionable,
     unconfirmed,
     damage,
+    other_saves: image.other_saves,
   }
 }
 
