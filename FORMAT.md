@@ -39,7 +39,7 @@ A sector's check is the XXH32 of its 60 bytes, seeded with the sector's number, 
 
 A sector whose check is wrong is *ruined*, and none of its words is used. That includes a sector that's in the wrong place, or is left from another save.
 
-Each sector implies a stamp. A save is *in the file* if two sectors in a row imply its stamp. Its sectors are all those that imply that stamp, anywhere in the file, the header's included. The save that's read is the first of these that applies:
+Each sector implies a stamp. A save is *in the file* if two sectors in a row imply its stamp. Its sectors are all those that imply that stamp, anywhere in the file, the header's included. Unless `--stamp` names one, the save that's read is the first of these that applies:
 1. A sound header's, if more of the sectors that it describes imply its stamp than any other.
 2. The one that has the root's sector, sector 1, if that save is in the file.
 3. The one with the most sectors, or the first of them in a tie. It needs two, unless it has a sound header.

@@ -24,7 +24,7 @@ SPEC.md leaves these open. Each has the answer that the program goes by today.
 6. The damaged save is never changed, and a salvaged save never appears without its report and review file.
 7. If a save's root and the sector after it are intact, and no sound header claims the file for another save, its intact reachable objects come back with their values, whatever it was written over.
 8. A salvaged save never mixes words from two saves. So rules 1 and 4 are about the save that's salvaged, and another's objects don't go to review.
-9. When a damaged save is salvaged, no other save in the file goes unmentioned.
+9. When a damaged save is salvaged, no other save in the file goes unmentioned, and each can be asked for by its stamp.
 
 ## Other rules
 - Damage is taken to overwrite bytes, or cut the file short. If bytes are inserted or removed, all that follows counts as ruined.

@@ -26,16 +26,21 @@ claim before file_trees.save_tree_with(_, options, _) { not options.replace_targ
 data Options { command: Command }
 
 type Command =
-  | repair(layouts: cli.File, save: cli.File, Output)   // salvage a save into a new folder
+  | repair(layouts: cli.File, save: cli.File, Output, Choice)  // salvage a save into a new folder
   | pack(layouts: cli.File, listing: cli.File, Output)  // make a save from a listing
-  | show(layouts: cli.File, save: cli.File)             // print an undamaged save as a listing
+  | show(layouts: cli.File, save: cli.File)  // print an undamaged save as a listing
 
 data Output {
   out: cli.File,  // what to create, which mustn't exist yet
 }
 
+data Choice {
+  stamp: cli.AnyText?,  // salvage the save with this stamp, from an "other save" line
+}
+
 Options is cli.Cli { command as "COMMAND" }
 Output is cli.Cli { out as "-o --out PATH" }
+Choice is cli.Cli { stamp as "--stamp HEX" }
 
 // Each case holds the message for the user.
 type Failure = bad_input(Text) | write_failed(Text)
@@ -68,9 +73,28 @@ fn show(types: Layouts, file: cli.File) -> u8 {
   0
 }
 
-fn repair(types: Layouts, file: cli.File, out: Path) -> u8 {
+// `given` is how the user wrote it.
+data Stamp { value: u32, given: Text }
+
+fn read_stamp(choice: Choice) -> Stamp? {
+  given = (try choice.stamp).text()
+  if given.size == 8 and given.parse_digits(16) is some(value) {
+    return Stamp { value: u32(value), given }
+  }
+
+  fail Failure.bad_input("--stamp takes eight hex digits, and not \"{given}\"")
+}
+
+fn repair(types: Layouts, file: cli.File, stamp: Stamp?, out: Path) -> u8 {
   save = read_save(file)
-  result = salvage.run(save, types) catch e { fail Failure.bad_input("{file.text()}: {e}") }
+  result = salvage.run(save, types, stamp?.value) catch e {
+    if e is survey.Unreadable(:no_such_save) and stamp is some(wanted) {
+      fail Failure.bad_input("{file.text()}: {e}: {wanted.given}")
+    }
+
+    fail Failure.bad_input("{file.text()}: {e}")
+  }
+
   groups = review.groups(result, types)
 
   // The folder appears whole or not at all, so a save can't be taken without what it left out.
@@ -89,7 +113,10 @@ fn repair(types: Layouts, file: cli.File, out: Path) -> u8 {
 
 fn run(command: Command) -> u8 {
   match command {
-    :repair(types, file, output) => repair(read_layouts(types), file, output.out.path())
+    :repair(types, file, output, choice) => {
+      stamp = read_stamp(choice)
+      repair(read_layouts(types), file, stamp, output.out.path())
+    }
     :pack(types, file, output) => pack(read_layouts(types), file, output.out.path())
     :show(types, file) => show(read_layouts(types), file)
   }

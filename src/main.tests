@@ -188,6 +188,83 @@ test "no other save is named after one that's undamaged" with scenarios {
   })
 }
 
+test "--stamp salvages the other save, and names the rule's choice" with scenarios {
+  stamp = each("264e4c1b", "264E4C1B")
+  with_quest(overwrites.flipped_header(), () => {
+    expect_repair("--stamp {stamp}", 1, [
+      "damaged: 2 kept, 0 set aside, 0 garbage, 0 destroyed; 1 orphan reattached",
+      "other save: stamp 721d6a3b, 2 sectors in bytes 64 to 191",
+    ])
+
+    expect run_command("show game.layouts out/salvaged.sav").stdout
+      == "@0 Quest rogue=@1 history=none keys=0\n@1 Name of @0 \"Annabel\"\n"
+  })
+}
+
+test "--stamp overrules a sound header, which counts among its own save's sectors" with scenarios {
+  with_quest(overwrites.header_never_written(), () => {
+    expect_repair("--stamp 17375012", 1, [
+      "damaged: 2 kept, 0 set aside, 0 garbage, 1 destroyed; 0 orphans reattached",
+      "other save: stamp 264e4c1b, 5 sectors in bytes 0 to 447",
+    ])
+  })
+}
+
+test "a save that's asked for can be undamaged" with scenarios {
+  with_quest(overwrites.undamaged(), () => {
+    expect_repair("--stamp 721d6a3b", 0, [
+      "undamaged: 3 kept, 0 set aside, 0 garbage, 0 destroyed; 0 orphans reattached",
+    ])
+  })
+}
+
+fn expect_refusal(arguments: Str, message: Str) {
+  expect run_command("repair {arguments} -o out") == refusal(2, message)
+  expect read_file_bytes("out/report.txt") is none
+}
+
+test "a stamp that no save in the file has is repeated as it was given" with scenarios {
+  with_quest(overwrites.flipped_header(), () => {
+    write_file("root.sav", overwrites.only_the_root_written())
+    for (file, stamp) in [
+      ("game.sav", "1234abcd"),
+      ("game.sav", "0000ABcd"),
+      ("root.sav", "17375012"),  // It has one sector of that save.
+      ("game.txt", "264e4c1b"),
+    ] {
+      expect_refusal(
+        "game.layouts {file} --stamp {stamp}",
+        "{file}: no save in it has that stamp: {stamp}",
+      )
+    }
+  })
+}
+
+test "so is anything but eight hex digits" with scenarios {
+  with_quest(overwrites.flipped_header(), () => {
+    for given in [
+      "264e4c1", "0264e4c1b", "0x264e4c", "+264e4c1", "-abcdef0", "264e_c1b", "264e4c1g", "264e4cé",
+    ] {
+      expect_refusal(
+        "game.layouts game.sav --stamp {given}",
+        "--stamp takes eight hex digits, and not \"{given}\"",
+      )
+    }
+
+    expect_refusal("game.layouts game.sav --stamp=", "--stamp takes eight hex digits, and not \"\"")
+  })
+}
+
+test "a save that's asked for is refused like any other" with scenarios {
+  with_quest(overwrites.stopped_write(), () => {
+    expect_refusal("types game.sav --stamp 17375012", "game.sav: it was saved with other layouts")
+    expect_refusal(
+      "types game.sav --stamp 264e4c1b",
+      "game.sav: its header is ruined, and no object fits these layouts",
+    )
+  })
+}
+
 test "whatever fails, the folder is whole or isn't there" with scenarios {
   with_tool(() => {
     write_file("good.sav", samples.save(samples.small_game))

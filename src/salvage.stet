@@ -30,19 +30,20 @@ pub data Salvage {
   save: List<u8>,
 }
 
-pub fn run(file: [u8], types: Layouts) -> Salvage fails survey.Unreadable | encoding.TooLarge {
+pub fn run(file: [u8], types: Layouts, stamp: u32? = none) -> Salvage
+    fails survey.Unreadable | encoding.TooLarge {
   // The new save loads, and keeps the rule for owners. That's checked on every run.
   claim if succeeds { ownership.keeps_rule(survey.load(result.save, types), types) }
 
   // An orphan is reattached only if it's the sole match for a broken field, and fits no other.
-  claim if succeeds and survey.examine(file, types) returns before {
+  claim if succeeds and survey.examine(file, types, stamp) returns before {
     every repair in result.repairs {
       is_sole_match(before, types, repair.orphan, repair.holder, repair.position)
     }
   }
 
   // No value changes. A reference changes only by a repair, or if its target was destroyed.
-  claim if succeeds and survey.examine(file, types) returns before {
+  claim if succeeds and survey.examine(file, types, stamp) returns before {
     result.found.objects.has_values_of(before.objects)
       and has_refs_of(result.found.objects, before, result.repairs)
   }
@@ -57,7 +58,7 @@ pub fn run(file: [u8], types: Layouts) -> Salvage fails survey.Unreadable | enco
   claim if succeeds { has_nothing_dangling(result.found.objects, result.fates) }
 
   // An object is discarded only if none of it could be read, or no sign says that it was cut off.
-  claim if succeeds and survey.examine(file, types) returns before {
+  claim if succeeds and survey.examine(file, types, stamp) returns before {
     result.fates.size == before.objects.objects.size and every id, each in result.fates {
       match each {
         :kept | :set_aside => true
@@ -67,7 +68,7 @@ pub fn run(file: [u8], types: Layouts) -> Salvage fails survey.Unreadable | enco
     }
   }
 
-  var found = survey.examine(file, types)
+  var found = survey.examine(file, types, stamp)
   spec before = found
   broken = reattaching.broken_fields(found, types)
   outcome = reattaching.reattach(edit found, types, broken)

@@ -162,13 +162,13 @@ test "an object is set aside if its ruined owner was taken for another type" {
   expect salvaged(ruin(scribble(save(game), 23, 30), [30])).fates[2] is :set_aside
 }
 
-fn check_against_model(accident: Accident) {
+fn check_against_model(accident: Accident, stamp: u32? = none) {
   expected = model.salvage(accident) else {
-    expect run(accident.damaged, accident.types) fails survey.Unreadable(_)
+    expect run(accident.damaged, accident.types, stamp) fails survey.Unreadable(_)
     return
   }
 
-  result = run(accident.damaged, accident.types)
+  result = run(accident.damaged, accident.types, stamp)
   origin = accident.origins(result.found.sites)
   expect Set.of(result.repairs.map(repair => (origin[repair.holder], Int(repair.position))))
     == expected.repairs
@@ -274,10 +274,17 @@ test "an accident that once had two damaged checks outvote the sound sectors" {
 // The model takes the earlier save's sectors for ruined ones, so none of their words may get
 // through. Returns whether the earlier save has most of the file.
 fn check_written_over(recipe: Recipe, seed: Int) -> Bool {
-  earlier = accidents.accident(Recipe { ..recipe, seed }).original
+  under = accidents.accident(Recipe { ..recipe, seed })
+  earlier = under.original
   accident = accidents.accident(recipe).written_over(earlier, seed) else return false
   check_against_model(accident)
   check_for_harm(accident, recipe.habit is :tidy)
+
+  // What's left of the earlier save is salvaged just as well, if it's asked for.
+  for other in run(accident.damaged, accident.types).found.other_saves {
+    check_against_model(Accident { ..under, damaged: accident.damaged }, other.stamp)
+  }
+
   sectors = accident.damaged.chunks(64).list()
   2 * sectors.count(sector => earlier.contains(sector)) > sectors.size
 }

@@ -39,12 +39,15 @@ pub fn byte_offset(address: Address) -> Size {
   address / sector_words * sector_bytes + address % sector_words * 4
 }
 
-// Returns none if no part of the file looks like a save.
-pub fn Image.open(file: [u8]) -> Image? {
+// Opens the save with the `wanted` stamp, or else chooses one. Returns none if there's no such
+// save.
+pub fn Image.open(file: [u8], wanted: u32? = none) -> Image? {
   claim never panics
 
   // A save with its root's sector and the next is only given up for a header that's ahead.
-  claim if file.size >= 3 * sector_bytes and stamp_of(file, 1) == stamp_of(file, 2) {
+  claim if wanted is none
+      and file.size >= 3 * sector_bytes
+      and stamp_of(file, 1) == stamp_of(file, 2) {
     is_claimed = read_header(file) is some(header)
       and header.stamp != stamp_of(file, 1)
       and header.is_ahead(stamps_of(file))
@@ -59,9 +62,15 @@ pub fn Image.open(file: [u8]) -> Image? {
     }
   }
 
+  // Any save in the file can be asked for, and no other is given in its place.
+  claim if wanted is some(stamp) {
+    result?.stamp == if is_in_file(file, stamp) { wanted } else { none }
+  }
+
   stamps = stamps_of(file)
+  if wanted is some(stamp) and not has_save(stamps, stamp) { return none }
   found = read_header(file)
-  stamp = try choose(stamps, found)
+  stamp = wanted else try choose(stamps, found)
   header = if found?.stamp == stamp { found } else { none }
   described = stamps.first_items(sectors_below(header?.end else max_address))
   is_sound = described.map(each => each == stamp)
@@ -77,6 +86,10 @@ pub spec fn is_in_file(file: [u8], stamp: u32) -> Bool {
 
 // Picks the save to read. Nothing tells which is newer, so this may not be the one that's wanted.
 fn choose(stamps: [u32], header: Header?) -> u32? {
+  claim if stamps.size >= 3 and stamps[1] == stamps[2] {
+    result == if header is some(found) and found.is_ahead(stamps) { found.stamp } else { stamps[1] }
+  }
+
   if header is some(found) and found.is_ahead(stamps) { return found.stamp }
   if stamps.get(root_sector) is some(stamp) and has_save(stamps, stamp) { return stamp }
 
@@ -86,6 +99,8 @@ fn choose(stamps: [u32], header: Header?) -> u32? {
 }
 
 fn has_save(stamps: [u32], stamp: u32) -> Bool {
+  claim result == has_pair(stamps, stamp, stamps.size)
+
   for sector in 1..stamps.size {
     if stamps[sector - 1] == stamp and stamps[sector] == stamp { return true }
   }

@@ -151,6 +151,12 @@ fn check_choice(mix: Mix) {
   } else {
     expect Image.open(file) is none
   }
+
+  for stamp in [u32(1), 2, 3, 100] {
+    image = Image.open(file, stamp)
+    expect (image is not none) == mix.has_save(stamp)
+    if image is some(asked_for) { mix.expect_only(stamp, asked_for) }
+  }
 }
 
 // Tries every file of six sectors, with a ruined header and with each sound one.
@@ -166,7 +172,7 @@ fn drawn_mix(sources: [Source], heap_sectors: u8?) -> Mix {
   Mix { sources, described: heap_sectors.map(count => Int(count) + 1) }
 }
 
-test "of several saves, a leading header's is read, or else the root's, or else the largest" (
+test "the save that's read is the one asked for, a leading header's, the root's or the largest" (
   sources: List<Source>,
   heap_sectors: u8?,
 ) {

@@ -44,6 +44,7 @@ pub data Survey {
 
 pub table Unreadable | message: Str {
   not_a_save         | "it isn't a save, or too little of it is left to tell"
+  no_such_save       | "no save in it has that stamp"
   other_layouts      | "it was saved with other layouts"
   no_objects         | "its header is ruined, and no object fits these layouts"
   no_root            | "its first object isn't a root"
@@ -72,10 +73,14 @@ pub spec fn Survey.was_destroyed(self, id: Int) -> Bool {
   any fault in @faults { fault.id == id and fault.flaw is :destroyed }
 }
 
-pub fn examine(file: [u8], types: Layouts) -> Survey fails Unreadable {
+// Reads the save with this stamp, or without one, the save that FORMAT.md's rule chooses.
+pub fn examine(file: [u8], types: Layouts, stamp: u32? = none) -> Survey fails Unreadable {
   claim if succeeds { result.objects.is_well_formed() }
 
-  image = Image.open(file) else fail Unreadable.not_a_save
+  image = Image.open(file, stamp) else {
+    fail if stamp is none { Unreadable.not_a_save } else { Unreadable.no_such_save }
+  }
+
   if image.header is some(header) and header.fingerprint != types.fingerprint {
     fail Unreadable.other_layouts
   }
