@@ -78,7 +78,7 @@ pub fn Image.open(file: [u8], wanted: u32? = none) -> Image? {
 }
 
 // A save is in the file if two sectors in a row imply its stamp.
-pub spec fn is_in_file(file: [u8], stamp: u32) -> Bool {
+spec fn is_in_file(file: [u8], stamp: u32) -> Bool {
   any sector in 1..sectors_in(file) {
     stamp_of(file, sector - 1) == stamp and stamp_of(file, sector) == stamp
   }
