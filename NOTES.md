@@ -1,19 +1,10 @@
 # Notes
 
 ## Open questions
-SPEC.md leaves these open. Each has the answer that the program goes by today.
+Each has the answer that the program goes by today.
 
-- **Can a shared link be repaired?** No. An owner link says who held an object, but nothing says who linked to it, and a type alone is a guess. So only a field that owns its target can "fit" an orphan, and a broken link is cleared.
-- **Does the game clear an owner link when it drops an object?** It isn't required to. If it doesn't, a dropped object can be the sole match for a broken field of its former owner, and is reattached. The only sign that tells it from the real one is a stale `own` reference, and then it's set aside.
-- **What if a sole match owns something that has another owner?** It's set aside with all that it holds, however much that is. Reattaching it without that one reference would save more, but could give the player back something that they'd dropped.
-- **What if the game itself broke FORMAT.md's rule for owners?** Where the objects can still be reached, that counts as damage, and is mended. Behind a ruined field it can't be seen, so an object with the wrong owner link looks like garbage there. Rule 4 relies on the game for that.
-- **What about several broken slots in one list?** Each slot is a field, so an orphan fits them all, and is set aside. The list's order isn't guessed.
-- **Should a destroyed object be made up again?** Only a record, and only if one of its fields survived or can be repaired. The root always is. Otherwise the references to it are cleared, even in an intact object, since they would dangle.
-- **Should a list or a text whose header is ruined be rebuilt?** No, even if most of it is sound. One ruined sector can send a bag's 1,000 gems to review. Its length could be guessed from where the next object starts, and sometimes it survives without its seal.
-- **Should a sound reference into a ruined stretch be believed?** Yes, since that's what brings such a record back. If the reference was wild, the record is made from other objects' words, and is reported as `rebuilt`. An `own` field's real target is then set aside. But what only a wild link reached looks like garbage, and so does what only the real target linked to, if its header is ruined too.
-- **What if objects own each other in a circle that the root also owns?** The usual rule picks which reference stays. That may cut the one that leads in, and send the whole circle to review. The other choice is to cut the circle.
-- **Can a stale owner link name an owner that the game has freed?** No. That counts as damage, so `show` refuses the save, and the object is set aside if it's unreachable.
-- **Should more kinds of damage be mended?** A save is refused if its root's header is wrong in a sound sector, though the root could be rebuilt. One inserted or removed byte loses all that follows, though the sectors could be found again by their checks.
+- **Can the game use a stamp again?** FORMAT.md only asks that it differ from one save to the next, but a save is known by its stamp alone. If one is written over leftovers with the same stamp, the two are read as one, against rule 8. The program's own stamps are hashes, so that takes a collision.
+- **Should a refusal name the other saves?** It doesn't. If the chosen save is refused, as for other layouts, support isn't told of a second save or its stamp, though `--stamp` could salvage it.
 
 ## Rules that must always hold
 1. An intact object that the player could still reach keeps its values.
@@ -26,8 +17,24 @@ SPEC.md leaves these open. Each has the answer that the program goes by today.
 8. A salvaged save never mixes words from two saves. So rules 1 and 4 are about the save that's salvaged, and another's objects don't go to review.
 9. When a damaged save is salvaged, no other save in the file goes unmentioned, and each can be asked for by its stamp.
 
+## Settled questions
+SPEC.md left these open, and the owner has settled them. That goes for the limits in README.md too.
+
+- A shared link is never repaired, since nothing says who linked to an object. Only a field that owns its target can fit an orphan, and a broken link is cleared.
+- The game needn't clear an owner link when it drops an object. The only sign that tells a dropped sole match from the real one is a stale `own` reference.
+- A sole match that owns something with another owner is set aside with all that it holds, however much that is.
+- If the game broke FORMAT.md's rule for owners, that's mended only where the objects can still be reached. Behind a ruined field it can't be seen, so rule 4 relies on the game there.
+- Each broken slot of a list is a field, so an orphan fits them all, and is set aside. The list's order isn't guessed.
+- A destroyed object is made up again only if it's a record, and one of its fields survived or can be repaired. The root always is. Otherwise the references to it are cleared, even in an intact object.
+- A list or a text whose header is ruined isn't rebuilt, even if most of it is sound. One ruined sector can send a bag's 1,000 gems to review.
+- A sound reference into a ruined stretch is believed. If it was wild, the record is made from other objects' words, and is reported as `rebuilt`. An `own` field's real target is then set aside, but what only that target linked to looks like garbage if the target's header is ruined too.
+- If objects own each other in a circle that the root also owns, the usual rule picks which reference stays. That may send the whole circle to review.
+- A stale owner link to an object that the game has freed counts as damage, so `show` refuses the save, and the object is set aside if it's unreachable.
+- A save is refused if its root's header is wrong in a sound sector, and sectors that have been shifted aren't looked for.
+
 ## Other rules
-- Damage is taken to overwrite bytes, or cut the file short. If bytes are inserted or removed, all that follows counts as ruined.
+- A save with no two sectors in a row isn't named, and `--stamp` refuses it, even if its header is sound or FORMAT.md's rule would choose it.
+- Damage is taken to overwrite bytes, or cut the file short.
 - Bytes after the heap that a sound header describes are no part of its save, and don't count as damage.
 - A reference whose sector is sound, but that leads to no object of its type, is a broken field too. An object's header that's wrong in a sound sector is skipped, and if it's the root's, the save is refused.
 - It's damage too if a reachable object breaks FORMAT.md's rule for owners, so `show` refuses the save. A wrong owner link is set to the holder, and reported as `relinked`. Of several references that own one object, the one that its owner link names stays, or else the first, and the rest are broken fields.
