@@ -27,12 +27,35 @@ The exit code is 0 for success, 1 if `repair` found damage and salvaged the save
 
 FORMAT.md describes saves, layouts and listings, and NOTES.md has the finer rules. A 270 MB save with 9 million objects takes about 2.5 seconds and 2 GB of memory.
 
+## If a file has parts of several saves
+A save that's written over another can leave some of the old one behind. Nothing tells which is newer, so `repair` follows one rule. It takes a sound header's save if that has the most sectors in its own heap, or else the save that has the root, or else the one with the most sectors. FORMAT.md has the details. The other saves' sectors count as ruined, and none of their objects goes to review.
+
+If the chosen save is damaged, each other save gets a line after the summary, both on standard output and in the report:
+
+    other save: stamp 264e4c1b, 4 sectors in bytes 192 to 447
+
+**The rule can choose the older or the poorer save.** So if you see such a line, try the other save too, and compare the two:
+
+    ./salvage repair game.layouts game.sav --stamp 264e4c1b -o other
+
+`--stamp` takes eight hex digits. If no save in the file has that stamp, `repair` exits with 2 and writes nothing.
+
+## Limits
+- A live object can be taken for garbage if the game gave it a wrong owner link and its holder's field is ruined, or if only a wild link led to it. A wild link is one that now points somewhere else, though its sector is sound.
+- An object that the player had dropped can be reattached, if it's the sole match for a broken field.
+- If a byte is inserted into the file or removed from it, all that follows is lost.
+
 ## What's proved
 `repair` starts with a *survey*, which finds the objects and reads their fields. It resets ruined values, clears broken references and mends wrong owner links. These hold for any file that's salvaged, starting from what the survey leaves. They're the claims on `salvage.run`.
 - **Reachable objects keep their values.** The root is kept, and so is all that a kept object refers to. No int or text changes. A reference changes only if it's repaired, or is cleared because its target was destroyed. Compacting gives each kept object its own copy, whose references lead to the copies of the same objects.
 - **An orphan is reattached only if it's the sole match.** Its type and owner link fit a broken field, no other orphan's fit that field, and they fit no other field. The repair puts it in that field.
 - **Nothing doubtful is discarded.** An object is called garbage only if it's undamaged, its owner isn't missing, it fits no broken field, and no lost link could have pointed to its type. It's called destroyed only if the survey says so, as it does of any list or text whose header is ruined.
 - **Nothing dangles.** No field of an object that's kept or set aside refers to one that's discarded.
+
+These hold of the sectors that the survey is given. They're the claims in src/sectors.stet, where a save is known by its stamp.
+- **The root's save is chosen,** if it has the root's sector and the next, unless `--stamp` is given or another save's sound header is ahead in its own heap. Counting who's ahead is only tested.
+- **Two saves are never mixed.** The header that's used and each word that's read are from sectors with the chosen stamp.
+- **Every other save in the file is found,** and asking for any save's stamp gives that save's sectors. Printing their lines is only tested.
 
 And of the rest of the program:
 - No bytes can make the reading of sectors or the search for object boundaries crash, and that search always ends.
@@ -44,12 +67,15 @@ Before anything is written, the new save is loaded again. It has to have no dang
 ## What's only tested
 Random games with random damage are compared with a plain model, and with what each game was before. Their layouts are random too, and what they've dropped may have stale owner links and stale `own` references. That covers where the proofs stop:
 - The survey. So it's tested, and not proved, that its values are those that were saved, and that nothing that was reachable before the damage is called garbage.
-- That a save is salvaged at all, and which one, if a file has parts of two.
+- That a save is salvaged at all.
+- That a save's objects come back whatever it was written over, and that what's left of the earlier one does too, if it's asked for.
 - That an object is set aside if its field was pointed elsewhere, and the survey believed that field.
 - That a sole match does get reattached, unless it shows signs of having been dropped or its slot is past the end of the file, and that the new save has no garbage.
 - That repairs are right if the owner links were true, and which owner links the new save keeps.
 - That the report names each value that was reset or repaired, and no other.
 - That the review file has every doubtful object, with its values, references that lead to the right objects, and a true reason for each group.
+
+Files that mix three saves check the whole rule for choosing one, and that the report names the others, with their counts and bytes, in order.
 
 Other random games break the rule for owners. They check that the new save keeps it, and that `pack` makes the same save from what `show` prints.
 
