@@ -3,23 +3,28 @@
 ## Open questions
 Each has the answer that the program goes by today.
 
-- **Can the game use a stamp again?** FORMAT.md only asks that it differ from one save to the next, but a save is known by its stamp alone. If one is written over leftovers with the same stamp, the two are read as one, against rule 8. The program's own stamps are hashes, so that takes a collision.
-- **Should a refusal name the other saves?** It doesn't. If the chosen save is refused, as for other layouts, support isn't told of a second save or its stamp, though `--stamp` could salvage it.
+- **Is a save that `--stamp` asked for one that `repair` "chose"?** It's taken to be, so its refusal names the other saves too. A stamp that no save has, or a refused decision, names none.
+- **Does an object keep "the owner of … can't be found" once support gives it an owner?** It doesn't, just as one that's relinked doesn't, though the ticket only takes the `lost` line from a filled place.
+- **Can `@old40` name a kept object that was at address 40?** It can't, even in `put all of`, since that isn't its label in the plain run. The refusal gives the right label.
 
 ## Rules that must always hold
 1. An intact object that the player could still reach keeps its values.
 2. The salvaged save loads, and keeps FORMAT.md's rule for owners. No reference dangles, in it or in the review file.
-3. An orphan is reattached only when it's the sole match for a broken field, and fits no other.
+3. An orphan is reattached only when it's the sole match for a broken field, and fits no other. Only support can place any other.
 4. An object that the player could reach before the damage, and whose header survived, is never discarded. It's in the save, or set aside for review.
 5. A ruined value is never passed off as real. It's reset, and the report says so.
 6. The damaged save is never changed, and a salvaged save never appears without its report and review file.
 7. If a save's root and the sector after it are intact, and no sound header claims the file for another save, its intact reachable objects come back with their values, whatever it was written over.
 8. A salvaged save never mixes words from two saves. So rules 1 and 4 are about the save that's salvaged, and another's objects don't go to review.
-9. When a damaged save is salvaged, no other save in the file goes unmentioned, and each can be asked for by its stamp.
+9. When a damaged save is salvaged, or `repair` refuses the save that it chose, no other save in the file goes unmentioned, and each can be asked for by its stamp.
+10. Decisions only add. All that the plain run keeps stays, with its label and values, apart from the places filled.
+11. Nothing that was set aside vanishes, and every placement is reported as support's.
+12. Whatever a decisions file says, `repair` refuses it or writes a save that loads, with nothing dangling or owned twice.
 
 ## Settled questions
 SPEC.md left these open, and the owner has settled them. That goes for the limits in README.md too.
 
+- Saves that share a stamp are read as one, and count as one in rule 8.
 - A shared link is never repaired, since nothing says who linked to an object. Only a field that owns its target can fit an orphan, and a broken link is cleared.
 - The game needn't clear an owner link when it drops an object. The only sign that tells a dropped sole match from the real one is a stale `own` reference.
 - A sole match that owns something with another owner is set aside with all that it holds, however much that is.
@@ -45,4 +50,10 @@ SPEC.md left these open, and the owner has settled them. That goes for the limit
 - A ruined int gets its fallback, a ruined byte of text becomes `?`, and a broken slot of a list stays in place as null. A list or a text is shortened only where the file ends inside it. The slots that are gone count as several, even if there was one, so no orphan is put back there.
 - An unreachable object is set aside if it's damaged, fits a broken field, has an owner that can't be found, or is of a type that a lost link may have pointed to. In a damaged save, so is an orphan that fits an `own` field whose target has a ruined or a wrong owner link, and one whose owner, other than the root, has a ruined header. So is whatever those reach. The rest is garbage, which the report only counts.
 - An owner link in the new save is cleared if that owner isn't in it.
-- Objects keep their order, except that rebuilt ones go last. The root is always first.
+- Objects keep their order, except that rebuilt ones go last. The root is always first. After those come the objects that decisions bring back, by old address, and then the new ones, as made.
+- For decisions, any `own` reference of an object that's kept or set aside owns its target, whatever the owner link says. So a stale one keeps a kept object from being loose, and can close a circle.
+- A new object is never loose, even if it was made for a link. Putting a loose object in a link leaves it loose.
+- A slot past the end of a list isn't open, even if the list can grow. A list that was cut short can grow past its old length, and keeps the plain run's "was cut" line.
+- `put all of` takes a single field or slot too, if just one object is to be put.
+- A link can bring back part of a group. Its owner stays in review, so its owner link is cleared. An object that nothing owns gets its old owner link back if that owner is brought back.
+- A decisions file has to be UTF-8, and a comment has to have its own line. A refusal uses the file's labels. If the root can't reach a place and an object is also owned twice, it names the place.
