@@ -34,11 +34,15 @@ If the chosen save is damaged, each other save gets a line after the summary, bo
 
     other save: stamp 264e4c1b, 4 sectors in bytes 192 to 447
 
+If `repair` refuses the chosen save, as for other layouts, those lines follow its message on standard error.
+
 **The rule can choose the older or the poorer save.** So if you see such a line, try the other save too, and compare the two:
 
     ./salvage repair game.layouts game.sav --stamp 264e4c1b -o other
 
 `--stamp` takes eight hex digits. If no save in the file has that stamp, `repair` exits with 2 and writes nothing.
+
+A save is known by its stamp alone, so **saves that share a stamp are read as one,** and their words can mix.
 
 ## Limits
 - A live object can be taken for garbage if the game gave it a wrong owner link and its holder's field is ruined, or if only a wild link led to it. A wild link is one that now points somewhere else, though its sector is sound.

@@ -9,6 +9,7 @@ import ./listing
 import ./report
 import ./review
 import ./salvage
+import ./sectors { Image, OtherSave }
 import ./survey
 
 // Files are only read or newly made, so the damaged save is never changed.
@@ -43,7 +44,7 @@ Output is cli.Cli { out as "-o --out PATH" }
 Choice is cli.Cli { stamp as "--stamp HEX" }
 
 // Each case holds the message for the user.
-type Failure = bad_input(Text) | write_failed(Text)
+type Failure = bad_input(Text) | refused_save(Text, others: List<OtherSave>) | write_failed(Text)
 
 fn read_layouts(file: cli.File) -> Layouts {
   source = io.read_text(file.path()) catch e { fail Failure.bad_input("{e}") }
@@ -92,7 +93,9 @@ fn repair(types: Layouts, file: cli.File, stamp: Stamp?, out: Path) -> u8 {
       fail Failure.bad_input("{file.text()}: {e}: {wanted.given}")
     }
 
-    fail Failure.bad_input("{file.text()}: {e}")
+    message = "{file.text()}: {e}"
+    chosen = Image.open(save, stamp?.value) else fail Failure.bad_input(message)
+    fail Failure.refused_save(message, chosen.other_saves)
   }
 
   groups = review.groups(result, types)
@@ -127,6 +130,14 @@ fn main() -> u8 {
   run(options.command) catch failure {
     match failure {
       :bad_input(message) => io.report(2, "salvage: {system.unquoted_line(message)}")
+      :refused_save(message, others) => {
+        Log.line("salvage: {system.unquoted_line(message)}")
+        for other in others {
+          Log.line(system.unquoted_line(report.other_save_line(other)))
+        }
+
+        2
+      }
       :write_failed(message) => io.report(3, "salvage: {system.unquoted_line(message)}")
     }
   }

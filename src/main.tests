@@ -255,12 +255,36 @@ test "so is anything but eight hex digits" with scenarios {
   })
 }
 
+test "a refused save's message is followed by the other saves, even if it's undamaged"
+    with scenarios {
+  with_quest(each(overwrites.stopped_write(), overwrites.undamaged()), () => {
+    write_file("later.layouts", "{overwrites.layouts_text}\ntext Motto")
+    message = "game.sav: it was saved with other layouts"
+    expect_refusal(
+      "later.layouts game.sav",
+      "{message}\nother save: stamp 264e4c1b, 4 sectors in bytes 192 to 447",
+    )
+
+    expect run_command("show later.layouts game.sav") == refusal(2, message)
+  })
+}
+
 test "a save that's asked for is refused like any other" with scenarios {
   with_quest(overwrites.stopped_write(), () => {
-    expect_refusal("types game.sav --stamp 17375012", "game.sav: it was saved with other layouts")
+    expect_refusal(
+      "types game.sav --stamp 17375012",
+      """
+        game.sav: it was saved with other layouts
+        other save: stamp 264e4c1b, 4 sectors in bytes 192 to 447
+        """,
+    )
+
     expect_refusal(
       "types game.sav --stamp 264e4c1b",
-      "game.sav: its header is ruined, and no object fits these layouts",
+      """
+        game.sav: its header is ruined, and no object fits these layouts
+        other save: stamp 17375012, 3 sectors in bytes 0 to 191
+        """,
     )
   })
 }

@@ -4,7 +4,7 @@ import ./heap { Id }
 import ./layouts { Layout, Layouts }
 import ./review { Group }
 import ./salvage { Fate, Salvage }
-import ./sectors { byte_offset }
+import ./sectors { OtherSave, byte_offset }
 import ./survey { Damage, Fault }
 
 // What's printed, and starts the report: the counts, and then any saves that support could try.
@@ -14,13 +14,14 @@ pub fn summary(result: Salvage) -> Text {
   totals = "{counts.join(", ")}; {result.repairs.size.with_noun("orphan", "orphans")} reattached"
   if result.found.is_clean() { return "undamaged: {totals}\n" }
   var out = "damaged: {totals}\n"
-  for other in result.found.other_saves {
-    place =
-      "{other.sectors.with_commas()} sectors in bytes {other.bytes.start} to {other.bytes.end - 1}"
-    out.add("other save: stamp {Int(other.stamp).hex(8)}, {place}\n")
-  }
-
+  for other in result.found.other_saves { out.add("{other_save_line(other)}\n") }
   out
+}
+
+pub fn other_save_line(other: OtherSave) -> Text {
+  place =
+    "{other.sectors.with_commas()} sectors in bytes {other.bytes.start} to {other.bytes.end - 1}"
+  "other save: stamp {Int(other.stamp).hex(8)}, {place}"
 }
 
 pub fn text(result: Salvage, types: Layouts, groups: [Group]) -> Text {
