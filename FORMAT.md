@@ -59,6 +59,15 @@ A listing is a heap as text, with a line for each object, and the root first. A 
 - A field that's left out is `none`, or has its fallback.
 - `of` can be left out, since it follows from the `own` references. A holder that can be reached from the root overrules it, and two such references can't own one object.
 
+## Decisions
+A decisions file has a decision on each line. Blank lines, and those that start with `#`, are skipped.
+
+    new @bag Bag in @2.bag
+    put all of @old73 in @bag
+    put @old91 in @7[3]
+
+Labels are those of the *plain run*, which is the same `repair` without `--decide`, or come from an earlier `new`. A new label is any unused listing label, except a number with or without `old`. A *place* is a reference field, a list's slot, counted from 0, or a list's label alone.
+
 ## A save's objects
 The heap is a series of objects with no gaps, and the first is the root. An object can cross sectors.
 

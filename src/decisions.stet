@@ -1,0 +1,54 @@
+// One line of a decisions file, taken apart. FORMAT.md gives the syntax.
+import ./layouts
+
+pub data Decision { subject: Subject, place: Place }
+
+// What's to be put.
+pub type Subject = one(label: Str) | all_of(owner: Str) | new(label: Str, type_name: Str)
+
+pub data Place { label: Str, within: Within }
+pub type Within = field(name: Str) | slot(position: Int) | next_slot
+
+// Why a line is refused.
+pub data Mistake { message: Text }
+
+pub fn Mistake.new(message: Str) -> Mistake { Mistake { message } }
+
+// Returns none for a blank line or a comment.
+pub fn parse(line: Str) -> Decision? fails Mistake {
+  if line.is_blank() or line.trim().starts_with("#") { return none }
+  match line.words().list() {
+    ["put", label, "in", place] => Decision { subject: :one(label), place: parse_place(place) }
+    ["put", "all", "of", owner, "in", place] => Decision {
+      subject: :all_of(owner),
+      place: parse_place(place),
+    }
+    ["new", label, type_name, "in", place] => {
+      check_new_label(label)
+      Decision { subject: :new(label, type_name), place: parse_place(place) }
+    }
+    else => fail Mistake(usage)
+  }
+}
+
+const usage = "expected put LABEL in PLACE, put all of LABEL in PLACE or new LABEL TYPE in PLACE"
+
+fn parse_place(word: Str) -> Place {
+  if word.cut('.') is (label, some(name)) { return Place { label, within: :field(name) } }
+  (label, some(rest)) = word.cut('[') else return Place { label: word, within: :next_slot }
+  position = rest.strip_suffix("]")?.parse_digits(10)
+    else fail Mistake("expected a slot such as @7[3], but found {word}")
+
+  Place { label, within: :slot(position) }
+}
+
+fn check_new_label(label: Str) {
+  if not (label.strip_prefix("@") is some(name) and layouts.is_name(name)) {
+    fail Mistake("a label is an @ and then letters, digits or underscores")
+  }
+
+  digits = label.trim_prefix("@").trim_prefix("old")
+  if not digits.is_empty() and digits.bytes.all(byte => byte.is_digit()) {
+    fail Mistake("a new object's label can't be a number, with or without old")
+  }
+}
