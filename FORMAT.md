@@ -68,6 +68,12 @@ A decisions file has a decision on each line. Blank lines, and those that start 
 
 Labels are those of the *plain run*, which is the same `repair` without `--decide`, or come from an earlier `new`. A new label is any unused listing label, except a number with or without `old`. A *place* is a reference field, a list's slot, counted from 0, or a list's label alone.
 
+A place has to be in an object that's kept, set aside or new, have the right type, and be *open*: the plain run reports that it's "now none", or it's in a new record, and no earlier decision filled it. A list's label alone means its first open slot. If it has none, a list that's new or was cut short grows by one, and any other is full.
+
+- **`put`** fills a place. A link takes any object that's kept, set aside or new. An `own` place takes only a *loose* object: a review group's head, or a kept object besides the root that nothing kept or set aside owns. It's then no longer loose.
+- **`put all of X`** puts each loose object of the place's type whose owner link in the damaged save named X, in order of their old addresses. There has to be at least one. X may be an owner that's gone.
+- **`new`** makes an object, and fills a place of either kind with it. A record has its fallbacks and no references, and a list or a text is empty.
+
 ## A save's objects
 The heap is a series of objects with no gaps, and the first is the root. An object can cross sectors.
 

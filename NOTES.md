@@ -5,7 +5,7 @@ Each has the answer that the program goes by today.
 
 - **Is a save that `--stamp` asked for one that `repair` "chose"?** It's taken to be, so its refusal names the other saves too. A stamp that no save has, or a refused decision, names none.
 - **Does an object keep "the owner of … can't be found" once support gives it an owner?** It doesn't, just as one that's relinked doesn't, though the ticket only takes the `lost` line from a filled place.
-- **Can `@old40` name a kept object that was at address 40?** It can't, even in `put all of`, since that isn't its label in the plain run. The refusal gives the right label.
+- **Can `@old40` name a kept object that was at address 40?** It can't, even in `put all of`, since that isn't its label in the plain run.
 
 ## Rules that must always hold
 1. An intact object that the player could still reach keeps its values.

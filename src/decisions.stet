@@ -7,7 +7,7 @@ pub data Decision { subject: Subject, place: Place }
 pub type Subject = one(label: Str) | all_of(owner: Str) | new(label: Str, type_name: Str)
 
 pub data Place { label: Str, within: Within }
-pub type Within = field(name: Str) | slot(position: Int) | next_slot
+pub type Within = field(name: Str) | slot(position: Size) | next_slot
 
 // Why a line is refused.
 pub data Mistake { message: Text }
@@ -36,10 +36,12 @@ const usage = "expected put LABEL in PLACE, put all of LABEL in PLACE or new LAB
 fn parse_place(word: Str) -> Place {
   if word.cut('.') is (label, some(name)) { return Place { label, within: :field(name) } }
   (label, some(rest)) = word.cut('[') else return Place { label: word, within: :next_slot }
-  position = rest.strip_suffix("]")?.parse_digits(10)
-    else fail Mistake("expected a slot such as @7[3], but found {word}")
+  if rest.strip_suffix("]")?.parse_digits(10) is some(number)
+      and Size.of(number) is some(position) {
+    return Place { label, within: :slot(position) }
+  }
 
-  Place { label, within: :slot(position) }
+  fail Mistake("expected a slot such as @7[3], but found {word}")
 }
 
 fn check_new_label(label: Str) {

@@ -37,14 +37,19 @@ pub spec fn keeps_rule(objects: Heap, types: Layouts) -> Bool {
   }
 }
 
-// Calls `visit` with each object that this one owns, and whose owner link agrees.
-pub inline fn each_held(objects: Heap, types: Layouts, holder: Id, visit: fn(Id)) {
+// Calls `visit` with each object that this one owns, whatever its owner link says.
+pub inline fn each_owned(objects: Heap, types: Layouts, holder: Id, visit: fn(Id)) {
   layout = types.types[objects.objects[holder].kind]
   for position, ref in objects.refs_of(holder) {
-    if ref is some(target) and layout.slot(position).mode is :own {
-      if objects.objects[target].owner == holder { visit(target) }
-    }
+    if ref is some(target) and layout.slot(position).mode is :own { visit(target) }
   }
+}
+
+// Calls `visit` with each object that this one owns, and whose owner link agrees.
+pub inline fn each_held(objects: Heap, types: Layouts, holder: Id, visit: fn(Id)) {
+  each_owned(objects, types, holder, target => {
+    if objects.objects[target].owner == holder { visit(target) }
+  })
 }
 
 // Marks each object whose owner link names one of these holders, if that holder does own it.

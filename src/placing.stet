@@ -1,0 +1,231 @@
+// Follows support's decisions in order, and works out what each one puts where. It changes nothing.
+import ./decisions { Decision, Mistake, Place }
+import ./heap { Id }
+import ./layouts { Kind, Layout, Layouts, LineError, Slot }
+import ./ownership { each_owned }
+import ./review
+import ./salvage { Salvage }
+
+// `is_new` is set for the placement that made its target.
+pub data Placement { line: Int, holder: Id, position: Size, target: Id, is_new: Bool }
+
+pub data NewObject { label: Text, kind: Kind }
+
+// The new objects' ids follow the plain run's.
+pub data Plan { made: List<NewObject> = [], placements: List<Placement> = [] }
+
+pub fn plan(plain: Salvage, types: Layouts, source: Str) -> Plan fails LineError {
+  var placer = Placer.new(plain, types)
+  for index, text in source.lines() {
+    placer.follow(index + 1, text) catch e {
+      fail LineError { line: index + 1, message: e.message }
+    }
+  }
+
+  take placer.plan
+}
+
+type Placer {
+  plain: read Salvage,
+  types: read Layouts,
+  kept: List<Id> = [],              // By the numbers in their labels.
+  set_aside: Map<Int, Id> = Map(),  // By their old addresses.
+  new_labels: Map<Text, Id> = Map(),
+  loose: Set<Id>,
+  orphans: Map<(Text, Kind), List<Id>>,  // Those that were loose at first, by owner and type.
+  open: Set<(Id, Size)>,
+  slots: Map<Id, List<Size>> = Map(),  // The places that may still be open, last first.
+  ends: Map<Id, Size> = Map(),         // The length of each list that can grow.
+  plan: Plan = Plan {},
+}
+
+fn Placer.new(plain: Salvage, types: Layouts) -> Placer {
+  loose = loose_objects(plain, types)
+  open = open_places(plain).sorted()
+  orphans = by_old_owner(plain, loose)
+  var placer = Placer { plain, types, loose: Set.of(loose), orphans, open: Set.of(open) }
+  for id, fate in plain.fates {
+    if fate is :kept { placer.kept.push(Id(id)) }
+    if fate is :set_aside { placer.set_aside[plain.found.sites[id].address] = Id(id) }
+  }
+
+  for (id, position) in reverse open { placer.slots.get_or_insert(id, []).push(position) }
+  for fault in plain.found.faults {
+    if fault.flaw is :cut_short(_) and placer.layout(fault.id).shape is :list(_) {
+      placer.ends[fault.id] = plain.found.objects.objects[fault.id].length
+    }
+  }
+
+  placer
+}
+
+fn loose_objects(plain: Salvage, types: Layouts) -> List<Id> {
+  var is_owned = List.filled(plain.fates.size, false)
+  for id, fate in plain.fates {
+    if fate.survives() {
+      each_owned(plain.found.objects, types, Id(id), target => is_owned[target] = true)
+    }
+  }
+
+  var loose = review.groups(plain, types).map(group => group.members[0])
+  for id, fate in plain.fates {
+    if fate is :kept and id != heap.root and not is_owned[id] { loose.push(Id(id)) }
+  }
+
+  loose
+}
+
+// Groups objects by the label of the owner that the damaged save gave them, and by their type.
+// Each group is in order of old address.
+fn by_old_owner(plain: Salvage, ids: [Id]) -> Map<(Text, Kind), List<Id>> {
+  sites = plain.found.sites
+  owned = ids.filter(id => sites[id].header.owner != 0).sorted_by(id => sites[id].address)
+  var labels = Map.of(owned, id => (sites[id].header.owner, "@old{sites[id].header.owner}"))
+  for id, site in sites {
+    if edit labels.get(site.address) is some(label) { label = plain.label(Id(id)) }
+  }
+
+  owned.group_by(id => (labels[sites[id].header.owner], sites[id].header.kind))
+}
+
+// The references that the report says are "now none".
+fn open_places(plain: Salvage) -> List<(Id, Size)> {
+  var places = plain.cuts.map(cut => (cut.holder, cut.position))
+  for fault in plain.found.faults {
+    if fault.flaw is :ruined_ref(position) | :wild_ref(position) | :taken_ref(position) {
+      places.push((fault.id, position))
+    }
+  }
+
+  places.filter(((id, position)) => {
+    plain.fates[id].survives() and plain.found.objects.refs_of(id)[position] is none
+  })
+}
+
+fn Placer.kind(self, id: Id) -> Kind {
+  objects = @plain.found.objects.objects
+  if id < objects.size { objects[id].kind } else { @plan.made[id - objects.size].kind }
+}
+
+fn Placer.layout(self, id: Id) -> read Layout { @types.types[@kind(id)] }
+
+// The number in a label such as @7 or @old73, if it's written as the plain run would write it.
+fn number_after(prefix: Str, label: Str) -> Int? {
+  number = try label.strip_prefix(prefix)?.parse_digits(10)
+  if label == "{prefix}{number}" { number } else { none }
+}
+
+fn Placer.find(self, label: Str) -> Id? {
+  if number_after("@", label) is some(number) { return @kept.get(number) }
+  if number_after("@old", label) is some(address) { return @set_aside.get(address) }
+  @new_labels.get(label)
+}
+
+fn Placer.look_up(self, label: Str) -> Id {
+  @find(label) else fail Mistake("no object that's kept, set aside or new has the label {label}")
+}
+
+// A place whose names have been looked up. `position` is none for a list's label alone.
+type Spot { label: Text, holder: Id, position: Size?, slot: Slot }
+
+fn Placer.spot(self, place: Place) -> Spot {
+  holder = @look_up(place.label)
+  shape = @layout(holder).shape
+  if place.within is :field(name) {
+    if shape is :record(refs, _) and refs.find_where(field => field.name == name) is some(at) {
+      return Spot { label: "{place.label}.{name}", holder, position: at, slot: refs[at].slot }
+    }
+
+    fail Mistake("{place.label} has no reference field named {name}")
+  }
+
+  :list(slot) = shape else fail Mistake("{place.label} isn't a list")
+  if place.within is :slot(position) {
+    Spot { label: "{place.label}[{position}]", holder, position, slot }
+  } else {
+    Spot { label: place.label, holder, position: none, slot }
+  }
+}
+
+fn Placer.follow(edit self, line: Int, text: Str) fails Mistake {
+  Decision { subject, place } = decisions.parse(text) else return
+  spot = @spot(place)
+  targets: List<Id> = match subject {
+    :one(label) => [@one(label, spot)]
+    :all_of(owner) => @all_of(owner, spot.slot.target)
+    :new(label, type_name) => [@make(label, type_name, spot)]
+  }
+
+  for target in targets {
+    position = @take_position(spot)
+    if spot.slot.mode is :own { _ = @loose.swap_remove(target) }
+    is_new = subject is :new(_, _)
+    @plan.placements.push(Placement { line, holder: spot.holder, position, target, is_new })
+  }
+}
+
+fn Placer.check_type(self, label: Str, kind: Kind, spot: Spot) {
+  if kind != spot.slot.target {
+    (wanted, given) = (@types.types[spot.slot.target].name, @types.types[kind].name)
+    fail Mistake("{spot.label} takes type {wanted}, but {label} is of type {given}")
+  }
+}
+
+fn Placer.one(self, label: Str, spot: Spot) -> Id {
+  id = @look_up(label)
+  @check_type(label, @kind(id), spot)
+  if spot.slot.mode is :own and not @loose.has(id) {
+    fail Mistake("{label} isn't loose, so {spot.label} can't own it")
+  }
+
+  id
+}
+
+fn Placer.all_of(self, owner: Str, kind: Kind) -> List<Id> {
+  left = @orphans.get((owner, kind))?.filter(id => @loose.has(id)) else []
+  if left.is_empty() {
+    fail Mistake("no loose {@types.types[kind].name} had an owner with the label {owner}")
+  }
+
+  left
+}
+
+fn Placer.make(edit self, label: Str, type_name: Str, spot: Spot) -> Id {
+  if @new_labels.has(label) { fail Mistake("the label {label} is used twice") }
+  kind = @types.types.find_where(layout => layout.name == type_name)
+    else fail Mistake("there's no type named {type_name}")
+
+  @check_type(label, Kind(kind), spot)
+  id = Id(@plain.fates.size + @plan.made.size)
+  @plan.made.push(NewObject { label, kind: Kind(kind) })
+  @new_labels[label] = id
+  match @types.types[kind].shape {
+    :record(refs, _) => for position in 0..refs.size { @open.add((id, position)) }
+    :list(_) => @ends[id] = 0
+    :text => {}
+  }
+
+  id
+}
+
+// Returns the position to fill, which is then no longer open.
+fn Placer.take_position(edit self, spot: Spot) -> Size {
+  if spot.position is some(position) {
+    if @open.swap_remove((spot.holder, position)) { return position }
+    if @plan.placements.any(each => each.holder == spot.holder and each.position == position) {
+      fail Mistake("{spot.label} isn't open, as it has been filled already")
+    }
+
+    fail Mistake("{spot.label} isn't open, as the report doesn't say that it's now none")
+  }
+
+  if edit @slots.get(spot.holder) is some(slots) {
+    while slots.pop() is some(position) {
+      if @open.swap_remove((spot.holder, position)) { return position }
+    }
+  }
+
+  edit end = @ends.get(spot.holder) else fail Mistake("{spot.label} is full")
+  end += 1
+  end - 1
+}
