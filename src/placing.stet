@@ -1,4 +1,5 @@
 // Follows support's decisions in order, and works out what each one puts where. It changes nothing.
+import graph
 import ./decisions { Decision, Mistake, Place }
 import ./heap { Id }
 import ./layouts { Kind, Layout, Layouts, LineError, Slot }
@@ -18,11 +19,18 @@ pub fn plan(plain: Salvage, types: Layouts, source: Str) -> Plan fails LineError
   var placer = Placer.new(plain, types)
   for index, text in source.lines() {
     placer.follow(index + 1, text) catch e {
+      placer.check_circles()  // An earlier line may have closed one.
       fail LineError { line: index + 1, message: e.message }
     }
   }
 
+  placer.check_circles()
   take placer.plan
+}
+
+// What the decisions call an object.
+pub fn Plan.label(self, plain: Salvage, id: Id) -> Text {
+  if id < plain.fates.size { plain.label(id) } else { @made[id - plain.fates.size].label }
 }
 
 type Placer {
@@ -228,4 +236,31 @@ fn Placer.take_position(edit self, spot: Spot) -> Size {
   edit end = @ends.get(spot.holder) else fail Mistake("{spot.label} is full")
   end += 1
   end - 1
+}
+
+// Fails at the first placement that makes an object own itself. A search after each one would be
+// quadratic in a long chain, so they're checked together, and then bisected.
+fn Placer.check_circles(self) fails LineError {
+  owning = @plan.placements.filter(each => @layout(each.holder).slot(each.position).mode is :own)
+  var holds = List<(Int, Int)>()
+  for id, fate in @plain.fates {
+    if fate.survives() {
+      each_owned(@plain.found.objects, @types, Id(id), target => holds.push((id, target)))
+    }
+  }
+
+  first = holds.size
+  for each in owning { holds.push((each.holder, each.target)) }
+  count = @plain.fates.size + @plan.made.size
+  if not has_circle(count, holds, first) { return }
+  at = owning.size.partition_point(last => not has_circle(count, holds[..first + last + 1], first))
+  label = @plan.label(@plain, owning[at].target)
+  fail LineError { line: owning[at].line, message: "{label} would own itself" }
+}
+
+// Whether a hold from `first` on is part of a circle. The game may have left others.
+fn has_circle(object_count: Size, holds: [(Int, Int)], first: Size) -> Bool {
+  owns = graph.Graph.from_edges(object_count, holds) else panic("a save's objects fit in a graph")
+  components = owns.strongly_connected_components()
+  holds[first..].any(((holder, target)) => components.labels[holder] == components.labels[target])
 }

@@ -117,3 +117,37 @@ test "put all needs at least one" {
 test "the first line that's wrong is named, though a later one is malformed" {
   expect outcome("put @3 in @1\nnonsense").starts_with("line 1:")
 }
+
+// The first Box owns the second. The third owns the fourth, whose owner link doesn't agree. The
+// last two own each other.
+fn boxes(source: Str) -> Text {
+  file = save("""
+    @0 Hero box=? seen=?
+    @old26 Box inner=@old33
+    @old33 Box inner=?
+    @old40 Box inner=@old47
+    @old47 Box of @old26 inner=?
+    @old54 Box inner=@old61 gem=?
+    @old61 Box inner=@old54
+    """)
+
+  planned(file, source)
+}
+
+test "an object can't be made to own itself, directly or not" {
+  expect boxes("put @old47 in @old47.inner") == "line 1: @old47 would own itself"
+  expect boxes("put @old26 in @old33.inner") == "line 1: @old26 would own itself"
+  expect boxes("put @old40 in @old47.inner") == "line 1: @old40 would own itself"
+  expect boxes("new @a Box in @old33.inner\nput @old26 in @a.inner")
+    == "line 2: @old26 would own itself"
+}
+
+test "the line that closes a circle is named, whatever follows it" {
+  rest = each("", "nonsense", "new @a Box in @0.box\nnew @b Box in @a.inner")
+  expect boxes("put @old40 in @old33.inner\nput @old26 in @old47.inner\n{rest}")
+    == "line 2: @old26 would own itself"
+}
+
+test "a circle that the game left is no line's fault" {
+  expect boxes("put @old54 in @0.seen\nnew @a Gem in @old54.gem") == "0.4=5 5.1=7"
+}
