@@ -64,6 +64,20 @@ pub fn Heap.set_ref(edit self, holder: Id, position: Size, target: Id?) {
   @refs_of(holder)[position] = target
 }
 
+// Adds this many null slots to the end of each of these lists.
+pub fn Heap.lengthen(edit self, extra: Map<Id, u32>) {
+  var refs = List<Id?>()
+  for id in 0..@objects.size {
+    (start, added) = (refs.size, extra.get(Id(id)) else 0)
+    refs.extend(@refs_of(Id(id)))
+    refs.grow_by(added, none)
+    @objects[id].refs = Span { start, end: refs.size }
+    @objects[id].length += added
+  }
+
+  @refs = refs
+}
+
 // Whether these are the same objects with the same values. References and owners may differ.
 pub spec fn Heap.has_values_of(self, other: Heap) -> Bool {
   @values == other.values and @objects.size == other.objects.size and every id, object in @objects {
@@ -141,6 +155,14 @@ pub fn Heap.compact(self, is_kept: [Bool]) -> Compacted {
     if is_kept[id] { kept.add_copy(self, Id(id), new_ids) }
   }
 
+  Compacted { objects: kept, new_ids }
+}
+
+// Like `compact`, but copies the objects in this order.
+pub fn Heap.arrange(self, order: [Id]) -> Compacted {
+  var new_ids: List<Id?> = List.filled(@objects.size, none), kept = Heap {}
+  for place, id in order { new_ids[id] = Id(place) }
+  for id in order { kept.add_copy(self, id, new_ids) }
   Compacted { objects: kept, new_ids }
 }
 

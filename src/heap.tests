@@ -1,4 +1,5 @@
 import ./layouts
+import ./samples
 
 type Small = u32 where it < 6
 data Node { left: Small?, right: Small?, owner: Small?, value: u32 }
@@ -43,4 +44,26 @@ test "compacting closes the gaps, and clears an owner link to garbage" {
     Node { left: none, right: 1, owner: 0, value: 12 },
     Node { left: none, right: 0, owner: none, value: 13 },
   ])
+}
+
+test "arranging copies objects in any order" {
+  heap = heap_of([
+    Node { left: 1, right: 3, owner: none, value: 10 },
+    Node { left: none, right: 0, owner: 0, value: 11 },
+    Node { left: 3, right: none, owner: none, value: 12 },
+    Node { left: none, right: 1, owner: 2, value: 13 },
+  ])
+
+  expect heap.arrange([0, 3, 1]).new_ids == [0, 2, none, 1]
+  expect heap.arrange([0, 3, 1]).objects == heap_of([
+    Node { left: 2, right: 1, owner: none, value: 10 },
+    Node { left: none, right: 2, owner: none, value: 13 },
+    Node { left: none, right: 0, owner: 0, value: 11 },
+  ])
+}
+
+test "a list is lengthened without disturbing the objects after it" {
+  var heap = samples.objects(samples.small_game)
+  heap.lengthen(Map.of_pairs([(4, 2)]))
+  expect heap == samples.objects(samples.small_game.replace("none @5", "none @5 none none"))
 }
