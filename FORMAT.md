@@ -74,6 +74,8 @@ A place has to be in an object that's kept, set aside or new, have the right typ
 - **`put all of X`** puts each loose object of the place's type whose owner link in the damaged save named X, in order of their old addresses. There has to be at least one. X may be an owner that's gone.
 - **`new`** makes an object, and fills a place of either kind with it. A record has its fallbacks and no references, and a list or a text is empty.
 
+All that the root then reaches is kept, and each owned object's owner link names its holder. The plain run's kept objects come first, then those brought back, by old address, and then the new ones, as they were made.
+
 ## A save's objects
 The heap is a series of objects with no gaps, and the first is the root. An object can cross sectors.
 

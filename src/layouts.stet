@@ -53,6 +53,14 @@ pub fn Layout.slot(self, position: Size) -> Slot {
   }
 }
 
+// What follows an object's label to name one of its references, as in @2.bag or @7[3].
+pub fn Layout.suffix(self, position: Size) -> Text {
+  match @shape {
+    :record(refs, _) => ".{refs[position].name}"
+    :list(_) | :text => "[{position}]"
+  }
+}
+
 // Returns none if no object of this type has such a reference.
 pub spec fn Layout.slot_at(self, position: Int) -> Slot? {
   match @shape {

@@ -1,7 +1,9 @@
 // Small damaged games for support to decide about.
+import ./amending
 import ./encoding
 import ./layouts { Layouts }
 import ./listing
+import ./placing
 import ./salvage { Salvage }
 import ./samples
 
@@ -55,4 +57,9 @@ pub fn save(game: Str) -> List<u8> {
 
 pub fn plain_run(file: [u8]) -> Salvage {
   salvage.run(file, types()) catch _ { panic("it should be salvaged") }
+}
+
+pub fn decided(file: [u8], source: Str) -> Salvage {
+  plain = plain_run(file)
+  amending.apply(plain, types(), placing.plan(plain, types(), source))
 }

@@ -42,10 +42,7 @@ fn Report.layout(self, id: Id) -> read Layout {
 fn Report.name(self, id: Id) -> Text { "{@layout(id).name} {@result.label(id)}" }
 
 fn Report.field(self, id: Id, position: Size) -> Text {
-  match @layout(id).shape {
-    :record(refs, _) => "{@name(id)}.{refs[position].name}"
-    :list(_) | :text => "{@name(id)}[{position}]"
-  }
+  "{@name(id)}{@layout(id).suffix(position)}"
 }
 
 fn Report.add_damage(edit self, damage: Damage) {

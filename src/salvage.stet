@@ -7,6 +7,7 @@ import ./fitting { fits_a_field, fits_a_lost_link, is_sole_match }
 import ./heap { Heap, Id }
 import ./layouts { Layouts }
 import ./ownership
+import ./placing { Placement }
 import ./reattaching { Repair }
 import ./survey { Survey }
 
@@ -20,6 +21,7 @@ pub table Fate | words: Str {
 // A sound reference that was cleared, because nothing is left of its target.
 pub data Cut { holder: Id, position: Size, target: Id }
 
+// The objects that support made come last, and have no entry in `found.sites` or `doubts`.
 pub data Salvage {
   found: Survey,  // With its objects as they are after the repairs.
   repairs: List<Repair>,
@@ -28,6 +30,7 @@ pub data Salvage {
   fates: List<Fate>,
   new_ids: List<Id?>,
   save: List<u8>,
+  placements: List<Placement>? = none,  // Support's, unless this is a plain run.
 }
 
 pub fn run(file: [u8], types: Layouts, stamp: u32? = none) -> Salvage
@@ -212,7 +215,7 @@ fn settle_owners(edit found: Survey, fates: [Fate]) {
 }
 
 // A player gets this file, so it's loaded once here, rather than trusted to be right.
-fn encode_checked(objects: Heap, types: Layouts) -> List<u8> fails encoding.TooLarge {
+pub fn encode_checked(objects: Heap, types: Layouts) -> List<u8> fails encoding.TooLarge {
   claim if succeeds {
     survey.load(result, types) == objects and ownership.keeps_rule(objects, types)
   }
