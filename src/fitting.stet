@@ -11,7 +11,7 @@ pub spec fn breaks(objects: Heap, types: Layouts, fault: Fault, position: Int) -
   layout = types.types.get(object.kind) else return false
   match fault.flaw {
     :ruined_ref(at) | :wild_ref(at) | :taken_ref(at) => at == position
-    :cut_short(_) | :destroyed => layout.shape is :list(_) and position >= object.length
+    :cut_short(_, _) | :destroyed => layout.shape is :list(_) and position >= object.length
     else => false
   }
 }

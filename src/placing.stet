@@ -59,7 +59,7 @@ fn Placer.new(plain: Salvage, types: Layouts) -> Placer {
 
   for (id, position) in reverse open { placer.slots.get_or_insert(id, []).push(position) }
   for fault in plain.found.faults {
-    if fault.flaw is :cut_short(_) and placer.layout(fault.id).shape is :list(_) {
+    if fault.flaw is :cut_short(_, _) and placer.layout(fault.id).shape is :list(_) {
       placer.ends[fault.id] = plain.found.objects.objects[fault.id].length
     }
   }

@@ -78,7 +78,7 @@ pub fn broken_fields(found: Survey, types: Layouts) -> List<BrokenField> {
 
       // Any number of a list's slots may be gone. Two stand for them all, since that's enough to
       // keep an orphan from being a sole match.
-      :cut_short(_) | :destroyed => if layout.shape is :list(slot) {
+      :cut_short(_, _) | :destroyed => if layout.shape is :list(slot) {
         fields.grow_by(2, BrokenField { holder: fault.id, slot, position: none })
       }
       :ruined_int(_) | :ruined_text(_) | :lost_header => {}

@@ -11,7 +11,12 @@ import ./survey { Damage, Fault }
 pub fn summary(result: Salvage) -> Text {
   counts =
     Fate.all.map(fate => "{result.fates.count(each => each == fate).with_commas()} {fate.words}")
-  totals = "{counts.join(", ")}; {result.repairs.size.with_noun("orphan", "orphans")} reattached"
+  var totals =
+    "{counts.join(", ")}; {result.repairs.size.with_noun("orphan", "orphans")} reattached"
+  if result.placements is some(placed) {
+    totals.add("; {placed.size.with_commas()} placed by support")
+  }
+
   if result.found.is_clean() { return "undamaged: {totals}\n" }
   var out = "damaged: {totals}\n"
   for other in result.found.other_saves { out.add("{other_save_line(other)}\n") }
@@ -28,6 +33,7 @@ pub fn text(result: Salvage, types: Layouts, groups: [Group]) -> Text {
   var report = Report { result, types, out: summary(result) }
   report.add_damage(result.found.damage)
   report.add_repairs()
+  report.add_placements()
   report.add_losses()
   report.add_orphans(groups)
   take report.out
@@ -87,6 +93,14 @@ fn Report.add_repairs(edit self) {
   }
 }
 
+fn Report.add_placements(edit self) {
+  placements = @result.placements else return
+  for each in placements {
+    subject = if each.is_new { "new {@name(each.target)}" } else { @name(each.target) }
+    @out.add("decided: {subject} put in {@field(each.holder, each.position)}\n")
+  }
+}
+
 fn Report.add_losses(edit self) {
   for fault in @result.found.faults {
     if @result.fates[fault.id].survives() {
@@ -98,8 +112,8 @@ fn Report.add_losses(edit self) {
 
   for cut in @result.cuts {
     if @result.fates[cut.holder].survives() {
-      field = @field(cut.holder, cut.position)
-      @out.add("lost: {field} pointed to {@result.label(cut.target)}, and is now none\n")
+      problem = "pointed to {@result.label(cut.target)}"
+      if @lost_ref(cut.holder, cut.position, problem) is some(loss) { @out.add("lost: {loss}\n") }
     }
   }
 }
@@ -117,9 +131,8 @@ fn Report.loss(self, fault: Fault) -> Text? {
     }
     :ruined_text(bytes) =>
       "{@name(id)} has ? in place of {bytes.with_noun("ruined byte", "ruined bytes")}"
-    :cut_short(full_length) => {
-      "{@name(id)} was cut from a length of {full_length} to {@result.found.objects.objects[id].length}"
-    }
+    :cut_short(full_length, length) =>
+      "{@name(id)} was cut from a length of {full_length} to {length}"
     :lost_owner if @result.found.objects.objects[id].owner is not none => none
     :lost_owner => "the owner of {@name(id)} can't be found"
     :wrong_owner | :owned_twice | :lost_header | :destroyed => none

@@ -1,5 +1,6 @@
 import ./accidents { Accident, Recipe }
 import ./encoding
+import ./mishaps
 import ./model { Expected }
 import ./survey
 import ./samples { ruin, save, scribble, small_game, types }
@@ -96,6 +97,46 @@ test "a file that's cut short, with and without its header" {
     "damage: no object header can be read from byte 212 on",
     "lost: Bag @1 was cut from a length of 20 to 15",
   ]
+}
+
+fn reported_after(file: [u8], decisions: Str) -> List<Text> {
+  result = mishaps.decided(file, decisions)
+  groups = review.groups(result, mishaps.types())
+  text(result, mishaps.types(), groups).lines().map(line => Text(line))
+}
+
+test "each filled place gets a line with the new labels, in place of its loss" {
+  file = mishaps.save("""
+    @0 Hero bag=? box=? ring=?
+    @old26 Box of @0 inner=? gem=?
+    @old33 Box of @0
+    @ring Gem of @0
+    """)
+
+  source =
+    "new @bag Bag in @0.bag\nnew @a Gem in @old26.gem\nput @old26 in @0.box\nnew @b Gem in @bag"
+  expect reported_after(file, source) == [
+    "damaged: 6 kept, 1 set aside, 0 garbage, 0 destroyed; 1 orphan reattached; 4 placed by support",
+    "reattached: Gem @1 to Hero @0.ring",
+    "decided: new Bag @3 put in Hero @0.bag",
+    "decided: new Gem @4 put in Box @2.gem",
+    "decided: Box @2 put in Hero @0.box",
+    "decided: new Gem @5 put in Bag @3[0]",
+    "lost: Box @2.inner pointed to nothing that fits, and is now none",
+    "set aside: Box @old33 (1 object): another orphan fits the same broken field",
+  ]
+}
+
+test "the summary counts support's placements, even if there are none" {
+  expect reported_after(mishaps.save("@0 Hero"), "# Nothing to do.") == [
+    "undamaged: 1 kept, 0 set aside, 0 garbage, 0 destroyed; 0 orphans reattached; 0 placed by support",
+  ]
+}
+
+test "a list that grows is still reported as the damage cut it" {
+  file = mishaps.save("@0 Hero bag=@1\n@1 Bag {"none ".repeat(20)}")[..192]
+  expect reported_after(file, "new @a Gem in @1")[2..]
+    == ["decided: new Gem @2 put in Bag @1[15]", "lost: Bag @1 was cut from a length of 20 to 15"]
 }
 
 test "another save's count has commas, and its stamp keeps its leading zeros" {

@@ -16,7 +16,7 @@ pub type Flaw =
   | taken_ref(position: Size)  // It would own an object that another reference owns.
   | ruined_int(position: Size)
   | ruined_text(bytes: Size)
-  | cut_short(full_length: u32)  // The file ends inside this list or text.
+  | cut_short(full_length: u32, length: u32)  // The file ends inside this list or text.
   | lost_owner  // Its owner link leads to no object.
   | wrong_owner  // Its owner link was changed to name the reachable object that owns it.
   | owned_twice  // A taken_ref led to it.
@@ -189,7 +189,7 @@ fn Reader.read_next(edit self) {
   layout = @types.types[site.header.kind]
   body = Int(site.address) + header_words
   length = length_within(layout, site.header.length, max(@image.present_end() - body, 0))
-  if length < site.header.length { @note(id, :cut_short(site.header.length)) }
+  if length < site.header.length { @note(id, :cut_short(site.header.length, length)) }
 
   if @is_stand_in(id) {
     field_count = layout.ref_count(0) + layout.value_count(0)

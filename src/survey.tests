@@ -43,7 +43,7 @@ test "a sound reference that leads nowhere, or to the wrong type, is broken" {
 test "a list or a text is cut where the file ends" {
   bag = examine(save("@0 Hero\n@1 Bag {"none ".repeat(40)}")[..3 * 64], types())
   expect bag.objects.objects[1].length == 15
-    and bag.faults == [Fault { id: 1, flaw: :cut_short(40) }]
+    and bag.faults == [Fault { id: 1, flaw: :cut_short(40, 15) }]
   name = examine(save("@0 Hero\n@1 Name \"{"x".repeat(99)}\"")[..3 * 64], types())
   expect lines(name)[1] == "@1 Name \"{"x".repeat(60)}\""
 }
