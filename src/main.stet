@@ -3,12 +3,14 @@ import cli
 import file_trees
 import io
 import system
+import ./amending
 import ./encoding
 import ./layouts { Layouts }
 import ./listing
+import ./placing
 import ./report
 import ./review
-import ./salvage
+import ./salvage { Salvage }
 import ./sectors { Image, OtherSave }
 import ./survey
 
@@ -37,11 +39,12 @@ data Output {
 
 data Choice {
   stamp: cli.AnyText?,  // salvage the save with this stamp, from an "other save" line
+  decide: cli.File?,    // then place doubtful objects as this file says
 }
 
 Options is cli.Cli { command as "COMMAND" }
 Output is cli.Cli { out as "-o --out PATH" }
-Choice is cli.Cli { stamp as "--stamp HEX" }
+Choice is cli.Cli { stamp as "--stamp HEX", decide as "--decide FILE" }
 
 // Each case holds the message for the user.
 type Failure = bad_input(Text) | refused_save(Text, others: List<OtherSave>) | write_failed(Text)
@@ -86,9 +89,9 @@ fn read_stamp(choice: Choice) -> Stamp? {
   fail Failure.bad_input("--stamp takes eight hex digits, and not \"{given}\"")
 }
 
-fn repair(types: Layouts, file: cli.File, stamp: Stamp?, out: Path) -> u8 {
+fn plain_run(types: Layouts, file: cli.File, stamp: Stamp?) -> Salvage {
   save = read_save(file)
-  result = salvage.run(save, types, stamp?.value) catch e {
+  salvage.run(save, types, stamp?.value) catch e {
     if e is survey.Unreadable(:no_such_save) and stamp is some(wanted) {
       fail Failure.bad_input("{file.text()}: {e}: {wanted.given}")
     }
@@ -97,7 +100,28 @@ fn repair(types: Layouts, file: cli.File, stamp: Stamp?, out: Path) -> u8 {
     chosen = Image.open(save, stamp?.value) else fail Failure.bad_input(message)
     fail Failure.refused_save(message, chosen.other_saves)
   }
+}
 
+data Decisions { file_name: Text, source: Text }
+
+fn read_decisions(choice: Choice) -> Decisions? {
+  file = try choice.decide
+  source = io.read_text(file.path()) catch e { fail Failure.bad_input("{e}") }
+  Decisions { file_name: file.text(), source }
+}
+
+fn decide(take plain: Salvage, types: Layouts, decisions: Decisions) -> Salvage {
+  name = decisions.file_name
+  plan = placing.plan(plain, types, decisions.source) catch e {
+    fail Failure.bad_input("{name}: {e}")
+  }
+
+  amending.apply(plain, types, plan) catch e { fail Failure.bad_input("{name}: {e}") }
+}
+
+fn repair(types: Layouts, file: cli.File, stamp: Stamp?, decisions: Decisions?, out: Path) -> u8 {
+  var result = plain_run(types, file, stamp)
+  if decisions is some(given) { result = decide(result, types, given) }
   groups = review.groups(result, types)
 
   // The folder appears whole or not at all, so a save can't be taken without what it left out.
@@ -106,6 +130,9 @@ fn repair(types: Layouts, file: cli.File, stamp: Stamp?, out: Path) -> u8 {
     folder.add_file("salvaged.sav", fill: add => add(result.save))
     folder.add_file("report.txt", fill: add => add(report.text(result, types, groups)))
     folder.add_file("review.txt", fill: add => add(review.text(result, types, groups)))
+    if decisions is some(given) {
+      folder.add_file("decisions.txt", fill: add => add(given.source))
+    }
   }) catch e {
     fail Failure.write_failed("{e.detail()}")
   }
@@ -118,7 +145,7 @@ fn run(command: Command) -> u8 {
   match command {
     :repair(types, file, output, choice) => {
       stamp = read_stamp(choice)
-      repair(read_layouts(types), file, stamp, output.out.path())
+      repair(read_layouts(types), file, stamp, read_decisions(choice), output.out.path())
     }
     :pack(types, file, output) => pack(read_layouts(types), file, output.out.path())
     :show(types, file) => show(read_layouts(types), file)

@@ -3,6 +3,8 @@ import server/scenarios {
   CommandResult, check_all_or_nothing, check_concurrent, read_file, read_file_bytes, run_command,
   write_file,
 }
+import ./adventures { Adventure }
+import ./mishaps
 import ./overwrites
 import ./samples
 
@@ -286,6 +288,126 @@ test "a save that's asked for is refused like any other" with scenarios {
         other save: stamp 17375012, 3 sectors in bytes 0 to 191
         """,
     )
+  })
+}
+
+fn with_adventure(adventure: Adventure, scene: fn()) {
+  with_tool(() => {
+    write_file("game.layouts", adventure.layouts_text)
+    write_file("game.sav", adventure.save)
+    scene()
+  })
+}
+
+fn expect_decided(source: Str, summary: Str, listing_lines: [Str]) {
+  write_file("choices.txt", source)
+  expect_repair("--decide choices.txt", 1, [summary])
+  expect read_file("out/decisions.txt") == source
+  expect run_command("show game.layouts out/salvaged.sav")
+    == CommandResult { stdout: listing_lines.join("\n") + "\n" }
+}
+
+test "support makes a new Bag, and puts the old one's Gems in it" with scenarios {
+  (start, line_end) = each(("", "\n"), ("\u{feff}", "\r\n"))
+  source = "# The bag was destroyed.\nnew @bag Bag in @0.pack\n\nput all of @old28 in @bag\n"
+  with_adventure(adventures.rogue(), () => {
+    expect_decided(
+      start + source.replace("\n", line_end),
+      "damaged: 5 kept, 0 set aside, 0 garbage, 1 destroyed; 0 orphans reattached; 4 placed by support",
+      [
+        "@0 Rogue pack=@4 amulet=none prized=@1 money=55",
+        "@1 Gem of @4 carats=20",
+        "@2 Gem of @4 carats=10",
+        "@3 Gem of @4 carats=30",
+        "@4 Bag of @0 @2 @1 @3",
+      ],
+    )
+  })
+}
+
+test "support fills slots, a new record and a link, and the rest stays in review" with scenarios {
+  with_adventure(adventures.druid(), () => {
+    expect_decided(
+      """
+        new @chest Chest in @0.coffer
+        put all of @1 in @1
+        put @old35 in @chest.right
+        put @old62 in @0.marked
+        """,
+      "damaged: 6 kept, 1 set aside, 0 garbage, 0 destroyed; 1 orphan reattached; 5 placed by support",
+      [
+        "@0 Druid loot=@1 coffer=@5 marked=@3 points=0",
+        "@1 Bag of @0 none @3 @4",
+        "@2 Gem of @5 carats=20",
+        "@3 Gem of @1 carats=30",
+        "@4 Gem of @1 carats=40",
+        "@5 Chest of @0 left=none right=@2 lock=7",
+      ],
+    )
+
+    listed = read_file("out/review.txt") else ""
+    expect listed.contains("--decide") and listed.ends_with("\n@old30 Gem carats=10\n")
+  })
+}
+
+fn expect_refused_decisions(source: [u8], message: Str) {
+  write_file("choices.txt", source)
+  expect_refusal("game.layouts game.sav --decide choices.txt", "choices.txt: {message}")
+}
+
+test "a field that was empty before the damage can't be filled" with scenarios {
+  with_adventure(adventures.rogue(), () => {
+    expect_refused_decisions(
+      "# This field was empty before the damage.\nput @old23 in @0.amulet\n",
+      "line 2: @0.amulet isn't open, as the report doesn't say that it's now none",
+    )
+  })
+}
+
+test "a list can't be overfilled, nor a Gem given two owners" with scenarios {
+  with_adventure(adventures.druid(), () => {
+    expect_refused_decisions("put @old30 in @1[2]\nput all of @1 in @1\n", "line 2: @1 is full")
+    expect_refused_decisions(
+      "put @old30 in @1[1]\nnew @chest Chest in @0.coffer\nput @old30 in @chest.left\n",
+      "line 3: @old30 isn't loose, so @chest.left can't own it",
+    )
+  })
+}
+
+test "decisions that are wrong only in the end are refused too" with scenarios {
+  save = mishaps.save("@0 Hero box=? ring=@g\n@old26 Box of @0 inner=? gem=@g\n@g Gem")
+  with_adventure(Adventure { layouts_text: mishaps.layouts_text, save }, () => {
+    expect_refused_decisions("put @old26 in @0.box", "@1 would be owned twice")
+    expect_refused_decisions(
+      "new @a Box in @old26.inner",
+      "@old26.inner is filled, but the root can't reach it",
+    )
+  })
+}
+
+test "decisions have to be readable, and a plain run has no copy of any" with scenarios {
+  with_adventure(adventures.rogue(), () => {
+    expect_refusal("game.layouts game.sav --decide nope", "\"nope\": no such file or folder")
+    expect run_command("repair game.layouts game.sav -o out").exit_code == 1
+    expect read_file("out/decisions.txt") is none
+  })
+}
+
+test "decisions apply to the save that --stamp asks for" with scenarios {
+  with_quest(overwrites.flipped_header(), () => {
+    write_file("choices.txt", "new @diary Diary in @0.history")
+    expect_repair("--stamp 264e4c1b --decide choices.txt", 1, [
+      "damaged: 3 kept, 0 set aside, 0 garbage, 0 destroyed; 1 orphan reattached; 1 placed by support",
+      "other save: stamp 721d6a3b, 2 sectors in bytes 64 to 191",
+    ])
+  })
+}
+
+test "whatever fails, a decided save comes with its decisions" with scenarios {
+  with_tool(() => {
+    write_file("good.sav", samples.save(samples.small_game))
+    write_file("choices.txt", "# Nothing to do.")
+    check_all_or_nothing("repair types good.sav --decide choices.txt -o out")
   })
 }
 

@@ -7,7 +7,7 @@ import ./placing
 import ./salvage { Salvage }
 import ./samples
 
-const layouts_text = """
+pub const layouts_text = """
   record Hero
     bag: own Bag
     box: own Box

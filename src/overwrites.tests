@@ -51,7 +51,9 @@ const earlier_rest = """
   0f0000004741197f416e6e6162656c000000000000000000000000007f0c442a
   """
 
-fn decoded(hex: Str) -> List<u8> { codec.from_hex(hex.replace("\n", "")) else panic("it's hex") }
+pub fn decoded(hex: Str) -> List<u8> {
+  codec.from_hex(hex.replace("\n", "")) else panic("it's hex")
+}
 
 fn with_ruined_header(take file: List<u8>) -> List<u8> {
   var flipped = file

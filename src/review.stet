@@ -56,7 +56,7 @@ pub fn groups(result: Salvage, types: Layouts) -> List<Group> {
 
 const preface = """
   # The objects that were set aside. A label such as @7 names an object in the salvaged save.
-  # To put a group back, add this file to that save's listing, refer to the group, and pack it.
+  # To put a group back, run repair again with --decide FILE, and a line such as: put @old91 in @7[3]
 
   """
 
