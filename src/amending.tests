@@ -1,3 +1,6 @@
+import random
+import ./accidents { Accident, Recipe }
+import ./clerk { Clerk }
 import ./listing
 import ./mishaps { decided, save, types }
 import ./samples { ruin }
@@ -77,4 +80,134 @@ test "a stale holder gets what it holds, unless another in the save owns that to
 test "a kept object is never taken from its owner" {
   file = save("@0 Hero box=? ring=@g\n@old26 Box of @0 gem=@g\n@g Gem")
   expect decided(file, "put @old26 in @0.box") fails Refusal(:owned_twice("@1"))
+}
+
+// Rewrites the labels in a line of the plain run's report.
+fn relabeled(line: Str, labels: Map<Text, Text>) -> Text {
+  line.split(' ')
+    .map(word => {
+      label = word.cut('.').0.cut('[').0.cut(',').0
+      "{labels.get(label) else label}{word[label.size..]}"
+    })
+    .join(" ")
+}
+
+// The new save and the review file have just the model's objects. Returns their new labels.
+fn check_objects(model: Clerk, after: clerk.Papers, loaded: Heap) -> List<Text> {
+  (kept, holds) = (model.kept(), model.holds())
+  labels = List.filled_by(model.things.size, index => {
+    if kept.find(index) is some(place) { "@{place}" } else { model.labels[index] }
+  })
+
+  expect after.kept_count == kept.size and after.labels.sorted() == labels.sorted()
+  expect labels[..model.plain.kept_count] == model.labels[..model.plain.kept_count]
+  for index, thing in model.things {
+    given = after.things[after.labels.find(labels[index]) else panic("it vanished")]
+    expect (given.kind, given.length, given.words) == (thing.kind, thing.length, thing.words)
+    expect given.refs.map(ref => ref.map(target => after.labels[target]))
+      == thing.refs.map(ref => ref.map(target => labels[target]))
+  }
+
+  for place, index in kept {
+    holder = kept.find_where(each => holds[each].has(index)) else continue
+    expect loaded.objects[place].owner == Id(holder)
+  }
+
+  labels
+}
+
+fn check_report(model: Clerk, report: [Text], labels: [Text], loaded: Heap) {
+  var repairs = List<Text>(), losses = List<Text>()
+  for line in model.plain.report {
+    if line.cut(':').0 is "damage" | "rebuilt" | "relinked" | "reattached" { repairs.push(line) }
+    if line.starts_with("lost:") { losses.push(line) }
+  }
+
+  for each in model.fillings {
+    place = "{model.type_name(each.holder)} {model.place(each.holder, each.position)}"
+    repairs.push(
+      "decided: {if each.is_new { "new " } else { "" }}{model.name(each.target)} put in {place}"
+    )
+    losses.retain(line => not line.starts_with("lost: {place} "))
+  }
+
+  for place, index in model.kept() {
+    if loaded.objects[place].owner is not none {
+      losses.retain(line => line != "lost: the owner of {model.name(index)} can't be found")
+    }
+  }
+
+  changes = Map.of_pairs(List.filled_by(labels.size, index => (model.labels[index], labels[index])))
+  garbage = model.plain.report.filter(line => line.starts_with("garbage:"))
+  expect report[1..].filter(line => not line.starts_with("set aside:"))
+    == (repairs + losses + garbage).map(line => relabeled(line, changes))
+
+  (verdict, some(rest)) = model.plain.report[0].cut(':') else panic("it has a summary")
+  counts = "{loaded.objects.size} kept, {labels.size - loaded.objects.size} set aside"
+  expect report[0]
+    == "{verdict}: {counts}{rest.cut_text("set aside").1 else ""}; {model.fillings.size} placed by support"
+}
+
+// Draws decisions, and tries each one that the model refuses as the file's last line. Returns a
+// word or two for each thing that happened.
+fn check_decisions(accident: Accident, seed: Int) -> List<Text> {
+  plain = salvage.run(accident.damaged, accident.types) catch survey.Unreadable(_) { return [] }
+  var model = Clerk.new(plain, accident), rng = random.new(seed)
+  var lines = List<Text>(), seen = List<Text>()
+  for _ in 0..rng.below(30) {
+    order = model.draw(edit rng) else continue
+    var next = copy model
+    if next.attempt(order) is some(reason) {
+      message = refusal(plain, accident.types, (lines + [model.line(order)]).join("\n")) else ""
+      expect message.starts_with("line {lines.size + 1}: ") and message.contains(reason)
+      seen.push(reason)
+    } else {
+      lines.push(model.line(order))
+      if next.fillings.size > model.fillings.size + 1 { seen.push("several at once") }
+      model = next
+    }
+  }
+
+  plan = placing.plan(plain, accident.types, lines.join("\n"))
+  result = apply(plain, accident.types, plan) catch e {
+    expect model.objections().has("{e}")
+    return seen + [Text("{e}".cut(' ').1 else "")]
+  }
+
+  expect model.objections().is_empty()
+  after = clerk.papers(result, accident)
+  loaded = survey.load(result.save, accident.types)
+  check_report(model, after.report, check_objects(model, after, loaded), loaded)
+  if after.kept_count > model.plain.kept_count + plan.made.size { seen.push("brought back") }
+  seen
+}
+
+fn refusal(plain: Salvage, layouts: Layouts, source: Str) -> Text? {
+  _ = placing.plan(plain, layouts, source) catch e { return "{e}" }
+  none
+}
+
+test "decisions are refused or followed just as the plain model says" (
+  recipe: Recipe,
+  seed: Int,
+  has_bugs: Bool,
+) {
+  accident = accidents.accident(recipe)
+  _ = check_decisions(if has_bugs { accident.with_bugs(seed) } else { accident }, seed)
+}
+
+test "the same, on a fixed run of accidents that has every outcome" {
+  set_time_limit(120s)
+  var seen = Map<Text, Int>()
+  for seed in 0..1800 {
+    accident = accidents.accident(Recipe.numbered(seed))
+    for outcome in check_decisions(
+      if seed % 4 == 0 { accident.with_bugs(seed) } else { accident },
+      seed,
+    ) {
+      seen.increment(outcome)
+    }
+  }
+
+  expect seen.size == 10 and seen.all((_, count) => count >= 20)
 }
