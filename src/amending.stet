@@ -5,6 +5,7 @@ import ./layouts { Layouts }
 import ./ownership
 import ./placing { NewObject, Placement, Plan }
 import ./salvage { Fate, Salvage }
+import ./survey
 
 // What's wrong with the decisions as a whole. Each case has a name that support would write.
 pub type Refusal = out_of_reach(place: Text) | owned_twice(label: Text)
@@ -20,6 +21,37 @@ Refusal is Shown {
 
 pub fn apply(take plain: Salvage, types: Layouts, plan: Plan) -> Salvage
     fails Refusal | encoding.TooLarge {
+  proved require plain.is_consistent()
+
+  // The new save loads, and keeps the rule for owners. That's checked on every run.
+  claim if succeeds { ownership.keeps_rule(survey.load(result.save, types), types) }
+
+  // No value changes, and no reference but those that are filled.
+  claim if succeeds {
+    has_values_of(result.found.objects, (old plain).found.objects, plan.placements)
+      and is_filled(result.found.objects, (old plain).found.objects, plan.placements)
+      and result.placements == plan.placements
+  }
+
+  // What was kept stays, with its label, and nothing that was set aside vanishes.
+  claim if succeeds {
+    every id, fate in (old plain).fates {
+      match fate {
+        :kept => result.fates.get(id) == Fate.kept
+          and result.new_ids.get(id) == (old plain).new_ids.get(id)
+        :set_aside => result.fates.get(id) is some(:kept | :set_aside)
+        :garbage | :destroyed => true
+      }
+    }
+  }
+
+  // All that the root reaches is kept, the new save has a copy of each, and nothing dangles.
+  claim if succeeds {
+    salvage.keeps_all_reachable(result.found.objects, result.fates)
+      and has_copies(result, survey.load(result.save, types))
+      and salvage.has_nothing_dangling(result.found.objects, result.fates)
+  }
+
   var amended = plain
   edit objects = amended.found.objects
   add_objects(edit objects, types, plan.made)
@@ -46,6 +78,9 @@ pub fn apply(take plain: Salvage, types: Layouts, plan: Plan) -> Salvage
 }
 
 fn add_objects(edit objects: Heap, types: Layouts, made: [NewObject]) {
+  proved require objects.is_well_formed()
+  claim extends(objects, old objects)
+
   for each in made {
     layout = types.types[each.kind]
     id = objects.add(each.kind, layout, 0)
@@ -55,6 +90,10 @@ fn add_objects(edit objects: Heap, types: Layouts, made: [NewObject]) {
 }
 
 fn fill(edit objects: Heap, placements: [Placement]) {
+  proved require objects.is_well_formed()
+  claim has_values_of(objects, old objects, placements)
+  claim is_filled(objects, old objects, placements)
+
   var extra = Map<Id, u32>()
   for each in placements {
     if each.position >= objects.refs_of(each.holder).size {
@@ -63,13 +102,20 @@ fn fill(edit objects: Heap, placements: [Placement]) {
   }
 
   objects.lengthen(extra)
-  for each in placements { objects.set_ref(each.holder, each.position, each.target) }
+  for at, each in placements {
+    invariant objects.is_well_formed() and is_filled(objects, old objects, placements[..at])
+
+    if objects.refs_of(each.holder)[each.position] is not none { panic("the place isn't empty") }
+    objects.set_ref(each.holder, each.position, each.target)
+  }
 }
 
 type OwnedTwice { id: Id }
 
 // Makes the owner link of all that a kept object owns name that object.
 fn link_owners(edit objects: Heap, types: Layouts, is_kept: [Bool]) fails OwnedTwice {
+  claim objects.has_values_of(old objects) and objects.refs == old objects.refs
+
   var is_owned = ownership.held_by(objects, types, is_kept)
   for hold in ownership.unconfirmed(objects, types) {
     if not is_kept[hold.holder] { continue }
@@ -80,8 +126,28 @@ fn link_owners(edit objects: Heap, types: Layouts, is_kept: [Bool]) fails OwnedT
 
 // The plain run's kept objects, then those brought back by old address, and then the new ones.
 fn in_order(plain: Salvage, is_kept: [Bool]) -> List<Id> {
+  proved require heap.is_numbering(plain.new_ids, plain.fates.map(fate => fate is :kept))
+  claim every place, id in result {
+    if plain.fates.get(id) == Fate.kept { plain.new_ids[id] is some(was) and was == place }
+  }
+
+  claim every id, keep in is_kept {
+    if keep or plain.fates.get(id) == Fate.kept {
+      any each in result { each == id }
+    }
+  }
+
+  spec was_kept = plain.fates.map(fate => fate is :kept)
   var first = List<Id>(), back = List<Id>(), made = List<Id>()
   for id, keep in is_kept {
+    invariant first.size == was_kept[..min(id, was_kept.size)].count(each => each)
+    invariant every place, each in first {
+      plain.new_ids.get(each) is some(some(was)) and was == place
+    }
+
+    invariant every each in back { plain.fates.get(each) != Fate.kept }
+    invariant every each in made { plain.fates.get(each) is none }
+
     match plain.fates.get(id) {
       some(:kept) => first.push(Id(id))
       some(_) => if keep { back.push(Id(id)) }
@@ -91,4 +157,49 @@ fn in_order(plain: Salvage, is_kept: [Bool]) -> List<Id> {
 
   back.sort_by_int(id => plain.found.sites[id].address)
   first + back + made
+}
+
+// Each object has the type and values that it had, and its length too, unless it was filled.
+pub spec fn has_values_of(after: Heap, before: Heap, placements: [Placement]) -> Bool {
+  after.values.starts_with(before.values) and every id, was in before.objects {
+    after.objects.get(id) is some(now)
+      and now.kind == was.kind
+      and now.values == was.values
+      and (now.length == was.length or any each in placements { each.holder == id })
+  }
+}
+
+// Each of these places was empty and now has its object. Every other reference is as it was.
+pub spec fn is_filled(after: Heap, before: Heap, placements: [Placement]) -> Bool {
+  (every each in placements {
+    before.ref_at(each.holder, each.position) is none
+      and after.ref_at(each.holder, each.position) == each.target
+  })
+    and every holder: Id {
+      every position: Size {
+        after.ref_at(holder, position) == before.ref_at(holder, position)
+          or any each in placements { each.holder == holder and each.position == position }
+      }
+    }
+}
+
+// Each kept object has a copy of its own in `loaded`.
+pub spec fn has_copies(amended: Salvage, loaded: Heap) -> Bool {
+  every id, fate in amended.fates {
+    if fate is :kept {
+      amended.new_ids.get(id) is some(some(place))
+        and heap.is_copy(amended.found.objects, id, loaded, place, amended.new_ids)
+        and every other, new_id in amended.new_ids { new_id != place or other == id }
+    }
+  }
+}
+
+// It has the same objects, and then perhaps more, which refer to nothing.
+spec fn extends(after: Heap, before: Heap) -> Bool {
+  after.is_well_formed()
+    and after.objects.starts_with(before.objects)
+    and after.values.starts_with(before.values)
+    and every id: Id {
+      every at: Size { after.ref_at(id, at) == before.ref_at(id, at) }
+    }
 }

@@ -66,6 +66,19 @@ pub fn Heap.set_ref(edit self, holder: Id, position: Size, target: Id?) {
 
 // Adds this many null slots to the end of each of these lists.
 pub fn Heap.lengthen(edit self, extra: Map<Id, u32>) {
+  proved require @is_well_formed()
+  claim @is_well_formed() and @values == old @values and @objects.size == (old @objects).size
+  claim every id, object in @objects {
+    was = (old @objects)[id]
+    object.kind == was.kind
+      and object.values == was.values
+      and (object.length == was.length or extra.has(Id(id)))
+  }
+
+  claim every id: Id {
+    every at: Size { @ref_at(id, at) == (old self).ref_at(id, at) }
+  }
+
   var refs = List<Id?>()
   for id in 0..@objects.size {
     (start, added) = (refs.size, extra.get(Id(id)) else 0)
@@ -160,9 +173,25 @@ pub fn Heap.compact(self, is_kept: [Bool]) -> Compacted {
 
 // Like `compact`, but copies the objects in this order.
 pub fn Heap.arrange(self, order: [Id]) -> Compacted {
+  claim result.new_ids.size == @objects.size
+  claim every id in order { result.new_ids.get(id) is some(some(_)) }
+  claim every id, new_id in result.new_ids {
+    if new_id is some(place) {
+      order.get(place) is some(source)
+        and source == id
+        and is_copy(self, id, result.objects, place, result.new_ids)
+    }
+  }
+
   var new_ids: List<Id?> = List.filled(@objects.size, none), kept = Heap {}
   for place, id in order { new_ids[id] = Id(place) }
-  for id in order { kept.add_copy(self, id, new_ids) }
+  for place, id in order {
+    invariant kept.objects.size == place
+    invariant every done in 0..place { is_copy(self, order[done], kept, done, new_ids) }
+
+    kept.add_copy(self, id, new_ids)
+  }
+
   Compacted { objects: kept, new_ids }
 }
 

@@ -111,6 +111,8 @@ fn read_decisions(choice: Choice) -> Decisions? {
 }
 
 fn decide(take plain: Salvage, types: Layouts, decisions: Decisions) -> Salvage {
+  proved require plain.is_consistent()
+
   name = decisions.file_name
   plan = placing.plan(plain, types, decisions.source) catch e {
     fail Failure.bad_input("{name}: {e}")

@@ -56,3 +56,12 @@ pub spec fn Salvage.is_saved_as(self, loaded: Heap) -> Bool {
       if new_id is some(place) { heap.is_copy(@found.objects, id, loaded, place, @new_ids) }
     }
 }
+
+// What decisions rely on in a plain run.
+pub spec fn Salvage.is_consistent(self) -> Bool {
+  @found.objects.is_well_formed()
+    and @fates.size == @found.objects.objects.size
+    and heap.is_numbering(@new_ids, @fates.map(fate => fate is :kept))
+    and keeps_all_reachable(@found.objects, @fates)
+    and has_nothing_dangling(@found.objects, @fates)
+}

@@ -71,6 +71,9 @@ pub fn run(file: [u8], types: Layouts, stamp: u32? = none) -> Salvage
     }
   }
 
+  // Decisions can be applied to it.
+  claim if succeeds { result.is_consistent() }
+
   var found = survey.examine(file, types, stamp)
   spec before = found
   broken = reattaching.broken_fields(found, types)
