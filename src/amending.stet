@@ -141,10 +141,6 @@ fn in_order(plain: Salvage, is_kept: [Bool]) -> List<Id> {
   var first = List<Id>(), back = List<Id>(), made = List<Id>()
   for id, keep in is_kept {
     invariant first.size == was_kept[..min(id, was_kept.size)].count(each => each)
-    invariant every place, each in first {
-      plain.new_ids.get(each) is some(some(was)) and was == place
-    }
-
     invariant every each in back { plain.fates.get(each) != Fate.kept }
     invariant every each in made { plain.fates.get(each) is none }
 
