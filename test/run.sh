@@ -42,6 +42,13 @@ expect_text out '"Millbrook-under-Hill"'
 expect_exit 0 "$PROGRAM" repair "$types" salvaged/salvaged.sav -o again
 cmp salvaged/salvaged.sav again/salvaged.sav
 
+printf '# The bag was destroyed.\nnew @bag Bag in @2.bag\nput all of @old73 in @bag\n' > choices.txt
+expect_exit 1 "$PROGRAM" repair "$types" game.sav --decide choices.txt -o decided
+expect_text out '14 kept, 0 set aside, 2 garbage, 2 destroyed; 2 orphans reattached; 4 placed by support'
+expect_text decided/report.txt 'decided: new Bag @13 put in Hero @2.bag'
+expect_text decided/report.txt 'decided: Gem @10 put in Bag @13[0]'
+cmp choices.txt decided/decisions.txt
+
 expect_exit 3 "$PROGRAM" repair "$types" game.sav -o salvaged
 expect_error '"salvaged": it already exists'
 expect_exit 2 "$PROGRAM" repair "$types" missing -o other
