@@ -3,23 +3,23 @@
 ## Open questions
 Each has the answer that the program goes by today.
 
-- **Is a save that `--stamp` asked for one that `repair` "chose"?** It's taken to be, so its refusal names the other saves too. A stamp that no save has, or a refused decision, names none.
-- **Does an object keep "the owner of … can't be found" once support gives it an owner?** It doesn't, just as one that's relinked doesn't, though the ticket only takes the `lost` line from a filled place.
-- **Can `@old40` name a kept object that was at address 40?** It can't, even in `put all of`, since that isn't its label in the plain run.
+- **Can a group be dropped while something that stays refers to it?** It can't. That reference would dangle, against rule 2, and decisions never clear one. So the `drop` line is refused, unless the file drops the other group too, on any line. That includes a link that support filled.
+- **Does a kept object become loose when the only group that owns it is dropped?** It doesn't, since the plain run says what's loose. It stays in the save with no owner.
 
 ## Rules that must always hold
 1. An intact object that the player could still reach keeps its values.
 2. The salvaged save loads, and keeps FORMAT.md's rule for owners. No reference dangles, in it or in the review file.
 3. An orphan is reattached only when it's the sole match for a broken field, and fits no other. Only support can place any other.
-4. An object that the player could reach before the damage, and whose header survived, is never discarded. It's in the save, or set aside for review.
+4. An object that the player could reach before the damage, and whose header survived, is never discarded, unless support drops it. It's in the save, or set aside for review.
 5. A ruined value is never passed off as real. It's reset, and the report says so.
 6. The damaged save is never changed, and a salvaged save never appears without its report and review file.
 7. If a save's root and the sector after it are intact, and no sound header claims the file for another save, its intact reachable objects come back with their values, whatever it was written over.
 8. A salvaged save never mixes words from two saves. So rules 1 and 4 are about the save that's salvaged, and another's objects don't go to review.
 9. When a damaged save is salvaged, or `repair` refuses the save that it chose, no other save in the file goes unmentioned, and each can be asked for by its stamp.
-10. Decisions only add. All that the plain run keeps stays, with its label and values, apart from the places filled.
-11. Nothing that was set aside vanishes, and every placement is reported as support's.
+10. Decisions only add to the save. All that the plain run keeps stays, with its label and values, apart from the places filled.
+11. Something that was set aside is discarded only by a `drop` of its group. The report names every drop, and every placement as support's.
 12. Whatever a decisions file says, `repair` refuses it or writes a save that loads, with nothing dangling or owned twice.
+13. A decisions file with no `drop` gives the same four files and summary as it did before there was one.
 
 ## Settled questions
 SPEC.md left these open, and the owner has settled them. That goes for the limits in README.md too.
@@ -36,6 +36,9 @@ SPEC.md left these open, and the owner has settled them. That goes for the limit
 - If objects own each other in a circle that the root also owns, the usual rule picks which reference stays. That may send the whole circle to review.
 - A stale owner link to an object that the game has freed counts as damage, so `show` refuses the save, and the object is set aside if it's unreachable.
 - A save is refused if its root's header is wrong in a sound sector, and sectors that have been shifted aren't looked for.
+- A save that `--stamp` asked for counts as chosen, so its refusal names the other saves too. A stamp that no save has, or a refused decision, names none.
+- An object loses its "the owner of … can't be found" line once support gives it an owner, just as one that's relinked does.
+- `@old40` never names a kept object that was at address 40, even in `put all of`, since that isn't its label in the plain run.
 
 ## Other rules
 - A save with no two sectors in a row isn't named, and `--stamp` refuses it, even if its header is sound or FORMAT.md's rule would choose it.
@@ -56,4 +59,7 @@ SPEC.md left these open, and the owner has settled them. That goes for the limit
 - A slot past the end of a list isn't open, even if the list can grow. A list that was cut short can grow past its old length, and keeps the plain run's "was cut" line.
 - `put all of` takes a single field or slot too, if just one object is to be put.
 - A link can bring back part of a group. Its owner stays in review, so its owner link is cleared. An object that nothing owns gets its old owner link back if that owner is brought back.
+- A dropped group takes nothing else with it. A group that only it referred to stays in review, with the same reason.
+- An owner link to a dropped object is cleared, and the group's reason names it, as for any owner that's gone. `put all of` can still name that owner.
+- If a place is filled and a later line drops its group, the file is refused in the end, as for any place that the root can't reach.
 - A decisions file has to be UTF-8, and a comment has to have its own line. A refusal uses the file's labels. If the root can't reach a place and an object is also owned twice, it names the place.
