@@ -1,4 +1,4 @@
-// Two damaged saves, as sectors in hex, with their layouts.
+// Three damaged saves, as sectors in hex, with their layouts.
 import ./overwrites { decoded }
 
 pub data Adventure { layouts_text: Text, save: List<u8> }
@@ -11,6 +11,11 @@ pub fn rogue() -> Adventure {
 // The root and the Chest are destroyed, and two of the Bag's slots are ruined.
 pub fn druid() -> Adventure {
   Adventure { layouts_text: druid_layouts, save: decoded(druid_save) }
+}
+
+// The root is destroyed. Two Chests fit its fields, and the second has two Gems.
+pub fn player() -> Adventure {
+  Adventure { layouts_text: player_layouts, save: decoded(player_save) }
 }
 
 const rogue_layouts = """
@@ -63,4 +68,29 @@ const druid_save = """
   7878787878787878787878787878787878787878787878787878787878787878
   2e2e2e2e2e2e2e2e010000000000000028000000347b313b1e00000001000000
   00000000280000001270390b280000000000000000000000000000002a74102c
+  """
+
+const player_layouts = """
+  record Player
+    crate: own Chest
+    box: own Chest
+    level: int = 0
+  record Gem
+    value: int = 0
+  record Chest
+    left: own Gem
+    right: own Gem
+    health: int = 7
+  text Note
+  """
+
+const player_save = """
+  485356315b7a484036000000763b370500000000000000000000000000000000
+  0000000000000000000000000000000000000000000000000000000050043547
+  7878787878787878787878787878787878787878787878787878787878787878
+  7878787878787878787878787878787878787878787878787878787878787878
+  02000000000000000f000000721e6c6100000000000000000400000001000000
+  000000002a000000614e5c0f0a00000002000000000000000f000000603f4c18
+  6f1d2f4a25000000310000000300000001000000000000002a00000018764567
+  140000000000000000000000000000000000000000000000000000004e5f7542
   """

@@ -1,9 +1,9 @@
-// Makes support's placements in the plain run's objects, and builds the save again.
+// Makes support's placements and drops in the plain run's objects, and builds the save again.
 import ./encoding
 import ./heap { Heap, Id }
 import ./layouts { Layouts }
 import ./ownership
-import ./placing { NewObject, Placement, Plan }
+import ./placing { Drop, NewObject, Placement, Plan }
 import ./salvage { Fate, Salvage }
 import ./survey
 
@@ -33,14 +33,14 @@ pub fn apply(take plain: Salvage, types: Layouts, plan: Plan) -> Salvage
       and result.placements == plan.placements
   }
 
-  // What was kept stays, with its label, and nothing that was set aside vanishes.
+  // What was kept stays, with its label, and what was set aside goes only if it's dropped.
   claim if succeeds {
     every id, fate in (old plain).fates {
       match fate {
         :kept => result.fates.get(id) == Fate.kept
           and result.new_ids.get(id) == (old plain).new_ids.get(id)
-        :set_aside => result.fates.get(id) is some(:kept | :set_aside)
-        :garbage | :destroyed => true
+        :set_aside => result.fates.get(id) is some(:kept | :set_aside) or is_in(plan.drops, id)
+        :garbage | :destroyed | :dropped => true
       }
     }
   }
@@ -74,6 +74,11 @@ pub fn apply(take plain: Salvage, types: Layouts, plan: Plan) -> Salvage
   amended.fates =
     List.filled_by(is_kept.size, id => if is_kept[id] { Fate.kept } else { amended.fates[id] })
   amended.placements = plan.placements
+  for drop in plan.drops {
+    for id in drop.group.members { amended.fates[id] = :dropped }
+  }
+
+  amended.drops = plan.drops
   amended
 }
 
@@ -177,6 +182,12 @@ pub spec fn is_filled(after: Heap, before: Heap, placements: [Placement]) -> Boo
           or any each in placements { each.holder == holder and each.position == position }
       }
     }
+}
+
+pub spec fn is_in(drops: [Drop], id: Int) -> Bool {
+  any drop in drops {
+    any member in drop.group.members { member == id }
+  }
 }
 
 // Each kept object has a copy of its own in `loaded`.

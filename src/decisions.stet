@@ -1,7 +1,7 @@
 // One line of a decisions file, taken apart. FORMAT.md gives the syntax.
 import ./layouts
 
-pub data Decision { subject: Subject, place: Place }
+pub type Decision = put(Subject, Place) | drop(label: Str)
 
 // What's to be put.
 pub type Subject = one(label: Str) | all_of(owner: Str) | new(label: Str, type_name: Str)
@@ -18,20 +18,19 @@ pub fn Mistake.new(message: Str) -> Mistake { Mistake { message } }
 pub fn parse(line: Str) -> Decision? fails Mistake {
   if line.is_blank() or line.trim().starts_with("#") { return none }
   match line.words().list() {
-    ["put", label, "in", place] => Decision { subject: :one(label), place: parse_place(place) }
-    ["put", "all", "of", owner, "in", place] => Decision {
-      subject: :all_of(owner),
-      place: parse_place(place),
-    }
+    ["put", label, "in", place] => :put(:one(label), parse_place(place))
+    ["put", "all", "of", owner, "in", place] => :put(:all_of(owner), parse_place(place))
     ["new", label, type_name, "in", place] => {
       check_new_label(label)
-      Decision { subject: :new(label, type_name), place: parse_place(place) }
+      :put(:new(label, type_name), parse_place(place))
     }
+    ["drop", label] => :drop(label)
     else => fail Mistake(usage)
   }
 }
 
-const usage = "expected put LABEL in PLACE, put all of LABEL in PLACE or new LABEL TYPE in PLACE"
+const usage =
+  "expected put LABEL in PLACE, put all of LABEL in PLACE, new LABEL TYPE in PLACE or drop LABEL"
 
 fn parse_place(word: Str) -> Place {
   if word.cut('.') is (label, some(name)) { return Place { label, within: :field(name) } }

@@ -1,13 +1,11 @@
 test "each kind of decision, and each kind of place" {
-  expect parse("new @bag Bag in @2.bag") == Decision {
-    subject: :new("@bag", "Bag"),
-    place: Place { label: "@2", within: :field("bag") },
-  }
-
+  expect parse("new @bag Bag in @2.bag")
+    == Decision.put(:new("@bag", "Bag"), Place { label: "@2", within: :field("bag") })
   expect parse("put all of @old73 in @bag")
-    == Decision { subject: :all_of("@old73"), place: Place { label: "@bag", within: :next_slot } }
+    == Decision.put(:all_of("@old73"), Place { label: "@bag", within: :next_slot })
   expect parse("  put\t@old91  in @7[3] ")
-    == Decision { subject: :one("@old91"), place: Place { label: "@7", within: :slot(3) } }
+    == Decision.put(:one("@old91"), Place { label: "@7", within: :slot(3) })
+  expect parse("drop @old119") == Decision.drop("@old119")
 }
 
 test "blank lines and comments are skipped" {
@@ -22,10 +20,13 @@ fn mistake(line: Str) -> Text? {
 test "a line has to have just its words" {
   for line in [
     "put", "put @1 in", "put @1 @2", "Put @1 in @2", "put @1 in @2 # why", "put all @1 in @2",
-    "new @a in @2", "new @a Gem", "move @1 in @2",
+    "new @a in @2", "new @a Gem", "move @1 in @2", "drop", "drop @old1 @old2", "drop all of @old1",
+    "drop @old1 in @2",
   ] {
     expect mistake(line) == usage
   }
+
+  expect usage.contains("drop LABEL")
 }
 
 test "a slot is digits in brackets" {

@@ -39,7 +39,7 @@ data Output {
 
 data Choice {
   stamp: cli.AnyText?,  // salvage the save with this stamp, from an "other save" line
-  decide: cli.File?,    // then place doubtful objects as this file says
+  decide: cli.File?,    // then place or drop doubtful objects as this file says
 }
 
 Options is cli.Cli { command as "COMMAND" }

@@ -385,6 +385,79 @@ test "decisions that are wrong only in the end are refused too" with scenarios {
   })
 }
 
+test "support drops a Gem that was sold, and put all passes over it" with scenarios {
+  with_adventure(adventures.rogue(), () => {
+    expect_decided(
+      "# This gem was sold.\ndrop @old23\nnew @bag Bag in @0.pack\nput all of @old28 in @bag\n",
+      "damaged: 4 kept, 0 set aside, 0 garbage, 1 destroyed; 0 orphans reattached; 3 placed by support; 1 dropped by support",
+      [
+        "@0 Rogue pack=@3 amulet=none prized=@1 money=55",
+        "@1 Gem of @3 carats=20",
+        "@2 Gem of @3 carats=30",
+        "@3 Bag of @0 @1 @2",
+      ],
+    )
+  })
+}
+
+// The labels that review.txt lists.
+fn in_review() -> List<Text> {
+  listed = read_file("out/review.txt") else panic("it should be written")
+  listed.lines().filter(line => line.starts_with("@")).map(line => Text(line.cut(' ').0))
+}
+
+test "a Chest is dropped with all that it holds" with scenarios {
+  with_adventure(adventures.player(), () => {
+    expect_decided(
+      "put @old30 in @0.box\ndrop @old42\n",
+      "damaged: 2 kept, 0 set aside, 0 garbage, 0 destroyed; 0 orphans reattached; 1 placed by support; 3 dropped by support",
+      ["@0 Player crate=none box=@1 level=0", "@1 Chest of @0 left=none right=none health=4"],
+    )
+
+    expect in_review().is_empty()
+  })
+}
+
+test "the groups that aren't dropped stay in review" with scenarios {
+  with_adventure(adventures.player(), () => {
+    expect_decided(
+      "drop @old30\n",
+      "damaged: 1 kept, 3 set aside, 0 garbage, 0 destroyed; 0 orphans reattached; 0 placed by support; 1 dropped by support",
+      ["@0 Player crate=none box=none level=0"],
+    )
+
+    expect in_review() == ["@old42", "@old37", "@old49"]
+  })
+}
+
+test "what has been placed, or was kept, can't be dropped" with scenarios {
+  with_adventure(adventures.rogue(), () => {
+    expect_refused_decisions(
+      "new @bag Bag in @0.pack\nput all of @old28 in @bag\ndrop @old23\n",
+      "line 3: @old23 isn't loose, so it can't be dropped",
+    )
+
+    expect_refused_decisions(
+      "# This gem is loose, but it was kept.\ndrop @1\n",
+      "line 2: @1 isn't the head of a review group",
+    )
+  })
+}
+
+test "part of a group can't be dropped, nor a dropped one put back" with scenarios {
+  with_adventure(adventures.player(), () => {
+    expect_refused_decisions(
+      "drop @old30\ndrop @old37\n",
+      "line 2: @old37 isn't the head of a review group",
+    )
+
+    expect_refused_decisions(
+      "drop @old42\nput @old30 in @0.box\nput @old42 in @0.crate\n",
+      "line 3: @old42 was dropped by an earlier line",
+    )
+  })
+}
+
 test "decisions have to be readable, and a plain run has no copy of any" with scenarios {
   with_adventure(adventures.rogue(), () => {
     expect_refusal("game.layouts game.sav --decide nope", "\"nope\": no such file or folder")

@@ -1,10 +1,11 @@
-// Follows support's decisions in order, and works out what each one puts where. It changes nothing.
+// Follows support's decisions in order, and works out what each one puts where, or drops. It
+// changes nothing.
 import graph
-import ./decisions { Decision, Mistake, Place }
+import ./decisions { Decision, Mistake, Place, Subject }
 import ./heap { Id }
 import ./layouts { Kind, Layout, Layouts, LineError, Slot }
 import ./ownership { each_owned }
-import ./review
+import ./review { Group }
 import ./salvage { Salvage }
 
 // `is_new` is set for the placement that made its target.
@@ -12,8 +13,15 @@ pub data Placement { line: Int, holder: Id, position: Size, target: Id, is_new: 
 
 pub data NewObject { label: Text, kind: Kind }
 
+// A group that's thrown away, as the plain run lists it.
+pub data Drop { line: Int, group: Group }
+
 // The new objects' ids follow the plain run's.
-pub data Plan { made: List<NewObject> = [], placements: List<Placement> = [] }
+pub data Plan {
+  made: List<NewObject> = [],
+  placements: List<Placement> = [],
+  drops: List<Drop> = [],
+}
 
 pub fn plan(plain: Salvage, types: Layouts, source: Str) -> Plan fails LineError {
   var placer = Placer.new(plain, types)
@@ -44,6 +52,8 @@ type Placer {
   open: Set<(Id, Size)>,
   slots: Map<Id, List<Size>> = Map(),  // The places that may still be open, last first.
   ends: Map<Id, Size> = Map(),         // The length of each list that can grow.
+  groups: Map<Id, Group> = Map(),      // By their heads. They're only listed once a line drops one.
+  dropped: Set<Id> = Set(),
   plan: Plan = Plan {},
 }
 
@@ -130,7 +140,10 @@ fn Placer.find(self, label: Str) -> Id? {
 }
 
 fn Placer.look_up(self, label: Str) -> Id {
-  @find(label) else fail Mistake("no object that's kept, set aside or new has the label {label}")
+  id = @find(label)
+    else fail Mistake("no object that's kept, set aside or new has the label {label}")
+  if @dropped.has(id) { fail Mistake("{label} was dropped by an earlier line") }
+  id
 }
 
 // A place whose names have been looked up. `position` is none for a list's label alone.
@@ -156,7 +169,26 @@ fn Placer.spot(self, place: Place) -> Spot {
 }
 
 fn Placer.follow(edit self, line: Int, text: Str) fails Mistake {
-  Decision { subject, place } = decisions.parse(text) else return
+  decision = decisions.parse(text) else return
+  match decision {
+    :put(subject, place) => @put(line, subject, place)
+    :drop(label) => @drop_group(line, label)
+  }
+}
+
+fn Placer.drop_group(edit self, line: Int, label: Str) {
+  head = @look_up(label)
+  if @groups.is_empty() {
+    @groups = Map.of(review.groups(@plain, @types), group => (group.members[0], group))
+  }
+
+  group = @groups.get(head) else fail Mistake("{label} isn't the head of a review group")
+  if not @loose.swap_remove(head) { fail Mistake("{label} isn't loose, so it can't be dropped") }
+  @dropped.extend(group.members)
+  @plan.drops.push(Drop { line, group })
+}
+
+fn Placer.put(edit self, line: Int, subject: Subject, place: Place) {
   spot = @spot(place)
   targets: List<Id> = match subject {
     :one(label) => [@one(label, spot)]

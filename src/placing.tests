@@ -114,6 +114,45 @@ test "put all needs at least one" {
     == "line 1: no loose Gem had an owner with the label @old26"
 }
 
+test "only a group's head can be dropped" {
+  for label in ["@0", "@2", "@3", "@old57", "@a"] {
+    expect outcome("new @a Gem in @1\ndrop {label}")
+      == "line 2: {label} isn't the head of a review group"
+  }
+
+  for label in ["@old76", "@old35", "@old045", "none"] {
+    expect outcome("drop {label}")
+      == "line 1: no object that's kept, set aside or new has the label {label}"
+  }
+}
+
+test "no later line can name any of a dropped group, or fill a place in it" {
+  for (line, label) in [
+    ("drop @old50", "@old50"),
+    ("drop @old57", "@old57"),
+    ("put @old50 in @0.box", "@old50"),
+    ("put @old50 in @0.seen", "@old50"),
+    ("put @old57 in @w", "@old57"),
+    ("put @old62 in @old50.inner", "@old50"),
+    ("new @a Box in @old50.inner", "@old50"),
+  ] {
+    expect outcome("new @w Wishes in @0.wishes\ndrop @old50\n{line}")
+      == "line 3: {label} was dropped by an earlier line"
+  }
+}
+
+test "put all passes over what's dropped, and still needs one" {
+  expect outcome("drop @old50\nput all of @0 in @0.box") == "0.1=7"
+  expect outcome("drop @old69\nput all of @old76 in @0.box")
+    == "line 2: no loose Box had an owner with the label @old76"
+}
+
+test "dropping its owner doesn't make a kept object loose" {
+  file = save("@0 Hero bag=? prized=@1 seen=?\n@1 Gem\n@old31 Box gem=@1")
+  expect planned(file, "drop @old31\nnew @a Bag in @0.bag\nput @1 in @a")
+    == "line 3: @1 isn't loose, so @a can't own it"
+}
+
 test "the first line that's wrong is named, though a later one is malformed" {
   expect outcome("put @3 in @1\nnonsense").starts_with("line 1:")
 }

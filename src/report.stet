@@ -9,18 +9,22 @@ import ./survey { Damage, Fault }
 
 // What's printed, and starts the report: the counts, and then any saves that support could try.
 pub fn summary(result: Salvage) -> Text {
-  counts =
-    Fate.all.map(fate => "{result.fates.count(each => each == fate).with_commas()} {fate.words}")
+  counts = Fate.all.filter(fate => fate is not :dropped).map(fate => tally(result, fate))
   var totals =
     "{counts.join(", ")}; {result.repairs.size.with_noun("orphan", "orphans")} reattached"
   if result.placements is some(placed) {
     totals.add("; {placed.size.with_commas()} placed by support")
   }
 
+  if not result.drops.is_empty() { totals.add("; {tally(result, :dropped)}") }
   if result.found.is_clean() { return "undamaged: {totals}\n" }
   var out = "damaged: {totals}\n"
   for other in result.found.other_saves { out.add("{other_save_line(other)}\n") }
   out
+}
+
+fn tally(result: Salvage, fate: Fate) -> Text {
+  "{result.fates.count(each => each == fate).with_commas()} {fate.words}"
 }
 
 pub fn other_save_line(other: OtherSave) -> Text {
@@ -34,6 +38,7 @@ pub fn text(result: Salvage, types: Layouts, groups: [Group]) -> Text {
   report.add_damage(result.found.damage)
   report.add_repairs()
   report.add_placements()
+  report.add_drops()
   report.add_losses()
   report.add_orphans(groups)
   take report.out
@@ -50,6 +55,13 @@ fn Report.name(self, id: Id) -> Text { "{@layout(id).name} {@result.label(id)}" 
 fn Report.field(self, id: Id, position: Size) -> Text {
   "{@name(id)}{@layout(id).suffix(position)}"
 }
+
+fn Report.heading(self, group: Group) -> Text {
+  "{@name(group.members[0])} ({group.members.size.with_noun("object", "objects")})"
+}
+
+// Whether its repairs and losses are listed. Dropping an object doesn't take those lines away.
+fn Report.covers(self, id: Id) -> Bool { @result.fates[id] is :kept | :set_aside | :dropped }
 
 fn Report.add_damage(edit self, damage: Damage) {
   if not damage.has_header {
@@ -80,7 +92,7 @@ fn extent(gap: Gap) -> Text {
 
 fn Report.add_repairs(edit self) {
   for fault in @result.found.faults {
-    if not @result.fates[fault.id].survives() { continue }
+    if not @covers(fault.id) { continue }
     if fault.flaw is :lost_header | :destroyed {
       @out.add("rebuilt: {@name(fault.id)}, whose header was ruined\n")
     } else if fault.flaw is :wrong_owner {
@@ -101,9 +113,13 @@ fn Report.add_placements(edit self) {
   }
 }
 
+fn Report.add_drops(edit self) {
+  for drop in @result.drops { @out.add("dropped: {@heading(drop.group)}\n") }
+}
+
 fn Report.add_losses(edit self) {
   for fault in @result.found.faults {
-    if @result.fates[fault.id].survives() {
+    if @covers(fault.id) {
       if @loss(fault) is some(loss) { @out.add("lost: {loss}\n") }
     } else if fault.flaw is :destroyed {
       @out.add("lost: {@name(fault.id)} was destroyed\n")
@@ -111,7 +127,7 @@ fn Report.add_losses(edit self) {
   }
 
   for cut in @result.cuts {
-    if @result.fates[cut.holder].survives() {
+    if @covers(cut.holder) {
       problem = "pointed to {@result.label(cut.target)}"
       if @lost_ref(cut.holder, cut.position, problem) is some(loss) { @out.add("lost: {loss}\n") }
     }
@@ -146,8 +162,7 @@ fn Report.lost_ref(self, id: Id, position: Size, problem: Str) -> Text? {
 
 fn Report.add_orphans(edit self, groups: [Group]) {
   for group in groups {
-    size = group.members.size.with_noun("object", "objects")
-    @out.add("set aside: {@name(group.members[0])} ({size}): {group.reason(@result)}\n")
+    @out.add("set aside: {@heading(group)}: {group.reason(@result)}\n")
   }
 
   var garbage = List.filled(@types.types.size, 0)

@@ -127,6 +127,27 @@ test "each filled place gets a line with the new labels, in place of its loss" {
   ]
 }
 
+test "each drop gets a line after the placements, and its group's other lines stay" {
+  file = mishaps.save("""
+    @0 Hero bag=? box=?
+    @old26 Box of @0 inner=? gem=?
+    @old33 Box of @0
+    @old40 Gem of @old26
+    @old45 Box of @0
+    """)
+
+  expect reported_after(file, "drop @old45\nnew @bag Bag in @0.bag\ndrop @old26") == [
+    "damaged: 2 kept, 1 set aside, 0 garbage, 0 destroyed; 1 orphan reattached; 1 placed by support; 3 dropped by support",
+    "reattached: Gem @old40 to Box @old26.gem",
+    "decided: new Bag @1 put in Hero @0.bag",
+    "dropped: Box @old45 (1 object)",
+    "dropped: Box @old26 (2 objects)",
+    "lost: Hero @0.box pointed to nothing that fits, and is now none",
+    "lost: Box @old26.inner pointed to nothing that fits, and is now none",
+    "set aside: Box @old33 (1 object): another orphan fits the same broken field",
+  ]
+}
+
 test "the summary counts support's placements, even if there are none" {
   expect reported_after(mishaps.save("@0 Hero"), "# Nothing to do.") == [
     "undamaged: 1 kept, 0 set aside, 0 garbage, 0 destroyed; 0 orphans reattached; 0 placed by support",

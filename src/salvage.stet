@@ -7,7 +7,7 @@ import ./fitting { fits_a_field, fits_a_lost_link, is_sole_match }
 import ./heap { Heap, Id }
 import ./layouts { Layouts }
 import ./ownership
-import ./placing { Placement }
+import ./placing { Drop, Placement }
 import ./reattaching { Repair }
 import ./survey { Survey }
 
@@ -16,6 +16,7 @@ pub table Fate | words: Str {
   set_aside    | "set aside"
   garbage      | "garbage"
   destroyed    | "destroyed"
+  dropped      | "dropped by support"
 }
 
 // A sound reference that was cleared, because nothing is left of its target.
@@ -31,6 +32,7 @@ pub data Salvage {
   new_ids: List<Id?>,
   save: List<u8>,
   placements: List<Placement>? = none,  // Support's, unless this is a plain run.
+  drops: List<Drop> = [],
 }
 
 pub fn run(file: [u8], types: Layouts, stamp: u32? = none) -> Salvage
@@ -67,6 +69,7 @@ pub fn run(file: [u8], types: Layouts, stamp: u32? = none) -> Salvage
         :kept | :set_aside => true
         :destroyed => before.was_destroyed(id)
         :garbage => not may_be_cut_off(before, types, id)
+        :dropped => false
       }
     }
   }
@@ -110,7 +113,8 @@ fn give_fates(objects: Heap, doubted: [Doubt?], is_destroyed: [Bool]) -> List<Fa
   claim result.size == objects.objects.size and keeps_all_reachable(objects, result)
   claim has_nothing_dangling(objects, result)
   claim every id, each in result {
-    (if each is :destroyed { is_destroyed.get(id) == true })
+    each is not :dropped
+      and (if each is :destroyed { is_destroyed.get(id) == true })
       and (if each is :garbage { not is_doubted(doubted, id) })
   }
 

@@ -263,7 +263,8 @@ test "the same, on a fixed run of accidents that has every outcome" {
     repairs += result.repairs.size
   }
 
-  expect fates.size == Fate.all.size and seen.size == Doubt.all.size and repairs > 200
+  expect fates == Set.of([Fate.kept, :set_aside, :garbage, :destroyed])
+  expect seen.size == Doubt.all.size and repairs > 200
 }
 
 test "an accident that once had two damaged checks outvote the sound sectors" {
