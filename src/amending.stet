@@ -8,13 +8,18 @@ import ./salvage { Fate, Salvage }
 import ./survey
 
 // What's wrong with the decisions as a whole. Each case has a name that support would write.
-pub type Refusal = out_of_reach(place: Text) | owned_twice(label: Text)
+pub type Refusal =
+  | out_of_reach(place: Text)
+  | owned_twice(label: Text)
+  | would_dangle(line: Int, label: Text, place: Text)
 
 Refusal is Shown {
   fn text(self) -> Text {
     match self {
       :out_of_reach(place) => "{place} is filled, but the root can't reach it"
       :owned_twice(label) => "{label} would be owned twice"
+      :would_dangle(line, label, place) =>
+        "line {line}: {label} can't be dropped, as {place} refers to it"
     }
   }
 }
@@ -59,11 +64,20 @@ pub fn apply(take plain: Salvage, types: Layouts, plan: Plan) -> Salvage
 
   is_kept = objects.trace([heap.root])
   if plan.placements.first_where(each => not is_kept[each.holder]) is some(stray) {
-    suffix = types.types[objects.objects[stray.holder].kind].suffix(stray.position)
-    fail Refusal.out_of_reach("{plan.label(amended, stray.holder)}{suffix}")
+    fail Refusal.out_of_reach(place_name(amended, types, plan, stray.holder, stray.position))
   }
 
-  link_owners(edit objects, types, is_kept) catch e {
+  var fates =
+    List.filled_by(is_kept.size, id => if is_kept[id] { Fate.kept } else { amended.fates[id] })
+  discard(edit amended.found.objects, edit fates, plan.drops) catch e {
+    drop = plan.drops.first_where(each => each.group.members.has(e.target))
+      else panic("only a drop discards it")
+
+    place = place_name(amended, types, plan, e.holder, e.position)
+    fail Refusal.would_dangle(drop.line, plan.label(amended, e.target), place)
+  }
+
+  link_owners(edit amended.found.objects, types, is_kept) catch e {
     fail Refusal.owned_twice(plan.label(amended, e.id))
   }
 
@@ -71,15 +85,16 @@ pub fn apply(take plain: Salvage, types: Layouts, plan: Plan) -> Salvage
     amended.found.objects.arrange(in_order(amended, is_kept))
   amended.save = salvage.encode_checked(kept, types)
   amended.new_ids = new_ids
-  amended.fates =
-    List.filled_by(is_kept.size, id => if is_kept[id] { Fate.kept } else { amended.fates[id] })
+  amended.fates = fates
   amended.placements = plan.placements
-  for drop in plan.drops {
-    for id in drop.group.members { amended.fates[id] = :dropped }
-  }
-
   amended.drops = plan.drops
   amended
+}
+
+// What the decisions call a place.
+fn place_name(amended: Salvage, types: Layouts, plan: Plan, holder: Id, position: Size) -> Text {
+  layout = types.types[amended.found.objects.objects[holder].kind]
+  "{plan.label(amended, holder)}{layout.suffix(position)}"
 }
 
 fn add_objects(edit objects: Heap, types: Layouts, made: [NewObject]) {
@@ -112,6 +127,29 @@ fn fill(edit objects: Heap, placements: [Placement]) {
 
     if objects.refs_of(each.holder)[each.position] is not none { panic("the place isn't empty") }
     objects.set_ref(each.holder, each.position, each.target)
+  }
+}
+
+type Dangling { holder: Id, position: Size, target: Id }
+
+// Marks these groups as dropped, and fails if what stays refers to one. An owner link keeps nothing
+// alive, so it's just cleared.
+fn discard(edit objects: Heap, edit fates: [Fate], drops: [Drop]) fails Dangling {
+  for drop in drops {
+    for id in drop.group.members { fates[id] = :dropped }
+  }
+
+  for holder, fate in fates {
+    if not fate.survives() { continue }
+    for position, ref in objects.refs_of(Id(holder)) {
+      if ref is some(target) and fates[target] is :dropped {
+        fail Dangling { holder: Id(holder), position, target }
+      }
+    }
+
+    if objects.objects[holder].owner is some(owner) and fates[owner] is :dropped {
+      objects.objects[holder].owner = none
+    }
   }
 }
 

@@ -82,6 +82,48 @@ test "a kept object is never taken from its owner" {
   expect decided(file, "put @old26 in @0.box") fails Refusal(:owned_twice("@1"))
 }
 
+test "a group can't be dropped while a link that support filled leads into it" {
+  file = save("@0 Hero prized=? seen=?\n@old26 Box gem=@old33\n@old33 Gem")
+  expect decided(file, "put @old26 in @0.seen\ndrop @old26") fails Refusal(
+    :would_dangle(2, "@old26", "@0.seen")
+  )
+
+  expect decided(file, "put @old33 in @0.prized\ndrop @old26") fails Refusal(
+    :would_dangle(2, "@old33", "@0.prized")
+  )
+}
+
+test "nor while another group refers to it, unless that's dropped too" {
+  file =
+    save("@0 Hero wishes=? prized=?\n@old26 Wishes of @0 @old31\n@old31 Gem\n@old36 Wishes of @0")
+  put_back = each("", "put @old26 in @0.wishes")
+  expect decided(file, "drop @old36\ndrop @old31\n{put_back}") fails Refusal(
+    :would_dangle(2, "@old31", "@old26[0]")
+  )
+
+  for source in ["drop @old31\ndrop @old26", "drop @old26\ndrop @old31"] {
+    expect decided(file, source).fates == [:kept, :dropped, :dropped, :set_aside]
+  }
+}
+
+test "a dropped group takes nothing that it only refers to, or that was put in it" {
+  file = save("""
+    @0 Hero prized=@1 seen=?
+    @1 Gem
+    @old31 Box inner=? gem=@1
+    @old38 Box
+    @old45 Wishes ? @old51
+    @old51 Gem
+    """)
+
+  source = "drop @old31\ndrop @old45"
+  expect decided(file, source).fates == [:kept, :kept, :dropped, :set_aside, :dropped, :set_aside]
+  expect shown(file, source) == ["@0 Hero prized=@1", "@1 Gem worth=0"]
+  expect decided(file, "put @old38 in @old31.inner\n{source}") fails Refusal(
+    :out_of_reach("@old31.inner")
+  )
+}
+
 // Rewrites the labels in a line of the plain run's report.
 fn relabeled(line: Str, labels: Map<Text, Text>) -> Text {
   line.split(' ')

@@ -458,6 +458,16 @@ test "part of a group can't be dropped, nor a dropped one put back" with scenari
   })
 }
 
+test "a drop that would leave a reference dangling is refused by its line" with scenarios {
+  save = mishaps.save("@0 Hero\n@old26 Wishes ? @old32\n@old32 Gem")
+  with_adventure(Adventure { layouts_text: mishaps.layouts_text, save }, () => {
+    expect_refused_decisions(
+      "# This gem was sold.\ndrop @old32",
+      "line 2: @old32 can't be dropped, as @old26[1] refers to it",
+    )
+  })
+}
+
 test "decisions have to be readable, and a plain run has no copy of any" with scenarios {
   with_adventure(adventures.rogue(), () => {
     expect_refusal("game.layouts game.sav --decide nope", "\"nope\": no such file or folder")

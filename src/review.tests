@@ -1,5 +1,6 @@
 import ./accidents { Accident, Recipe }
 import ./encoding
+import ./mishaps
 import ./model
 import ./samples { save, scribble, types }
 import ./survey
@@ -54,6 +55,13 @@ test "a group that's set aside for one of its members says which" {
   result = salvage.run(samples.ruin(file, [30]), homes)
   expect groups(result, homes).map(group => group.reason(result))
     == ["it holds @old25: it's damaged, and nothing that's kept refers to it"]
+}
+
+test "an owner that support dropped is named in the reason, and not in the listing" {
+  file = mishaps.save("@0 Hero\n@old26 Bag ? ?\n@old32 Gem of @old26")
+  result = mishaps.decided(file, "drop @old26")
+  expect text(result, mishaps.types(), groups(result, mishaps.types())).lines()[3..]
+    == ["# @old32: it fits more than one broken field (owner link: @old26)", "@old32 Gem worth=0"]
 }
 
 // A reason is a doubt about one of the members, or else a reference from outside the group.
