@@ -141,9 +141,11 @@ fn check_objects(model: Clerk, after: clerk.Papers, loaded: Heap) -> List<Text> 
     if kept.find(index) is some(place) { "@{place}" } else { model.labels[index] }
   })
 
-  expect after.kept_count == kept.size and after.labels.sorted() == labels.sorted()
+  dropped = model.droppings.flat_map(each => each.members).map(index => labels[index])
+  expect after.kept_count == kept.size and (after.labels + dropped).sorted() == labels.sorted()
   expect labels[..model.plain.kept_count] == model.labels[..model.plain.kept_count]
   for index, thing in model.things {
+    if model.is_dropped(index) { continue }
     given = after.things[after.labels.find(labels[index]) else panic("it vanished")]
     expect (given.kind, given.length, given.words) == (thing.kind, thing.length, thing.words)
     expect given.refs.map(ref => ref.map(target => after.labels[target]))
@@ -173,6 +175,11 @@ fn check_report(model: Clerk, report: [Text], labels: [Text], loaded: Heap) {
     losses.retain(line => not line.starts_with("lost: {place} "))
   }
 
+  for each in model.droppings {
+    size = if each.members.size == 1 { "1 object" } else { "{each.members.size} objects" }
+    repairs.push("dropped: {model.name(each.members[0])} ({size})")
+  }
+
   for place, index in model.kept() {
     if loaded.objects[place].owner is not none {
       losses.retain(line => line != "lost: the owner of {model.name(index)} can't be found")
@@ -185,26 +192,28 @@ fn check_report(model: Clerk, report: [Text], labels: [Text], loaded: Heap) {
     == (repairs + losses + garbage).map(line => relabeled(line, changes))
 
   (verdict, some(rest)) = model.plain.report[0].cut(':') else panic("it has a summary")
-  counts = "{loaded.objects.size} kept, {labels.size - loaded.objects.size} set aside"
+  dropped = model.droppings.sum(each => each.members.size)
+  counts = "{loaded.objects.size} kept, {labels.size - loaded.objects.size - dropped} set aside"
+  ending = if dropped > 0 { "; {dropped} dropped by support" } else { "" }
   expect report[0]
-    == "{verdict}: {counts}{rest.cut_text("set aside").1 else ""}; {model.fillings.size} placed by support"
+    == "{verdict}: {counts}{rest.cut_text("set aside").1 else ""}; {model.fillings.size} placed by support{ending}"
 }
 
 // Draws decisions, and tries each one that the model refuses as the file's last line. Returns a
 // word or two for each thing that happened.
-fn check_decisions(accident: Accident, seed: Int) -> List<Text> {
+fn check_decisions(accident: Accident, seed: Int, may_drop: Bool) -> List<Text> {
   plain = salvage.run(accident.damaged, accident.types) catch survey.Unreadable(_) { return [] }
   var model = Clerk.new(plain, accident), rng = random.new(seed)
   var lines = List<Text>(), seen = List<Text>()
   for _ in 0..rng.below(30) {
-    order = model.draw(edit rng) else continue
+    request = model.draw(edit rng, may_drop) else continue
     var next = copy model
-    if next.attempt(order) is some(reason) {
-      message = refusal(plain, accident.types, (lines + [model.line(order)]).join("\n")) else ""
+    if next.attempt(request) is some(reason) {
+      message = refusal(plain, accident.types, (lines + [model.line(request)]).join("\n")) else ""
       expect message.starts_with("line {lines.size + 1}: ") and message.contains(reason)
       seen.push(reason)
     } else {
-      lines.push(model.line(order))
+      lines.push(model.line(request))
       if next.fillings.size > model.fillings.size + 1 { seen.push("several at once") }
       model = next
     }
@@ -213,14 +222,17 @@ fn check_decisions(accident: Accident, seed: Int) -> List<Text> {
   plan = placing.plan(plain, accident.types, lines.join("\n"))
   result = apply(plain, accident.types, plan) catch e {
     expect model.objections().has("{e}")
+    if e is Refusal(:would_dangle(_, _, _)) { return seen + ["would dangle"] }
     return seen + [Text("{e}".cut(' ').1 else "")]
   }
 
   expect model.objections().is_empty()
   after = clerk.papers(result, accident)
+  expect after.report.count(line => line.starts_with("set aside:")) == after.groups.size
   loaded = survey.load(result.save, accident.types)
   check_report(model, after.report, check_objects(model, after, loaded), loaded)
   if after.kept_count > model.plain.kept_count + plan.made.size { seen.push("brought back") }
+  if model.droppings.any(each => each.members.size > 1) { seen.push("dropped several") }
   seen
 }
 
@@ -233,23 +245,26 @@ test "decisions are refused or followed just as the plain model says" (
   recipe: Recipe,
   seed: Int,
   has_bugs: Bool,
+  may_drop: Bool,
 ) {
   accident = accidents.accident(recipe)
-  _ = check_decisions(if has_bugs { accident.with_bugs(seed) } else { accident }, seed)
+  _ = check_decisions(if has_bugs { accident.with_bugs(seed) } else { accident }, seed, may_drop)
 }
 
 test "the same, on a fixed run of accidents that has every outcome" {
   set_time_limit(120s)
+  (may_drop, outcome_count) = each((false, 10), (true, 15))
   var seen = Map<Text, Int>()
   for seed in 0..1800 {
     accident = accidents.accident(Recipe.numbered(seed))
     for outcome in check_decisions(
       if seed % 4 == 0 { accident.with_bugs(seed) } else { accident },
       seed,
+      may_drop,
     ) {
       seen.increment(outcome)
     }
   }
 
-  expect seen.size == 10 and seen.all((_, count) => count >= 20)
+  expect seen.size == outcome_count and seen.all((_, count) => count >= 20)
 }

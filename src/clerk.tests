@@ -10,7 +10,17 @@ import ./salvage { Salvage }
 import ./survey
 
 // What can be read in a run's folder. The kept objects come first. Owner links are left out.
-pub data Papers { labels: List<Text>, things: List<Thing>, kept_count: Int, report: List<Text> }
+pub data Papers {
+  labels: List<Text>,
+  things: List<Thing>,
+  kept_count: Int,
+  groups: List<List<Text>>,  // The labels in each of the review file's paragraphs.
+  report: List<Text>,
+}
+
+fn labels_in(text: Str) -> List<Text> {
+  text.lines().filter(line => line.starts_with("@")).map(line => Text(line.cut(' ').0))
+}
 
 pub fn papers(result: Salvage, accident: Accident) -> Papers {
   types = accident.types
@@ -32,14 +42,17 @@ pub fn papers(result: Salvage, accident: Accident) -> Papers {
   })
 
   Papers {
-    labels: both.lines().filter(line => line.starts_with("@")).map(line => Text(line.cut(' ').0)),
+    labels: labels_in(both),
     things,
     kept_count: shown.lines().size,
+    groups: both.split_text("\n\n").list()[1..].map(labels_in),
     report: report.text(result, types, groups).lines().map(line => Text(line)),
   }
 }
 
 pub data Filling { holder: Int, position: Int, target: Int, is_new: Bool }
+
+pub data Dropping { line: Int, members: List<Int> }
 
 // `things` starts as the plain run's, and the new ones are added to it.
 pub data Clerk {
@@ -51,6 +64,8 @@ pub data Clerk {
   loose: List<Int> = [],
   open: List<(Int, Int)> = [],
   fillings: List<Filling> = [],
+  droppings: List<Dropping> = [],
+  line_count: Int = 0,
 }
 
 pub fn Clerk.new(plain: Salvage, accident: Accident) -> Clerk {
@@ -121,11 +136,17 @@ fn Clerk.can_grow(self, index: Int) -> Bool {
 
 pub type Wish = one(Int) | all_of(owner: Text) | new(kind: Int)
 pub data Order { wish: Wish, holder: Int, position: Int? }
+pub type Request = fill(Order) | drop(Int)
 
 // `reason` is a phrase that the program's message has to have.
 data Refused { reason: Text }
 
-pub fn Clerk.line(self, order: Order) -> Text {
+pub fn Clerk.line(self, request: Request) -> Text {
+  order = match request {
+    :fill(given) => given
+    :drop(index) => return "drop {@labels[index]}"
+  }
+
   place = @place(order.holder, order.position)
   match order.wish {
     :one(index) => "put {@labels[index]} in {place}"
@@ -134,7 +155,30 @@ pub fn Clerk.line(self, order: Order) -> Text {
   }
 }
 
+pub fn Clerk.is_dropped(self, index: Int) -> Bool {
+  @droppings.any(each => each.members.has(index))
+}
+
+fn Clerk.check_present(self, index: Int) fails Refused {
+  if @is_dropped(index) { fail Refused { reason: "was dropped" } }
+}
+
+fn Clerk.drop_group(edit self, head: Int) fails Refused {
+  @check_present(head)
+  group = @plain.groups.first_where(labels => labels[0] == @labels[head])
+    else fail Refused { reason: "isn't the head" }
+
+  if not @loose.has(head) {
+    fail Refused { reason: "isn't loose, so it can't be dropped" }
+  }
+
+  members = group.map(label => @labels.find(label) else panic("it's listed"))
+  @loose.retain(index => not members.has(index))
+  @droppings.push(Dropping { line: @line_count, members })
+}
+
 fn Clerk.follow(edit self, order: Order) fails Refused {
+  @check_present(order.holder)
   match order.wish {
     :one(index) => @put(index, order)
     :all_of(owner) => {
@@ -163,6 +207,7 @@ fn Clerk.follow(edit self, order: Order) fails Refused {
 }
 
 fn Clerk.put(edit self, target: Int, order: Order) fails Refused {
+  @check_present(target)
   (holder, is_new) = (order.holder, order.wish is :new(_))
   pointer = copy @things[holder].pointer(order.position else 0)
   if @things[target].kind != pointer.target { fail Refused { reason: "takes type" } }
@@ -189,14 +234,27 @@ fn Clerk.put(edit self, target: Int, order: Order) fails Refused {
   }
 }
 
-// Follows an order, and returns why it's refused, if it is.
-pub fn Clerk.attempt(edit self, order: Order) -> Text? {
-  @follow(order) catch e { return e.reason }
+// Follows a request, and returns why it's refused, if it is.
+pub fn Clerk.attempt(edit self, request: Request) -> Text? {
+  @line_count += 1
+  match request {
+    :fill(order) => @follow(order) catch e { return e.reason }
+    :drop(head) => @drop_group(head) catch e { return e.reason }
+  }
+
   none
 }
 
-// An order that's often one that can be followed.
-pub fn Clerk.draw(self, edit rng: Rng) -> Order? {
+// A request that's often one that can be followed.
+pub fn Clerk.draw(self, edit rng: Rng, may_drop: Bool) -> Request? {
+  if may_drop and rng.chance(0.1) {
+    return :drop(try rng.choice(if rng.chance(0.6) { @loose } else { @all() }))
+  }
+
+  :fill(try @draw_order(edit rng))
+}
+
+fn Clerk.draw_order(self, edit rng: Rng) -> Order? {
   var holder = rng.below(@things.size)
   var position: Int? = rng.choice(List.filled_by(@things[holder].refs.size, at => at))
   if rng.chance(0.3) {
@@ -238,6 +296,23 @@ pub fn Clerk.kept(self) -> List<Int> {
   })
 }
 
+// A message for each reference from an object that stays to one that's dropped.
+fn Clerk.dangling(self) -> List<Text> {
+  var messages = List<Text>()
+  for holder in @all().filter(index => not @is_dropped(index)) {
+    for position, ref in @things[holder].refs {
+      target = ref else continue
+      dropping = @droppings.first_where(each => each.members.has(target)) else continue
+      place = @place(holder, position)
+      messages.push(
+        "line {dropping.line}: {@labels[target]} can't be dropped, as {place} refers to it"
+      )
+    }
+  }
+
+  messages
+}
+
 // Each message that would be a true reason to refuse the decisions in the end.
 pub fn Clerk.objections(self) -> List<Text> {
   (kept, holds) = (@kept(), @holds())
@@ -245,6 +320,7 @@ pub fn Clerk.objections(self) -> List<Text> {
     return ["{@place(stray.holder, stray.position)} is filled, but the root can't reach it"]
   }
 
+  if @dangling().size > 0 { return @dangling() }
   kept
     .filter(index => kept.sum(holder => holds[holder].count(held => held == index)) > 1)
     .map(index => "{@labels[index]} would be owned twice")
