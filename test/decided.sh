@@ -1,6 +1,6 @@
 #!/bin/sh
 # Support puts half a million gems in a new bag with one line, and nests as many boxes with a line
-# for each.
+# for each. Then they drop every other gem, with a line for each.
 set -eu
 
 cat > types << END
@@ -56,3 +56,15 @@ cmp choices out/decisions.txt
 test "$(grep -c '^decided: ' out/report.txt)" = 1000002
 grep -qxF 'decided: Gem @500001 put in Bag @500002[499999]' out/report.txt
 test "$("$PROGRAM" show types out/salvaged.sav | grep -c ' Gem of @500002 ')" = 500000
+
+"$PROGRAM" repair types game.sav -o plain > /dev/null || test $? = 1
+awk '/^@old[0-9]+ Gem worth=[0-9]*[13579]$/ { print "drop", $1 }' plain/review.txt > drops
+head -n 2 start | cat drops - > choices
+code=0
+"$PROGRAM" repair types game.sav --decide choices -o even > summary || code=$?
+test $code = 1
+diff - summary << END
+damaged: 250,002 kept, 2 set aside, 1 garbage, 3 destroyed; 0 orphans reattached; 250,001 placed by support; 250,000 dropped by support
+END
+sed -n 's/^dropped: Gem \(.*\) (1 object)$/drop \1/p' even/report.txt | cmp - drops
+test "$("$PROGRAM" show types even/salvaged.sav | grep -c ' Gem of .*[02468]$')" = 250000
