@@ -27,6 +27,9 @@ Refusal is Shown {
 pub fn apply(take plain: Salvage, types: Layouts, plan: Plan) -> Salvage
     fails Refusal | encoding.TooLarge {
   proved require plain.is_consistent()
+  require plan.drops.all(
+    drop => drop.group.members.all(id => plain.fates.get(id) == Fate.set_aside)
+  )
 
   // The new save loads, and keeps the rule for owners. That's checked on every run.
   claim if succeeds { ownership.keeps_rule(survey.load(result.save, types), types) }
@@ -48,6 +51,12 @@ pub fn apply(take plain: Salvage, types: Layouts, plan: Plan) -> Salvage
         :garbage | :destroyed | :dropped => true
       }
     }
+  }
+
+  // The objects that count as dropped are just those of the drops that the report is given.
+  claim if succeeds {
+    result.drops == plan.drops
+      and every id, fate in result.fates { (fate is :dropped) == is_in(result.drops, id) }
   }
 
   // All that the root reaches is kept, the new save has a copy of each, and nothing dangles.
@@ -135,8 +144,34 @@ type Dangling { holder: Id, position: Size, target: Id }
 // Marks these groups as dropped, and fails if what stays refers to one. An owner link keeps nothing
 // alive, so it's just cleared.
 fn discard(edit objects: Heap, edit fates: [Fate], drops: [Drop]) fails Dangling {
-  for drop in drops {
-    for id in drop.group.members { fates[id] = :dropped }
+  claim objects.has_values_of(old objects) and objects.refs == old objects.refs
+  claim every id, fate in fates {
+    fate == if is_in(drops, id) { Fate.dropped } else { (old fates)[id] }
+  }
+
+  claim if succeeds {
+    every id, fate in fates {
+      every position: Size {
+        if fate is :kept | :set_aside and objects.ref_at(id, position) is some(target) {
+          fates.get(target) != Fate.dropped
+        }
+      }
+    }
+  }
+
+  for at, drop in drops {
+    invariant every id, fate in fates {
+      fate == if is_in(drops[..at], id) { Fate.dropped } else { (old fates)[id] }
+    }
+
+    for done, member in drop.group.members {
+      invariant every id, fate in fates {
+        is_done = is_in(drops[..at], id) or any each in drop.group.members[..done] { each == id }
+        fate == if is_done { Fate.dropped } else { (old fates)[id] }
+      }
+
+      fates[member] = :dropped
+    }
   }
 
   for holder, fate in fates {

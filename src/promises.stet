@@ -64,4 +64,5 @@ pub spec fn Salvage.is_consistent(self) -> Bool {
     and heap.is_numbering(@new_ids, @fates.map(fate => fate is :kept))
     and keeps_all_reachable(@found.objects, @fates)
     and has_nothing_dangling(@found.objects, @fates)
+    and every fate in @fates { fate is not :dropped }
 }
