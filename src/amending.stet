@@ -160,10 +160,6 @@ fn discard(edit objects: Heap, edit fates: [Fate], drops: [Drop]) fails Dangling
   }
 
   for at, drop in drops {
-    invariant every id, fate in fates {
-      fate == if is_in(drops[..at], id) { Fate.dropped } else { (old fates)[id] }
-    }
-
     for done, member in drop.group.members {
       invariant every id, fate in fates {
         is_done = is_in(drops[..at], id) or any each in drop.group.members[..done] { each == id }
