@@ -62,6 +62,7 @@ A listing is a heap as text, with a line for each object, and the root first. A 
 ## Decisions
 A decisions file has a decision on each line. Blank lines, and those that start with `#`, are skipped.
 
+    drop @old119
     new @bag Bag in @2.bag
     put all of @old73 in @bag
     put @old91 in @7[3]
@@ -73,6 +74,7 @@ A place has to be in an object that's kept, set aside or new, have the right typ
 - **`put`** fills a place. A link takes any object that's kept, set aside or new. An `own` place takes only a *loose* object: a review group's head, or a kept object besides the root that nothing kept or set aside owns. It's then no longer loose.
 - **`put all of X`** puts each loose object of the place's type whose owner link in the damaged save named X, in order of their old addresses. There has to be at least one. X may be an owner that's gone.
 - **`new`** makes an object, and fills a place of either kind with it. A record has its fallbacks and no references, and a list or a text is empty.
+- **`drop`** takes a review group's head that's still loose, and throws away the whole group, as the plain run lists it. No later line can put or drop any of it, or fill a place in it, and `put all of` passes over it. In the end, no field or slot of an object that's kept or still set aside may refer to any of it.
 
 All that the root then reaches is kept, and each owned object's owner link names its holder. The plain run's kept objects come first, then those brought back, by old address, and then the new ones, as they were made.
 

@@ -19,7 +19,6 @@ Each has the answer that the program goes by today.
 10. Decisions only add to the save. All that the plain run keeps stays, with its label and values, apart from the places filled.
 11. Something that was set aside is discarded only by a `drop` of its group. The report names every drop, and every placement as support's.
 12. Whatever a decisions file says, `repair` refuses it or writes a save that loads, with nothing dangling or owned twice.
-13. A decisions file with no `drop` gives the same four files and summary as it did before there was one.
 
 ## Settled questions
 SPEC.md left these open, and the owner has settled them. That goes for the limits in README.md too.

@@ -1,5 +1,5 @@
 # salvage
-A cautious garbage collector for saved games whose heaps have ruined stretches. It finds the objects again after each damaged span, traces what it can, and reattaches the orphans that it can identify by their types and owner links. Orphans that it isn't sure of are set aside for review, and only true garbage is dropped.
+A cautious garbage collector for saved games whose heaps have ruined stretches. It finds the objects again after each damaged span, traces what it can, and reattaches the orphans that it can identify by their types and owner links. Orphans that it isn't sure of are set aside for review, and only true garbage is discarded without support's say.
 
 ## Running it
 Build it with `stet build -o salvage`. This makes a save, ruins 20 bytes of it, and salvages it:
@@ -11,7 +11,7 @@ Build it with `stet build -o salvage`. This makes a save, ruins 20 bytes of it, 
 
 `repair` makes a new folder, with three files:
 - **salvaged.sav** is the compact, loadable save.
-- **review.txt** lists the doubtful orphans in groups, with their values. To put one back, use `--decide`, as below. You can also add the file to what `show` prints, refer to the group from a field, and `pack` the result, but nothing records that.
+- **review.txt** lists the doubtful orphans in groups, with their values. To put one back or drop it, use `--decide`, as below. You can also add the file to what `show` prints, refer to the group from a field, and `pack` the result, but nothing records that.
 - **report.txt** lists the repairs and losses. `@9` is an object in the new save, and `@old73` was at address 73 in the old one. Here's part of it:
 
       damaged: 10 kept, 3 set aside, 2 garbage, 2 destroyed; 2 orphans reattached
@@ -27,9 +27,11 @@ The exit code is 0 for success, 1 if `repair` found damage and salvaged the save
 
 FORMAT.md describes saves, layouts, listings and decisions, and NOTES.md has the finer rules. A 270 MB save with 9 million objects takes about 2.5 seconds and 2 GB of memory.
 
-## Placing doubtful objects
-In the example above, the hero's bag was destroyed, and three gems were set aside. To give them a new bag, write this in choices.txt, with the labels from that report:
+## Placing and dropping doubtful objects
+In the example above, the hero's bag was destroyed, and three gems were set aside. One of them had been sold. To drop that one and give the others a new bag, write this in choices.txt, with the labels from that report:
 
+    # This gem was sold.
+    drop @old119
     # The bag was destroyed.
     new @bag Bag in @2.bag
     put all of @old73 in @bag
@@ -38,13 +40,17 @@ Then salvage the damaged save again, with the same `--stamp` if you gave one:
 
     ./salvage repair demo/game.layouts game.sav --decide choices.txt -o decided
 
-The folder also gets **decisions.txt**, a copy of your file, and the report says what you placed, with the new save's labels:
+The folder also gets **decisions.txt**, a copy of your file, and the report says what you placed, with the new save's labels, and what you dropped:
 
-    damaged: 14 kept, 0 set aside, 2 garbage, 2 destroyed; 2 orphans reattached; 4 placed by support
-    decided: new Bag @13 put in Hero @2.bag
-    decided: Gem @10 put in Bag @13[0]
+    damaged: 13 kept, 0 set aside, 2 garbage, 2 destroyed; 2 orphans reattached; 3 placed by support; 1 dropped by support
+    decided: new Bag @12 put in Hero @2.bag
+    decided: Gem @10 put in Bag @12[0]
+    decided: Gem @11 put in Bag @12[1]
+    dropped: Gem @old119 (1 object)
 
-`put all of` goes by owner links, which may be stale. Here it also brings back a gem that was sold. To choose, put them one at a time, as in `put @old79 in @bag`.
+`put all of` goes by owner links, which may be stale. Without the `drop` before it, it would bring back the sold gem too. You can also put them one at a time, as in `put @old79 in @bag`.
+
+`drop` takes a label from a `set aside` line, and throws that whole group away, so it's in neither the new save nor review.txt. It's refused if anything that stays in either would still refer to the group. The message says what does, and if that's another group, you can drop both.
 
 You can fill a place that the report says is "now none", or one in a new record, and add to a list that's new or was cut short. FORMAT.md has the rules. `repair` exits with 2 and writes nothing if a line breaks them or makes an object own itself, or if in the end the root can't reach a filled place or the save would own an object twice. Otherwise the exit code is the same as without `--decide`. Putting back 9 million objects takes about 6 seconds.
 
@@ -77,10 +83,10 @@ A save is known by its stamp alone, so **saves that share a stamp are read as on
 - **Nothing doubtful is discarded.** An object is called garbage only if it's undamaged, its owner isn't missing, it fits no broken field, and no lost link could have pointed to its type. It's called destroyed only if the survey says so, as it does of any list or text whose header is ruined.
 - **Nothing dangles.** No field of an object that's kept or set aside refers to one that's discarded.
 
-These hold of any placements that are accepted. They're the claims on `amending.apply`. Working out the placements from support's lines is only tested, and so is printing the report and the review file.
-- **Decisions only add.** Each object that was kept stays, with its label, and has its own copy in the new save. No int changes, nor a text's bytes. Each filled place has its object, and no other reference changes. Owner links may.
-- **Nothing set aside vanishes.** It's kept, or is still set aside.
-- **Nothing dangles,** and all that the root now reaches is kept.
+These hold of any placements and drops that are accepted. They're the claims on `amending.apply`. Working those out from support's lines is only tested, and so are printing the report and the review file, and leaving what's dropped out of the new save.
+- **Decisions only add to the save.** Each object that was kept stays, with its label, and has its own copy in the new save. No int changes, nor a text's bytes. Each filled place has its object, and no other reference changes. Owner links may.
+- **Only a drop discards what was set aside.** The rest is kept, or is still set aside. The objects that count as dropped are just those in the dropped groups, and the report is given every drop.
+- **Nothing dangles.** No field of an object that's kept or set aside refers to one that's dropped or otherwise discarded, and all that the root now reaches is kept.
 
 These hold of the sectors that the survey is given. They're the claims in src/sectors.stet, where a save is known by its stamp.
 - **The root's save is chosen,** if it has the root's sector and the next, unless `--stamp` is given or another save's sound header is ahead in its own heap. Counting who's ahead is only tested.
@@ -92,7 +98,7 @@ And of the rest of the program:
 - The program only reads files and makes new ones. It never asks to replace one.
 
 ## What's checked on every run
-Before anything is written, the new save is loaded again. It has to have no dangling reference, to equal the compacted objects, and to keep the rule for owners: no object is owned twice, and each that's owned has an owner link to its holder. A place that support fills has to have been empty. Otherwise, `repair` crashes and writes nothing. That this never happens is only tested.
+Before anything is written, the new save is loaded again. It has to have no dangling reference, to equal the compacted objects, and to keep the rule for owners: no object is owned twice, and each that's owned has an owner link to its holder. A place that support fills has to have been empty, and an object that they drop has to have been set aside. Otherwise, `repair` crashes and writes nothing. That this never happens is only tested.
 
 ## What's only tested
 Random games with random damage are compared with a plain model, and with what each game was before. Their layouts are random too, and what they've dropped may have stale owner links and stale `own` references. That covers where the proofs stop:
@@ -105,7 +111,7 @@ Random games with random damage are compared with a plain model, and with what e
 - That the report names each value that was reset or repaired, and no other.
 - That the review file has every doubtful object, with its values, references that lead to the right objects, and a true reason for each group.
 
-Random decisions about those games are compared with a plain model that reads the report and the review file, as support would. That covers which lines and files are refused and why, the new objects, the order of the new save, what stays in review, and that each placement is reported.
+Random decisions about those games are compared with a plain model that reads the report and the review file, as support would. That covers which lines and files are refused and why, the new objects, the order of the new save, what stays in review, that no owner link there names a dropped object, and that each placement and drop is reported.
 
 Files that mix three saves check the whole rule for choosing one, and that the report names the others, with their counts and bytes, in order.
 

@@ -49,6 +49,18 @@ expect_text decided/report.txt 'decided: new Bag @13 put in Hero @2.bag'
 expect_text decided/report.txt 'decided: Gem @10 put in Bag @13[0]'
 cmp choices.txt decided/decisions.txt
 
+printf '# This gem was sold.\ndrop @old119\n' | cat - choices.txt > sold.txt
+expect_exit 1 "$PROGRAM" repair "$types" game.sav --decide sold.txt -o sold
+expect_text out '13 kept, 0 set aside, 2 garbage, 2 destroyed; 2 orphans reattached; 3 placed by support; 1 dropped by support'
+expect_text salvaged/review.txt '@old119 Gem worth=10'
+grep -E '^(decided|dropped): ' sold/report.txt > lines
+diff - lines << END
+decided: new Bag @12 put in Hero @2.bag
+decided: Gem @10 put in Bag @12[0]
+decided: Gem @11 put in Bag @12[1]
+dropped: Gem @old119 (1 object)
+END
+
 expect_exit 3 "$PROGRAM" repair "$types" game.sav -o salvaged
 expect_error '"salvaged": it already exists'
 expect_exit 2 "$PROGRAM" repair "$types" missing -o other
