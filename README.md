@@ -77,25 +77,27 @@ A save is known by its stamp alone, so **saves that share a stamp are read as on
 - If a byte is inserted into the file or removed from it, all that follows is lost.
 
 ## What's proved
-`repair` starts with a *survey*, which finds the objects and reads their fields. It resets ruined values, clears broken references and mends wrong owner links. These hold for any file that's salvaged, starting from what the survey leaves, and before any decisions. They're the claims on `salvage.run`.
+**Salvaging.** `repair` starts with a *survey*, which finds the objects, reads their fields and notes what's damaged. It resets ruined values, clears broken references and mends wrong owner links. The survey is only tested, and these rules start from what it finds. They hold for any file that's salvaged, before any decisions, and are the claims on `salvage.run`.
 - **Reachable objects keep their values.** The root is kept, and so is all that a kept object refers to. No int or text changes. A reference changes only if it's repaired, or is cleared because its target was destroyed. Compacting gives each kept object its own copy, whose references lead to the copies of the same objects.
-- **An orphan is reattached only if it's the sole match.** Its type and owner link fit a broken field, no other orphan's fit that field, and they fit no other field. The repair puts it in that field.
-- **Nothing doubtful is discarded.** An object is called garbage only if it's undamaged, its owner isn't missing, it fits no broken field, and no lost link could have pointed to its type. It's called destroyed only if the survey says so, as it does of any list or text whose header is ruined.
+- **An orphan is reattached only if it's the sole match.** Its type and owner link fit a broken field, no other orphan's fit that field, and they fit no other field. The repair puts it in that field. An object whose header is ruined has no owner link, so it isn't a rival, and the sole match may be the wrong object.
+- **Nothing doubtful is discarded.** It's proved that an object isn't called garbage if it's damaged, its owner link leads to no object, it fits a broken field, or a lost link could have pointed to its type. An orphan is also set aside if its owner's header is ruined, or its owner's field may have been pointed elsewhere, but that isn't proved. An object is called destroyed only if the survey says so.
 - **Nothing dangles.** No field of an object that's kept or set aside refers to one that's discarded.
 
-These hold of any placements and drops that are accepted. They're the claims on `amending.apply`. Working those out from support's lines is only tested, and so are printing the report and the review file, and leaving what's dropped out of the new save.
-- **Decisions only add to the save.** Each object that was kept stays, with its label, and has its own copy in the new save. No int changes, nor a text's bytes. Each filled place has its object, and no other reference changes. Owner links may.
-- **Only a drop discards what was set aside.** The rest is kept, or is still set aside. The objects that count as dropped are just those in the dropped groups, and the report is given every drop.
+**Decisions.** These hold of any placements and drops that are accepted, and are the claims on `amending.apply`. Working those out from support's lines is only tested, and that includes which objects are in a group.
+- **Decisions only add to the save.** Each object that was kept stays, with its label, and has its own copy in the new save. No int or text changes. Each filled place has its object, and no other reference changes. Owner links may.
+- **Only a drop discards what was set aside.** The rest is kept, or is still set aside. The objects that count as dropped are just those in the dropped groups. Leaving them out of the new save is only tested.
 - **Nothing dangles.** No field of an object that's kept or set aside refers to one that's dropped or otherwise discarded, and all that the root now reaches is kept.
 
-These hold of the sectors that the survey is given. They're the claims in src/sectors.stet, where a save is known by its stamp.
-- **The root's save is chosen,** if it has the root's sector and the next, unless `--stamp` is given or another save's sound header is ahead in its own heap. Counting who's ahead is only tested.
-- **Two saves are never mixed.** The header that's used and each word that's read are from sectors with the chosen stamp.
-- **Every other save in the file is found,** and asking for any save's stamp gives that save's sectors. Printing their lines is only tested.
+**Choosing a save.** These are the claims in src/sectors.stet. They tell saves apart by their stamps alone. Working out a sector's stamp is only tested, and so is telling whether the header is sound.
+- **The save that has the root is chosen,** if it has the next sector too. The exceptions are `--stamp`, and a sound header whose save has the most sectors in its own heap. Counting those is only tested.
+- **Saves with different stamps are never mixed.** A word is used only if its sector has the chosen stamp, and a header only if it names that stamp.
+- **Every other save with two sectors in a row is found,** and `--stamp` opens the one that's asked for, and no other. That all of its sectors are then read is only tested.
 
-And of the rest of the program:
-- No bytes can make the reading of sectors or the search for object boundaries crash, and that search always ends.
+**The rest of the program.**
+- No bytes can crash the choice of a save or the search for object boundaries, and that search always ends.
 - The program only reads files and makes new ones. It never asks to replace one.
+
+Nothing is proved about the text that's printed. So it's only tested that the review file lists all that's set aside, and that the report names every repair, loss, placement, drop and other save.
 
 ## What's checked on every run
 Before anything is written, the new save is loaded again. It has to have no dangling reference, to equal the compacted objects, and to keep the rule for owners: no object is owned twice, and each that's owned has an owner link to its holder. A place that support fills has to have been empty, and an object that they drop has to have been set aside. Otherwise, `repair` crashes and writes nothing. That this never happens is only tested.
