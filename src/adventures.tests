@@ -1,4 +1,4 @@
-// Three damaged saves, as sectors in hex, with their layouts.
+// Some saves, as sectors in hex, with their layouts.
 import ./overwrites { decoded }
 
 pub data Adventure { layouts_text: Text, save: List<u8> }
@@ -16,6 +16,21 @@ pub fn druid() -> Adventure {
 // The root is destroyed. Two Chests fit its fields, and the second has two Gems.
 pub fn player() -> Adventure {
   Adventure { layouts_text: player_layouts, save: decoded(player_save) }
+}
+
+// The Hero's header is ruined, and his ints look like a Name that covers the Village and the Pet.
+pub fn world() -> Adventure {
+  Adventure { layouts_text: world_layouts, save: decoded(world_save) }
+}
+
+// A Note's header is ruined, and its bytes look like another Note that covers the Gem.
+pub fn thief() -> Adventure {
+  Adventure { layouts_text: thief_layouts, save: decoded(thief_save) }
+}
+
+// The same save, before the damage.
+pub fn undamaged_thief() -> Adventure {
+  Adventure { layouts_text: thief_layouts, save: decoded(undamaged_thief_save) }
 }
 
 const rogue_layouts = """
@@ -93,4 +108,70 @@ const player_save = """
   000000002a000000614e5c0f0a00000002000000000000000f000000603f4c18
   6f1d2f4a25000000310000000300000001000000000000002a00000018764567
   140000000000000000000000000000000000000000000000000000004e5f7542
+  """
+
+const world_layouts = """
+  record World
+    name: own Name
+    hero: own Hero
+    village: own Village
+    day: int = 1
+  record Hero
+    chosen: link Pet
+    day: int = 0
+    health: int = 0
+    luck: int = 0
+    arrows: int = 0
+  record Village
+    pet: own Pet
+    houses: int = 0
+  record Pet
+    age: int = 0
+  text Name
+  """
+
+const world_save = """
+  485356313b083f593d00000035415a4400000000000000000000000000000000
+  00000000000000000000000000000000000000000000000000000000366b7d78
+  000000000000000000000000696745061700000029000000320000000c000000
+  040000000b0000000f0000002f474e7b526176656e7363726f667400645e2b28
+  7878787878787878787878787878787878787878787878787878787878787878
+  7878787878787878787878787878787878787878787878787878787878787878
+  3800000004000000280000000b00000047081a6502000000000000000f000000
+  537408243800000009000000030000000000000032000000097d12412b2e6a33
+  0300000000000000000000000000000000000000000000000000000000000000
+  000000000000000000000000000000000000000000000000000000007a5c2324
+  """
+
+const thief_layouts = """
+  record Thief
+    home: own Note
+    log: own Note
+    amulet: own Gem
+    gold: int = 0
+  record Gem
+    value: int = 0
+  text Note
+  """
+
+const thief_save = """
+  48535631307c3b7c390000007763185c00000000000000000000000000000000
+  000000000000000000000000000000000000000000000000000000002d0c714a
+  0000000000000000000000002e6e1d79170000001e0000003400000037000000
+  020000000a0000000f000000545b027953746f6e65686176656e000000083e43
+  7878787878787878787878787878787878787878787878787878787878787878
+  7878787878787878787878787878787878787878787878787878787878787878
+  02000000200000002a000000114c667f2e2e2e2e2e2e2e2e2e2e000001000000
+  000000000f0000002e2f2a305a00000000000000000000000000000053426376
+  """
+
+const undamaged_thief_save = """
+  48535631307c3b7c390000007763185c00000000000000000000000000000000
+  000000000000000000000000000000000000000000000000000000002d0c714a
+  0000000000000000000000002e6e1d79170000001e0000003400000037000000
+  020000000a0000000f000000545b027953746f6e65686176656e000000083e43
+  02000000460000000f0000006b773a492e2e2e2e2e2e2e2e2e2e2e2e2e2e2e2e
+  2e2e2e2e2e2e2e2e2e2e2e2e2e2e2e2e2e2e2e2e2e2e2e2e2e2e2e2e6f01497a
+  02000000200000002a000000114c667f2e2e2e2e2e2e2e2e2e2e000001000000
+  000000000f0000002e2f2a305a00000000000000000000000000000053426376
   """

@@ -299,12 +299,54 @@ fn with_adventure(adventure: Adventure, scene: fn()) {
   })
 }
 
+fn expect_shown(lines: [Str]) {
+  expect run_command("show game.layouts out/salvaged.sav")
+    == CommandResult { stdout: lines.join("\n") + "\n" }
+}
+
+test "ints that look like a header don't hide the objects after them" with scenarios {
+  with_adventure(adventures.world(), () => {
+    expect_repair("", 1, [
+      "damaged: 5 kept, 0 set aside, 0 garbage, 0 destroyed; 0 orphans reattached",
+    ])
+
+    expect_shown([
+      "@0 World name=@1 hero=@4 village=@2 day=12",
+      "@1 Name of @0 \"Ravenscroft\"",
+      "@2 Village of @0 pet=@3 houses=9",
+      "@3 Pet of @2 age=3",
+      "@4 Hero of @0 chosen=@3 day=4 health=40 luck=11 arrows=1696204871",
+    ])
+  })
+}
+
+test "nor do a text's bytes" with scenarios {
+  with_adventure(adventures.thief(), () => {
+    expect_repair("", 1, [
+      "damaged: 3 kept, 0 set aside, 0 garbage, 1 destroyed; 0 orphans reattached",
+    ])
+
+    expect_shown([
+      "@0 Thief home=@1 log=none amulet=@2 gold=55",
+      "@1 Note of @0 \"Stonehaven\"",
+      "@2 Gem of @0 value=90",
+    ])
+  })
+}
+
+test "such bytes are no damage in themselves" with scenarios {
+  with_adventure(adventures.undamaged_thief(), () => {
+    expect_repair("", 0, [
+      "undamaged: 4 kept, 0 set aside, 0 garbage, 0 destroyed; 0 orphans reattached",
+    ])
+  })
+}
+
 fn expect_decided(source: Str, summary: Str, listing_lines: [Str]) {
   write_file("choices.txt", source)
   expect_repair("--decide choices.txt", 1, [summary])
   expect read_file("out/decisions.txt") == source
-  expect run_command("show game.layouts out/salvaged.sav")
-    == CommandResult { stdout: listing_lines.join("\n") + "\n" }
+  expect_shown(listing_lines)
 }
 
 test "support makes a new Bag, and puts the old one's Gems in it" with scenarios {

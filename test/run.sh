@@ -61,6 +61,24 @@ decided: Gem @11 put in Bag @12[1]
 dropped: Gem @old119 (1 object)
 END
 
+# This hero's gold and health look like part of a Name's header, once his own is ruined.
+cat > rich.txt << END
+@w World hero=@ann village=@v
+@vn Name "Millbrook-under-Hill"
+@an Name "Ann the Bold"
+@ann Hero name=@an companion=@pet gold=788289 health=811
+@v Village name=@vn stable=@s
+@s Stable @pet
+@pet Pet name=@pn age=3
+@pn Name "Biscuit"
+END
+expect_exit 0 "$PROGRAM" pack "$types" rich.txt -o rich.sav
+dd if=/dev/zero of=rich.sav bs=64 seek=2 count=1 conv=notrunc 2> /dev/null
+expect_exit 1 "$PROGRAM" repair "$types" rich.sav -o rich
+expect_text out 'damaged: 7 kept, 0 set aside, 0 garbage, 0 destroyed; 0 orphans reattached'
+expect_exit 0 "$PROGRAM" show "$types" rich/salvaged.sav
+expect_text out 'gold=788289 health=811'
+
 expect_exit 3 "$PROGRAM" repair "$types" game.sav -o salvaged
 expect_error '"salvaged": it already exists'
 expect_exit 2 "$PROGRAM" repair "$types" missing -o other
