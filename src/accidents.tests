@@ -216,6 +216,57 @@ pub fn Accident.with_wild_reference(self, seed: Int) -> Accident? {
   if is_vouched_for or not changed.has_header(try holder.refs[position]) { none } else { changed }
 }
 
+// The words that an object, or what looks like one, takes up.
+pub data Extent { start: Int, end: Int }
+
+pub fn Extent.overlaps(self, other: Extent) -> Bool { @start < other.end and other.start < @end }
+
+pub fn Thing.extent(self) -> Extent {
+  Extent { start: @address, end: @address + 4 + @refs.size + @words.size }
+}
+
+// Gives some objects ints or bytes that look like a header, and ruins those objects' own headers.
+// The game breaks no rule. Also returns where the look-alikes are.
+pub fn Accident.with_look_alikes(self, seed: Int) -> (Accident, List<Extent>) {
+  var rng = random.new(seed), things = copy @things, planted = List<Extent>()
+  var hosts = List.filled_by(things.size, index => index).filter(index => things[index].room() > 0)
+  rng.shuffle(edit hosts)
+  hosts.truncate(1 + rng.below(3))
+  for index in hosts { planted.push(@plant(edit things[index], edit rng)) }
+  original = encode(things, @types)
+  ruined = samples.ruin(original, hosts.map(index => things[index].address + rng.below(4)))
+  damaged = if rng.chance(0.3) { damage(ruined, edit rng) } else { ruined }
+  (Accident { ..self, things, original, damaged }, planted)
+}
+
+// How many of its words can hold anything.
+fn Thing.room(self) -> Int { if @plan.form is :text { @length / 4 } else { @words.size } }
+
+// The look-alike's seal is in the host's data. It may start earlier, with the words that are there.
+// What follows it looks like references.
+fn Accident.plant(self, edit host: Thing, edit rng: Rng) -> Extent {
+  first = host.extent().end - host.words.size
+  start = first + rng.below(host.room()) - 3
+  kind = rng.below(@plans.size)
+  length = if @plans[kind].form is :record { 0 } else { rng.below(1 << rng.below(8)) }
+  var words: List<u32> = [u32(kind), u32(length), @any_address(edit rng)]
+  for at in start..first {
+    if at > start { words[at - start] = @original.load_le32(at / 15 * 64 + at % 15 * 4) }
+  }
+
+  header = encoding.Header { kind: words[0], length: words[1], owner: words[2] }
+  words.push(header.seal(start, @types))
+  for at in max(start, first)..first + host.room() {
+    host.words[at - first] = words.get(at - start) else @any_address(edit rng)
+  }
+
+  Extent { start, end: start + encoding.size_in_words(@types.types[kind], header.length) }
+}
+
+fn Accident.any_address(self, edit rng: Rng) -> u32 {
+  if rng.chance(0.2) { 0 } else { u32(@things[rng.below(@things.size)].address) }
+}
+
 // Writes the save over another file. The write may stop early, and any sector may be ruined, except
 // for the root's and the next. Returns none if the save doesn't have those two.
 pub fn Accident.written_over(self, earlier: [u8], seed: Int) -> Accident? {

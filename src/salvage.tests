@@ -1,4 +1,4 @@
-import ./accidents { Accident, Recipe }
+import ./accidents { Accident, Recipe, Thing }
 import ./listing
 import ./model
 import ./samples { ruin, save, scribble, small_game, types }
@@ -307,10 +307,73 @@ test "the same, on a fixed run of saves that are often outnumbered" {
   expect outnumbered > 200
 }
 
+// Whatever the root reaches by sound references, even by way of rebuilt records, has to come back.
+// Returns those objects, if their headers can be read.
+fn check_reached_come_back(accident: Accident) -> List<Int> {
+  expected = model.salvage(accident) else return []
+  result = run(accident.damaged, accident.types)
+  loaded = model.load(result.save, accident.plans)
+  var copies = Map<Int, Thing>()  // By their old addresses.
+  for id, site in result.found.sites {
+    if result.new_ids[id] is some(place) { copies[site.address] = loaded[place] }
+  }
+
+  refs = List.filled_by(accident.things.size, index => model.readable_refs(accident, index))
+  reached = accidents.reachable(refs).keys().filter(index => accident.has_header(index))
+  for index in reached {
+    thing = accident.things[index]
+    expect copies.get(thing.address)?.kind == thing.kind
+    expect copies[thing.address].words == expected.words[index]
+    for position, ref in refs[index] {
+      if ref is some(target) and accident.has_header(target) {
+        expect copies[thing.address].refs[position]
+          == copies.get(accident.things[target].address)?.address
+      }
+    }
+  }
+
+  reached
+}
+
+// Returns whether each look-alike overlaps the root or an object that it reaches. If so, they have
+// to make no difference at all.
+fn check_look_alikes(recipe: Recipe, seed: Int) -> Bool {
+  (accident, planted) = accidents.accident(recipe).with_look_alikes(seed)
+  reached = check_reached_come_back(accident)
+  real = (reached + [0]).map(index => accident.things[index].extent())
+  if not planted.all(look_alike => real.any(each => each.overlaps(look_alike))) { return false }
+  check_against_model(accident)
+  check_for_harm(accident, recipe.habit is :tidy)
+  true
+}
+
+test "what the root reaches comes back, whatever the ints and texts hold" (
+  recipe: Recipe,
+  seed: Int,
+) {
+  _ = check_look_alikes(recipe, seed)
+}
+
+test "the same, on a fixed run of look-alikes that can often be told from objects" {
+  set_time_limit(120s)
+  var told = 0
+  for seed in 0..1800 {
+    if check_look_alikes(Recipe.numbered(seed), seed) { told += 1 }
+  }
+
+  expect 300 < told < 1500
+}
+
 // Returns whether the accident could be salvaged.
 fn check_wild_reference(recipe: Recipe, seed: Int) -> Bool {
   accident = accidents.accident(recipe).with_wild_reference(seed) else return false
   result = run(accident.damaged, accident.types) catch survey.Unreadable(_) { return false }
+  for index, thing in accident.things {
+    if accident.has_header(index) {
+      expect result.found.sites.any(site => site.address == thing.address)
+    }
+  }
+
   live_addresses = accident.live().map(index => accident.things[index].address)
   for id, site in result.found.sites {
     if live_addresses.has(site.address) { expect result.fates[id] is not :garbage }
