@@ -7,10 +7,10 @@ Each has the answer that the program goes by today.
 - **Does a kept object become loose when the only group that owns it is dropped?** It doesn't, since the plain run says what's loose. It stays in the save with no owner.
 
 ## Rules that must always hold
-1. An intact object that the player could still reach keeps its values.
+1. An intact object that the player could still reach keeps its values. If the root reaches it by sound references, it comes back, whatever the game's ints and texts hold.
 2. The salvaged save loads, and keeps FORMAT.md's rule for owners. No reference dangles, in it or in the review file.
 3. An orphan is reattached only when it's the sole match for a broken field, and fits no other. Only support can place any other.
-4. An object that the player could reach before the damage, and whose header survived, is never discarded, unless support drops it. It's in the save, or set aside for review.
+4. An object that the player could reach before the damage, and whose header survived, is never discarded, unless support drops it. It's in the save, or set aside for review. README.md's limits give the exceptions.
 5. A ruined value is never passed off as real. It's reset, and the report says so.
 6. The damaged save is never changed, and a salvaged save never appears without its report and review file.
 7. If a save's root and the sector after it are intact, and no sound header claims the file for another save, its intact reachable objects come back with their values, whatever it was written over.
@@ -48,6 +48,8 @@ SPEC.md left these open, and the owner has settled them. That goes for the limit
 - A sole match is set aside if it, or anything that it leads to, has an `own` reference that its target's owner link doesn't vouch for. If that link is ruined, the reference is believed, unless the root or a sole match also leads to another that owns the same object.
 - An object that a link still reaches, but whose owner's field is broken, is matched like any orphan, and counts as a rival.
 - An object's header doesn't count as ruined if it lost only its type, or a record's lost only its type and length. The seal says what they were, so the object is read like any other, and the report doesn't name it.
+- Sound references lead on through a rebuilt record. That record itself overrules a look-alike only if it's the root, or if it's needed to reach an object and holds together: each of its sound references fits, what it owns names it as the owner, and it ends where another object could start. No other reference can then give it another type.
+- An object that directly follows a real one is real too, so a wild reference to a look-alike inside it is just a broken field.
 - A record whose header is ruined is only known if a sound reference leads to it. A list or a text whose header is ruined is destroyed, and what the list owned is set aside. The report gives each stretch that has no readable header.
 - A ruined int gets its fallback, a ruined byte of text becomes `?`, and a broken slot of a list stays in place as null. A list or a text is shortened only where the file ends inside it. The slots that are gone count as several, even if there was one, so no orphan is put back there.
 - An unreachable object is set aside if it's damaged, fits a broken field, has an owner that can't be found, or is of a type that a lost link may have pointed to. In a damaged save, so is an orphan that fits an `own` field whose target has a ruined or a wrong owner link, and one whose owner, other than the root, has a ruined header. So is whatever those reach. The rest is garbage, which the report only counts.

@@ -74,6 +74,7 @@ A save is known by its stamp alone, so **saves that share a stamp are read as on
 ## Limits
 - A live object can be taken for garbage if the game gave it a wrong owner link and its holder's field is ruined, or if only a wild link led to it. A wild link is one that now points somewhere else, though its sector is sound.
 - An object that the player had dropped can be reattached, if it's the sole match for a broken field.
+- After a ruined header, ints or text can look like another object's header, seal and all. That's about one in 4 billion by chance, but it can be planted. Such a look-alike is ignored if it overlaps the root, an object with a readable header that the root reaches by sound references, or a rebuilt record that's needed to reach one. Otherwise, or if a wild reference leads to it, the save can't tell it from an object, so it's taken for one. Whatever it overlaps is then lost, and isn't counted.
 - If a byte is inserted into the file or removed from it, all that follows is lost.
 
 ## What's proved
@@ -106,6 +107,7 @@ Before anything is written, the new save is loaded again. It has to have no dang
 Random games with random damage are compared with a plain model, and with what each game was before. Their layouts are random too, and what they've dropped may have stale owner links and stale `own` references. That covers where the proofs stop:
 - The survey. So it's tested, and not proved, that its values are those that were saved, and that nothing that was reachable before the damage is called garbage.
 - That a save is salvaged at all.
+- That what the root reaches by sound references comes back when ints and texts look like headers, and that a look-alike which overlaps it makes no difference.
 - That a save's objects come back whatever it was written over, and that what's left of the earlier one does too, if it's asked for.
 - That an object is set aside if its field was pointed elsewhere, and the survey believed that field.
 - That a sole match does get reattached, unless it shows signs of having been dropped or its slot is past the end of the file, and that the new save has no garbage.

@@ -216,6 +216,21 @@ pub fn Accident.with_wild_reference(self, seed: Int) -> Accident? {
   if is_vouched_for or not changed.has_header(try holder.refs[position]) { none } else { changed }
 }
 
+// Ruins one sector, and points some references of live objects at or near it.
+pub fn Accident.with_references_into_damage(self, seed: Int) -> Accident? {
+  if @original.size < 4 * 64 { return none }
+  var rng = random.new(seed), original = copy @original
+  ruined = 15 * (1 + rng.below(original.size / 64 - 1))
+  for _ in 0..3 {
+    holder = @things[try rng.choice(@live().keys())]
+    if holder.refs.is_empty() { continue }
+    field = holder.address + 4 + rng.below(holder.refs.size)
+    original = samples.scribble(original, field, u32(ruined - 3 + rng.below(18)))
+  }
+
+  Accident { ..self, damaged: samples.ruin(original, [ruined]), original }
+}
+
 // The words that an object, or what looks like one, takes up.
 pub data Extent { start: Int, end: Int }
 
@@ -240,7 +255,9 @@ pub fn Accident.with_look_alikes(self, seed: Int) -> (Accident, List<Extent>) {
 }
 
 // How many of its words can hold anything.
-fn Thing.room(self) -> Int { if @plan.form is :text { @length / 4 } else { @words.size } }
+fn Thing.room(self) -> Int {
+  if @plan.form is :text { @length / 4 } else { @words.size }
+}
 
 // The look-alike's seal is in the host's data. It may start earlier, with the words that are there.
 // What follows it looks like references.
@@ -251,7 +268,9 @@ fn Accident.plant(self, edit host: Thing, edit rng: Rng) -> Extent {
   length = if @plans[kind].form is :record { 0 } else { rng.below(1 << rng.below(8)) }
   var words: List<u32> = [u32(kind), u32(length), @any_address(edit rng)]
   for at in start..first {
-    if at > start { words[at - start] = @original.load_le32(at / 15 * 64 + at % 15 * 4) }
+    if at > start {
+      words[at - start] = @original.load_le32(at / 15 * 64 + at % 15 * 4)
+    }
   }
 
   header = encoding.Header { kind: words[0], length: words[1], owner: words[2] }

@@ -1,5 +1,6 @@
 // Finds where the objects start in an image that may be damaged.
 import ./encoding { Header, header_words }
+import ./landmarks { Landmarks }
 import ./layouts { Kind, Layout, Layouts }
 import ./sectors { Address, Image }
 
@@ -8,32 +9,50 @@ pub data Site { address: u32, header: Header }
 // A stretch of the heap that belongs to no object whose header can be read.
 pub data Gap { start: Address, end: Address }
 
-// Both are in address order, and together they cover the heap.
-pub data Boundaries { sites: List<Site>, gaps: List<Gap> }
+// The sites and gaps are in address order, and together they cover the heap. `records` has the
+// types of those in the gaps that are known for sure.
+pub data Boundaries { sites: List<Site>, gaps: List<Gap>, records: Map<Address, Kind> }
 
 // Steps from each object to the next by its size, even over ruined words, so an object's data is
 // never taken for a header. Where there's no header, it tries each word until it finds one.
+// That may be a look-alike in a ruined object's data, so until the steps lead from a landmark, they
+// may not cross one.
 pub fn find(image: Image, types: Layouts) -> Boundaries {
   claim never panics
   claim terminates
 
   var sites = List<Site>(), gaps = List<Gap>()
   var at: Address = sectors.heap_start, covered: Address = sectors.heap_start
+  var known: Landmarks? = none, is_sure = true, limit: Size = 0
   last_start = image.present_end() - header_words
   while at <= last_start {
-    (header, end) = object_at(image, at, types) else {
-      at += 1
-      continue
+    if not is_sure and known is some(marks) {
+      if limit < at { limit = marks.next(at) else sectors.max_address }
+      is_sure = marks.is_start(at)
     }
 
-    if covered < at { gaps.push(Gap { start: covered, end: at }) }
-    sites.push(Site { address: u32(at), header })
-    at = end
-    covered = end
+    if object_at(image, at, types) is some((header, end)) and (is_sure or end <= limit) {
+      if covered < at { gaps.push(Gap { start: covered, end: at }) }
+      sites.push(Site { address: u32(at), header })
+      at = end
+      covered = end
+    } else {
+      if known is none { known = landmarks.find(image, types) }
+      is_sure = false
+      at += 1
+    }
   }
 
   if covered < image.heap_end() { gaps.push(Gap { start: covered, end: image.heap_end() }) }
-  Boundaries { sites, gaps }
+  Boundaries { sites, gaps, records: known?.records else Map() }
+}
+
+// Whether an object could end here: the heap does too, or the next header is here or is ruined.
+pub fn may_end_at(image: Image, at: Address, types: Layouts) -> Bool {
+  if at + header_words > image.heap_end() { return at == image.heap_end() }
+  words = [image.word(at), image.word(at + 1), image.word(at + 2), image.word(at + 3)]
+  is_padding = image.header is none and words.all(word => word == 0)
+  is_padding or words.has(none) or object_at(image, at, types) is not none
 }
 
 // Returns the object's header, and the address after its last word.
@@ -51,9 +70,8 @@ fn object_at(image: Image, at: Address, types: Layouts) -> (Header, Address)? {
   none
 }
 
-fn object_of_kind(image: Image, at: Address, kind: Kind, types: Layouts) -> (Header, Address)? {
-  require at + header_words <= sectors.max_address
-
+pub fn object_of_kind(image: Image, at: Address, kind: Kind, types: Layouts) -> (Header, Address)? {
+  if at + header_words > image.heap_end() { return none }
   layout = try types.types.get(kind)
   if has_ruined_header(image, at, layout) { return none }
   header = Header { kind, length: image.word(at + 1) else 0, owner: try image.word(at + 2) }
@@ -61,6 +79,14 @@ fn object_of_kind(image: Image, at: Address, kind: Kind, types: Layouts) -> (Hea
   if image.word(at + 3) != header.seal(at, types) { return none }
   end = at + encoding.size_in_words(layout, header.length)
   if end > image.heap_end() { none } else { (header, end) }
+}
+
+// If such an object may have been here and lost its header, returns where it ends with no length.
+pub fn ruined_object(image: Image, at: Address, kind: Kind, types: Layouts) -> Address? {
+  layout = try types.types.get(kind)
+  end = at + encoding.size_in_words(layout, 0)
+  if end > image.heap_end() or not has_ruined_header(image, at, layout) { return none }
+  if image.word(at) is some(written) and written != kind { none } else { end }
 }
 
 // Whether too little is left to tell if such an object is here. That takes its seal, its owner link

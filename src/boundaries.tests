@@ -1,4 +1,4 @@
-import ./accidents { Recipe }
+import ./accidents { Accident, Recipe }
 import ./samples { open, ruin, save, small_game }
 
 fn outline(file: [u8]) -> Text {
@@ -36,8 +36,7 @@ test "the last gap runs to the heap's end, even past the file's" {
   expect outline(ruin(save(small_game), [0])).ends_with("68] [(74, 4294967295)]")
 }
 
-test "each header that can be known is found as it was written, and no other" (recipe: Recipe) {
-  accident = accidents.accident(recipe)
+fn check_headers(accident: Accident) {
   image = Image.open(accident.damaged) else return
   var expected = List<Site>()
   for index, thing in accident.things {
@@ -48,4 +47,17 @@ test "each header that can be known is found as it was written, and no other" (r
   }
 
   expect find(image, accident.types).sites == expected
+}
+
+test "each header that can be known is found as it was written, and no other" (recipe: Recipe) {
+  check_headers(accidents.accident(recipe))
+}
+
+// In the last three, the made-up record's references hold together, and only its end gives it away.
+test "a record that a wild reference makes up doesn't hide a real object" {
+  set_time_limit(120s)
+  for seed in List.filled_by(1800, each => each) + [3068, 20396, 40293] {
+    recipe = Recipe { seed, habit: :careless, has_drawn_layouts: seed % 3 > 0 }
+    check_headers(accidents.accident(recipe).with_references_into_damage(seed + 77) else continue)
+  }
 }

@@ -85,10 +85,10 @@ pub fn examine(file: [u8], types: Layouts, stamp: u32? = none) -> Survey fails U
     fail Unreadable.other_layouts
   }
 
-  boundaries.Boundaries { sites, gaps } = boundaries.find(image, types)
+  boundaries.Boundaries { sites, gaps, records } = boundaries.find(image, types)
   if image.header is none and sites.is_empty() { fail Unreadable.no_objects }
   directory = Directory.new(image, with_root(image, types, sites, gaps))
-  var reader = Reader { image, types, gaps, directory }
+  var reader = Reader { image, types, gaps, records, directory }
 
   // Reading an object may add stand-ins, which are read in their turn.
   while reader.objects.objects.size < reader.directory.sites.size { reader.read_next() }
@@ -134,10 +134,8 @@ fn with_root(image: Image, types: Layouts, take found: List<Site>, gaps: [Gap]) 
 // Returns a site for an object that wasn't found, unless the image shows that it wasn't there.
 fn stand_in(image: Image, types: Layouts, gaps: [Gap], address: Address, kind: Kind) -> Site? {
   gap = try gaps.get(gaps.partition_point(each => each.end <= address))
-  layout = types.types[kind]
-  if address < gap.start or address + encoding.size_in_words(layout, 0) > gap.end { return none }
-  if not has_ruined_header(image, address, layout) { return none }
-  if image.word(address) is some(written) and written != kind { return none }
+  end = try boundaries.ruined_object(image, address, kind, types)
+  if address < gap.start or end > gap.end { return none }
   Site { address: u32(address), header: encoding.Header { kind, length: 0, owner: 0 } }
 }
 
@@ -168,6 +166,7 @@ type Reader {
   image: read Image,
   types: read Layouts,
   gaps: [Gap],
+  records: read Map<Address, Kind>,
   directory: Directory,
   objects: Heap = Heap {},
   faults: List<Fault> = [],
@@ -247,6 +246,8 @@ fn Reader.read_ref(edit self, id: Id, position: Size, at: Address, slot: Slot) -
 }
 
 fn Reader.resolve(edit self, address: Address, kind: Kind) -> Id? {
+  // A look-alike's reference may be read first, and mustn't give a known record another type.
+  if @records.get(address) is some(known) and known != kind { return none }
   id = @directory.find(address)
     else @directory.add_stand_in(try stand_in(@image, @types, @gaps, address, kind))
 
