@@ -349,6 +349,26 @@ fn expect_decided(source: Str, summary: Str, listing_lines: [Str]) {
   expect_shown(listing_lines)
 }
 
+// The report's lines about orphans.
+fn orphan_lines() -> List<Text> {
+  report = read_file("out/report.txt") else panic("it should be written")
+  report.lines().filter(line => line.cut(':').0 is "set aside" | "unplaced").map(line => Text(line))
+}
+
+test "a doubtful Gem that a link keeps is reported as unplaced" with scenarios {
+  with_adventure(adventures.rogue(), () => {
+    expect_repair("", 1, [
+      "damaged: 2 kept, 2 set aside, 0 garbage, 1 destroyed; 0 orphans reattached",
+    ])
+
+    expect orphan_lines() == [
+      "set aside: Gem @old23 (1 object): it fits more than one broken field (owner link: @old28)",
+      "set aside: Gem @old55 (1 object): it fits more than one broken field (owner link: @old28)",
+      "unplaced: Gem @1 (owner link: @old28)",
+    ]
+  })
+}
+
 test "support makes a new Bag, and puts the old one's Gems in it" with scenarios {
   (start, line_end) = each(("", "\n"), ("\u{feff}", "\r\n"))
   source = "# The bag was destroyed.\nnew @bag Bag in @0.pack\n\nput all of @old28 in @bag\n"
