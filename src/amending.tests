@@ -128,7 +128,7 @@ test "a dropped group takes nothing that it only refers to, or that was put in i
 fn relabeled(line: Str, labels: Map<Text, Text>) -> Text {
   line.split(' ')
     .map(word => {
-      label = word.cut('.').0.cut('[').0.cut(',').0
+      label = word.cut('.').0.cut('[').0.cut(',').0.cut(')').0
       "{labels.get(label) else label}{word[label.size..]}"
     })
     .join(" ")
@@ -188,8 +188,12 @@ fn check_report(model: Clerk, report: [Text], labels: [Text], loaded: Heap) {
 
   changes = Map.of_pairs(List.filled_by(labels.size, index => (model.labels[index], labels[index])))
   garbage = model.plain.report.filter(line => line.starts_with("garbage:"))
+  unplaced = model.unplaced().map(index => {
+    "unplaced: {model.name(index)} (owner link: {model.old_owners[index]})"
+  })
+
   expect report[1..].filter(line => not line.starts_with("set aside:"))
-    == (repairs + losses + garbage).map(line => relabeled(line, changes))
+    == (repairs + losses + unplaced + garbage).map(line => relabeled(line, changes))
 
   (verdict, some(rest)) = model.plain.report[0].cut(':') else panic("it has a summary")
   dropped = model.droppings.sum(each => each.members.size)

@@ -296,6 +296,21 @@ pub fn Clerk.kept(self) -> List<Int> {
   })
 }
 
+// Whether the plain run says that it fits a broken field, and support has left it to itself.
+fn Clerk.awaits_a_place(self, index: Int) -> Bool {
+  if @is_reported("unplaced: {@name(index)} ") { return true }
+  if @fillings.any(each => each.target == index) { return false }
+  line = @plain.report.first_where(each => each.starts_with("set aside: {@name(index)} "))
+  reason = line?.cut_text("): ").1 else return false
+  ["it fits", "another orphan fits", "it may have been dropped"].any(each => reason.starts_with(each))
+}
+
+// The orphans in the new save that still have nothing to hold them, in order.
+pub fn Clerk.unplaced(self) -> List<Int> {
+  (kept, holds) = (@kept(), @holds())
+  kept.filter(index => @awaits_a_place(index) and not kept.any(holder => holds[holder].has(index)))
+}
+
 // A message for each reference from an object that stays to one that's dropped.
 fn Clerk.dangling(self) -> List<Text> {
   var messages = List<Text>()

@@ -122,6 +122,21 @@ fn fits(accident: Accident, orphan: Int, holder: Int, position: Int) -> Bool {
     and not is_held(accident, orphan, holder)
 }
 
+// Returns the owner that an orphan names, if it fits one of that owner's broken fields. All of a
+// list's slots are gone with its header, and it may have had any number.
+pub fn fitted_owner(accident: Accident, known: Set<Int>, orphan: Int) -> Int? {
+  holder = try accident.things[orphan].owner
+  if not known.has(holder) or not accident.has_header(orphan) { return none }
+  thing = accident.things[holder]
+  is_fit = if thing.plan.form is :list and not accident.has_header(holder) {
+    not thing.pointer(0).is_link and thing.pointer(0).target == accident.things[orphan].kind
+  } else {
+    List.filled_by(thing.refs.size, at => fits(accident, orphan, holder, at)).has(true)
+  }
+
+  if is_fit { holder } else { none }
+}
+
 fn sole_match(accident: Accident, holder: Int, position: Int) -> Int? {
   all = List.filled_by(accident.things.size, index => index)
   [orphan] = all.filter(index => fits(accident, index, holder, position)) else return none

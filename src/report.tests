@@ -298,7 +298,20 @@ fn Auditor.shortened(self, index: Int, length: Int) -> Text {
   "lost: {@name(index)} was cut from a length of {@accident.things[index].length} to {length}"
 }
 
-// Returns the lines about repairs and losses.
+// Each orphan that fits a broken field is reattached, set aside or reported as unplaced.
+fn Auditor.about_orphans(self, aside: [Int]) -> List<Text> {
+  reattached = @expected.repairs.map(((holder, position)) => @expected.refs[holder][position])
+  var lines = List<Text>()
+  for index in @kept + @expected.known.keys().filter(each => not @kept.has(each)) {
+    owner = model.fitted_owner(@accident, @expected.known, index) else continue
+    if reattached.has(index) or aside.has(index) { continue }
+    lines.push("unplaced: {@name(index)} (owner link: {@label(owner)})")
+  }
+
+  lines
+}
+
+// Returns the lines about repairs, losses and unplaced orphans.
 fn check_report(accident: Accident) -> List<Text> {
   expected = model.salvage(accident) else return []
   result = salvage.run(accident.damaged, accident.types)
@@ -318,10 +331,15 @@ fn check_report(accident: Accident) -> List<Text> {
   report = text(result, accident.types, review.groups(result, accident.types))
   given = report.lines().filter(line => line.cut(':').0 is "lost" | "rebuilt" | "reattached")
   expect given.map(line => Text(line)).sorted() == owed.sorted()
-  owed
+
+  unplaced = auditor.about_orphans(aside)
+  lines = report.lines().filter(line => not line.starts_with("garbage:")).map(line => Text(line))
+  expect lines.count(line => line.starts_with("unplaced:")) == unplaced.size
+  expect lines.ends_with(unplaced)
+  owed + unplaced
 }
 
-test "the report names each value that was reset or repaired, and no other" (recipe: Recipe) {
+test "the report names each reset, repair and unplaced orphan, and no other" (recipe: Recipe) {
   _ = check_report(accidents.accident(recipe))
 }
 
@@ -333,7 +351,8 @@ test "the same, on a fixed run of accidents that has every kind of loss" {
   }
 
   for phrase in [
-    "] was ruined", "is now -", "has ?", "was cut", "pointed to", "destroyed", "owner",
+    "] was ruined", "is now -", "has ?", "was cut", "pointed to", "destroyed", "owner of",
+    "unplaced",
   ] {
     expect lines.count(line => line.contains(phrase)) >= 10
   }
