@@ -19,6 +19,7 @@ Each has the answer that the program goes by today.
 10. Decisions only add to the save. All that the plain run keeps stays, with its label and values, apart from the places filled.
 11. Something that was set aside is discarded only by a `drop` of its group. The report names every drop, and every placement as support's.
 12. Whatever a decisions file says, `repair` refuses it or writes a save that loads, with nothing dangling or owned twice.
+13. Every orphan that fits a broken field is reattached, set aside or reported as unplaced, unless support places or drops it.
 
 ## Settled questions
 SPEC.md left these open, and the owner has settled them. That goes for the limits in README.md too.
@@ -60,6 +61,7 @@ SPEC.md left these open, and the owner has settled them. That goes for the limit
 - A slot past the end of a list isn't open, even if the list can grow. A list that was cut short can grow past its old length, and keeps the plain run's "was cut" line.
 - `put all of` takes a single field or slot too, if just one object is to be put.
 - A link can bring back part of a group. Its owner stays in review, so its owner link is cleared. An object that nothing owns gets its old owner link back if that owner is brought back.
+- `unplaced` lines are in label order. A kept object keeps its line if support only puts it in a link. An orphan from review gets one if it comes back only because something that support placed links to it, by rule 13, but not if support put it in a link themselves.
 - A dropped group takes nothing else with it. A group that only it referred to stays in review, with the same reason.
 - An owner link to a dropped object is cleared, and the group's reason names it, as for any owner that's gone. `put all of` can still name that owner.
 - If a place is filled and a later line drops its group, the file is refused in the end, as for any place that the root can't reach.

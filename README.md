@@ -23,6 +23,12 @@ Build it with `stet build -o salvage`. This makes a save, ruins 20 bytes of it, 
       set aside: Gem @old79 (1 object): it fits more than one broken field (owner link: @old73)
       garbage: 1 of type Sword
 
+An `unplaced` line may follow the `set aside` lines:
+
+    unplaced: Gem @1 (owner link: @old28)
+
+That's a doubtful orphan too: it fits a broken field, but wasn't reattached. A link still reaches it, so it's in the new save and not in review.txt, and nothing in the save holds it. The line names the owner that the damaged save gave it. Use `--decide` to `put` it, or all of that owner's, and the line goes once it has an owner.
+
 The exit code is 0 for success, 1 if `repair` found damage and salvaged the save, 2 if the arguments or an input can't be used, and 3 if the output can't be written or already exists.
 
 FORMAT.md describes saves, layouts, listings and decisions, and NOTES.md has the finer rules. A 270 MB save with 9 million objects takes about 2.5 seconds and 2 GB of memory.
@@ -81,6 +87,7 @@ A save is known by its stamp alone, so **saves that share a stamp are read as on
 **Salvaging.** `repair` starts with a *survey*, which finds the objects, reads their fields and notes what's damaged. It resets ruined values, clears broken references and mends wrong owner links. The survey is only tested, and these rules start from what it finds. They hold for any file that's salvaged, before any decisions, and are the claims on `salvage.run`.
 - **Reachable objects keep their values.** The root is kept, and so is all that a kept object refers to. No int or text changes. A reference changes only if it's repaired, or is cleared because its target was destroyed. Compacting gives each kept object its own copy, whose references lead to the copies of the same objects.
 - **An orphan is reattached only if it's the sole match.** Its type and owner link fit a broken field, no other orphan's fit that field, and they fit no other field. The repair puts it in that field. An object whose header is ruined has no owner link, so it isn't a rival, and the sole match may be the wrong object.
+- **Every other orphan that fits a broken field is noted as unplaced.** Giving each of those that's kept its line in the report is only tested.
 - **Nothing doubtful is discarded.** It's proved that an object isn't called garbage if it's damaged, its owner link leads to no object, it fits a broken field, or a lost link could have pointed to its type. An orphan is also set aside if its owner's header is ruined, or its owner's field may have been pointed elsewhere, but that isn't proved. An object is called destroyed only if the survey says so.
 - **Nothing dangles.** No field of an object that's kept or set aside refers to one that's discarded.
 
@@ -98,7 +105,7 @@ A save is known by its stamp alone, so **saves that share a stamp are read as on
 - No bytes can crash the choice of a save or the search for object boundaries, and that search always ends.
 - The program only reads files and makes new ones. It never asks to replace one.
 
-Nothing is proved about the text that's printed. So it's only tested that the review file lists all that's set aside, and that the report names every repair, loss, placement, drop and other save.
+Nothing is proved about the text that's printed. So it's only tested that the review file lists all that's set aside, and that the report names every repair, loss, unplaced orphan, placement, drop and other save.
 
 ## What's checked on every run
 Before anything is written, the new save is loaded again. It has to have no dangling reference, to equal the compacted objects, and to keep the rule for owners: no object is owned twice, and each that's owned has an owner link to its holder. A place that support fills has to have been empty, and an object that they drop has to have been set aside. Otherwise, `repair` crashes and writes nothing. That this never happens is only tested.
@@ -112,10 +119,10 @@ Random games with random damage are compared with a plain model, and with what e
 - That an object is set aside if its field was pointed elsewhere, and the survey believed that field.
 - That a sole match does get reattached, unless it shows signs of having been dropped or its slot is past the end of the file, and that the new save has no garbage.
 - That repairs are right if the owner links were true, and which owner links the new save keeps.
-- That the report names each value that was reset or repaired, and no other.
+- That the report names each value that was reset or repaired, and each orphan that's unplaced, and no other.
 - That the review file has every doubtful object, with its values, references that lead to the right objects, and a true reason for each group.
 
-Random decisions about those games are compared with a plain model that reads the report and the review file, as support would. That covers which lines and files are refused and why, the new objects, the order of the new save, what stays in review, that no owner link there names a dropped object, and that each placement and drop is reported.
+Random decisions about those games are compared with a plain model that reads the report and the review file, as support would. That covers which lines and files are refused and why, the new objects, the order of the new save, what stays in review, that no owner link there names a dropped object, that each placement and drop is reported, and which orphans are still unplaced.
 
 Files that mix three saves check the whole rule for choosing one, and that the report names the others, with their counts and bytes, in order.
 

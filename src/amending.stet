@@ -86,13 +86,14 @@ pub fn apply(take plain: Salvage, types: Layouts, plan: Plan) -> Salvage
     fail Refusal.would_dangle(drop.line, plan.label(amended, e.target), place)
   }
 
-  link_owners(edit amended.found.objects, types, is_kept) catch e {
+  is_owned = link_owners(edit amended.found.objects, types, is_kept) catch e {
     fail Refusal.owned_twice(plan.label(amended, e.id))
   }
 
   heap.Compacted { objects: kept, new_ids } =
     amended.found.objects.arrange(in_order(amended, is_kept))
   amended.save = salvage.encode_checked(kept, types)
+  amended.unplaced = still_unplaced(amended, plan.placements, is_owned)
   amended.new_ids = new_ids
   amended.fates = fates
   amended.placements = plan.placements
@@ -186,8 +187,8 @@ fn discard(edit objects: Heap, edit fates: [Fate], drops: [Drop]) fails Dangling
 
 type OwnedTwice { id: Id }
 
-// Makes the owner link of all that a kept object owns name that object.
-fn link_owners(edit objects: Heap, types: Layouts, is_kept: [Bool]) fails OwnedTwice {
+// Makes the owner link of all that a kept object owns name that object, and marks those.
+fn link_owners(edit objects: Heap, types: Layouts, is_kept: [Bool]) -> List<Bool> fails OwnedTwice {
   claim objects.has_values_of(old objects) and objects.refs == old objects.refs
 
   var is_owned = ownership.held_by(objects, types, is_kept)
@@ -196,6 +197,18 @@ fn link_owners(edit objects: Heap, types: Layouts, is_kept: [Bool]) fails OwnedT
     if replace(edit is_owned[hold.target], true) { fail OwnedTwice { id: hold.target } }
     objects.objects[hold.target].owner = hold.holder
   }
+
+  is_owned
+}
+
+// An orphan is placed once it has an owner, or if support took it out of review for a link.
+fn still_unplaced(plain: Salvage, placements: [Placement], is_owned: [Bool]) -> List<Id> {
+  var is_placed = copy is_owned
+  for each in placements {
+    if plain.fates.get(each.target) == Fate.set_aside { is_placed[each.target] = true }
+  }
+
+  plain.unplaced.filter(id => not is_placed[id])
 }
 
 // The plain run's kept objects, then those brought back by old address, and then the new ones.

@@ -302,7 +302,9 @@ fn Clerk.awaits_a_place(self, index: Int) -> Bool {
   if @fillings.any(each => each.target == index) { return false }
   line = @plain.report.first_where(each => each.starts_with("set aside: {@name(index)} "))
   reason = line?.cut_text("): ").1 else return false
-  ["it fits", "another orphan fits", "it may have been dropped"].any(each => reason.starts_with(each))
+  ["it fits", "another orphan fits", "it may have been dropped"].any(
+    each => reason.starts_with(each)
+  )
 }
 
 // The orphans in the new save that still have nothing to hold them, in order.

@@ -98,11 +98,7 @@ fn loose_objects(plain: Salvage, types: Layouts) -> List<Id> {
 fn by_old_owner(plain: Salvage, ids: [Id]) -> Map<(Text, Kind), List<Id>> {
   sites = plain.found.sites
   owned = ids.filter(id => sites[id].header.owner != 0).sorted_by(id => sites[id].address)
-  var labels = Map.of(owned, id => (sites[id].header.owner, "@old{sites[id].header.owner}"))
-  for id, site in sites {
-    if edit labels.get(site.address) is some(label) { label = plain.label(Id(id)) }
-  }
-
+  labels = plain.old_owners(owned)
   owned.group_by(id => (labels[sites[id].header.owner], sites[id].header.kind))
 }
 

@@ -27,6 +27,15 @@ pub spec fn Outcome.has_all_that_fit(self, found: Survey, types: Layouts) -> Boo
   }
 }
 
+// The orphans that fit a broken field, but weren't reattached.
+pub fn Outcome.unplaced(self) -> List<Id> {
+  claim every id: Id {
+    result.has(id) == (has_orphan(@withheld, id) or @contested.has(id))
+  }
+
+  @withheld.map(repair => repair.orphan) + @contested.keys()
+}
+
 pub spec fn has_orphan(repairs: [Repair], id: Int) -> Bool {
   any repair in repairs { repair.orphan == id }
 }

@@ -40,7 +40,9 @@ pub fn text(result: Salvage, types: Layouts, groups: [Group]) -> Text {
   report.add_placements()
   report.add_drops()
   report.add_losses()
-  report.add_orphans(groups)
+  report.add_groups(groups)
+  report.add_unplaced()
+  report.add_garbage()
   take report.out
 }
 
@@ -160,11 +162,25 @@ fn Report.lost_ref(self, id: Id, position: Size, problem: Str) -> Text? {
   "{@field(id, position)} {problem}, and is now none"
 }
 
-fn Report.add_orphans(edit self, groups: [Group]) {
+fn Report.add_groups(edit self, groups: [Group]) {
   for group in groups {
     @out.add("set aside: {@heading(group)}: {group.reason(@result)}\n")
   }
+}
 
+// Those that aren't kept were set aside or dropped, and have lines for that.
+fn Report.add_unplaced(edit self) {
+  kept = @result.unplaced
+    .filter(id => @result.fates[id] is :kept)
+    .sorted_by(id => @result.new_ids[id] else panic("what's kept has a new id"))
+
+  owners = @result.old_owners(kept)
+  for id in kept {
+    @out.add("unplaced: {@name(id)} (owner link: {owners[@result.found.sites[id].header.owner]})\n")
+  }
+}
+
+fn Report.add_garbage(edit self) {
   var garbage = List.filled(@types.types.size, 0)
   for id, object in @result.found.objects.objects {
     if @result.fates[id] is :garbage { garbage[object.kind] += 1 }

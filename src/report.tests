@@ -148,6 +148,37 @@ test "each drop gets a line after the placements, and its group's other lines st
   ]
 }
 
+fn unplaced_after(file: [u8], decisions: Str) -> List<Text> {
+  reported_after(file, decisions).filter(line => line.starts_with("unplaced:"))
+}
+
+test "a kept orphan is unplaced until support gives it an owner" {
+  file = mishaps.save("@0 Hero bag=@1 prized=@2 wishes=?\n@1 Bag ? ?\n@2 Gem of @1")
+  for source in ["", "new @w Wishes in @0.wishes\nput @2 in @w"] {
+    expect unplaced_after(file, source) == ["unplaced: Gem @2 (owner link: @1)"]
+  }
+
+  expect unplaced_after(file, "put @2 in @1") == []
+}
+
+test "its owner has the label that the rest of that report gives it" {
+  file = mishaps.save("@0 Hero bag=? prized=@1\n@old26 Bag ? ?\n@1 Gem of @old26")
+  expect unplaced_after(file, each("", "drop @old26")) == ["unplaced: Gem @1 (owner link: @old26)"]
+  expect unplaced_after(file, "put @old26 in @0.bag") == ["unplaced: Gem @1 (owner link: @2)"]
+}
+
+test "an orphan that leaves review is unplaced, unless support put it somewhere" {
+  file = mishaps.save("""
+    @0 Hero bag=@1 prized=? wishes=?
+    @1 Bag ? ?
+    @old32 Gem of @1
+    @old37 Wishes ? @old32
+    """)
+
+  expect unplaced_after(file, "put @old37 in @0.wishes") == ["unplaced: Gem @2 (owner link: @1)"]
+  expect unplaced_after(file, "put @old32 in @0.prized") == []
+}
+
 test "the summary counts support's placements, even if there are none" {
   expect reported_after(mishaps.save("@0 Hero"), "# Nothing to do.") == [
     "undamaged: 1 kept, 0 set aside, 0 garbage, 0 destroyed; 0 orphans reattached; 0 placed by support",

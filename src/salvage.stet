@@ -8,7 +8,7 @@ import ./heap { Heap, Id }
 import ./layouts { Layouts }
 import ./ownership
 import ./placing { Drop, Placement }
-import ./reattaching { Repair }
+import ./reattaching { Repair, has_orphan }
 import ./survey { Survey }
 
 pub table Fate | words: Str {
@@ -26,6 +26,7 @@ pub data Cut { holder: Id, position: Size, target: Id }
 pub data Salvage {
   found: Survey,  // With its objects as they are after the repairs.
   repairs: List<Repair>,
+  unplaced: List<Id>,  // The other orphans that fit a broken field, until support places them.
   cuts: List<Cut>,
   doubts: List<Doubt?>,
   fates: List<Fate>,
@@ -44,6 +45,15 @@ pub fn run(file: [u8], types: Layouts, stamp: u32? = none) -> Salvage
   claim if succeeds and survey.examine(file, types, stamp) returns before {
     every repair in result.repairs {
       is_sole_match(before, types, repair.orphan, repair.holder, repair.position)
+    }
+  }
+
+  // Every other orphan that fits a broken field is listed as unplaced.
+  claim if succeeds and survey.examine(file, types, stamp) returns before {
+    every id: Id {
+      if fits_a_field(before, types, id) {
+        has_orphan(result.repairs, id) or result.unplaced.has(id)
+      }
     }
   }
 
@@ -100,7 +110,17 @@ pub fn run(file: [u8], types: Layouts, stamp: u32? = none) -> Salvage
   is_kept = fates.map(each => each is :kept)
   heap.Compacted { objects: kept, new_ids } = found.objects.compact(is_kept)
   save = encode_checked(kept, types)
-  Salvage { found, repairs: take outcome.repairs, cuts, doubts: doubted, fates, new_ids, save }
+  unplaced = outcome.unplaced()
+  Salvage {
+    found,
+    repairs: take outcome.repairs,
+    unplaced,
+    cuts,
+    doubts: doubted,
+    fates,
+    new_ids,
+    save,
+  }
 }
 
 fn give_fates(objects: Heap, doubted: [Doubt?], is_destroyed: [Bool]) -> List<Fate> {
@@ -241,4 +261,15 @@ pub fn encode_checked(objects: Heap, types: Layouts) -> List<u8> fails encoding.
 // address.
 pub fn Salvage.label(self, id: Id) -> Text {
   if @new_ids[id] is some(new_id) { "@{new_id}" } else { "@old{@found.sites[id].address}" }
+}
+
+// The labels of the owners that the damaged save gave these objects, by those owners' addresses.
+pub fn Salvage.old_owners(self, ids: [Id]) -> Map<u32, Text> {
+  sites = @found.sites
+  var labels = Map.of(ids, id => (sites[id].header.owner, "@old{sites[id].header.owner}"))
+  for id, site in sites {
+    if edit labels.get(site.address) is some(label) { label = @label(Id(id)) }
+  }
+
+  labels
 }
