@@ -462,6 +462,33 @@ test "support drops a Gem that was sold, and put all passes over it" with scenar
   })
 }
 
+test "a second file of decisions is refused, and doesn't replace the first" with scenarios {
+  with_adventure(adventures.rogue(), () => {
+    write_file("first.txt", "drop @old23\n")
+    write_file("second.txt", "new @bag Bag in @0.pack\nput all of @old28 in @bag\n")
+    expect_refusal(
+      "game.layouts game.sav --decide first.txt --decide second.txt",
+      "--decide can only be given once, so put all the decisions in one file",
+    )
+  })
+}
+
+test "a CR alone ends a comment" with scenarios {
+  with_adventure(adventures.rogue(), () => {
+    write_file(
+      "choices.txt",
+      "# This gem was sold.\rdrop @old23\rnew @bag Bag in @0.pack\rput all of @old28 in @bag\r",
+    )
+
+    expect_repair("--decide choices.txt", 1, [
+      "damaged: 4 kept, 0 set aside, 0 garbage, 1 destroyed; 0 orphans reattached; 3 placed by support; 1 dropped by support",
+    ])
+
+    expect orphan_lines().is_empty()
+    expect read_file_bytes("out/decisions.txt") == read_file_bytes("choices.txt")
+  })
+}
+
 // The labels that review.txt lists.
 fn in_review() -> List<Text> {
   listed = read_file("out/review.txt") else panic("it should be written")
