@@ -489,6 +489,60 @@ test "a CR alone ends a comment" with scenarios {
   })
 }
 
+type Remark = comment | blank
+type Ending = lf | cr | cr_lf
+
+// A line that decides nothing, and the ends of that line and of the decision after it.
+data Spacing { remark: Remark?, after_remark: Ending, after_decision: Ending }
+
+fn Ending.text(self) -> Str {
+  match self {
+    :lf => "\n"
+    :cr => "\r"
+    :cr_lf => "\r\n"
+  }
+}
+
+test "however decisions are laid out, each is followed, or the run is refused" (
+  spacings: [Spacing; 3],
+  second_file_at: u8,
+  has_mistake: Bool,
+) with scenarios {
+  last = if has_mistake { "drop @old23" } else { "put all of @old28 in @bag" }
+  var sources: List<Text> = [""], line_count = 0
+  for at, decision in ["drop @old23", "new @bag Bag in @0.pack", last] {
+    if at > 0 and at == second_file_at % 8 { sources.push("") }
+    Spacing { remark, after_remark, after_decision } = spacings[at]
+    edit source = sources[sources.size - 1]
+    if remark is some(kind) {
+      source.add("{if kind is :comment { "# Why." } else { " " }}{after_remark.text()}")
+      line_count += 1
+    }
+
+    source.add("{decision}{after_decision.text()}")
+    line_count += 1
+  }
+
+  with_adventure(adventures.rogue(), () => {
+    var options = ""
+    for at, source in sources {
+      write_file("{at}.txt", source)
+      options.add(" --decide {at}.txt")
+    }
+
+    result = run_command("repair game.layouts game.sav -o out{options}")
+    if sources.size > 1 {
+      expect result.exit_code == 2 and result.stderr.contains("--decide")
+    } else if has_mistake {
+      expect result == refusal(2, "0.txt: line {line_count}: @old23 was dropped by an earlier line")
+    } else {
+      expect result.stdout.ends_with("; 3 placed by support; 1 dropped by support\n")
+    }
+
+    expect read_file("out/decisions.txt") == if result.exit_code == 2 { none } else { sources[0] }
+  })
+}
+
 // The labels that review.txt lists.
 fn in_review() -> List<Text> {
   listed = read_file("out/review.txt") else panic("it should be written")
