@@ -60,7 +60,7 @@ A listing is a heap as text, with a line for each object, and the root first. A 
 - `of` can be left out, since it follows from the `own` references. A holder that can be reached from the root overrules it, and two such references can't own one object.
 
 ## Decisions
-A decisions file has a decision on each line. Blank lines, and those that start with `#`, are skipped.
+A decisions file has a decision on each line. A line ends with LF, CR LF or a CR alone. Blank lines, and those that start with `#`, are skipped.
 
     drop @old119
     new @bag Bag in @2.bag

@@ -20,6 +20,7 @@ Each has the answer that the program goes by today.
 11. Something that was set aside is discarded only by a `drop` of its group. The report names every drop, and every placement as support's.
 12. Whatever a decisions file says, `repair` refuses it or writes a save that loads, with nothing dangling or owned twice.
 13. Every orphan that fits a broken field is reattached, set aside or reported as unplaced, unless support places or drops it.
+14. No decision that support gives is silently passed over.
 
 ## Settled questions
 SPEC.md left these open, and the owner has settled them. That goes for the limits in README.md too.
@@ -65,4 +66,5 @@ SPEC.md left these open, and the owner has settled them. That goes for the limit
 - A dropped group takes nothing else with it. A group that only it referred to stays in review, with the same reason.
 - An owner link to a dropped object is cleared, and the group's reason names it, as for any owner that's gone. `put all of` can still name that owner.
 - If a place is filled and a later line drops its group, the file is refused in the end, as for any place that the root can't reach.
+- Only `--decide` is refused if it's repeated. Of several `--stamp` or `-o` options, the last is used. Only in a decisions file does a CR alone end a line.
 - A decisions file has to be UTF-8, and a comment has to have its own line. A refusal uses the file's labels. If the root can't reach a place and an object is also owned twice, it names the place.

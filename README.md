@@ -46,6 +46,8 @@ Then salvage the damaged save again, with the same `--stamp` if you gave one:
 
     ./salvage repair demo/game.layouts game.sav --decide choices.txt -o decided
 
+All the decisions go in one file. If `--decide` is given twice, `repair` exits with 2 and writes nothing.
+
 The folder also gets **decisions.txt**, a copy of your file, and the report says what you placed, with the new save's labels, and what you dropped:
 
     damaged: 13 kept, 0 set aside, 2 garbage, 2 destroyed; 2 orphans reattached; 3 placed by support; 1 dropped by support
@@ -122,7 +124,7 @@ Random games with random damage are compared with a plain model, and with what e
 - That the report names each value that was reset or repaired, and each orphan that's unplaced, and no other.
 - That the review file has every doubtful object, with its values, references that lead to the right objects, and a true reason for each group.
 
-Random decisions about those games are compared with a plain model that reads the report and the review file, as support would. That covers which lines and files are refused and why, the new objects, the order of the new save, what stays in review, that no owner link there names a dropped object, that each placement and drop is reported, and which orphans are still unplaced.
+Random decisions about those games are compared with a plain model that reads the report and the review file, as support would. That covers which lines and files are refused and why, the new objects, the order of the new save, what stays in review, that no owner link there names a dropped object, that each placement and drop is reported, and which orphans are still unplaced. Others, with any mix of line ends and comments, check that the command passes over none.
 
 Files that mix three saves check the whole rule for choosing one, and that the report names the others, with their counts and bytes, in order.
 

@@ -104,8 +104,23 @@ fn plain_run(types: Layouts, file: cli.File, stamp: Stamp?) -> Salvage {
 
 data Decisions { file_name: Text, source: Text }
 
+// cli keeps only an option's last value. It can refuse repeats, but only for every option at once.
+fn times_given(option: Str) -> Int {
+  var count = 0
+  for word in Env.args() {
+    if word == "--" { break }
+    if word.cut('=').0 == option { count += 1 }
+  }
+
+  count
+}
+
 fn read_decisions(choice: Choice) -> Decisions? {
   file = try choice.decide
+  if times_given("--decide") > 1 {
+    fail Failure.bad_input("--decide can only be given once, so put all the decisions in one file")
+  }
+
   source = io.read_text(file.path()) catch e { fail Failure.bad_input("{e}") }
   Decisions { file_name: file.text(), source }
 }

@@ -466,10 +466,19 @@ test "a second file of decisions is refused, and doesn't replace the first" with
   with_adventure(adventures.rogue(), () => {
     write_file("first.txt", "drop @old23\n")
     write_file("second.txt", "new @bag Bag in @0.pack\nput all of @old28 in @bag\n")
-    expect_refusal(
+    for arguments in [
       "game.layouts game.sav --decide first.txt --decide second.txt",
-      "--decide can only be given once, so put all the decisions in one file",
-    )
+      "--decide=first.txt game.layouts game.sav --decide=first.txt",
+    ] {
+      expect_refusal(
+        arguments,
+        "--decide can only be given once, so put all the decisions in one file",
+      )
+    }
+
+    // After --, it's a file's name.
+    write_file("--decide", adventures.rogue().save)
+    expect run_command("repair --decide first.txt -o out -- game.layouts --decide").exit_code == 1
   })
 }
 

@@ -25,7 +25,8 @@ pub data Plan {
 
 pub fn plan(plain: Salvage, types: Layouts, source: Str) -> Plan fails LineError {
   var placer = Placer.new(plain, types)
-  for index, text in source.lines() {
+  with_line_feeds = source.replace("\r\n", "\n").replace("\r", "\n")
+  for index, text in with_line_feeds.lines() {
     placer.follow(index + 1, text) catch e {
       placer.check_circles()  // An earlier line may have closed one.
       fail LineError { line: index + 1, message: e.message }
