@@ -33,3 +33,28 @@ quickly 0 show map.layouts map.sav
 test "$(wc -w < out)" -eq 262146
 quickly 0 repair map.layouts map.sav -o map
 cmp map.sav map/salvaged.sav
+
+# Every kind of name, in every kind of file: the root has an int and a reference for each of 200,000
+# types, and they're named in a scattered order.
+scattered() {
+  awk -v format="$1" 'BEGIN {
+    for (i = 0; i < 200000; i++) { n = i * 7919 % 200000; printf format, n, n, n, n }
+  }'
+}
+
+{ echo 'record Hall'; scattered 'f%d: own T%d\nn%d: int = %d\n'; scattered 'text T%d\n'; } > hall.layouts
+{
+  printf '@hall Hall'
+  scattered ' n%d=%d\n f%d=@t%d\n' | sort -r | tr -d '\n'
+  scattered '\n@t%d T%d ""'
+} > hall.txt
+quickly 0 pack hall.layouts hall.txt -o hall.sav
+quickly 0 show hall.layouts hall.sav
+mv out hall.shown
+
+# Once all is ruined, support makes each object again, and gets the same save.
+dd if=/dev/zero of=hall.sav bs=64 seek=1 count=80000 conv=notrunc 2> /dev/null
+scattered 'new @t%d T%d in @0.f%d\n' > choices
+quickly 1 repair hall.layouts hall.sav --decide choices -o hall
+quickly 0 show hall.layouts hall/salvaged.sav
+cmp out hall.shown
