@@ -18,7 +18,20 @@ pub data IntField { name: Text, fallback: i32 }
 pub type Shape = record(refs: List<RefField>, ints: List<IntField>) | list(Slot) | text
 pub data Layout { name: Text, shape: Shape }
 
-pub type Layouts { pub readonly types: List<Layout>, pub readonly fingerprint: u32 }
+// Where a field is, among its record's references or its ints.
+pub type Field = ref(position: Size) | int(position: Size)
+
+// There may be any number of types and fields, so names are looked up, and never searched for.
+pub type Layouts {
+  pub readonly types: List<Layout>,
+  pub readonly fingerprint: u32,
+  kinds: Map<Text, Kind>,
+  fields: List<Map<Text, Field>>,  // For each type.
+}
+
+pub fn Layouts.kind_named(self, name: Str) -> Kind? { @kinds.get(name) }
+
+pub fn Layouts.field_named(self, kind: Kind, name: Str) -> Field? { @fields[kind].get(name) }
 
 // A mistake in a file that a person wrote.
 pub data LineError { line: Int, message: Text }
@@ -74,14 +87,14 @@ pub fn parse(source: Str) -> Layouts fails LineError {
   lines = significant_lines(source)
 
   // The names come first, since a field may refer to a type that's declared below it.
-  var kinds = Map<Str, Kind>()
+  var kinds = Map<Text, Kind>()
   for line in lines {
     ["record" | "list" | "text", name, ..] = line.words else continue
     if kinds.has(name) { fail line.error("the type {name} is declared twice") }
     kinds[name] = u32(kinds.size)
   }
 
-  var types = List<Layout>()
+  var types = List<Layout>(), fields = List.filled(kinds.size, Map<Text, Field>())
   for line in lines {
     match line.words {
       ["record", name] => types.push(Layout { name: line.name(name), shape: :record([], []) })
@@ -89,7 +102,7 @@ pub fn parse(source: Str) -> Layouts fails LineError {
       ["list", name, "of", mode, target] => {
         types.push(Layout { name: line.name(name), shape: :list(line.slot(mode, target, kinds)) })
       }
-      else => add_field(edit types, line, kinds)
+      else => add_field(edit types, edit fields, line, kinds)
     }
   }
 
@@ -98,7 +111,7 @@ pub fn parse(source: Str) -> Layouts fails LineError {
     fail LineError { line, message: "the first type is the root's, and has to be a record" }
   }
 
-  Layouts { fingerprint: fingerprint_of(types), types }
+  Layouts { fingerprint: fingerprint_of(types), types, kinds, fields }
 }
 
 type Line { number: Int, words: List<Str> }
@@ -127,22 +140,25 @@ fn Line.name(self, word: Str) -> Text {
   word
 }
 
-fn Line.slot(self, mode: Str, target: Str, kinds: Map<Str, Kind>) -> Slot {
+fn Line.slot(self, mode: Str, target: Str, kinds: Map<Text, Kind>) -> Slot {
   Slot {
     mode: Mode.from_name(mode) else fail @error("expected own or link, but found {mode}"),
     target: kinds.get(target) else fail @error("there's no type named {target}"),
   }
 }
 
-fn add_field(edit types: List<Layout>, line: Line, kinds: Map<Str, Kind>) {
+fn add_field(
+  edit types: List<Layout>,
+  edit fields: [Map<Text, Field>],
+  line: Line,
+  kinds: Map<Text, Kind>,
+) {
   word = line.words[0].strip_suffix(":") else fail line.error("expected a type or a field")
   name = line.name(word)
-  edit layout = types.last() else fail line.error("a field has to be in a record")
-  :record(refs, ints) = edit layout.shape else fail line.error("a field has to be in a record")
-  if refs.any(field => field.name == name) or ints.any(field => field.name == name) {
-    fail line.error("the field {name} is declared twice")
-  }
-
+  kind = Kind.of(types.size - 1) else fail line.error("a field has to be in a record")
+  :record(refs, ints) = edit types[kind].shape else fail line.error("a field has to be in a record")
+  if fields[kind].has(name) { fail line.error("the field {name} is declared twice") }
+  fields[kind][name] = if line.words.get(1) == "int" { :int(ints.size) } else { :ref(refs.size) }
   match line.words[1..] {
     ["int"] => ints.push(IntField { name, fallback: 0 })
     ["int", "=", number] => {

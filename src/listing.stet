@@ -53,7 +53,12 @@ fn split_line(number: Int, text: Str) -> Line {
 }
 
 // The objects so far, and the id and type of every label in the file.
-type Parser { types: read Layouts, labels: Map<Str, (Id, Kind)>, objects: Heap }
+type Parser {
+  types: read Layouts,
+  labels: Map<Str, (Id, Kind)>,
+  objects: Heap,
+  is_given: List<Bool> = [],  // For each field of the latest record. It's here to be reused.
+}
 
 pub fn parse(source: Str, types: Layouts) -> Heap fails LineError {
   var lines = List<Line>()
@@ -84,10 +89,10 @@ fn read_labels(lines: [Line], types: Layouts) -> Map<Str, (Id, Kind)> {
     }
 
     if labels.has(line.label) { fail line.error("the label {line.label} is used twice") }
-    kind = types.types.find_where(layout => layout.name == line.type_name)
+    kind = types.kind_named(line.type_name)
       else fail line.error("there's no type named {line.type_name}")
 
-    labels[line.label] = (Id(id), Kind(kind))
+    labels[line.label] = (Id(id), kind)
   }
 
   labels
@@ -140,20 +145,27 @@ fn Parser.set_fields(
   int_fields: [IntField],
 ) {
   for at, field in int_fields { @objects.values_of(id)[at] = u32.wrap(field.fallback) }
-  for index, item in line.items {
+  kind = @objects.objects[id].kind
+  @is_given.clear()
+  @is_given.grow_by(ref_fields.size + int_fields.size, false)
+  for item in line.items {
     (name, some(value)) =
       item.cut('=') else fail line.error("expected FIELD=VALUE, but found {item}")
-    if line.items[..index].any(earlier => earlier.cut('=').0 == name) {
-      fail line.error("the field {name} is given twice")
+    field = @types.field_named(kind, name)
+      else fail line.error("{line.type_name} has no field named {name}")
+
+    word = match field {
+      :ref(at) => at
+      :int(at) => ref_fields.size + at
     }
 
-    if ref_fields.find_where(field => field.name == name) is some(at) {
-      @objects.refs_of(id)[at] = @reference(line, value, ref_fields[at].slot)
-    } else if int_fields.find_where(field => field.name == name) is some(at) {
-      number = layouts.parse_int(value) else fail line.error("{value} isn't a 32-bit integer")
-      @objects.values_of(id)[at] = u32.wrap(number)
-    } else {
-      fail line.error("{line.type_name} has no field named {name}")
+    if replace(edit @is_given[word], true) { fail line.error("the field {name} is given twice") }
+    match field {
+      :ref(at) => @objects.refs_of(id)[at] = @reference(line, value, ref_fields[at].slot)
+      :int(at) => {
+        number = layouts.parse_int(value) else fail line.error("{value} isn't a 32-bit integer")
+        @objects.values_of(id)[at] = u32.wrap(number)
+      }
     }
   }
 }

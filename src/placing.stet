@@ -148,16 +148,16 @@ type Spot { label: Text, holder: Id, position: Size?, slot: Slot }
 
 fn Placer.spot(self, place: Place) -> Spot {
   holder = @look_up(place.label)
-  shape = @layout(holder).shape
+  layout = @layout(holder)
   if place.within is :field(name) {
-    if shape is :record(refs, _) and refs.find_where(field => field.name == name) is some(at) {
-      return Spot { label: "{place.label}.{name}", holder, position: at, slot: refs[at].slot }
+    if @types.field_named(@kind(holder), name) is some(:ref(at)) {
+      return Spot { label: "{place.label}.{name}", holder, position: at, slot: layout.slot(at) }
     }
 
     fail Mistake("{place.label} has no reference field named {name}")
   }
 
-  :list(slot) = shape else fail Mistake("{place.label} isn't a list")
+  :list(slot) = layout.shape else fail Mistake("{place.label} isn't a list")
   if place.within is :slot(position) {
     Spot { label: "{place.label}[{position}]", holder, position, slot }
   } else {
@@ -229,12 +229,10 @@ fn Placer.all_of(self, owner: Str, kind: Kind) -> List<Id> {
 
 fn Placer.make(edit self, label: Str, type_name: Str, spot: Spot) -> Id {
   if @new_labels.has(label) { fail Mistake("the label {label} is used twice") }
-  kind = @types.types.find_where(layout => layout.name == type_name)
-    else fail Mistake("there's no type named {type_name}")
-
-  @check_type(label, Kind(kind), spot)
+  kind = @types.kind_named(type_name) else fail Mistake("there's no type named {type_name}")
+  @check_type(label, kind, spot)
   id = Id(@plain.fates.size + @plan.made.size)
-  @plan.made.push(NewObject { label, kind: Kind(kind) })
+  @plan.made.push(NewObject { label, kind })
   @new_labels[label] = id
   match @types.types[kind].shape {
     :record(refs, _) => for position in 0..refs.size { @open.add((id, position)) }

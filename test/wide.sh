@@ -53,7 +53,7 @@ quickly 0 show hall.layouts hall.sav
 mv out hall.shown
 
 # Once all is ruined, support makes each object again, and gets the same save.
-dd if=/dev/zero of=hall.sav bs=64 seek=1 count=80000 conv=notrunc 2> /dev/null
+dd if=/dev/zero of=hall.sav bs=64 seek=1 count=80001 conv=notrunc 2> /dev/null
 scattered 'new @t%d T%d in @0.f%d\n' > choices
 quickly 1 repair hall.layouts hall.sav --decide choices -o hall
 quickly 0 show hall.layouts hall/salvaged.sav
