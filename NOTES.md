@@ -3,8 +3,8 @@
 ## Open questions
 Each has the answer that the program goes by today.
 
-- **Can a group be dropped while something that stays refers to it?** It can't. That reference would dangle, against rule 2, and decisions never clear one. So the `drop` line is refused, unless the file drops the other group too, on any line. That includes a link that support filled.
-- **Does a kept object become loose when the only group that owns it is dropped?** It doesn't, since the plain run says what's loose. It stays in the save with no owner.
+- **Is an orphan unplaced if it leaves review without an owner?** It is if it only comes back because something that support placed links to it, as rule 13 needs. It isn't if support put it in a link themselves, since its `decided` line names it.
+- **Should a repeated `--stamp` or `-o` be refused, as `--decide` is?** They aren't, and the last is used.
 
 ## Rules that must always hold
 1. An intact object that the player could still reach keeps its values. If the root reaches it by sound references, it comes back, whatever the game's ints and texts hold.
@@ -40,6 +40,11 @@ SPEC.md left these open, and the owner has settled them. That goes for the limit
 - A save that `--stamp` asked for counts as chosen, so its refusal names the other saves too. A stamp that no save has, or a refused decision, names none.
 - An object loses its "the owner of … can't be found" line once support gives it an owner, just as one that's relinked does.
 - `@old40` never names a kept object that was at address 40, even in `put all of`, since that isn't its label in the plain run.
+- A group can't be dropped while something that stays refers to it. That reference would dangle, against rule 2, and decisions never clear one. So the `drop` line is refused, unless the file drops the other group too, on any line. That includes a link that support filled.
+- A kept object doesn't become loose when the only group that owns it is dropped, since the plain run says what's loose. It stays in the save with no owner.
+- A rebuilt record is never a rival, even if a link still reaches it, since it has no owner link. So a dropped object can be reattached in its place, and no decision undoes that.
+- What a circle of owners holds is a group of its own in review if it comes before the circle in the save, and part of the circle's group if it comes after.
+- A sound header counts as ruined if FORMAT.md's rule chooses another stamp, as it may in a long file of zeros.
 
 ## Other rules
 - A save with no two sectors in a row isn't named, and `--stamp` refuses it, even if its header is sound or FORMAT.md's rule would choose it.
@@ -48,7 +53,7 @@ SPEC.md left these open, and the owner has settled them. That goes for the limit
 - A reference whose sector is sound, but that leads to no object of its type, is a broken field too. An object's header that's wrong in a sound sector is skipped, and if it's the root's, the save is refused.
 - It's damage too if a reachable object breaks FORMAT.md's rule for owners, so `show` refuses the save. A wrong owner link is set to the holder, and reported as `relinked`. Of several references that own one object, the one that its owner link names stays, or else the first, and the rest are broken fields.
 - A sole match is set aside if it, or anything that it leads to, has an `own` reference that its target's owner link doesn't vouch for. If that link is ruined, the reference is believed, unless the root or a sole match also leads to another that owns the same object.
-- An object that a link still reaches, but whose owner's field is broken, is matched like any orphan, and counts as a rival.
+- An object that a link still reaches, but whose owner's field is broken, is matched like any orphan, and counts as a rival, unless it's rebuilt.
 - An object's header doesn't count as ruined if it lost only its type, or a record's lost only its type and length. The seal says what they were, so the object is read like any other, and the report doesn't name it.
 - Sound references lead on through a rebuilt record. That record itself overrules a look-alike only if it's the root, or if it's needed to reach an object and holds together: each of its sound references fits, what it owns names it as the owner, and it ends where another object could start. No other reference can then give it another type.
 - An object that directly follows a real one is real too, so a wild reference to a look-alike inside it is just a broken field.
@@ -62,9 +67,9 @@ SPEC.md left these open, and the owner has settled them. That goes for the limit
 - A slot past the end of a list isn't open, even if the list can grow. A list that was cut short can grow past its old length, and keeps the plain run's "was cut" line.
 - `put all of` takes a single field or slot too, if just one object is to be put.
 - A link can bring back part of a group. Its owner stays in review, so its owner link is cleared. An object that nothing owns gets its old owner link back if that owner is brought back.
-- `unplaced` lines are in label order. A kept object keeps its line if support only puts it in a link. An orphan from review gets one if it comes back only because something that support placed links to it, by rule 13, but not if support put it in a link themselves.
+- `unplaced` lines are in label order. A kept object keeps its line if support only puts it in a link.
 - A dropped group takes nothing else with it. A group that only it referred to stays in review, with the same reason.
 - An owner link to a dropped object is cleared, and the group's reason names it, as for any owner that's gone. `put all of` can still name that owner.
 - If a place is filled and a later line drops its group, the file is refused in the end, as for any place that the root can't reach.
-- Only `--decide` is refused if it's repeated. Of several `--stamp` or `-o` options, the last is used. Only in a decisions file does a CR alone end a line.
+- A CR alone ends a line only in a decisions file, and not in layouts or a listing.
 - A decisions file has to be UTF-8, and a comment has to have its own line. A refusal uses the file's labels. If the root can't reach a place and an object is also owned twice, it names the place.

@@ -31,7 +31,7 @@ That's a doubtful orphan too: it fits a broken field, but wasn't reattached. A l
 
 The exit code is 0 for success, 1 if `repair` found damage and salvaged the save, 2 if the arguments or an input can't be used, and 3 if the output can't be written or already exists.
 
-FORMAT.md describes saves, layouts, listings and decisions, and NOTES.md has the finer rules. A 270 MB save with 9 million objects takes about 2.5 seconds and 2 GB of memory.
+FORMAT.md describes saves, layouts, listings and decisions, and NOTES.md has the finer rules. A 270 MB save with 9 million objects takes 3 to 5 seconds and up to 2.5 GB of memory, or about 7 seconds if they all go to review.
 
 ## Placing and dropping doubtful objects
 In the example above, the hero's bag was destroyed, and three gems were set aside. One of them had been sold. To drop that one and give the others a new bag, write this in choices.txt, with the labels from that report:
@@ -60,7 +60,7 @@ The folder also gets **decisions.txt**, a copy of your file, and the report says
 
 `drop` takes a label from a `set aside` line, and throws that whole group away, so it's in neither the new save nor review.txt. It's refused if anything that stays in either would still refer to the group. The message says what does, and if that's another group, you can drop both.
 
-You can fill a place that the report says is "now none", or one in a new record, and add to a list that's new or was cut short. FORMAT.md has the rules. `repair` exits with 2 and writes nothing if a line breaks them or makes an object own itself, or if in the end the root can't reach a filled place or the save would own an object twice. Otherwise the exit code is the same as without `--decide`. Putting back 9 million objects takes about 6 seconds.
+You can fill a place that the report says is "now none", or one in a new record, and add to a list that's new or was cut short. FORMAT.md has the rules. `repair` exits with 2 and writes nothing if a line breaks them or makes an object own itself, or if in the end the root can't reach a filled place or the save would own an object twice. Otherwise the exit code is the same as without `--decide`. Putting back 9 million objects takes about 12 seconds, or 14 with a line for each, and under 3 GB.
 
 ## If a file has parts of several saves
 A save that's written over another can leave some of the old one behind. Nothing tells which is newer, so `repair` follows one rule. It takes a sound header's save if that has the most sectors in its own heap, or else the save that has the root, or else the one with the most sectors. FORMAT.md has the details. The other saves' sectors count as ruined, and none of their objects goes to review.
@@ -82,14 +82,16 @@ A save is known by its stamp alone, so **saves that share a stamp are read as on
 ## Limits
 - A live object can be taken for garbage if the game gave it a wrong owner link and its holder's field is ruined, or if only a wild link led to it. A wild link is one that now points somewhere else, though its sector is sound.
 - An object that the player had dropped can be reattached, if it's the sole match for a broken field.
+- A repair can close a circle of owners, since a stale owner link can't be told from a true one. Two boxes may then each be inside the other, and no decision undoes that.
 - After a ruined header, ints or text can look like another object's header, seal and all. That's about one in 4 billion by chance, but it can be planted. Such a look-alike is ignored if it overlaps the root, an object with a readable header that the root reaches by sound references, or a rebuilt record that's needed to reach one. Otherwise, or if a wild reference leads to it, the save can't tell it from an object, so it's taken for one. Whatever it overlaps is then lost, and isn't counted.
 - If a byte is inserted into the file or removed from it, all that follows is lost.
+- Heavy damage is slow to salvage if the layouts have thousands of types.
 
 ## What's proved
 **Salvaging.** `repair` starts with a *survey*, which finds the objects, reads their fields and notes what's damaged. It resets ruined values, clears broken references and mends wrong owner links. The survey is only tested, and these rules start from what it finds. They hold for any file that's salvaged, before any decisions, and are the claims on `salvage.run`.
 - **Reachable objects keep their values.** The root is kept, and so is all that a kept object refers to. No int or text changes. A reference changes only if it's repaired, or is cleared because its target was destroyed. Compacting gives each kept object its own copy, whose references lead to the copies of the same objects.
 - **An orphan is reattached only if it's the sole match.** Its type and owner link fit a broken field, no other orphan's fit that field, and they fit no other field. The repair puts it in that field. An object whose header is ruined has no owner link, so it isn't a rival, and the sole match may be the wrong object.
-- **Every other orphan that fits a broken field is noted as unplaced.** Giving each of those that's kept its line in the report is only tested.
+- **No other orphan that fits a broken field is overlooked.** Each is on the list that the `unplaced` lines come from. That those which are kept then get their lines is only tested.
 - **Nothing doubtful is discarded.** It's proved that an object isn't called garbage if it's damaged, its owner link leads to no object, it fits a broken field, or a lost link could have pointed to its type. An orphan is also set aside if its owner's header is ruined, or its owner's field may have been pointed elsewhere, but that isn't proved. An object is called destroyed only if the survey says so.
 - **Nothing dangles.** No field of an object that's kept or set aside refers to one that's discarded.
 
@@ -130,4 +132,4 @@ Files that mix three saves check the whole rule for choosing one, and that the r
 
 Other random games break the rule for owners. They check that the new save keeps it, and that `pack` makes the same save from what `show` prints.
 
-Examples cover the rest of the report, the messages, the two text formats, and that a damaged save's true garbage isn't set aside. Simulated kills, power cuts and disk failures check that the output folder is whole or absent.
+Examples cover the rest of the report, the messages, the two text formats, and that a damaged save's true garbage isn't set aside. Scripts check that layouts with 200,000 types or fields don't stall a command. Simulated kills, power cuts and disk failures check that the output folder is whole or absent.
