@@ -1,7 +1,7 @@
 # The formats
 
 ## Layouts
-A layouts file declares the types of a game's objects. A `#` starts a comment.
+A layouts file declares the types of a game's objects. A line ends with LF or CR LF, and a `#` starts a comment.
 
     record Player
       name: own Name
@@ -47,7 +47,7 @@ Each sector implies a stamp. A save is *in the file* if two sectors in a row imp
 A sound header is used if it has that save's stamp, and otherwise counts as ruined.
 
 ## Listings
-A listing is a heap as text, with a line for each object, and the root first. A line that starts with `#` is a comment.
+A listing is a heap as text, with a line for each object, and the root first. A line ends with LF or CR LF, and one that starts with `#` is a comment.
 
     @ann Player name=@n bag=@b rival=none health=80
     @n Name of @ann "Ann"

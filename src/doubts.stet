@@ -3,7 +3,7 @@
 // If an object could be reached before the damage and can't be now, some reference on the way to it
 // is gone, or was pointed elsewhere. The last such reference led to an object that has a doubt
 // below, and the way on from there is sound. So whatever can't be reached from the root or from a
-// doubt is true garbage. NOTES.md lists the misdirections that this can't see.
+// doubt is true garbage. README.md's limits list the misdirections that this can't see.
 import ./fitting { has_slot, is_way_to_link }
 import ./heap { Id }
 import ./layouts { Kind, Layouts, Slot }
