@@ -64,6 +64,81 @@ test "show prints a save, unless it's damaged" with scenarios {
   })
 }
 
+const hero_layouts = """
+  record Hero
+    name: own Name
+    bag: own Bag
+    best: link Gem
+    gold: int
+    health: int = 100
+  record Gem
+    worth: int = 1
+  list Bag of own Gem
+  text Name
+  """
+
+const hero_listing = """
+  # The first gem was sold.
+  @ann Hero gold=-5 best=@opal bag=@bag name=@n
+  @sold Gem of @bag worth=10
+  @bag Bag none @opal
+  @opal Gem of @ann
+  @n Name "50%25 %22Ann%22"
+  """
+
+test "a packed save keeps its garbage, which repair only counts" with scenarios {
+  with_tool(() => {
+    write_file("game.layouts", hero_layouts)
+    write_file("game.txt", hero_listing)
+    expect run_command("pack game.layouts game.txt -o game.sav") == CommandResult {}
+    stdout = """
+      @0 Hero name=@4 bag=@2 best=@3 gold=-5 health=100
+      @1 Gem of @2 worth=10
+      @2 Bag of @0 none @3
+      @3 Gem of @2 worth=1
+      @4 Name of @0 "50%25 %22Ann%22"
+
+      """
+
+    expect run_command("show game.layouts game.sav") == CommandResult { stdout }
+    expect_repair("", 0, [
+      "undamaged: 4 kept, 0 set aside, 1 garbage, 0 destroyed; 0 orphans reattached",
+    ])
+
+    report = read_file("out/report.txt")
+    expect run_command("repair game.layouts game.sav -o out")
+      == refusal(3, "\"out\": it already exists")
+    expect read_file("out/report.txt") == report
+  })
+}
+
+test "pack writes nothing if a Gem is owned twice" with scenarios {
+  with_tool(() => {
+    write_file("game.layouts", hero_layouts)
+    write_file("game.txt", hero_listing.replace("none @opal", "@opal @opal"))
+    expect run_command("pack game.layouts game.txt -o game.sav")
+      == refusal(2, "game.txt: line 4: @opal is already owned")
+    expect read_file_bytes("game.sav") is none
+  })
+}
+
+test "a file that's cut short loses just the objects past its end" with scenarios {
+  thief = adventures.undamaged_thief()
+  with_adventure(Adventure { ..thief, save: copy thief.save[..200] }, () => {
+    expect_repair("", 1, [
+      "damaged: 3 kept, 0 set aside, 0 garbage, 1 destroyed; 0 orphans reattached",
+    ])
+
+    expect run_command("show game.layouts game.sav")
+      == refusal(2, "game.sav: it's damaged, so repair it first")
+    expect_shown([
+      "@0 Thief home=@1 log=@2 amulet=none gold=55",
+      "@1 Note of @0 \"Stonehaven\"",
+      "@2 Note of @0 \"{".".repeat(44)}\"",
+    ])
+  })
+}
+
 // The root is ruined, and two Swords name it as their owner.
 fn damaged_save() -> List<u8> { samples.ruin(samples.save(samples.small_game), [15]) }
 
