@@ -78,7 +78,7 @@ pub fn Clerk.new(plain: Salvage, accident: Accident) -> Clerk {
   }
 
   label_at = Map.of_pairs(List.filled_by(plain.fates.size, id => {
-    (Int(plain.found.sites[id].address), plain.label(u32(id)))
+    (Int(plain.found.sites[id].address), plain.labels().of(u32(id)))
   }))
 
   old_labels = accident.things.map(thing => label_at.get(thing.address) else "@old{thing.address}")

@@ -1,5 +1,5 @@
 // One line of a decisions file, taken apart. FORMAT.md gives the syntax.
-import ./layouts
+import ./labels
 
 pub type Decision = put(Subject, Place) | drop(label: Str)
 
@@ -44,10 +44,7 @@ fn parse_place(word: Str) -> Place {
 }
 
 fn check_new_label(label: Str) {
-  if not (label.strip_prefix("@") is some(name) and layouts.is_name(name)) {
-    fail Mistake("a label is an @ and then letters, digits or underscores")
-  }
-
+  if labels.objection_to(label) is some(message) { fail Mistake(message) }
   digits = label.trim_prefix("@").trim_prefix("old")
   if not digits.is_empty() and digits.bytes.all(byte => byte.is_digit()) {
     fail Mistake("a new object's label can't be a number, with or without old")

@@ -1,5 +1,6 @@
 // A heap as text, with a line for each object. FORMAT.md gives the syntax.
 import ./heap { Heap, Id }
+import ./labels { objection_to }
 import ./layouts { IntField, Kind, Layouts, LineError, RefField, Slot }
 
 const unescaped = ascii_set_where(byte => byte is ' '..='~' and byte != '%' and byte != '"')
@@ -84,10 +85,7 @@ pub fn parse(source: Str, types: Layouts) -> Heap fails LineError {
 fn read_labels(lines: [Line], types: Layouts) -> Map<Str, (Id, Kind)> {
   var labels = Map<Str, (Id, Kind)>()
   for id, line in lines {
-    if not (line.label.strip_prefix("@") is some(name) and layouts.is_name(name)) {
-      fail line.error("a label is an @ and then letters, digits or underscores")
-    }
-
+    if objection_to(line.label) is some(message) { fail line.error(message) }
     if labels.has(line.label) { fail line.error("the label {line.label} is used twice") }
     kind = types.kind_named(line.type_name)
       else fail line.error("there's no type named {line.type_name}")

@@ -39,7 +39,7 @@ pub fn plan(plain: Salvage, types: Layouts, source: Str) -> Plan fails LineError
 
 // What the decisions call an object.
 pub fn Plan.label(self, plain: Salvage, id: Id) -> Text {
-  if id < plain.fates.size { plain.label(id) } else { @made[id - plain.fates.size].label }
+  if id < plain.fates.size { plain.labels().of(id) } else { @made[id - plain.fates.size].label }
 }
 
 type Placer {
@@ -99,7 +99,7 @@ fn loose_objects(plain: Salvage, types: Layouts) -> List<Id> {
 fn by_old_owner(plain: Salvage, ids: [Id]) -> Map<(Text, Kind), List<Id>> {
   sites = plain.found.sites
   owned = ids.filter(id => sites[id].header.owner != 0).sorted_by(id => sites[id].address)
-  labels = plain.old_owners(owned)
+  labels = plain.labels().of_old_owners(owned)
   owned.group_by(id => (labels[sites[id].header.owner], sites[id].header.kind))
 }
 

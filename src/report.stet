@@ -52,7 +52,7 @@ fn Report.layout(self, id: Id) -> read Layout {
   @types.types[@result.found.objects.objects[id].kind]
 }
 
-fn Report.name(self, id: Id) -> Text { "{@layout(id).name} {@result.label(id)}" }
+fn Report.name(self, id: Id) -> Text { "{@layout(id).name} {@result.labels().of(id)}" }
 
 fn Report.field(self, id: Id, position: Size) -> Text {
   "{@name(id)}{@layout(id).suffix(position)}"
@@ -130,7 +130,7 @@ fn Report.add_losses(edit self) {
 
   for cut in @result.cuts {
     if @covers(cut.holder) {
-      problem = "pointed to {@result.label(cut.target)}"
+      problem = "pointed to {@result.labels().of(cut.target)}"
       if @lost_ref(cut.holder, cut.position, problem) is some(loss) { @out.add("lost: {loss}\n") }
     }
   }
@@ -174,7 +174,7 @@ fn Report.add_unplaced(edit self) {
     .filter(id => @result.fates[id] is :kept)
     .sorted_by(id => @result.new_ids[id] else panic("what's kept has a new id"))
 
-  owners = @result.old_owners(kept)
+  owners = @result.labels().of_old_owners(kept)
   for id in kept {
     @out.add("unplaced: {@name(id)} (owner link: {owners[@result.found.sites[id].header.owner]})\n")
   }

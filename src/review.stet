@@ -20,7 +20,11 @@ pub fn Group.reason(self, result: Salvage) -> Text {
 fn Group.first_doubt(self, result: Salvage) -> Text? {
   for at, id in @members {
     doubt = result.doubts[id] else continue
-    return if at == 0 { doubt.message } else { "it holds {result.label(id)}: {doubt.message}" }
+    return if at == 0 {
+      doubt.message
+    } else {
+      "it holds {result.labels().of(id)}: {doubt.message}"
+    }
   }
 
   none
@@ -63,9 +67,9 @@ const preface = """
 pub fn text(result: Salvage, types: Layouts, all_groups: [Group]) -> Text {
   var out: Text = preface
   for group in all_groups {
-    out.add("\n# {result.label(group.members[0])}: {group.reason(result)}\n")
+    out.add("\n# {result.labels().of(group.members[0])}: {group.reason(result)}\n")
     for id in group.members {
-      listing.add_line(edit out, result.found.objects, types, id, each => result.label(each))
+      listing.add_line(edit out, result.found.objects, types, id, each => result.labels().of(each))
     }
   }
 

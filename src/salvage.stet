@@ -5,6 +5,7 @@ import ./doubts { Doubt, is_doubted }
 import ./encoding
 import ./fitting { fits_a_field, fits_a_lost_link, is_sole_match }
 import ./heap { Heap, Id }
+import ./labels { Labels }
 import ./layouts { Layouts }
 import ./ownership
 import ./placing { Drop, Placement }
@@ -257,19 +258,4 @@ pub fn encode_checked(objects: Heap, types: Layouts) -> List<u8> fails encoding.
   save
 }
 
-// An object in the new save has the label that `show` gives it. Any other is named by its old
-// address.
-pub fn Salvage.label(self, id: Id) -> Text {
-  if @new_ids[id] is some(new_id) { "@{new_id}" } else { "@old{@found.sites[id].address}" }
-}
-
-// The labels of the owners that the damaged save gave these objects, by those owners' addresses.
-pub fn Salvage.old_owners(self, ids: [Id]) -> Map<u32, Text> {
-  sites = @found.sites
-  var labels = Map.of(ids, id => (sites[id].header.owner, "@old{sites[id].header.owner}"))
-  for id, site in sites {
-    if edit labels.get(site.address) is some(label) { label = @label(Id(id)) }
-  }
-
-  labels
-}
+pub fn Salvage.labels(self) -> Labels { Labels { sites: @found.sites, new_ids: @new_ids } }
