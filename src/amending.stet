@@ -1,10 +1,12 @@
 // Makes support's placements and drops in the plain run's objects, and builds the save again.
+import ./boundaries { Site }
 import ./encoding
 import ./heap { Heap, Id }
+import ./labels { Labels }
 import ./layouts { Layouts }
 import ./ownership
 import ./placing { Drop, NewObject, Placement, Plan }
-import ./salvage { Fate, Salvage }
+import ./salvage { Fate, Findings, Outcome, Salvage }
 import ./survey
 
 // What's wrong with the decisions as a whole. Each case has a name that support would write.
@@ -24,30 +26,41 @@ Refusal is Shown {
   }
 }
 
-pub fn apply(take plain: Salvage, types: Layouts, plan: Plan) -> Salvage
+// A run with decisions. Its outcome has the plain run's objects, and then those that the plan made,
+// which the findings know nothing of.
+pub data Decided { findings: Findings, plan: Plan, outcome: Outcome }
+
+pub fn apply(take plain: Salvage, types: Layouts, take plan: Plan) -> Decided
     fails Refusal | encoding.TooLarge {
-  proved require plain.is_consistent()
+  proved require plain.outcome.is_consistent()
   require plan.drops.all(
-    drop => drop.group.members.all(id => plain.fates.get(id) == Fate.set_aside)
+    drop => drop.group.members.all(id => plain.outcome.fates.get(id) == Fate.set_aside)
   )
 
+  // The report is given the plain run's findings, and the plan that was carried out.
+  claim if succeeds {
+    result.findings == (old plain).findings and result.plan == old plan
+  }
+
   // The new save loads, and keeps the rule for owners. That's checked on every run.
-  claim if succeeds { ownership.keeps_rule(survey.load(result.save, types), types) }
+  claim if succeeds {
+    ownership.keeps_rule(survey.load(result.outcome.save, types), types)
+  }
 
   // No value changes, and no reference but those that are filled.
   claim if succeeds {
-    has_values_of(result.found.objects, (old plain).found.objects, plan.placements)
-      and is_filled(result.found.objects, (old plain).found.objects, plan.placements)
-      and result.placements == plan.placements
+    has_values_of(result.outcome.objects, (old plain).outcome.objects, result.plan.placements)
+      and is_filled(result.outcome.objects, (old plain).outcome.objects, result.plan.placements)
   }
 
   // What was kept stays, with its label, and what was set aside goes only if it's dropped.
   claim if succeeds {
-    every id, fate in (old plain).fates {
+    every id, fate in (old plain).outcome.fates {
       match fate {
-        :kept => result.fates.get(id) == Fate.kept
-          and result.new_ids.get(id) == (old plain).new_ids.get(id)
-        :set_aside => result.fates.get(id) is some(:kept | :set_aside) or is_in(plan.drops, id)
+        :kept => result.outcome.fates.get(id) == Fate.kept
+          and result.outcome.new_ids.get(id) == (old plain).outcome.new_ids.get(id)
+        :set_aside =>
+          result.outcome.fates.get(id) is some(:kept | :set_aside) or is_in(result.plan.drops, id)
         :garbage | :destroyed | :dropped => true
       }
     }
@@ -55,56 +68,54 @@ pub fn apply(take plain: Salvage, types: Layouts, plan: Plan) -> Salvage
 
   // The objects that count as dropped are just those of the drops that the report is given.
   claim if succeeds {
-    result.drops == plan.drops
-      and every id, fate in result.fates { (fate is :dropped) == is_in(result.drops, id) }
+    every id, fate in result.outcome.fates { (fate is :dropped) == is_in(result.plan.drops, id) }
   }
 
   // All that the root reaches is kept, the new save has a copy of each, and nothing dangles.
   claim if succeeds {
-    salvage.keeps_all_reachable(result.found.objects, result.fates)
-      and has_copies(result, survey.load(result.save, types))
-      and salvage.has_nothing_dangling(result.found.objects, result.fates)
+    salvage.keeps_all_reachable(result.outcome.objects, result.outcome.fates)
+      and has_copies(result.outcome, survey.load(result.outcome.save, types))
+      and salvage.has_nothing_dangling(result.outcome.objects, result.outcome.fates)
   }
 
-  var amended = plain
-  edit objects = amended.found.objects
+  // The objects are changed in place, since there may be millions. The rest is only read.
+  Salvage { findings, outcome: before } = take plain
+  var objects = take before.objects
+  labels = Labels { sites: findings.sites, new_ids: before.new_ids }
   add_objects(edit objects, types, plan.made)
   fill(edit objects, plan.placements)
 
   is_kept = objects.trace([heap.root])
   if plan.placements.first_where(each => not is_kept[each.holder]) is some(stray) {
-    fail Refusal.out_of_reach(place_name(amended, types, plan, stray.holder, stray.position))
+    place =
+      place_name(objects, types, stray.holder, stray.position, plan.label(labels, stray.holder))
+    fail Refusal.out_of_reach(place)
   }
 
   var fates =
-    List.filled_by(is_kept.size, id => if is_kept[id] { Fate.kept } else { amended.fates[id] })
-  discard(edit amended.found.objects, edit fates, plan.drops) catch e {
+    List.filled_by(is_kept.size, id => if is_kept[id] { Fate.kept } else { before.fates[id] })
+  discard(edit objects, edit fates, plan.drops) catch e {
     drop = plan.drops.first_where(each => each.group.members.has(e.target))
       else panic("only a drop discards it")
 
-    place = place_name(amended, types, plan, e.holder, e.position)
-    fail Refusal.would_dangle(drop.line, plan.label(amended, e.target), place)
+    place = place_name(objects, types, e.holder, e.position, plan.label(labels, e.holder))
+    fail Refusal.would_dangle(drop.line, plan.label(labels, e.target), place)
   }
 
-  is_owned = link_owners(edit amended.found.objects, types, is_kept) catch e {
-    fail Refusal.owned_twice(plan.label(amended, e.id))
+  is_owned = link_owners(edit objects, types, is_kept) catch e {
+    fail Refusal.owned_twice(plan.label(labels, e.id))
   }
 
   heap.Compacted { objects: kept, new_ids } =
-    amended.found.objects.arrange(in_order(amended, is_kept))
-  amended.save = salvage.encode_checked(kept, types)
-  amended.unplaced = still_unplaced(amended, plan.placements, is_owned)
-  amended.new_ids = new_ids
-  amended.fates = fates
-  amended.placements = plan.placements
-  amended.drops = plan.drops
-  amended
+    objects.arrange(in_order(before.fates, before.new_ids, findings.sites, is_kept))
+  save = salvage.encode_checked(kept, types)
+  unplaced = still_unplaced(before.unplaced, before.fates, plan.placements, is_owned)
+  Decided { findings, plan, outcome: Outcome { objects, fates, new_ids, unplaced, save } }
 }
 
-// What the decisions call a place.
-fn place_name(amended: Salvage, types: Layouts, plan: Plan, holder: Id, position: Size) -> Text {
-  layout = types.types[amended.found.objects.objects[holder].kind]
-  "{plan.label(amended, holder)}{layout.suffix(position)}"
+// What the decisions call a place, in the holder that has this label.
+fn place_name(objects: Heap, types: Layouts, holder: Id, position: Size, label: Str) -> Text {
+  "{label}{types.types[objects.objects[holder].kind].suffix(position)}"
 }
 
 fn add_objects(edit objects: Heap, types: Layouts, made: [NewObject]) {
@@ -202,43 +213,48 @@ fn link_owners(edit objects: Heap, types: Layouts, is_kept: [Bool]) -> List<Bool
 }
 
 // An orphan is placed once it has an owner, or if support took it out of review for a link.
-fn still_unplaced(plain: Salvage, placements: [Placement], is_owned: [Bool]) -> List<Id> {
+fn still_unplaced(
+  unplaced: [Id],
+  plain_fates: [Fate],
+  placements: [Placement],
+  is_owned: [Bool],
+) -> List<Id> {
   var is_placed = copy is_owned
   for each in placements {
-    if plain.fates.get(each.target) == Fate.set_aside { is_placed[each.target] = true }
+    if plain_fates.get(each.target) == Fate.set_aside { is_placed[each.target] = true }
   }
 
-  plain.unplaced.filter(id => not is_placed[id])
+  unplaced.filter(id => not is_placed[id])
 }
 
 // The plain run's kept objects, then those brought back by old address, and then the new ones.
-fn in_order(plain: Salvage, is_kept: [Bool]) -> List<Id> {
-  proved require heap.is_numbering(plain.new_ids, plain.fates.map(fate => fate is :kept))
+fn in_order(plain_fates: [Fate], plain_ids: [Id?], sites: [Site], is_kept: [Bool]) -> List<Id> {
+  proved require heap.is_numbering(plain_ids, plain_fates.map(fate => fate is :kept))
   claim every place, id in result {
-    if plain.fates.get(id) == Fate.kept { plain.new_ids[id] is some(was) and was == place }
+    if plain_fates.get(id) == Fate.kept { plain_ids[id] is some(was) and was == place }
   }
 
   claim every id, keep in is_kept {
-    if keep or plain.fates.get(id) == Fate.kept {
+    if keep or plain_fates.get(id) == Fate.kept {
       any each in result { each == id }
     }
   }
 
-  spec was_kept = plain.fates.map(fate => fate is :kept)
+  spec was_kept = plain_fates.map(fate => fate is :kept)
   var first = List<Id>(), back = List<Id>(), made = List<Id>()
   for id, keep in is_kept {
     invariant first.size == was_kept[..min(id, was_kept.size)].count(each => each)
-    invariant every each in back { plain.fates.get(each) != Fate.kept }
-    invariant every each in made { plain.fates.get(each) is none }
+    invariant every each in back { plain_fates.get(each) != Fate.kept }
+    invariant every each in made { plain_fates.get(each) is none }
 
-    match plain.fates.get(id) {
+    match plain_fates.get(id) {
       some(:kept) => first.push(Id(id))
       some(_) => if keep { back.push(Id(id)) }
       none => made.push(Id(id))
     }
   }
 
-  back.sort_by_int(id => plain.found.sites[id].address)
+  back.sort_by_int(id => sites[id].address)
   first + back + made
 }
 
@@ -273,11 +289,11 @@ pub spec fn is_in(drops: [Drop], id: Int) -> Bool {
 }
 
 // Each kept object has a copy of its own in `loaded`.
-pub spec fn has_copies(amended: Salvage, loaded: Heap) -> Bool {
+pub spec fn has_copies(amended: Outcome, loaded: Heap) -> Bool {
   every id, fate in amended.fates {
     if fate is :kept {
       amended.new_ids.get(id) is some(some(place))
-        and heap.is_copy(amended.found.objects, id, loaded, place, amended.new_ids)
+        and heap.is_copy(amended.objects, id, loaded, place, amended.new_ids)
         and every other, new_id in amended.new_ids { new_id != place or other == id }
     }
   }

@@ -3,12 +3,13 @@ import ./accidents { Accident, Recipe }
 import ./clerk { Clerk }
 import ./listing
 import ./mishaps { decided, save, types }
+import ./report { Account }
 import ./samples { ruin }
 import ./survey
 
 // The new save's lines, without the fields that are none.
 fn shown(file: [u8], source: Str) -> List<Text> {
-  loaded = survey.load(decided(file, source).save, types())
+  loaded = survey.load(decided(file, source).outcome.save, types())
   listing.print(loaded, types()).lines().map(line => {
     line.words().filter(word => not word.ends_with("=none")).join(" ")
   })
@@ -16,7 +17,7 @@ fn shown(file: [u8], source: Str) -> List<Text> {
 
 test "no decisions give the plain run's save" {
   file = save("@0 Hero ring=? prized=@1\n@1 Gem of @0\n@2 Gem of @0")
-  expect decided(file, "").save == mishaps.plain_run(file).save
+  expect decided(file, "").outcome.save == mishaps.plain_run(file).outcome.save
 }
 
 test "kept objects come first, then those brought back, and then the new ones" {
@@ -102,7 +103,7 @@ test "nor while another group refers to it, unless that's dropped too" {
   )
 
   for source in ["drop @old31\ndrop @old26", "drop @old26\ndrop @old31"] {
-    expect decided(file, source).fates == [:kept, :dropped, :dropped, :set_aside]
+    expect decided(file, source).outcome.fates == [:kept, :dropped, :dropped, :set_aside]
   }
 }
 
@@ -117,7 +118,8 @@ test "a dropped group takes nothing that it only refers to, or that was put in i
     """)
 
   source = "drop @old31\ndrop @old45"
-  expect decided(file, source).fates == [:kept, :kept, :dropped, :set_aside, :dropped, :set_aside]
+  expect decided(file, source).outcome.fates
+    == [:kept, :kept, :dropped, :set_aside, :dropped, :set_aside]
   expect shown(file, source) == ["@0 Hero prized=@1", "@1 Gem worth=0"]
   expect decided(file, "put @old38 in @old31.inner\n{source}") fails Refusal(
     :out_of_reach("@old31.inner")
@@ -231,9 +233,9 @@ fn check_decisions(accident: Accident, seed: Int, may_drop: Bool) -> List<Text> 
   }
 
   expect model.objections().is_empty()
-  after = clerk.papers(result, accident)
+  after = clerk.papers(Account.of_decided(result), accident)
   expect after.report.count(line => line.starts_with("set aside:")) == after.groups.size
-  loaded = survey.load(result.save, accident.types)
+  loaded = survey.load(result.outcome.save, accident.types)
   check_report(model, after.report, check_objects(model, after, loaded), loaded)
   if after.kept_count > model.plain.kept_count + plan.made.size { seen.push("brought back") }
   if model.droppings.any(each => each.members.size > 1) { seen.push("dropped several") }

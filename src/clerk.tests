@@ -4,7 +4,7 @@ import random { Rng }
 import ./accidents { Accident, Thing, reachable }
 import ./listing
 import ./plans { Plan }
-import ./report
+import ./report { Account }
 import ./review
 import ./salvage { Salvage }
 import ./survey
@@ -22,11 +22,12 @@ fn labels_in(text: Str) -> List<Text> {
   text.lines().filter(line => line.starts_with("@")).map(line => Text(line.cut(' ').0))
 }
 
-pub fn papers(result: Salvage, accident: Accident) -> Papers {
+pub fn papers(account: Account, accident: Accident) -> Papers {
+  Account { findings, outcome, .. } = account
   types = accident.types
-  groups = review.groups(result, types)
-  shown = listing.print(survey.load(result.save, types), types)
-  both = shown + review.text(result, types, groups)
+  groups = review.groups(outcome, types)
+  shown = listing.print(survey.load(outcome.save, types), types)
+  both = shown + review.text(findings, outcome, types, groups)
   objects = listing.parse(both, types)  // This refuses a label that's missing or repeated.
   things = List.filled_by(objects.objects.size, id => {
     object = objects.objects[id]
@@ -46,7 +47,7 @@ pub fn papers(result: Salvage, accident: Accident) -> Papers {
     things,
     kept_count: shown.lines().size,
     groups: both.split_text("\n\n").list()[1..].map(labels_in),
-    report: report.text(result, types, groups).lines().map(line => Text(line)),
+    report: report.text(account, types, groups).lines().map(line => Text(line)),
   }
 }
 
@@ -69,7 +70,7 @@ pub data Clerk {
 }
 
 pub fn Clerk.new(plain: Salvage, accident: Accident) -> Clerk {
-  read_out = Frozen.of(papers(plain, accident))
+  read_out = Frozen.of(papers(Account.of_plain(plain), accident))
   var clerk = Clerk {
     plans: accident.plans,
     plain: read_out,
@@ -77,8 +78,8 @@ pub fn Clerk.new(plain: Salvage, accident: Accident) -> Clerk {
     things: read_out.things,
   }
 
-  label_at = Map.of_pairs(List.filled_by(plain.fates.size, id => {
-    (Int(plain.found.sites[id].address), plain.labels().of(u32(id)))
+  label_at = Map.of_pairs(List.filled_by(plain.outcome.fates.size, id => {
+    (Int(plain.findings.sites[id].address), plain.outcome.labels(plain.findings).of(u32(id)))
   }))
 
   old_labels = accident.things.map(thing => label_at.get(thing.address) else "@old{thing.address}")

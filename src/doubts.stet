@@ -8,7 +8,7 @@ import ./fitting { has_slot, is_way_to_link }
 import ./heap { Id }
 import ./layouts { Kind, Layouts, Slot }
 import ./matching { Key }
-import ./reattaching { BrokenField, Outcome, orphans_of }
+import ./reattaching { BrokenField, Reattachment, orphans_of }
 import ./survey { Survey }
 
 pub table Doubt  | message: Str {
@@ -27,12 +27,12 @@ pub fn find(
   found: Survey,
   types: Layouts,
   broken: [BrokenField],
-  outcome: Outcome,
+  reattachment: Reattachment,
 ) -> List<Doubt?> {
   claim result.size == found.objects.objects.size
   claim every fault in found.faults { is_doubted(result, fault.id) }
-  claim every id, _ in outcome.contested { is_doubted(result, id) }
-  claim every repair in outcome.withheld { is_doubted(result, repair.orphan) }
+  claim every id, _ in reattachment.contested { is_doubted(result, id) }
+  claim every repair in reattachment.withheld { is_doubted(result, repair.orphan) }
   claim every id, object in found.objects.objects {
     if may_link(types, broken, not found.damage.gaps.is_empty(), object.kind) {
       is_doubted(result, id)
@@ -54,11 +54,11 @@ pub fn find(
     doubts[fault.id] = if fault.flaw is :lost_owner { :lost_owner } else { :damaged }
   }
 
-  for id, verdict in outcome.contested {
+  for id, verdict in reattachment.contested {
     doubts[id] = if verdict is :has_rivals { :rivals } else { :several_fields }
   }
 
-  for repair in outcome.withheld { doubts[repair.orphan] = :stale }
+  for repair in reattachment.withheld { doubts[repair.orphan] = :stale }
   doubts
 }
 

@@ -41,7 +41,10 @@ fn save(game: Str, at: Address, kind: Kind, length: u32 = 0) -> List<u8> {
 fn outcome(file: [u8]) -> Text {
   result = salvage.run(file, types())
   List
-    .filled_by(result.fates.size, id => "{result.found.sites[id].address} {result.fates[id].words}")
+    .filled_by(
+      result.outcome.fates.size,
+      id => "{result.findings.sites[id].address} {result.outcome.fates[id].words}",
+    )
     .join(", ")
 }
 

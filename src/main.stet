@@ -3,12 +3,12 @@ import cli
 import file_trees
 import io
 import system
-import ./amending
+import ./amending { Decided }
 import ./encoding
 import ./layouts { Layouts }
 import ./listing
 import ./placing
-import ./report
+import ./report { Account }
 import ./review
 import ./salvage { Salvage }
 import ./sectors { Image, OtherSave }
@@ -125,8 +125,8 @@ fn read_decisions(choice: Choice) -> Decisions? {
   Decisions { file_name: file.text(), source }
 }
 
-fn decide(take plain: Salvage, types: Layouts, decisions: Decisions) -> Salvage {
-  proved require plain.is_consistent()
+fn decide(take plain: Salvage, types: Layouts, decisions: Decisions) -> Decided {
+  proved require plain.outcome.is_consistent()
 
   name = decisions.file_name
   plan = placing.plan(plain, types, decisions.source) catch e {
@@ -137,25 +137,30 @@ fn decide(take plain: Salvage, types: Layouts, decisions: Decisions) -> Salvage 
 }
 
 fn repair(types: Layouts, file: cli.File, stamp: Stamp?, decisions: Decisions?, out: Path) -> u8 {
-  var result = plain_run(types, file, stamp)
-  if decisions is some(given) { result = decide(result, types, given) }
-  groups = review.groups(result, types)
+  plain = plain_run(types, file, stamp)
+  given = decisions else return deliver(Account.of_plain(plain), types, none, out)
+  decided = decide(plain, types, given)
+  deliver(Account.of_decided(decided), types, given.source, out)
+}
+
+// Writes the folder and prints the summary. Returns the exit code.
+fn deliver(account: Account, types: Layouts, decisions: Str?, out: Path) -> u8 {
+  Account { findings, outcome, .. } = account
+  groups = review.groups(outcome, types)
 
   // The folder appears whole or not at all, so a save can't be taken without what it left out.
   options = system.TreeOptions { max_total_bytes: Size.largest(), mode: 0o666 }
   file_trees.save_tree_with(out, options, (edit folder) => {
-    folder.add_file("salvaged.sav", fill: add => add(result.save))
-    folder.add_file("report.txt", fill: add => add(report.text(result, types, groups)))
-    folder.add_file("review.txt", fill: add => add(review.text(result, types, groups)))
-    if decisions is some(given) {
-      folder.add_file("decisions.txt", fill: add => add(given.source))
-    }
+    folder.add_file("salvaged.sav", fill: add => add(outcome.save))
+    folder.add_file("report.txt", fill: add => add(report.text(account, types, groups)))
+    folder.add_file("review.txt", fill: add => add(review.text(findings, outcome, types, groups)))
+    if decisions is some(source) { folder.add_file("decisions.txt", fill: add => add(source)) }
   }) catch e {
     fail Failure.write_failed("{e.detail()}")
   }
 
-  print(report.summary(result))
-  if result.found.is_clean() { 0 } else { 1 }
+  print(report.summary(account))
+  if findings.is_clean { 0 } else { 1 }
 }
 
 fn run(command: Command) -> u8 {

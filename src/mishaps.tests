@@ -1,5 +1,5 @@
 // Small damaged games for support to decide about.
-import ./amending
+import ./amending { Decided }
 import ./encoding
 import ./layouts { Layouts }
 import ./listing
@@ -59,7 +59,7 @@ pub fn plain_run(file: [u8]) -> Salvage {
   salvage.run(file, types()) catch _ { panic("it should be salvaged") }
 }
 
-pub fn decided(file: [u8], source: Str) -> Salvage {
+pub fn decided(file: [u8], source: Str) -> Decided {
   plain = plain_run(file)
   amending.apply(plain, types(), placing.plan(plain, types(), source))
 }

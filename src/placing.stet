@@ -3,6 +3,7 @@
 import graph
 import ./decisions { Decision, Mistake, Place, Subject }
 import ./heap { Id }
+import ./labels { Labels }
 import ./layouts { Kind, Layout, Layouts, LineError, Slot }
 import ./ownership { each_owned }
 import ./review { Group }
@@ -38,8 +39,8 @@ pub fn plan(plain: Salvage, types: Layouts, source: Str) -> Plan fails LineError
 }
 
 // What the decisions call an object.
-pub fn Plan.label(self, plain: Salvage, id: Id) -> Text {
-  if id < plain.fates.size { plain.labels().of(id) } else { @made[id - plain.fates.size].label }
+pub fn Plan.label(self, plain: Labels, id: Id) -> Text {
+  if id < plain.new_ids.size { plain.of(id) } else { @made[id - plain.new_ids.size].label }
 }
 
 type Placer {
@@ -63,15 +64,15 @@ fn Placer.new(plain: Salvage, types: Layouts) -> Placer {
   open = open_places(plain).sorted()
   orphans = by_old_owner(plain, loose)
   var placer = Placer { plain, types, loose: Set.of(loose), orphans, open: Set.of(open) }
-  for id, fate in plain.fates {
+  for id, fate in plain.outcome.fates {
     if fate is :kept { placer.kept.push(Id(id)) }
-    if fate is :set_aside { placer.set_aside[plain.found.sites[id].address] = Id(id) }
+    if fate is :set_aside { placer.set_aside[plain.findings.sites[id].address] = Id(id) }
   }
 
   for (id, position) in reverse open { placer.slots.get_or_insert(id, []).push(position) }
-  for fault in plain.found.faults {
+  for fault in plain.findings.faults {
     if fault.flaw is :cut_short(_, _) and placer.layout(fault.id).shape is :list(_) {
-      placer.ends[fault.id] = plain.found.objects.objects[fault.id].length
+      placer.ends[fault.id] = plain.outcome.objects.objects[fault.id].length
     }
   }
 
@@ -79,15 +80,15 @@ fn Placer.new(plain: Salvage, types: Layouts) -> Placer {
 }
 
 fn loose_objects(plain: Salvage, types: Layouts) -> List<Id> {
-  var is_owned = List.filled(plain.fates.size, false)
-  for id, fate in plain.fates {
+  var is_owned = List.filled(plain.outcome.fates.size, false)
+  for id, fate in plain.outcome.fates {
     if fate.survives() {
-      each_owned(plain.found.objects, types, Id(id), target => is_owned[target] = true)
+      each_owned(plain.outcome.objects, types, Id(id), target => is_owned[target] = true)
     }
   }
 
-  var loose = review.groups(plain, types).map(group => group.members[0])
-  for id, fate in plain.fates {
+  var loose = review.groups(plain.outcome, types).map(group => group.members[0])
+  for id, fate in plain.outcome.fates {
     if fate is :kept and id != heap.root and not is_owned[id] { loose.push(Id(id)) }
   }
 
@@ -97,28 +98,28 @@ fn loose_objects(plain: Salvage, types: Layouts) -> List<Id> {
 // Groups objects by the label of the owner that the damaged save gave them, and by their type.
 // Each group is in order of old address.
 fn by_old_owner(plain: Salvage, ids: [Id]) -> Map<(Text, Kind), List<Id>> {
-  sites = plain.found.sites
+  sites = plain.findings.sites
   owned = ids.filter(id => sites[id].header.owner != 0).sorted_by(id => sites[id].address)
-  labels = plain.labels().of_old_owners(owned)
+  labels = plain.outcome.labels(plain.findings).of_old_owners(owned)
   owned.group_by(id => (labels[sites[id].header.owner], sites[id].header.kind))
 }
 
 // The references that the report says are "now none".
 fn open_places(plain: Salvage) -> List<(Id, Size)> {
-  var places = plain.cuts.map(cut => (cut.holder, cut.position))
-  for fault in plain.found.faults {
+  var places = plain.findings.cuts.map(cut => (cut.holder, cut.position))
+  for fault in plain.findings.faults {
     if fault.flaw is :ruined_ref(position) | :wild_ref(position) | :taken_ref(position) {
       places.push((fault.id, position))
     }
   }
 
   places.filter(((id, position)) => {
-    plain.fates[id].survives() and plain.found.objects.refs_of(id)[position] is none
+    plain.outcome.fates[id].survives() and plain.outcome.objects.refs_of(id)[position] is none
   })
 }
 
 fn Placer.kind(self, id: Id) -> Kind {
-  objects = @plain.found.objects.objects
+  objects = @plain.outcome.objects.objects
   if id < objects.size { objects[id].kind } else { @plan.made[id - objects.size].kind }
 }
 
@@ -176,7 +177,7 @@ fn Placer.follow(edit self, line: Int, text: Str) fails Mistake {
 fn Placer.drop_group(edit self, line: Int, label: Str) {
   head = @look_up(label)
   if @groups.is_empty() {
-    @groups = Map.of(review.groups(@plain, @types), group => (group.members[0], group))
+    @groups = Map.of(review.groups(@plain.outcome, @types), group => (group.members[0], group))
   }
 
   group = @groups.get(head) else fail Mistake("{label} isn't the head of a review group")
@@ -231,7 +232,7 @@ fn Placer.make(edit self, label: Str, type_name: Str, spot: Spot) -> Id {
   if @new_labels.has(label) { fail Mistake("the label {label} is used twice") }
   kind = @types.kind_named(type_name) else fail Mistake("there's no type named {type_name}")
   @check_type(label, kind, spot)
-  id = Id(@plain.fates.size + @plan.made.size)
+  id = Id(@plain.outcome.fates.size + @plan.made.size)
   @plan.made.push(NewObject { label, kind })
   @new_labels[label] = id
   match @types.types[kind].shape {
@@ -270,18 +271,18 @@ fn Placer.take_position(edit self, spot: Spot) -> Size {
 fn Placer.check_circles(self) fails LineError {
   owning = @plan.placements.filter(each => @layout(each.holder).slot(each.position).mode is :own)
   var holds = List<(Int, Int)>()
-  for id, fate in @plain.fates {
+  for id, fate in @plain.outcome.fates {
     if fate.survives() {
-      each_owned(@plain.found.objects, @types, Id(id), target => holds.push((id, target)))
+      each_owned(@plain.outcome.objects, @types, Id(id), target => holds.push((id, target)))
     }
   }
 
   first = holds.size
   for each in owning { holds.push((each.holder, each.target)) }
-  count = @plain.fates.size + @plan.made.size
+  count = @plain.outcome.fates.size + @plan.made.size
   if not has_circle(count, holds, first) { return }
   at = owning.size.partition_point(last => not has_circle(count, holds[..first + last + 1], first))
-  label = @plan.label(@plain, owning[at].target)
+  label = @plan.label(@plain.outcome.labels(@plain.findings), owning[at].target)
   fail LineError { line: owning[at].line, message: "{label} would own itself" }
 }
 

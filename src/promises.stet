@@ -48,21 +48,21 @@ pub spec fn may_be_cut_off(found: Survey, types: Layouts, id: Int) -> Bool {
 }
 
 // The kept objects, and no others, have copies in `loaded`, in the same order.
-pub spec fn Salvage.is_saved_as(self, loaded: Heap) -> Bool {
+pub spec fn Outcome.is_saved_as(self, loaded: Heap) -> Bool {
   is_kept = @fates.map(fate => fate is :kept)
   heap.is_numbering(@new_ids, is_kept)
     and loaded.objects.size == is_kept.count(keep => keep)
     and every id, new_id in @new_ids {
-      if new_id is some(place) { heap.is_copy(@found.objects, id, loaded, place, @new_ids) }
+      if new_id is some(place) { heap.is_copy(@objects, id, loaded, place, @new_ids) }
     }
 }
 
 // What decisions rely on in a plain run.
-pub spec fn Salvage.is_consistent(self) -> Bool {
-  @found.objects.is_well_formed()
-    and @fates.size == @found.objects.objects.size
+pub spec fn Outcome.is_consistent(self) -> Bool {
+  @objects.is_well_formed()
+    and @fates.size == @objects.objects.size
     and heap.is_numbering(@new_ids, @fates.map(fate => fate is :kept))
-    and keeps_all_reachable(@found.objects, @fates)
-    and has_nothing_dangling(@found.objects, @fates)
+    and keeps_all_reachable(@objects, @fates)
+    and has_nothing_dangling(@objects, @fates)
     and every fate in @fates { fate is not :dropped }
 }

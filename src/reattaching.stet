@@ -13,13 +13,13 @@ pub data BrokenField { holder: Id, slot: Slot, position: Size? }
 pub data Repair { holder: Id, position: Size, orphan: Id }
 
 // Each orphan that fits a broken field is in one of these.
-pub data Outcome {
+pub data Reattachment {
   repairs: List<Repair>,
   withheld: List<Repair>,  // Sole matches that may have been dropped before the damage.
   contested: Map<Id, Verdict>,
 }
 
-pub spec fn Outcome.has_all_that_fit(self, found: Survey, types: Layouts) -> Bool {
+pub spec fn Reattachment.has_all_that_fit(self, found: Survey, types: Layouts) -> Bool {
   every id: Id {
     if fits_a_field(found, types, id) {
       has_orphan(@repairs, id) or has_orphan(@withheld, id) or @contested.has(id)
@@ -28,7 +28,7 @@ pub spec fn Outcome.has_all_that_fit(self, found: Survey, types: Layouts) -> Boo
 }
 
 // The orphans that fit a broken field, but weren't reattached.
-pub fn Outcome.unplaced(self) -> List<Id> {
+pub fn Reattachment.unplaced(self) -> List<Id> {
   claim every id: Id {
     result.has(id) == (has_orphan(@withheld, id) or @contested.has(id))
   }
@@ -98,7 +98,7 @@ pub fn broken_fields(found: Survey, types: Layouts) -> List<BrokenField> {
   fields
 }
 
-pub fn reattach(edit found: Survey, types: Layouts, broken: [BrokenField]) -> Outcome {
+pub fn reattach(edit found: Survey, types: Layouts, broken: [BrokenField]) -> Reattachment {
   proved require are_the_broken(broken, found, types)
   proved require found.objects.is_well_formed()
   claim every repair in result.repairs {
@@ -114,7 +114,7 @@ pub fn reattach(edit found: Survey, types: Layouts, broken: [BrokenField]) -> Ou
   is_suspect = staleness.suspects(found, sole.map(repair => repair.orphan))
   repairs = sole.filter(repair => not is_suspect[repair.orphan])
   make_repairs(edit found.objects, repairs)
-  Outcome { repairs, withheld: sole.filter(repair => is_suspect[repair.orphan]), contested }
+  Reattachment { repairs, withheld: sole.filter(repair => is_suspect[repair.orphan]), contested }
 }
 
 pub spec fn is_repaired(after: Heap, before: Heap, repairs: [Repair]) -> Bool {

@@ -1,30 +1,45 @@
 // The list of repairs and losses. Each line starts with a word that says what it's about.
+import ./amending { Decided }
 import ./boundaries { Gap }
 import ./heap { Id }
+import ./labels { Labels }
 import ./layouts { Layout, Layouts }
+import ./placing { Plan }
 import ./review { Group }
-import ./salvage { Fate, Salvage }
+import ./salvage { Fate, Findings, Outcome, Salvage }
 import ./sectors { OtherSave, byte_offset }
 import ./survey { Damage, Fault }
 
+// What there is to tell of a run of either kind. `plan` is what support decided, if they did.
+pub data Account { findings: read Findings, outcome: read Outcome, plan: read Plan? }
+
+pub fn Account.of_plain(run: Salvage) -> Account {
+  Account { findings: run.findings, outcome: run.outcome, plan: none }
+}
+
+pub fn Account.of_decided(run: Decided) -> Account {
+  Account { findings: run.findings, outcome: run.outcome, plan: run.plan }
+}
+
 // What's printed, and starts the report: the counts, and then any saves that support could try.
-pub fn summary(result: Salvage) -> Text {
-  counts = Fate.all.filter(fate => fate is not :dropped).map(fate => tally(result, fate))
+pub fn summary(account: Account) -> Text {
+  Account { findings, outcome, plan } = account
+  counts = Fate.all.filter(fate => fate is not :dropped).map(fate => tally(outcome, fate))
   var totals =
-    "{counts.join(", ")}; {result.repairs.size.with_noun("orphan", "orphans")} reattached"
-  if result.placements is some(placed) {
-    totals.add("; {placed.size.with_commas()} placed by support")
+    "{counts.join(", ")}; {findings.repairs.size.with_noun("orphan", "orphans")} reattached"
+  if plan is some(decided) {
+    totals.add("; {decided.placements.size.with_commas()} placed by support")
+    if not decided.drops.is_empty() { totals.add("; {tally(outcome, :dropped)}") }
   }
 
-  if not result.drops.is_empty() { totals.add("; {tally(result, :dropped)}") }
-  if result.found.is_clean() { return "undamaged: {totals}\n" }
+  if findings.is_clean { return "undamaged: {totals}\n" }
   var out = "damaged: {totals}\n"
-  for other in result.found.other_saves { out.add("{other_save_line(other)}\n") }
+  for other in findings.other_saves { out.add("{other_save_line(other)}\n") }
   out
 }
 
-fn tally(result: Salvage, fate: Fate) -> Text {
-  "{result.fates.count(each => each == fate).with_commas()} {fate.words}"
+fn tally(outcome: Outcome, fate: Fate) -> Text {
+  "{outcome.fates.count(each => each == fate).with_commas()} {fate.words}"
 }
 
 pub fn other_save_line(other: OtherSave) -> Text {
@@ -33,12 +48,13 @@ pub fn other_save_line(other: OtherSave) -> Text {
   "other save: stamp {Int(other.stamp).hex(8)}, {place}"
 }
 
-pub fn text(result: Salvage, types: Layouts, groups: [Group]) -> Text {
-  var report = Report { result, types, out: summary(result) }
-  report.add_damage(result.found.damage)
+pub fn text(account: Account, types: Layouts, groups: [Group]) -> Text {
+  Account { findings, outcome, plan } = account
+  labels = outcome.labels(findings)
+  var report = Report { findings, outcome, labels, types, out: summary(account) }
+  report.add_damage(findings.damage)
   report.add_repairs()
-  report.add_placements()
-  report.add_drops()
+  if plan is some(decided) { report.add_decisions(decided) }
   report.add_losses()
   report.add_groups(groups)
   report.add_unplaced()
@@ -46,13 +62,17 @@ pub fn text(result: Salvage, types: Layouts, groups: [Group]) -> Text {
   take report.out
 }
 
-type Report { result: read Salvage, types: read Layouts, out: Text }
-
-fn Report.layout(self, id: Id) -> read Layout {
-  @types.types[@result.found.objects.objects[id].kind]
+type Report {
+  findings: read Findings,
+  outcome: read Outcome,
+  labels: Labels,
+  types: read Layouts,
+  out: Text,
 }
 
-fn Report.name(self, id: Id) -> Text { "{@layout(id).name} {@result.labels().of(id)}" }
+fn Report.layout(self, id: Id) -> read Layout { @types.types[@outcome.objects.objects[id].kind] }
+
+fn Report.name(self, id: Id) -> Text { "{@layout(id).name} {@labels.of(id)}" }
 
 fn Report.field(self, id: Id, position: Size) -> Text {
   "{@name(id)}{@layout(id).suffix(position)}"
@@ -63,7 +83,7 @@ fn Report.heading(self, group: Group) -> Text {
 }
 
 // Whether its repairs and losses are listed. Dropping an object doesn't take those lines away.
-fn Report.covers(self, id: Id) -> Bool { @result.fates[id] is :kept | :set_aside | :dropped }
+fn Report.covers(self, id: Id) -> Bool { @outcome.fates[id] is :kept | :set_aside | :dropped }
 
 fn Report.add_damage(edit self, damage: Damage) {
   if not damage.has_header {
@@ -93,7 +113,7 @@ fn extent(gap: Gap) -> Text {
 }
 
 fn Report.add_repairs(edit self) {
-  for fault in @result.found.faults {
+  for fault in @findings.faults {
     if not @covers(fault.id) { continue }
     if fault.flaw is :lost_header | :destroyed {
       @out.add("rebuilt: {@name(fault.id)}, whose header was ruined\n")
@@ -102,25 +122,22 @@ fn Report.add_repairs(edit self) {
     }
   }
 
-  for repair in @result.repairs {
+  for repair in @findings.repairs {
     @out.add("reattached: {@name(repair.orphan)} to {@field(repair.holder, repair.position)}\n")
   }
 }
 
-fn Report.add_placements(edit self) {
-  placements = @result.placements else return
-  for each in placements {
+fn Report.add_decisions(edit self, plan: Plan) {
+  for each in plan.placements {
     subject = if each.is_new { "new {@name(each.target)}" } else { @name(each.target) }
     @out.add("decided: {subject} put in {@field(each.holder, each.position)}\n")
   }
-}
 
-fn Report.add_drops(edit self) {
-  for drop in @result.drops { @out.add("dropped: {@heading(drop.group)}\n") }
+  for drop in plan.drops { @out.add("dropped: {@heading(drop.group)}\n") }
 }
 
 fn Report.add_losses(edit self) {
-  for fault in @result.found.faults {
+  for fault in @findings.faults {
     if @covers(fault.id) {
       if @loss(fault) is some(loss) { @out.add("lost: {loss}\n") }
     } else if fault.flaw is :destroyed {
@@ -128,9 +145,9 @@ fn Report.add_losses(edit self) {
     }
   }
 
-  for cut in @result.cuts {
+  for cut in @findings.cuts {
     if @covers(cut.holder) {
-      problem = "pointed to {@result.labels().of(cut.target)}"
+      problem = "pointed to {@labels.of(cut.target)}"
       if @lost_ref(cut.holder, cut.position, problem) is some(loss) { @out.add("lost: {loss}\n") }
     }
   }
@@ -151,39 +168,39 @@ fn Report.loss(self, fault: Fault) -> Text? {
       "{@name(id)} has ? in place of {bytes.with_noun("ruined byte", "ruined bytes")}"
     :cut_short(full_length, length) =>
       "{@name(id)} was cut from a length of {full_length} to {length}"
-    :lost_owner if @result.found.objects.objects[id].owner is not none => none
+    :lost_owner if @outcome.objects.objects[id].owner is not none => none
     :lost_owner => "the owner of {@name(id)} can't be found"
     :wrong_owner | :owned_twice | :lost_header | :destroyed => none
   }
 }
 
 fn Report.lost_ref(self, id: Id, position: Size, problem: Str) -> Text? {
-  if @result.found.objects.refs_of(id)[position] is not none { return none }
+  if @outcome.objects.refs_of(id)[position] is not none { return none }
   "{@field(id, position)} {problem}, and is now none"
 }
 
 fn Report.add_groups(edit self, groups: [Group]) {
   for group in groups {
-    @out.add("set aside: {@heading(group)}: {group.reason(@result)}\n")
+    @out.add("set aside: {@heading(group)}: {group.reason(@findings, @outcome)}\n")
   }
 }
 
 // Those that aren't kept were set aside or dropped, and have lines for that.
 fn Report.add_unplaced(edit self) {
-  kept = @result.unplaced
-    .filter(id => @result.fates[id] is :kept)
-    .sorted_by(id => @result.new_ids[id] else panic("what's kept has a new id"))
+  kept = @outcome.unplaced
+    .filter(id => @outcome.fates[id] is :kept)
+    .sorted_by(id => @outcome.new_ids[id] else panic("what's kept has a new id"))
 
-  owners = @result.labels().of_old_owners(kept)
+  owners = @labels.of_old_owners(kept)
   for id in kept {
-    @out.add("unplaced: {@name(id)} (owner link: {owners[@result.found.sites[id].header.owner]})\n")
+    @out.add("unplaced: {@name(id)} (owner link: {owners[@findings.sites[id].header.owner]})\n")
   }
 }
 
 fn Report.add_garbage(edit self) {
   var garbage = List.filled(@types.types.size, 0)
-  for id, object in @result.found.objects.objects {
-    if @result.fates[id] is :garbage { garbage[object.kind] += 1 }
+  for id, object in @outcome.objects.objects {
+    if @outcome.fates[id] is :garbage { garbage[object.kind] += 1 }
   }
 
   for kind, count in garbage {

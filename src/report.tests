@@ -7,7 +7,9 @@ import ./samples { ruin, save, scribble, small_game, types }
 
 fn reported(file: [u8]) -> List<Text> {
   result = salvage.run(file, types()) catch _ { panic("it should be salvaged") }
-  text(result, types(), review.groups(result, types())).lines().map(line => Text(line))
+  text(Account.of_plain(result), types(), review.groups(result.outcome, types()))
+    .lines()
+    .map(line => Text(line))
 }
 
 test "an undamaged save" {
@@ -101,8 +103,8 @@ test "a file that's cut short, with and without its header" {
 
 fn reported_after(file: [u8], decisions: Str) -> List<Text> {
   result = mishaps.decided(file, decisions)
-  groups = review.groups(result, mishaps.types())
-  text(result, mishaps.types(), groups).lines().map(line => Text(line))
+  groups = review.groups(result.outcome, mishaps.types())
+  text(Account.of_decided(result), mishaps.types(), groups).lines().map(line => Text(line))
 }
 
 test "each filled place gets a line with the new labels, in place of its loss" {
@@ -347,9 +349,9 @@ fn check_report(accident: Accident) -> List<Text> {
   expected = model.salvage(accident) else return []
   result = salvage.run(accident.damaged, accident.types)
   var kept = List<Int>(), aside = List<Int>()
-  for id, index in accident.origins(result.found.sites) {
-    if result.fates[id] is :kept { kept.push(index) }
-    if result.fates[id] is :set_aside { aside.push(index) }
+  for id, index in accident.origins(result.findings.sites) {
+    if result.outcome.fates[id] is :kept { kept.push(index) }
+    if result.outcome.fates[id] is :set_aside { aside.push(index) }
   }
 
   auditor = Auditor { accident, expected, kept }
@@ -359,7 +361,8 @@ fn check_report(accident: Accident) -> List<Text> {
     owed += auditor.about_refs(index) + auditor.about_values(index)
   }
 
-  report = text(result, accident.types, review.groups(result, accident.types))
+  report =
+    text(Account.of_plain(result), accident.types, review.groups(result.outcome, accident.types))
   given = report.lines().filter(line => line.cut(':').0 is "lost" | "rebuilt" | "reattached")
   expect given.map(line => Text(line)).sorted() == owed.sorted()
 
@@ -422,9 +425,11 @@ test "a save that was tampered with is refused, or gives one that loads" (
   for step in steps { file = tampered(file, step) }
   file = ruin(file, ruined.filter_map(address => address.map(each => Int(each) % 74)))
   result = salvage.run(file[..file.size - cut], types()) catch survey.Unreadable(_) { return }
-  groups = review.groups(result, types())
-  expect text(result, types(), groups).starts_with(summary(result))
-  expect review.text(result, types(), groups).count("\n@")
-    == result.fates.count(fate => fate is :set_aside)
-  expect survey.load(result.save, types()).objects.size == result.fates.count(fate => fate is :kept)
+  groups = review.groups(result.outcome, types())
+  expect text(Account.of_plain(result), types(), groups)
+    .starts_with(summary(Account.of_plain(result)))
+  expect review.text(result.findings, result.outcome, types(), groups).count("\n@")
+    == result.outcome.fates.count(fate => fate is :set_aside)
+  expect survey.load(result.outcome.save, types()).objects.size
+    == result.outcome.fates.count(fate => fate is :kept)
 }

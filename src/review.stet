@@ -1,51 +1,49 @@
 // The review file: a listing of the objects that were set aside, in groups.
+import ./doubts { Doubt }
 import ./heap { Id }
+import ./labels { Labels }
 import ./layouts { Layouts }
 import ./listing
 import ./ownership { each_held }
-import ./salvage { Salvage }
+import ./salvage { Findings, Outcome }
 
 // An orphan, and then all that it owns, directly or not.
 pub data Group { members: List<Id> }
 
 // Why it was set aside. An owner that's gone is named here, since the listing can't refer to it.
-pub fn Group.reason(self, result: Salvage) -> Text {
-  doubt = @first_doubt(result) else "another group refers to it"
+pub fn Group.reason(self, findings: Findings, outcome: Outcome) -> Text {
+  doubt = @first_doubt(findings.doubts, outcome.labels(findings)) else "another group refers to it"
   head = @members[0]
-  owner = result.found.sites[head].header.owner
-  is_owner_gone = owner != 0 and result.found.objects.objects[head].owner is none
+  owner = findings.sites[head].header.owner
+  is_owner_gone = owner != 0 and outcome.objects.objects[head].owner is none
   if is_owner_gone { "{doubt} (owner link: @old{owner})" } else { doubt }
 }
 
-fn Group.first_doubt(self, result: Salvage) -> Text? {
+fn Group.first_doubt(self, doubts: [Doubt?], labels: Labels) -> Text? {
   for at, id in @members {
-    doubt = result.doubts[id] else continue
-    return if at == 0 {
-      doubt.message
-    } else {
-      "it holds {result.labels().of(id)}: {doubt.message}"
-    }
+    doubt = doubts[id] else continue
+    return if at == 0 { doubt.message } else { "it holds {labels.of(id)}: {doubt.message}" }
   }
 
   none
 }
 
 // Each object that was set aside is in exactly one group.
-pub fn groups(result: Salvage, types: Layouts) -> List<Group> {
-  var aside = List<Id>(), is_held = List.filled(result.fates.size, false)
-  for id, fate in result.fates {
+pub fn groups(outcome: Outcome, types: Layouts) -> List<Group> {
+  var aside = List<Id>(), is_held = List.filled(outcome.fates.size, false)
+  for id, fate in outcome.fates {
     if fate is not :set_aside { continue }
     aside.push(Id(id))
-    each_held(result.found.objects, types, Id(id), target => is_held[target] = true)
+    each_held(outcome.objects, types, Id(id), target => is_held[target] = true)
   }
 
   // Objects that own each other in a circle have no head, so they're left for a second pass.
-  var is_waiting = result.fates.map(fate => fate is :set_aside), found = List<Group>()
+  var is_waiting = outcome.fates.map(fate => fate is :set_aside), found = List<Group>()
   for head in aside.filter(id => not is_held[id]) + aside {
     if not replace(edit is_waiting[head], false) { continue }
     var members: List<Id> = [head], next = 0
     while next < members.size {
-      each_held(result.found.objects, types, members[next], target => {
+      each_held(outcome.objects, types, members[next], target => {
         if replace(edit is_waiting[target], false) { members.push(target) }
       })
 
@@ -64,12 +62,13 @@ const preface = """
 
   """
 
-pub fn text(result: Salvage, types: Layouts, all_groups: [Group]) -> Text {
+pub fn text(findings: Findings, outcome: Outcome, types: Layouts, all_groups: [Group]) -> Text {
+  labels = outcome.labels(findings)
   var out: Text = preface
   for group in all_groups {
-    out.add("\n# {result.labels().of(group.members[0])}: {group.reason(result)}\n")
+    out.add("\n# {labels.of(group.members[0])}: {group.reason(findings, outcome)}\n")
     for id in group.members {
-      listing.add_line(edit out, result.found.objects, types, id, each => result.labels().of(each))
+      listing.add_line(edit out, outcome.objects, types, id, each => labels.of(each))
     }
   }
 

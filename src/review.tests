@@ -2,12 +2,15 @@ import ./accidents { Accident, Recipe }
 import ./encoding
 import ./mishaps
 import ./model
+import ./salvage { Salvage }
 import ./samples { save, scribble, types }
 import ./survey
 
 fn reviewed(file: [u8]) -> List<Text> {
   result = salvage.run(file, types()) catch _ { panic("it should be salvaged") }
-  text(result, types(), groups(result, types())).lines()[2..].map(line => Text(line))
+  text(result.findings, result.outcome, types(), groups(result.outcome, types()))
+    .lines()[2..]
+    .map(line => Text(line))
 }
 
 test "nothing is set aside from an undamaged save" {
@@ -43,7 +46,7 @@ test "objects that own each other in a circle are still listed" {
   objects = listing.parse("@0 Node seen=@a\n@a Node next=@b\n@b Node next=@a", ring)
   file = encoding.encode(objects, ring)
   result = salvage.run(file, ring)
-  doubtful = Salvage { ..result, fates: [:kept, :set_aside, :set_aside] }
+  doubtful = Outcome { ..result.outcome, fates: [:kept, :set_aside, :set_aside] }
   expect groups(doubtful, ring).map(group => group.members) == [[1, 2]]
 }
 
@@ -53,26 +56,31 @@ test "a group that's set aside for one of its members says which" {
   )
   file = encoding.encode(listing.parse("@r R\n@h Home pet=@p\n@p Pet home=@h", homes), homes)
   result = salvage.run(samples.ruin(file, [30]), homes)
-  expect groups(result, homes).map(group => group.reason(result))
+  expect groups(result.outcome, homes).map(group => group.reason(result.findings, result.outcome))
     == ["it holds @old25: it's damaged, and nothing that's kept refers to it"]
 }
 
 test "an owner that support dropped is named in the reason, and not in the listing" {
   file = mishaps.save("@0 Hero\n@old26 Bag ? ?\n@old32 Gem of @old26")
   result = mishaps.decided(file, "drop @old26")
-  expect text(result, mishaps.types(), groups(result, mishaps.types())).lines()[3..]
+  expect text(
+    result.findings,
+    result.outcome,
+    mishaps.types(),
+    groups(result.outcome, mishaps.types()),
+  ).lines()[3..]
     == ["# @old32: it fits more than one broken field (owner link: @old26)", "@old32 Gem worth=0"]
 }
 
 // A reason is a doubt about one of the members, or else a reference from outside the group.
 fn check_reason(group: Group, result: Salvage, listed: [Id]) {
-  reason = group.reason(result)
-  known = group.members.filter_map(id => result.doubts[id])
+  reason = group.reason(result.findings, result.outcome)
+  known = group.members.filter_map(id => result.findings.doubts[id])
   if known.is_empty() {
     expect reason.starts_with("another group refers to it")
     outside = listed.filter(id => not group.members.has(id))
     expect outside.any(
-      id => group.members.any(member => result.found.objects.refs_of(id).has(member))
+      id => group.members.any(member => result.outcome.objects.refs_of(id).has(member))
     )
   } else {
     expect known.any(doubt => reason.contains(doubt.message))
@@ -84,18 +92,22 @@ fn check_reason(group: Group, result: Salvage, listed: [Id]) {
 fn check_review(accident: Accident) -> Int {
   expected = model.salvage(accident) else return 0
   result = salvage.run(accident.damaged, accident.types)
-  all_groups = groups(result, accident.types)
+  all_groups = groups(result.outcome, accident.types)
   listed = all_groups.flat_map(group => group.members)
-  expect listed.size == result.fates.count(fate => fate is :set_aside)
-  expect Set.of(listed).size == listed.size and listed.all(id => result.fates[id] is :set_aside)
+  expect listed.size == result.outcome.fates.count(fate => fate is :set_aside)
+  expect Set.of(listed).size == listed.size
+    and listed.all(id => result.outcome.fates[id] is :set_aside)
   for group in all_groups { check_reason(group, result, listed) }
 
   // The parser refuses a label that's missing or repeated.
-  shown = listing.print(survey.load(result.save, accident.types), accident.types)
-  both = listing.parse(shown + text(result, accident.types, all_groups), accident.types)
+  shown = listing.print(survey.load(result.outcome.save, accident.types), accident.types)
+  both = listing.parse(
+    shown + text(result.findings, result.outcome, accident.types, all_groups),
+    accident.types,
+  )
 
-  origin = accident.origins(result.found.sites)
-  kept = List.filled_by(origin.size, id => Id(id)).filter(id => result.fates[id] is :kept)
+  origin = accident.origins(result.findings.sites)
+  kept = List.filled_by(origin.size, id => Id(id)).filter(id => result.outcome.fates[id] is :kept)
   originals = (kept + listed).map(id => origin[id])
   expect both.objects.size == originals.size
   for line, index in originals {

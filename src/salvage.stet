@@ -1,6 +1,8 @@
 // The collector itself: it repairs what it can, gives each object a fate, and builds the new save.
+// That's the plain run. Support's decisions come after it, in amending.stet.
 part promises
 
+import ./boundaries { Site }
 import ./doubts { Doubt, is_doubted }
 import ./encoding
 import ./fitting { fits_a_field, fits_a_lost_link, is_sole_match }
@@ -8,9 +10,9 @@ import ./heap { Heap, Id }
 import ./labels { Labels }
 import ./layouts { Layouts }
 import ./ownership
-import ./placing { Drop, Placement }
 import ./reattaching { Repair, has_orphan }
-import ./survey { Survey }
+import ./sectors { OtherSave }
+import ./survey { Damage, Fault, Survey }
 
 pub table Fate | words: Str {
   kept         | "kept"
@@ -23,28 +25,45 @@ pub table Fate | words: Str {
 // A sound reference that was cleared, because nothing is left of its target.
 pub data Cut { holder: Id, position: Size, target: Id }
 
-// The objects that support made come last, and have no entry in `found.sites` or `doubts`.
-pub data Salvage {
-  found: Survey,  // With its objects as they are after the repairs.
+// What the plain run found in the damaged save, and did about it. Decisions change none of this.
+// `sites` and `doubts` have an entry for each object that the survey found.
+pub data Findings {
+  is_clean: Bool,
+  damage: Damage,
+  other_saves: List<OtherSave>,
+  sites: List<Site>,
+  faults: List<Fault>,
   repairs: List<Repair>,
-  unplaced: List<Id>,  // The other orphans that fit a broken field, until support places them.
   cuts: List<Cut>,
   doubts: List<Doubt?>,
+}
+
+// What became of the objects. `fates` and `new_ids` have an entry for each of them.
+pub data Outcome {
+  objects: Heap,
   fates: List<Fate>,
   new_ids: List<Id?>,
+  unplaced: List<Id>,  // The orphans that fit a broken field, and haven't been put anywhere.
   save: List<u8>,
-  placements: List<Placement>? = none,  // Support's, unless this is a plain run.
-  drops: List<Drop> = [],
 }
+
+pub fn Outcome.labels(self, findings: Findings) -> Labels {
+  Labels { sites: findings.sites, new_ids: @new_ids }
+}
+
+// A plain run.
+pub data Salvage { findings: Findings, outcome: Outcome }
 
 pub fn run(file: [u8], types: Layouts, stamp: u32? = none) -> Salvage
     fails survey.Unreadable | encoding.TooLarge {
   // The new save loads, and keeps the rule for owners. That's checked on every run.
-  claim if succeeds { ownership.keeps_rule(survey.load(result.save, types), types) }
+  claim if succeeds {
+    ownership.keeps_rule(survey.load(result.outcome.save, types), types)
+  }
 
   // An orphan is reattached only if it's the sole match for a broken field, and fits no other.
   claim if succeeds and survey.examine(file, types, stamp) returns before {
-    every repair in result.repairs {
+    every repair in result.findings.repairs {
       is_sole_match(before, types, repair.orphan, repair.holder, repair.position)
     }
   }
@@ -53,52 +72,55 @@ pub fn run(file: [u8], types: Layouts, stamp: u32? = none) -> Salvage
   claim if succeeds and survey.examine(file, types, stamp) returns before {
     every id: Id {
       if fits_a_field(before, types, id) {
-        has_orphan(result.repairs, id) or result.unplaced.has(id)
+        has_orphan(result.findings.repairs, id) or result.outcome.unplaced.has(id)
       }
     }
   }
 
   // No value changes. A reference changes only by a repair, or if its target was destroyed.
   claim if succeeds and survey.examine(file, types, stamp) returns before {
-    result.found.objects.has_values_of(before.objects)
-      and has_refs_of(result.found.objects, before, result.repairs)
+    result.outcome.objects.has_values_of(before.objects)
+      and has_refs_of(result.outcome.objects, before, result.findings.repairs)
   }
 
   // The root is kept, and so is all that a kept object refers to. The new save has a copy of each.
   claim if succeeds {
-    keeps_all_reachable(result.found.objects, result.fates)
-      and result.is_saved_as(survey.load(result.save, types))
+    keeps_all_reachable(result.outcome.objects, result.outcome.fates)
+      and result.outcome.is_saved_as(survey.load(result.outcome.save, types))
   }
 
   // Nothing that's kept or set aside refers to an object that's discarded.
-  claim if succeeds { has_nothing_dangling(result.found.objects, result.fates) }
+  claim if succeeds {
+    has_nothing_dangling(result.outcome.objects, result.outcome.fates)
+  }
 
   // An object is discarded only if none of it could be read, or no sign says that it was cut off.
   claim if succeeds and survey.examine(file, types, stamp) returns before {
-    result.fates.size == before.objects.objects.size and every id, each in result.fates {
-      match each {
-        :kept | :set_aside => true
-        :destroyed => before.was_destroyed(id)
-        :garbage => not may_be_cut_off(before, types, id)
-        :dropped => false
+    result.outcome.fates.size == before.objects.objects.size
+      and every id, each in result.outcome.fates {
+        match each {
+          :kept | :set_aside => true
+          :destroyed => before.was_destroyed(id)
+          :garbage => not may_be_cut_off(before, types, id)
+          :dropped => false
+        }
       }
-    }
   }
 
   // Decisions can be applied to it.
-  claim if succeeds { result.is_consistent() }
+  claim if succeeds { result.outcome.is_consistent() }
 
   var found = survey.examine(file, types, stamp)
   spec before = found
   broken = reattaching.broken_fields(found, types)
-  outcome = reattaching.reattach(edit found, types, broken)
-  doubted = doubts.find(found, types, broken, outcome)
-  is_destroyed = destroyed_objects(found, outcome.repairs)
+  reattachment = reattaching.reattach(edit found, types, broken)
+  doubted = doubts.find(found, types, broken, reattachment)
+  is_destroyed = destroyed_objects(found, reattachment.repairs)
   cuts = cut_references(edit found.objects, is_destroyed)
   fates = give_fates(found.objects, doubted, is_destroyed)
 
   // A repaired field's holder has a fault, so it survives, and its orphan survives with it.
-  prove every repair in outcome.repairs { fates.get(repair.orphan) != Fate.garbage } by {
+  prove every repair in reattachment.repairs { fates.get(repair.orphan) != Fate.garbage } by {
     prove fates.get(repair.holder) is some(:kept | :set_aside)
   }
 
@@ -111,16 +133,22 @@ pub fn run(file: [u8], types: Layouts, stamp: u32? = none) -> Salvage
   is_kept = fates.map(each => each is :kept)
   heap.Compacted { objects: kept, new_ids } = found.objects.compact(is_kept)
   save = encode_checked(kept, types)
-  unplaced = outcome.unplaced()
+  unplaced = reattachment.unplaced()
+  is_clean = found.is_clean()
+  Survey { objects, sites, faults, damage, other_saves, .. } = take found
+  repairs = take reattachment.repairs
   Salvage {
-    found,
-    repairs: take outcome.repairs,
-    unplaced,
-    cuts,
-    doubts: doubted,
-    fates,
-    new_ids,
-    save,
+    findings: Findings {
+      is_clean,
+      damage,
+      other_saves,
+      sites,
+      faults,
+      repairs,
+      cuts,
+      doubts: doubted,
+    },
+    outcome: Outcome { objects, fates, new_ids, unplaced, save },
   }
 }
 
@@ -257,5 +285,3 @@ pub fn encode_checked(objects: Heap, types: Layouts) -> List<u8> fails encoding.
   if loaded != objects { panic("the salvaged save loads as other objects") }
   save
 }
-
-pub fn Salvage.labels(self) -> Labels { Labels { sites: @found.sites, new_ids: @new_ids } }

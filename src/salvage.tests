@@ -8,7 +8,7 @@ fn salvaged(file: [u8]) -> Salvage {
 }
 
 fn saved_lines(result: Salvage) -> List<Text> {
-  loaded = survey.load(result.save, types()) catch e { panic("{e}") }
+  loaded = survey.load(result.outcome.save, types()) catch e { panic("{e}") }
   listing.print(loaded, types()).lines().map(line => Text(line))
 }
 
@@ -17,13 +17,13 @@ fn padding(bytes: Size) -> Text { "\"{"x".repeat(bytes)}\"" }
 
 test "an undamaged save loses just its garbage" {
   result = salvaged(save(small_game))
-  expect result.save == save(small_game.lines()[..8].join("\n"))
-  expect result.fates == List.filled(8, Fate.kept) + [Fate.garbage]
+  expect result.outcome.save == save(small_game.lines()[..8].join("\n"))
+  expect result.outcome.fates == List.filled(8, Fate.kept) + [Fate.garbage]
 }
 
 test "all that's behind a broken link comes back" {
   file = save(small_game.lines()[..8].join("\n"))  // Without the stale Sword, which is a rival.
-  expect salvaged(scribble(file, each(19..23), 1)).save == file
+  expect salvaged(scribble(file, each(19..23), 1)).outcome.save == file
 }
 
 test "a destroyed record is rebuilt if it carries an orphan" {
@@ -36,33 +36,34 @@ test "a destroyed record that carries nothing isn't made up" {
   result = salvaged(ruin(save("@0 Hero weapon=@1\n@2 Name \"\"\n@1 Sword damage=9"), [30]))
   expect saved_lines(result)
     == ["@0 Hero name=none weapon=none bag=none pet=none friend=none gold=0 health=100"]
-  expect result.fates == [:kept, :garbage, :destroyed]
-  expect result.cuts == [Cut { holder: 0, position: 1, target: 2 }]
+  expect result.outcome.fates == [:kept, :garbage, :destroyed]
+  expect result.findings.cuts == [Cut { holder: 0, position: 1, target: 2 }]
 }
 
 test "rivals are set aside with all that they hold, and other garbage isn't" {
   game = "@0 Hero weapon=@1\n@1 Sword gem=@2\n@2 Gem\n@3 Sword of @0\n@4 Sword\n@5 Pet of @0"
   result = salvaged(scribble(save(game), 20, 1))
-  expect result.fates == [:kept, :set_aside, :set_aside, :set_aside, :garbage, :garbage]
-  expect result.doubts[1..] == [Doubt.rivals, none, Doubt.rivals, none, none]
+  expect result.outcome.fates == [:kept, :set_aside, :set_aside, :set_aside, :garbage, :garbage]
+  expect result.findings.doubts[1..] == [Doubt.rivals, none, Doubt.rivals, none, none]
 }
 
 test "what only a lost link reached is set aside" {
   result =
     salvaged(scribble(save("@0 Hero friend=@1\n@1 Pet name=@2\n@2 Name \"\"\n@3 Gem"), 23, 1))
-  expect result.fates == [:kept, :set_aside, :set_aside, :garbage]
+  expect result.outcome.fates == [:kept, :set_aside, :set_aside, :garbage]
 }
 
 test "so is what an unknown object may have linked to" {
   game = "@0 Hero pet=@1\n@2 Name \"\"\n@1 Pet friend=@4\n@3 Name {padding(16)}\n@4 Pet\n@5 Gem"
   result = salvaged(ruin(scribble(save(game), 22, 1), [30]))
-  expect result.fates == [:kept, :garbage, :set_aside, :garbage]
-  expect result.doubts[2] == Doubt.lost_link
+  expect result.outcome.fates == [:kept, :garbage, :set_aside, :garbage]
+  expect result.findings.doubts[2] == Doubt.lost_link
 }
 
 test "an orphan whose owner can't be found is set aside" {
   result = salvaged(scribble(save("@0 Hero weapon=@1\n@1 Sword gem=@2\n@2 Gem"), 26, 99))
-  expect result.fates == [:kept, :set_aside] and result.doubts[1] == Doubt.lost_owner
+  expect result.outcome.fates == [:kept, :set_aside]
+    and result.findings.doubts[1] == Doubt.lost_owner
 }
 
 test "a stand-in's owner is the holder that's kept, and not garbage that once held it" {
@@ -73,37 +74,40 @@ test "a stand-in's owner is the holder that's kept, and not garbage that once he
 }
 
 test "a wrong owner link is mended, and the owner link says which of two owners is right" {
-  mended = salvaged(save(small_game)).save
-  expect salvaged(samples.misowned(none)).save == mended
-  expect salvaged(samples.misowned(Id(each(0..9)))).save == mended
-  expect salvaged(scribble(save(small_game), 50, 41)).save == mended
+  mended = salvaged(save(small_game)).outcome.save
+  expect salvaged(samples.misowned(none)).outcome.save == mended
+  expect salvaged(samples.misowned(Id(each(0..9)))).outcome.save == mended
+  expect salvaged(scribble(save(small_game), 50, 41)).outcome.save == mended
 }
 
 test "a field that was pointed at another's object gets its own back" {
   (address, word) = each((39, u32(52)), (51, 41))
-  expect salvaged(scribble(save(small_game), address, word)).save == salvaged(save(small_game)).save
+  expect salvaged(scribble(save(small_game), address, word)).outcome.save
+    == salvaged(save(small_game)).outcome.save
 }
 
 test "what only a second owner reached is set aside" {
   chain = layouts.parse("record Node\nnext: own Node")
   var objects = listing.parse("@0 Node\n@1 Node next=@2\n@2 Node next=@1", chain)
   objects.refs_of(0)[0] = 1
-  expect run(encoding.encode(objects, chain), chain).fates == [:kept, :set_aside, :set_aside]
+  expect run(encoding.encode(objects, chain), chain).outcome.fates
+    == [:kept, :set_aside, :set_aside]
 }
 
 test "a dropped object isn't reattached if what it owned has moved" {
   game = "@0 Hero bag=@b\n@n Name \"\"\n@old Sword of @0 gem=@g\n@b Bag @g\n@g Gem worth=4"
   result = salvaged(ruin(save(game), [15]))
   expect saved_lines(result)[1..] == ["@1 Bag of @0 @2", "@2 Gem of @1 worth=4"]
-  expect result.fates == [:kept, :set_aside, :kept, :kept] and result.doubts[1] == Doubt.stale
+  expect result.outcome.fates == [:kept, :set_aside, :kept, :kept]
+    and result.findings.doubts[1] == Doubt.stale
 }
 
 test "neither holder is reattached if the owner link that would tell is ruined" {
   // The Gem at 56 loses its header and keeps its worth.
   game = "@0 Hero bag=@b\n@m Name \"\"\n@old Sword of @0 gem=@g\n@b Bag @g\n@n Name {padding(44)}\n@g Gem"
   result = salvaged(ruin(save(game), [15, 56]))
-  expect result.fates == [:kept, :set_aside, :set_aside, :set_aside, :set_aside]
-  expect result.doubts[1..3] == [Doubt.stale, Doubt.stale]
+  expect result.outcome.fates == [:kept, :set_aside, :set_aside, :set_aside, :set_aside]
+  expect result.findings.doubts[1..3] == [Doubt.stale, Doubt.stale]
 }
 
 test "a dropped holder is believed if it's the only one left, and the owner link is ruined" {
@@ -124,14 +128,14 @@ test "a whole save with a ruined header is kept, though more of an earlier one f
   earlier = save("@0 Hero\n@1 Name {padding(900)}\n@2 Gem")
   var file = whole + earlier[whole.size..]
   file[0] ^= 1
-  expect salvaged(file).save == salvaged(whole).save
+  expect salvaged(file).outcome.save == salvaged(whole).outcome.save
 }
 
 test "a write that stopped before halfway keeps what it wrote" {
   game = "@0 Hero name=@1 gold=1450\n@1 Name \"Ann\""
   stopped = save("{game}\n@2 Name {padding(900)}")[..3 * 64]
   earlier = save("@0 Hero\n@1 Name {padding(900)}\n@2 Gem")
-  expect salvaged(stopped + earlier[stopped.size..]).save == save(game)
+  expect salvaged(stopped + earlier[stopped.size..]).outcome.save == save(game)
 }
 
 test "a text survives if the damage ends just after its type" {
@@ -152,14 +156,14 @@ test "an object is set aside if its field was pointed into the damage, or at gar
   game = "@0 Hero weapon=@1\n@1 Sword gem=@2\n@2 Gem\n@3 Sword\n@4 Name {padding(120)}"
   (target, ruined) = each((u32(1000), 0), (37, 60))
   result = salvaged(ruin(scribble(save(game), 20, target), [ruined]))
-  expect result.fates[1..3] == [:set_aside, :set_aside]
+  expect result.outcome.fates[1..3] == [:set_aside, :set_aside]
 }
 
 test "an object is set aside if its ruined owner was taken for another type" {
   // The Sword is at 30, and the Hero's link to a Pet is pointed at it.
   game = "@0 Hero\n@n Name \"\"\n@s Sword gem=@g\n@m Name {padding(20)}\n@g Gem"
-  expect salvaged(ruin(save(game), [30])).fates[2] is :set_aside
-  expect salvaged(ruin(scribble(save(game), 23, 30), [30])).fates[2] is :set_aside
+  expect salvaged(ruin(save(game), [30])).outcome.fates[2] is :set_aside
+  expect salvaged(ruin(scribble(save(game), 23, 30), [30])).outcome.fates[2] is :set_aside
 }
 
 fn check_against_model(accident: Accident, stamp: u32? = none) {
@@ -169,16 +173,17 @@ fn check_against_model(accident: Accident, stamp: u32? = none) {
   }
 
   result = run(accident.damaged, accident.types, stamp)
-  origin = accident.origins(result.found.sites)
-  expect Set.of(result.repairs.map(repair => (origin[repair.holder], Int(repair.position))))
-    == expected.repairs
+  origin = accident.origins(result.findings.sites)
+  expect Set.of(
+    result.findings.repairs.map(repair => (origin[repair.holder], Int(repair.position)))
+  ) == expected.repairs
 
   var kept = List<Int>()
-  for id, fate in result.fates {
+  for id, fate in result.outcome.fates {
     if fate is :kept { kept.push(origin[id]) }
   }
 
-  loaded = model.load(result.save, accident.plans)
+  loaded = model.load(result.outcome.save, accident.plans)
   expect Set.of(kept) == expected.kept and loaded.size == kept.size and kept[0] == 0
   original_at = Map.of_pairs(List.filled_by(kept.size, at => (loaded[at].address, kept[at])))
   for at, thing in loaded {
@@ -219,27 +224,27 @@ test "the salvaged save is the one that the plain model makes" (recipe: Recipe) 
 // These rules don't depend on the model, or on how the program decides.
 fn check_for_harm(accident: Accident, is_tidy: Bool) {
   result = run(accident.damaged, accident.types) catch survey.Unreadable(_) { return }
-  origin = accident.origins(result.found.sites)
+  origin = accident.origins(result.findings.sites)
   was_live = accident.live()
   for index in 0..accident.things.size {
     if accident.has_header(index) { expect origin.has(index) }
   }
 
-  for id, fate in result.fates {
+  for id, fate in result.outcome.fates {
     if was_live.has(origin[id]) { expect fate is not :garbage }
     if accident.has_header(origin[id]) { expect fate is not :destroyed }
     if accident.damaged == accident.original { expect fate is :kept | :garbage }
     if is_tidy and fate is :kept { expect was_live.has(origin[id]) }
 
     // Only a ruined owner link can get a live object taken for a dropped one.
-    if result.doubts[id] == Doubt.stale and was_live.has(origin[id]) {
+    if result.findings.doubts[id] == Doubt.stale and was_live.has(origin[id]) {
       behind = accidents.reachable(accident.things.map(thing => thing.refs), [origin[id]])
       expect behind.any(index => not accident.has_header(index))
     }
   }
 
   if is_tidy {
-    for repair in result.repairs {
+    for repair in result.findings.repairs {
       expect accident.things[origin[repair.holder]].refs[repair.position] == origin[repair.orphan]
     }
   }
@@ -258,9 +263,9 @@ test "the same, on a fixed run of accidents that has every outcome" {
     check_against_model(accident)
     check_for_harm(accident, recipe.habit is :tidy)
     result = run(accident.damaged, accident.types) catch survey.Unreadable(_) { continue }
-    fates.extend(result.fates)
-    seen.extend(result.doubts.filter_map(doubt => doubt))
-    repairs += result.repairs.size
+    fates.extend(result.outcome.fates)
+    seen.extend(result.findings.doubts.filter_map(doubt => doubt))
+    repairs += result.findings.repairs.size
   }
 
   expect fates == Set.of([Fate.kept, :set_aside, :garbage, :destroyed])
@@ -282,7 +287,7 @@ fn check_written_over(recipe: Recipe, seed: Int) -> Bool {
   check_for_harm(accident, recipe.habit is :tidy)
 
   // What's left of the earlier save is salvaged just as well, if it's asked for.
-  for other in run(accident.damaged, accident.types).found.other_saves {
+  for other in run(accident.damaged, accident.types).findings.other_saves {
     check_against_model(Accident { ..under, damaged: accident.damaged }, other.stamp)
   }
 
@@ -312,10 +317,10 @@ test "the same, on a fixed run of saves that are often outnumbered" {
 fn check_reached_come_back(accident: Accident) -> List<Int> {
   expected = model.salvage(accident) else return []
   result = run(accident.damaged, accident.types)
-  loaded = model.load(result.save, accident.plans)
+  loaded = model.load(result.outcome.save, accident.plans)
   var copies = Map<Int, Thing>()  // By their old addresses.
-  for id, site in result.found.sites {
-    if result.new_ids[id] is some(place) { copies[site.address] = loaded[place] }
+  for id, site in result.findings.sites {
+    if result.outcome.new_ids[id] is some(place) { copies[site.address] = loaded[place] }
   }
 
   refs = List.filled_by(accident.things.size, index => model.readable_refs(accident, index))
@@ -370,13 +375,13 @@ fn check_wild_reference(recipe: Recipe, seed: Int) -> Bool {
   result = run(accident.damaged, accident.types) catch survey.Unreadable(_) { return false }
   for index, thing in accident.things {
     if accident.has_header(index) {
-      expect result.found.sites.any(site => site.address == thing.address)
+      expect result.findings.sites.any(site => site.address == thing.address)
     }
   }
 
   live_addresses = accident.live().map(index => accident.things[index].address)
-  for id, site in result.found.sites {
-    if live_addresses.has(site.address) { expect result.fates[id] is not :garbage }
+  for id, site in result.findings.sites {
+    if live_addresses.has(site.address) { expect result.outcome.fates[id] is not :garbage }
   }
 
   true
@@ -402,7 +407,7 @@ test "the same, on a fixed run of wild references" {
 // Returns whether the game had broken the rule for owners.
 fn check_owners_are_mended(accident: Accident) -> Bool {
   result = run(accident.damaged, accident.types) catch survey.Unreadable(_) { return false }
-  loaded = model.load(result.save, accident.plans)
+  loaded = model.load(result.outcome.save, accident.plans)
   var owned = Set<Int>()
   for thing in loaded {
     for position, ref in thing.refs {
@@ -414,19 +419,20 @@ fn check_owners_are_mended(accident: Accident) -> Bool {
     }
   }
 
-  shown = listing.print(survey.load(result.save, accident.types), accident.types)
-  expect encoding.encode(listing.parse(shown, accident.types), accident.types) == result.save
-  expect run(result.save, accident.types).save == result.save
+  shown = listing.print(survey.load(result.outcome.save, accident.types), accident.types)
+  expect encoding.encode(listing.parse(shown, accident.types), accident.types)
+    == result.outcome.save
+  expect run(result.outcome.save, accident.types).outcome.save == result.outcome.save
 
   // Behind a ruined field, an object with the wrong owner link looks just like garbage. But
   // whatever sound references reach has to survive the mending.
   refs = List.filled_by(accident.things.size, index => model.readable_refs(accident, index))
   reached = accidents.reachable(refs)
-  for id, index in accident.origins(result.found.sites) {
-    if reached.has(index) { expect result.fates[id] is not :garbage }
+  for id, index in accident.origins(result.findings.sites) {
+    if reached.has(index) { expect result.outcome.fates[id] is not :garbage }
   }
 
-  result.found.faults.any(fault => fault.flaw is :wrong_owner | :owned_twice)
+  result.findings.faults.any(fault => fault.flaw is :wrong_owner | :owned_twice)
 }
 
 test "whatever a game did with its references, each object ends with one owner at most" (
