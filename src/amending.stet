@@ -6,6 +6,7 @@ import ./labels { Labels }
 import ./layouts { Layouts }
 import ./ownership
 import ./placing { Drop, NewObject, Placement, Plan }
+import ./relinking
 import ./salvage { Fate, Findings, Outcome, Salvage }
 import ./survey
 
@@ -102,14 +103,15 @@ pub fn apply(take plain: Salvage, types: Layouts, take plan: Plan) -> Decided
     fail Refusal.would_dangle(drop.line, plan.label(labels, e.target), place)
   }
 
-  is_owned = link_owners(edit objects, types, is_kept) catch e {
-    fail Refusal.owned_twice(plan.label(labels, e.id))
+  relinked = relinking.relink(edit objects, types, ownership.unconfirmed(objects, types), is_kept)
+  if relinked.surplus.first() is some(hold) {
+    fail Refusal.owned_twice(plan.label(labels, hold.target))
   }
 
   heap.Compacted { objects: kept, new_ids } =
     objects.arrange(in_order(before.fates, before.new_ids, findings.sites, is_kept))
   save = salvage.encode_checked(kept, types)
-  unplaced = still_unplaced(before.unplaced, before.fates, plan.placements, is_owned)
+  unplaced = still_unplaced(before.unplaced, before.fates, plan.placements, relinked.is_owned)
   Decided { findings, plan, outcome: Outcome { objects, fates, new_ids, unplaced, save } }
 }
 
@@ -194,22 +196,6 @@ fn discard(edit objects: Heap, edit fates: [Fate], drops: [Drop]) fails Dangling
       objects.objects[holder].owner = none
     }
   }
-}
-
-type OwnedTwice { id: Id }
-
-// Makes the owner link of all that a kept object owns name that object, and marks those.
-fn link_owners(edit objects: Heap, types: Layouts, is_kept: [Bool]) -> List<Bool> fails OwnedTwice {
-  claim objects.has_values_of(old objects) and objects.refs == old objects.refs
-
-  var is_owned = ownership.held_by(objects, types, is_kept)
-  for hold in ownership.unconfirmed(objects, types) {
-    if not is_kept[hold.holder] { continue }
-    if replace(edit is_owned[hold.target], true) { fail OwnedTwice { id: hold.target } }
-    objects.objects[hold.target].owner = hold.holder
-  }
-
-  is_owned
 }
 
 // An orphan is placed once it has an owner, or if support took it out of review for a link.

@@ -71,13 +71,15 @@ fn orphans_of_stand_ins(found: Survey, types: Layouts) -> List<Id> {
   orphans_of(found.objects, types, stand_ins).map(((id, _)) => id)
 }
 
-// The orphans that fit a field whose target has no owner link to vouch for it. In an undamaged save
-// only garbage has such fields.
+// The orphans that fit a field whose target had no owner link to vouch for it, as the save was
+// written. In an undamaged save only garbage has such fields.
 fn displaced(found: Survey, types: Layouts) -> List<Id> {
   if found.is_clean() { return [] }
-  fields = Set.of(found.questionable.map(hold => {
-    Key { owner: hold.holder, kind: found.objects.objects[hold.target].kind }
-  }))
+  var fields = Set<Key>()
+  for each in found.disputes {
+    if each.standing is :overruled { continue }
+    fields.add(Key { owner: each.hold.holder, kind: found.objects.objects[each.hold.target].kind })
+  }
 
   orphans_of(found.objects, types, fields.map(key => key.owner))
     .filter(((_, key)) => fields.has(key))

@@ -78,7 +78,7 @@ pub fn parse(source: Str, types: Layouts) -> Heap fails LineError {
   var parser = Parser { types, labels: read_labels(lines, types), objects: Heap {} }
   for line in lines { parser.add(line) }
   var objects = take parser.objects
-  link_owners(edit objects, types, lines)
+  infer_owners(edit objects, types, lines)
   objects
 }
 
@@ -182,8 +182,9 @@ fn Parser.reference(self, line: Line, word: Str, slot: Slot) -> Id? {
   id
 }
 
-// A reachable holder overrules an `of`, so that moving an object takes only one edit.
-fn link_owners(edit objects: Heap, types: Layouts, lines: [Line]) {
+// Works out the owner links from the `own` references. A reachable holder overrules an `of`, so
+// that moving an object takes only one edit.
+fn infer_owners(edit objects: Heap, types: Layouts, lines: [Line]) {
   is_live = objects.trace([heap.root])
   var has_live_owner = List.filled(lines.size, false)
   for holder, line in lines {

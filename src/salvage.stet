@@ -253,16 +253,16 @@ fn unkept_doubts(doubted: [Doubt?], is_kept: [Bool]) -> List<Id> {
 
 pub fn Fate.survives(self) -> Bool { self is :kept | :set_aside }
 
-// Gives each stand-in an owner link, and clears those that would dangle. Garbage may still hold
-// what it once owned, so a holder that's kept comes first.
+// Gives an owner link to each stand-in that the survey left ownerless, and clears the links that
+// would dangle. Garbage may still hold what it once owned, so a holder that's kept comes first.
 fn settle_owners(edit found: Survey, fates: [Fate]) {
   claim found.objects.has_values_of(old found.objects)
 
-  for holding in found.holdings {
-    edit owner = found.objects.objects[holding.stand_in].owner
-    if fates[holding.holder] is :kept or (owner is none and fates[holding.holder].survives()) {
-      owner = holding.holder
-    }
+  for dispute in found.disputes {
+    if dispute.standing is not :ownerless { continue }
+    holder = dispute.hold.holder
+    edit owner = found.objects.objects[dispute.hold.target].owner
+    if fates[holder] is :kept or (owner is none and fates[holder].survives()) { owner = holder }
   }
 
   for edit object in found.objects.objects {

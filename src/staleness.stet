@@ -8,7 +8,10 @@ import ./survey { Survey }
 
 // Marks those of these orphans that mustn't be reattached. It may mark other objects too.
 pub fn suspects(found: Survey, orphans: [Id]) -> List<Bool> {
-  if found.unconfirmed.is_empty() { return List.filled(found.objects.objects.size, false) }
+  if found.disputes.all(each => each.standing is :settled) {
+    return List.filled(found.objects.objects.size, false)
+  }
+
   is_behind = found.objects.trace(orphans)
   stale = stale_holders(found, is_behind)
   if stale.is_empty() { return List.filled(is_behind.size, false) }
@@ -19,13 +22,16 @@ pub fn suspects(found: Survey, orphans: [Id]) -> List<Bool> {
 // several are all in doubt.
 fn stale_holders(found: Survey, among: [Bool]) -> List<Id> {
   var holder_counts = Map<Id, Int>()
-  for holding in found.holdings {
-    if among[holding.holder] { holder_counts.increment(holding.stand_in) }
+  for each in found.disputes {
+    if each.standing is :ownerless and among[each.hold.holder] {
+      holder_counts.increment(each.hold.target)
+    }
   }
 
-  found.unconfirmed
-    .filter(hold => among[hold.holder] and holder_counts.get(hold.target) != 1)
-    .map(hold => hold.holder)
+  found.disputes
+    .filter(each => each.standing is not :settled and among[each.hold.holder])
+    .filter(each => holder_counts.get(each.hold.target) != 1)
+    .map(each => each.hold.holder)
 }
 
 type Arrow { holder: Id, target: Id }

@@ -1,5 +1,6 @@
 // Reads every object of an image into a Heap, and notes each field that can't be trusted. A broken
-// reference is left null, and a ruined value is replaced.
+// reference is left null, and a ruined value is replaced. Then the reachable objects are made to
+// keep the rule for owners, which may change owner links and clear more references.
 //
 // An object whose header is ruined gets a stand-in, if a sound reference gives its address and
 // type. That recovers the fields of a record that lie beyond the damage.
@@ -7,7 +8,7 @@ import ./boundaries { Gap, Site, has_ruined_header }
 import ./encoding { header_words }
 import ./heap { Heap, Id }
 import ./layouts { Kind, Layout, Layouts, Slot }
-import ./ownership { Hold }
+import ./relinking { Dispute, Mended }
 import ./sectors { Address, ByteRange, Image, OtherSave }
 
 pub type Flaw =
@@ -28,16 +29,11 @@ pub data Fault { id: Id, flaw: Flaw }
 // What's wrong with the file, apart from any one object.
 pub data Damage { has_header: Bool, ruined: List<ByteRange>, missing: ByteRange?, gaps: List<Gap> }
 
-// A sound `own` reference to a stand-in that has no owner link, since no reachable object owns it.
-pub data Holding { holder: Id, stand_in: Id }
-
 pub data Survey {
   objects: Heap,
   sites: List<Site>,  // Where each of the objects was.
   faults: List<Fault>,
-  holdings: List<Holding>,
-  questionable: List<Hold>,  // Those that were unconfirmed before the owner links were mended.
-  unconfirmed: List<Hold>,   // None of their holders can be reached from the root.
+  disputes: List<Dispute>,
   damage: Damage,
   other_saves: List<OtherSave>,
 }
@@ -93,9 +89,11 @@ pub fn examine(file: [u8], types: Layouts, stamp: u32? = none) -> Survey fails U
   // Reading an object may add stand-ins, which are read in their turn.
   while reader.objects.objects.size < reader.directory.sites.size { reader.read_next() }
 
-  reader.link_owners()
-  questionable = ownership.unconfirmed(reader.objects, types)
-  unconfirmed = reader.mend_owners(questionable)
+  reader.read_owner_links()
+  Reader { directory: finished, objects: as_read, faults: read_faults, .. } = take reader
+  var objects = as_read, faults = read_faults
+  mended = relinking.mend(edit objects, types, id => is_stand_in(image, types, finished.sites[id]))
+  faults += faults_of(mended)
   damage = Damage {
     has_header: image.header is not none,
     ruined: image.ruined_spans(),
@@ -103,17 +101,26 @@ pub fn examine(file: [u8], types: Layouts, stamp: u32? = none) -> Survey fails U
     gaps,
   }
 
-  Reader { directory: finished, objects, faults, holdings, .. } = take reader
   Survey {
     objects,
     sites: take finished.sites,
     faults,
-    holdings,
-    questionable,
-    unconfirmed,
+    disputes: take mended.disputes,
     damage,
     other_saves: image.other_saves,
   }
+}
+
+fn faults_of(mended: Mended) -> List<Fault> {
+  var faults = mended.corrected.map(id => Fault { id, flaw: :wrong_owner })
+  for hold in mended.cleared {
+    faults.push(Fault { id: hold.holder, flaw: :taken_ref(hold.position) })
+
+    // That may have been the only way to the target. With a fault, it's never called garbage.
+    faults.push(Fault { id: hold.target, flaw: :owned_twice })
+  }
+
+  faults
 }
 
 // Makes sure that the first site is the root's.
@@ -137,6 +144,10 @@ fn stand_in(image: Image, types: Layouts, gaps: [Gap], address: Address, kind: K
   end = try boundaries.ruined_object(image, address, kind, types)
   if address < gap.start or end > gap.end { return none }
   Site { address: u32(address), header: encoding.Header { kind, length: 0, owner: 0 } }
+}
+
+fn is_stand_in(image: Image, types: Layouts, site: Site) -> Bool {
+  has_ruined_header(image, site.address, types.types[site.header.kind])
 }
 
 // Finds an object by its address. No two objects start less than a header apart, so `ids` needs
@@ -170,15 +181,9 @@ type Reader {
   directory: Directory,
   objects: Heap = Heap {},
   faults: List<Fault> = [],
-  holdings: List<Holding> = [],
 }
 
 fn Reader.note(edit self, id: Id, flaw: Flaw) { @faults.push(Fault { id, flaw }) }
-
-fn Reader.is_stand_in(self, id: Id) -> Bool {
-  site = @directory.sites[id]
-  has_ruined_header(@image, site.address, @types.types[site.header.kind])
-}
 
 fn Reader.read_next(edit self) {
   claim if (old @objects).is_well_formed() { @objects.is_well_formed() }
@@ -190,7 +195,7 @@ fn Reader.read_next(edit self) {
   length = length_within(layout, site.header.length, max(@image.present_end() - body, 0))
   if length < site.header.length { @note(id, :cut_short(site.header.length, length)) }
 
-  if @is_stand_in(id) {
+  if is_stand_in(@image, @types, site) {
     field_count = layout.ref_count(0) + layout.value_count(0)
     @note(id, if @is_any_sound(body, field_count) { :lost_header } else { :destroyed })
   }
@@ -238,10 +243,6 @@ fn Reader.read_ref(edit self, id: Id, position: Size, at: Address, slot: Slot) -
     return none
   }
 
-  if slot.mode is :own and @is_stand_in(target) {
-    @holdings.push(Holding { holder: id, stand_in: target })
-  }
-
   target
 }
 
@@ -279,7 +280,7 @@ fn Reader.read_text(edit self, id: Id, start: Address, length: u32) {
   if ruined_bytes > 0 { @note(id, :ruined_text(ruined_bytes)) }
 }
 
-fn Reader.link_owners(edit self) {
+fn Reader.read_owner_links(edit self) {
   claim if (old @objects).is_well_formed() { @objects.is_well_formed() }
 
   for id in 0..@directory.sites.size {
@@ -289,37 +290,4 @@ fn Reader.link_owners(edit self) {
     if owner is none { @note(Id(id), :lost_owner) }
     @objects.objects[id].owner = owner
   }
-}
-
-// Makes the reachable objects keep the rule for owners. A holder overrules an owner link, unless
-// its target already has a reachable owner. Then it's the reference that's broken.
-// Takes the unconfirmed holds, and returns those that are unconfirmed afterward.
-fn Reader.mend_owners(edit self, holds: [Hold]) -> List<Hold> {
-  claim if (old @objects).is_well_formed() { @objects.is_well_formed() }
-
-  if holds.is_empty() { return [] }
-  is_live = @objects.trace([heap.root])
-  var is_owned = ownership.held_by(@objects, @types, is_live)
-  for hold in holds {
-    if not is_live[hold.holder] { continue }
-    if replace(edit is_owned[hold.target], true) {
-      @objects.refs_of(hold.holder)[hold.position] = none
-      @note(hold.holder, :taken_ref(hold.position))
-
-      // That may have been the only way to the target. With a fault, it's never called garbage.
-      @note(hold.target, :owned_twice)
-    } else {
-      @objects.objects[hold.target].owner = hold.holder
-      if not @is_stand_in(hold.target) { @note(hold.target, :wrong_owner) }
-    }
-  }
-
-  @holdings.retain(holding => not is_owned[holding.stand_in])
-
-  // An owner link that was changed may have vouched for another hold.
-  if @faults.any(fault => fault.flaw is :wrong_owner) {
-    return ownership.unconfirmed(@objects, @types)
-  }
-
-  holds.filter(hold => not is_live[hold.holder])
 }

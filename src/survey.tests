@@ -1,4 +1,5 @@
 import ./listing
+import ./ownership { Hold }
 import ./samples { ruin, save, scribble, small_game, types }
 
 // The addresses in small_game are 15, 26, 35, 41, 46, 52, 57, 64 and 68.
@@ -68,14 +69,15 @@ test "a record whose header is ruined keeps the fields beyond the damage" {
   found = examine(ruin(save(game), [41]), types())
   expect lines(found)[2..] == ["@2 Gem of @3 worth=4", "@3 Sword of @0 gem=@2 damage=9"]
   expect found.faults.last() == Fault { id: 3, flaw: :lost_header }
-  expect found.holdings == []
+  expect found.disputes.map(each => each.standing) == [:settled]
 }
 
 test "a stand-in has no owner yet if its holder can't be reached" {
   game = "@0 Hero\n@1 Sword gem=@3\n@2 Name \"{"x".repeat(80)}\"\n@3 Gem worth=4"
   found = examine(ruin(save(game), [56]), types())
   expect lines(found)[3] == "@3 Gem worth=4"
-  expect found.holdings == [Holding { holder: 1, stand_in: 3 }]
+  expect found.disputes
+    == [Dispute { hold: Hold { holder: 1, position: 0, target: 3 }, standing: :ownerless }]
 }
 
 test "a save doesn't load if a reachable object breaks the rule for owners" {
