@@ -1,7 +1,15 @@
 // Finds where the objects start in an image that may be damaged.
+//
+// The search steps from each object to the next by its size, even over ruined words. While those
+// steps lead from the root or from a landmark, it's *on track*, and takes no data for a header.
+// Where there's no header it loses track, and tries each word in turn. Then it may come on a
+// *look-alike*: ints or text that have the form of a header, seal and all. So until it's back on
+// track, it passes over any header whose object would cover a landmark. Any other look-alike is
+// taken for an object.
 import ./encoding { Header, header_words }
+import ./headers
 import ./landmarks { Landmarks }
-import ./layouts { Kind, Layout, Layouts }
+import ./layouts { Kind, Layouts }
 import ./sectors { Address, Image }
 
 pub data Site { address: u32, header: Header }
@@ -9,91 +17,56 @@ pub data Site { address: u32, header: Header }
 // A stretch of the heap that belongs to no object whose header can be read.
 pub data Gap { start: Address, end: Address }
 
-// The sites and gaps are in address order, and together they cover the heap. `records` has the
-// types of those in the gaps that are known for sure.
-pub data Boundaries { sites: List<Site>, gaps: List<Gap>, records: Map<Address, Kind> }
+// The sites and gaps are in address order, and together they cover the heap.
+pub data Boundaries {
+  sites: List<Site>,
+  gaps: List<Gap>,
+  trusted_stand_ins: Map<Address, Kind>,  // Those in the gaps that count as landmarks.
+}
 
-// Steps from each object to the next by its size, even over ruined words, so an object's data is
-// never taken for a header. Where there's no header, it tries each word until it finds one.
-// That may be a look-alike in a ruined object's data, so until the steps lead from a landmark, they
-// may not cross one.
 pub fn find(image: Image, types: Layouts) -> Boundaries {
   claim never panics
   claim terminates
 
-  var sites = List<Site>(), gaps = List<Gap>()
+  var sites = List<Site>(), gaps = List<Gap>(), bearings = Bearings {}
   var at: Address = sectors.heap_start, covered: Address = sectors.heap_start
-  var known: Landmarks? = none, is_sure = true, limit: Size = 0
   last_start = image.present_end() - header_words
   while at <= last_start {
-    if not is_sure and known is some(marks) {
-      if limit < at { limit = marks.next(at) else sectors.max_address }
-      is_sure = marks.is_start(at)
-    }
-
-    if object_at(image, at, types) is some((header, end)) and (is_sure or end <= limit) {
+    bearings.move_to(at)
+    if headers.object_at(image, at, types) is some((header, end)) and bearings.allows(end) {
       if covered < at { gaps.push(Gap { start: covered, end: at }) }
       sites.push(Site { address: u32(at), header })
       at = end
       covered = end
     } else {
-      if known is none { known = landmarks.find(image, types) }
-      is_sure = false
+      bearings.lose_track(image, types)
       at += 1
     }
   }
 
   if covered < image.heap_end() { gaps.push(Gap { start: covered, end: image.heap_end() }) }
-  Boundaries { sites, gaps, records: known?.records else Map() }
+  Boundaries { sites, gaps, trusted_stand_ins: bearings.landmarks?.trusted_stand_ins else Map() }
 }
 
-// Whether an object could end here: the heap does too, or the next header is here or is ruined.
-pub fn may_end_at(image: Image, at: Address, types: Layouts) -> Bool {
-  if at + header_words > image.heap_end() { return at == image.heap_end() }
-  words = [image.word(at), image.word(at + 1), image.word(at + 2), image.word(at + 3)]
-  is_padding = image.header is none and words.all(word => word == 0)
-  is_padding or words.has(none) or object_at(image, at, types) is not none
+// How far the search can believe a header where it is now.
+type Bearings {
+  is_on_track: Bool = true,
+  landmarks: Landmarks? = none,  // They're only looked for once the search first loses track.
+  next_landmark: Size = 0,       // While it's off track, the first from here on.
 }
 
-// Returns the object's header, and the address after its last word.
-fn object_at(image: Image, at: Address, types: Layouts) -> (Header, Address)? {
-  require at + header_words <= sectors.max_address
-
-  if image.word(at) is some(kind) { return object_of_kind(image, at, kind, types) }
-  if image.word(at + 2) is none { return none }
-
-  // A damaged span ends inside this header, if it is one. Only its true type gives its seal.
-  for kind in 0..types.types.size {
-    if object_of_kind(image, at, try Kind.of(kind), types) is some(found) { return found }
+// The search is back on track once it comes to an object that's a landmark.
+fn Bearings.move_to(edit self, at: Address) {
+  if not @is_on_track and @landmarks is some(known) {
+    if @next_landmark < at { @next_landmark = known.next(at) else sectors.max_address }
+    @is_on_track = known.is_start(at)
   }
-
-  none
 }
 
-pub fn object_of_kind(image: Image, at: Address, kind: Kind, types: Layouts) -> (Header, Address)? {
-  if at + header_words > image.heap_end() { return none }
-  layout = try types.types.get(kind)
-  if has_ruined_header(image, at, layout) { return none }
-  header = Header { kind, length: image.word(at + 1) else 0, owner: try image.word(at + 2) }
-  if layout.shape is :record(_, _) and header.length != 0 { return none }
-  if image.word(at + 3) != header.seal(at, types) { return none }
-  end = at + encoding.size_in_words(layout, header.length)
-  if end > image.heap_end() { none } else { (header, end) }
-}
+// Whether an object that starts here may run to `end`.
+fn Bearings.allows(self, end: Address) -> Bool { @is_on_track or end <= @next_landmark }
 
-// If such an object may have been here and lost its header, returns where it ends with no length.
-pub fn ruined_object(image: Image, at: Address, kind: Kind, types: Layouts) -> Address? {
-  layout = try types.types.get(kind)
-  end = at + encoding.size_in_words(layout, 0)
-  if end > image.heap_end() or not has_ruined_header(image, at, layout) { return none }
-  if image.word(at) is some(written) and written != kind { none } else { end }
-}
-
-// Whether too little is left to tell if such an object is here. That takes its seal, its owner link
-// and its length, which for a record is always 0.
-pub fn has_ruined_header(image: Image, at: Address, layout: Layout) -> Bool {
-  require at + header_words <= sectors.max_address
-
-  first_needed = if layout.shape is :record(_, _) { at + 2 } else { at + 1 }
-  image.word(first_needed) is none or image.word(at + 3) is none
+fn Bearings.lose_track(edit self, image: Image, types: Layouts) {
+  if @landmarks is none { @landmarks = landmarks.find(image, types) }
+  @is_on_track = false
 }

@@ -1,26 +1,29 @@
 // Follows the sound references from the root, to learn where objects really are. A seal alone can't
 // say, since a game's ints and texts can hold a header with the right one.
-import ./boundaries { ruined_object, object_of_kind }
+//
+// A *landmark* is the start of an object that those references reach, if its header can be read, or
+// any word of a trusted stand-in. Only a record's stand-in has references to follow.
 import ./encoding { header_words }
-import ./layouts { Kind, Layout, Layouts }
+import ./headers { may_end_at, object_of_kind, stand_in_end }
+import ./layouts { Kind, Layouts }
 import ./sectors { Address, Image }
 
 type Mark =
   | unknown
-  | tried   // A reference leads to a record here, whose header is ruined.
-  | start   // A reference leads to an object here, whose header can be read.
-  | inside  // It's a word of one of `records`.
+  | stand_in  // A reference leads to a record here, whose header is ruined.
+  | start     // A reference leads to an object here, whose header can be read.
+  | trusted   // It's a word of a trusted stand-in.
 
-// `records` has the ruined records that are believed over a header that overlaps them: the root,
-// and those that are needed to reach an object. Any other may be a wild reference's invention.
-pub type Landmarks { marks: List<Mark>, pub readonly records: Map<Address, Kind> = Map() }
+// A stand-in is trusted over a header that overlaps it if it's the root's, or if it's needed to
+// reach an object and holds together. Any other may be a wild reference's invention.
+pub type Landmarks { marks: List<Mark>, pub readonly trusted_stand_ins: Map<Address, Kind> = Map() }
 
 pub fn Landmarks.is_start(self, address: Address) -> Bool { @marks.get(address) == Mark.start }
 
-// The first word from `address` on that's known to start an object, or to be in a ruined record.
+// The first landmark from `address` on.
 pub fn Landmarks.next(self, address: Address) -> Size? {
   for at in address..@marks.size {
-    if @marks[at] is :start | :inside { return at }
+    if @marks[at] is :start | :trusted { return at }
   }
 
   none
@@ -33,17 +36,17 @@ pub fn find(image: Image, types: Layouts) -> Landmarks {
   var walk = Walk { image, types, marks: List.filled(image.present_end(), Mark.unknown) }
   walk.visit(sectors.heap_start, layouts.root_kind, none)
 
-  // Ruined records wait until nothing else is left, so one only gets credit for what needs it.
+  // Stand-ins wait until nothing else is left, so one only gets credit for what needs it.
   var next: Size = 0
   loop {
-    invariant next <= walk.ruined.size
+    invariant next <= walk.stand_ins.size
     decreases walk.work() - next
 
     if walk.pending.pop() is some(object) {
       walk.follow(object, none)
     } else {
-      record = walk.ruined.get(next) else break
-      walk.follow(record.object, next)
+      stand_in = walk.stand_ins.get(next) else break
+      walk.follow(stand_in.object, next)
       next += 1
     }
   }
@@ -53,23 +56,23 @@ pub fn find(image: Image, types: Layouts) -> Landmarks {
 
 type Object { address: Address, end: Address, kind: Kind, length: u32 }
 
-// `behind` is the ruined record that first led to this one, if no other object did.
-type Ruined { object: Object, behind: Size?, is_needed: Bool = false }
+// `behind` is the stand-in that first led to this one, if no other object did.
+type StandIn { object: Object, behind: Size?, is_needed: Bool = false }
 
 type Walk {
   image: read Image,
   types: read Layouts,
   marks: List<Mark>,
   pending: List<Object> = [],
-  ruined: List<Ruined> = [],
+  stand_ins: List<StandIn> = [],
 }
 
 spec fn Walk.work(self) -> Int {
-  @marks.count(mark => mark is :unknown) + @pending.size + @ruined.size
+  @marks.count(mark => mark is :unknown) + @pending.size + @stand_ins.size
 }
 
 fn Walk.follow(edit self, object: Object, behind: Size?) {
-  claim @work() <= (old self).work() and @ruined.size >= (old @ruined).size
+  claim @work() <= (old self).work() and @stand_ins.size >= (old @stand_ins).size
 
   each_ref(@image, @types, object, (target, slot) => @visit(target, slot.target, behind))
 }
@@ -86,34 +89,34 @@ inline fn each_ref(image: Image, types: Layouts, object: Object, visit: fn(Addre
 }
 
 fn Walk.visit(edit self, address: Address, kind: Kind, behind: Size?) {
-  claim @work() <= (old self).work() and @ruined.size >= (old @ruined).size
+  claim @work() <= (old self).work() and @stand_ins.size >= (old @stand_ins).size
 
   if @marks.get(address) != Mark.unknown or address < sectors.heap_start { return }
   if object_of_kind(@image, address, kind, @types) is some((header, end)) {
     @marks[address] = :start
     @pending.push(Object { address, end, kind, length: header.length })
-    if behind is some(at) and edit @ruined.get(at) is some(record) { record.is_needed = true }
-  } else if ruined_object(@image, address, kind, @types) is some(end)
+    if behind is some(at) and edit @stand_ins.get(at) is some(lead) { lead.is_needed = true }
+  } else if stand_in_end(@image, address, kind, @types) is some(end)
       and @types.types[kind].shape is :record(_, _) {
-    @marks[address] = :tried
-    @ruined.push(Ruined { object: Object { address, end, kind, length: 0 }, behind })
+    @marks[address] = :stand_in
+    @stand_ins.push(StandIn { object: Object { address, end, kind, length: 0 }, behind })
   }
 }
 
 fn Walk.finish(take self) -> Landmarks {
-  Walk { image, types, marks, ruined, .. } = take self
-  var found = Landmarks { marks }, records = ruined
-  for at in reverse 0..records.size {
-    Ruined { object, behind, is_needed } = records[at]
+  Walk { image, types, marks, stand_ins: met, .. } = take self
+  var found = Landmarks { marks }, stand_ins = met
+  for at in reverse 0..stand_ins.size {
+    StandIn { object, behind, is_needed } = stand_ins[at]
     is_root = object.address == sectors.heap_start
     if not is_root and not (is_needed and holds_together(image, types, object)) { continue }
-    if behind is some(earlier) and edit records.get(earlier) is some(record) {
-      record.is_needed = true
+    if behind is some(earlier) and edit stand_ins.get(earlier) is some(lead) {
+      lead.is_needed = true
     }
 
-    found.records[object.address] = object.kind
+    found.trusted_stand_ins[object.address] = object.kind
     for word in object.address..min(object.end, found.marks.size) {
-      if found.marks[word] is not :start { found.marks[word] = :inside }
+      if found.marks[word] is not :start { found.marks[word] = :trusted }
     }
   }
 
@@ -122,11 +125,11 @@ fn Walk.finish(take self) -> Landmarks {
 
 // Whether its references are those of a real record, and not some other object's words.
 fn holds_together(image: Image, types: Layouts, record: Object) -> Bool {
-  var is_whole = boundaries.may_end_at(image, record.end, types)
+  var is_whole = may_end_at(image, record.end, types)
   each_ref(image, types, record, (target, slot) => {
     if object_of_kind(image, target, slot.target, types) is some((header, _)) {
       if slot.mode is :own and header.owner != record.address { is_whole = false }
-    } else if ruined_object(image, target, slot.target, types) is none {
+    } else if stand_in_end(image, target, slot.target, types) is none {
       is_whole = false
     }
   })

@@ -48,16 +48,16 @@ fn outcome(file: [u8]) -> Text {
     .join(", ")
 }
 
-test "a look-alike in a ruined root is no object" {
+test "a look-alike in the root's stand-in is no object" {
   expect outcome(ruin(save("@0 World", 33, note), [15])) == "15 kept"
 }
 
-test "nor is one in a ruined record that's the only way to an object" {
+test "a look-alike in a stand-in that's the only way to an object is no object" {
   file = save("@0 World room=@1\n@1 Room gem=@2\n@2 Gem", 47, note)
   expect outcome(ruin(file, [41])) == "15 kept, 52 kept, 41 kept"
 }
 
-test "a look-alike's reference doesn't give such a record another type" {
+test "a look-alike's reference doesn't give a trusted stand-in another type" {
   game = """
     @0 World room=@2
     @1 Note "{"%00".repeat(120)}"
@@ -73,12 +73,12 @@ test "a look-alike's reference doesn't give such a record another type" {
     == "15 kept, 45 set aside, 75 kept, 86 set aside, 112 kept, 101 kept"
 }
 
-test "a look-alike in any other ruined record is believed, since the reference to that may be wild" {
+test "a look-alike in an untrusted stand-in is believed, since the reference to that may be wild" {
   file = save("@0 World room=@1 prize=@2\n@1 Room gem=@2\n@2 Gem", 47, note)
   expect outcome(ruin(file, [41])) == "15 kept, 47 garbage, 52 kept"
 }
 
-test "it's also believed over an object that the root doesn't reach" {
+test "a look-alike is believed over an object that the root doesn't reach" {
   file = save("@0 World\n@1 Room\n@2 Gem", 47, note, 24)
   expect outcome(ruin(file, [41])) == "15 kept, 47 garbage"
 }

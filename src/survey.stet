@@ -2,10 +2,11 @@
 // reference is left null, and a ruined value is replaced. Then the reachable objects are made to
 // keep the rule for owners, which may change owner links and clear more references.
 //
-// An object whose header is ruined gets a stand-in, if a sound reference gives its address and
-// type. That recovers the fields of a record that lie beyond the damage.
-import ./boundaries { Gap, Site, has_ruined_header }
+// An object whose header is ruined gets a stand-in, as headers.stet describes. That recovers the
+// fields of a record that lie beyond the damage, and the report then calls the record "rebuilt".
+import ./boundaries { Gap, Site }
 import ./encoding { header_words }
+import ./headers
 import ./heap { Heap, Id }
 import ./layouts { Kind, Layout, Layouts, Slot }
 import ./relinking { Dispute, Mended }
@@ -81,10 +82,10 @@ pub fn examine(file: [u8], types: Layouts, stamp: u32? = none) -> Survey fails U
     fail Unreadable.other_layouts
   }
 
-  boundaries.Boundaries { sites, gaps, records } = boundaries.find(image, types)
+  boundaries.Boundaries { sites, gaps, trusted_stand_ins } = boundaries.find(image, types)
   if image.header is none and sites.is_empty() { fail Unreadable.no_objects }
   directory = Directory.new(image, with_root(image, types, sites, gaps))
-  var reader = Reader { image, types, gaps, records, directory }
+  var reader = Reader { image, types, gaps, trusted_stand_ins, directory }
 
   // Reading an object may add stand-ins, which are read in their turn.
   while reader.objects.objects.size < reader.directory.sites.size { reader.read_next() }
@@ -141,13 +142,13 @@ fn with_root(image: Image, types: Layouts, take found: List<Site>, gaps: [Gap]) 
 // Returns a site for an object that wasn't found, unless the image shows that it wasn't there.
 fn stand_in(image: Image, types: Layouts, gaps: [Gap], address: Address, kind: Kind) -> Site? {
   gap = try gaps.get(gaps.partition_point(each => each.end <= address))
-  end = try boundaries.ruined_object(image, address, kind, types)
+  end = try headers.stand_in_end(image, address, kind, types)
   if address < gap.start or end > gap.end { return none }
   Site { address: u32(address), header: encoding.Header { kind, length: 0, owner: 0 } }
 }
 
 fn is_stand_in(image: Image, types: Layouts, site: Site) -> Bool {
-  has_ruined_header(image, site.address, types.types[site.header.kind])
+  headers.has_ruined_header(image, site.address, types.types[site.header.kind])
 }
 
 // Finds an object by its address. No two objects start less than a header apart, so `ids` needs
@@ -177,7 +178,7 @@ type Reader {
   image: read Image,
   types: read Layouts,
   gaps: [Gap],
-  records: read Map<Address, Kind>,
+  trusted_stand_ins: read Map<Address, Kind>,
   directory: Directory,
   objects: Heap = Heap {},
   faults: List<Fault> = [],
@@ -247,8 +248,8 @@ fn Reader.read_ref(edit self, id: Id, position: Size, at: Address, slot: Slot) -
 }
 
 fn Reader.resolve(edit self, address: Address, kind: Kind) -> Id? {
-  // A look-alike's reference may be read first, and mustn't give a known record another type.
-  if @records.get(address) is some(known) and known != kind { return none }
+  // A look-alike's reference may be read first, and mustn't give a trusted stand-in another type.
+  if @trusted_stand_ins.get(address) is some(known) and known != kind { return none }
   id = @directory.find(address)
     else @directory.add_stand_in(try stand_in(@image, @types, @gaps, address, kind))
 
