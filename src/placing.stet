@@ -5,6 +5,7 @@ import ./decisions { Decision, Mistake, Place, Subject }
 import ./heap { Id }
 import ./labels { Labels }
 import ./layouts { Kind, Layout, Layouts, LineError, Slot }
+import ./openings { Openings }
 import ./ownership { each_owned }
 import ./review { Group }
 import ./salvage { Salvage }
@@ -51,29 +52,26 @@ type Placer {
   new_labels: Map<Text, Id> = Map(),
   loose: Set<Id>,
   orphans: Map<(Text, Kind), List<Id>>,  // Those that were loose at first, by owner and type.
-  open: Set<(Id, Size)>,
-  slots: Map<Id, List<Size>> = Map(),  // The places that may still be open, last first.
-  ends: Map<Id, Size> = Map(),         // The length of each list that can grow.
-  groups: Map<Id, Group> = Map(),      // By their heads. They're only listed once a line drops one.
+  openings: Openings,
+  groups: Map<Id, Group> = Map(),  // By their heads. They're only listed once a line drops one.
   dropped: Set<Id> = Set(),
   plan: Plan = Plan {},
 }
 
 fn Placer.new(plain: Salvage, types: Layouts) -> Placer {
   loose = loose_objects(plain, types)
-  open = open_places(plain).sorted()
   orphans = by_old_owner(plain, loose)
-  var placer = Placer { plain, types, loose: Set.of(loose), orphans, open: Set.of(open) }
+  var placer = Placer {
+    plain,
+    types,
+    loose: Set.of(loose),
+    orphans,
+    openings: openings_of(plain, types),
+  }
+
   for id, fate in plain.outcome.fates {
     if fate is :kept { placer.kept.push(Id(id)) }
     if fate is :set_aside { placer.set_aside[plain.findings.sites[id].address] = Id(id) }
-  }
-
-  for (id, position) in reverse open { placer.slots.get_or_insert(id, []).push(position) }
-  for fault in plain.findings.faults {
-    if fault.flaw is :cut_short(_, _) and placer.layout(fault.id).shape is :list(_) {
-      placer.ends[fault.id] = plain.outcome.objects.objects[fault.id].length
-    }
   }
 
   placer
@@ -102,6 +100,18 @@ fn by_old_owner(plain: Salvage, ids: [Id]) -> Map<(Text, Kind), List<Id>> {
   owned = ids.filter(id => sites[id].header.owner != 0).sorted_by(id => sites[id].address)
   labels = plain.outcome.labels(plain.findings).of_old_owners(owned)
   owned.group_by(id => (labels[sites[id].header.owner], sites[id].header.kind))
+}
+
+fn openings_of(plain: Salvage, types: Layouts) -> Openings {
+  var found = Openings()
+  for (id, position) in open_places(plain).sorted() { found.add(id, position) }
+  for fault in plain.findings.faults {
+    :cut_short(_, length) = fault.flaw else continue
+    kind = plain.outcome.objects.objects[fault.id].kind
+    if types.types[kind].shape is :list(_) { found.let_grow(fault.id, length) }
+  }
+
+  found
 }
 
 // The references that the report says are "now none".
@@ -236,8 +246,8 @@ fn Placer.make(edit self, label: Str, type_name: Str, spot: Spot) -> Id {
   @plan.made.push(NewObject { label, kind })
   @new_labels[label] = id
   match @types.types[kind].shape {
-    :record(refs, _) => for position in 0..refs.size { @open.add((id, position)) }
-    :list(_) => @ends[id] = 0
+    :record(refs, _) => for position in 0..refs.size { @openings.add(id, position) }
+    :list(_) => @openings.let_grow(id, 0)
     :text => {}
   }
 
@@ -246,24 +256,16 @@ fn Placer.make(edit self, label: Str, type_name: Str, spot: Spot) -> Id {
 
 // Returns the position to fill, which is then no longer open.
 fn Placer.take_position(edit self, spot: Spot) -> Size {
-  if spot.position is some(position) {
-    if @open.swap_remove((spot.holder, position)) { return position }
-    if @plan.placements.any(each => each.holder == spot.holder and each.position == position) {
-      fail Mistake("{spot.label} isn't open, as it has been filled already")
-    }
-
-    fail Mistake("{spot.label} isn't open, as the report doesn't say that it's now none")
+  position = spot.position else {
+    return @openings.fill_next(spot.holder) else fail Mistake("{spot.label} is full")
   }
 
-  if edit @slots.get(spot.holder) is some(slots) {
-    while slots.pop() is some(position) {
-      if @open.swap_remove((spot.holder, position)) { return position }
-    }
+  if @openings.fill(spot.holder, position) { return position }
+  if @plan.placements.any(each => each.holder == spot.holder and each.position == position) {
+    fail Mistake("{spot.label} isn't open, as it has been filled already")
   }
 
-  edit end = @ends.get(spot.holder) else fail Mistake("{spot.label} is full")
-  end += 1
-  end - 1
+  fail Mistake("{spot.label} isn't open, as the report doesn't say that it's now none")
 }
 
 // Fails at the first placement that makes an object own itself. A search after each one would be
