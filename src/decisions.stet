@@ -1,4 +1,4 @@
-// One line of a decisions file, taken apart. FORMAT.md gives the syntax.
+// A decisions file's lines, each taken apart. FORMAT.md gives the syntax.
 import ./labels
 
 pub type Decision = put(Subject, Place) | drop(label: Str)
@@ -13,6 +13,16 @@ pub type Within = field(name: Str) | slot(position: Size) | next_slot
 pub data Mistake { message: Text }
 
 pub fn Mistake.new(message: Str) -> Mistake { Mistake { message } }
+
+// A line ends with LF, CR LF or a CR alone.
+pub fn lines(source: Str) -> List<Str> {
+  var found = List<Str>()
+  for stretch in source.lines() {
+    for line in stretch.split('\r') { found.push(line) }
+  }
+
+  found
+}
 
 // Returns none for a blank line or a comment.
 pub fn parse(line: Str) -> Decision? fails Mistake {

@@ -8,6 +8,10 @@ test "each kind of decision, and each kind of place" {
   expect parse("drop @old119") == Decision.drop("@old119")
 }
 
+test "a line ends with LF, CR LF or a CR alone" {
+  expect lines("a\nb\r\nc\rd\r\r\ne\n\rf") == ["a", "b", "c", "d", "", "e", "", "f"]
+}
+
 test "blank lines and comments are skipped" {
   expect parse(each("", " \t", "#", "# put @1 in @2", "  #put")) is none
 }

@@ -27,8 +27,7 @@ pub data Plan {
 
 pub fn plan(plain: Salvage, types: Layouts, source: Str) -> Plan fails LineError {
   var placer = Placer.new(plain, types)
-  with_line_feeds = source.replace("\r\n", "\n").replace("\r", "\n")
-  for index, text in with_line_feeds.lines() {
+  for index, text in decisions.lines(source) {
     placer.follow(index + 1, text) catch e {
       placer.check_circles()  // An earlier line may have closed one.
       fail LineError { line: index + 1, message: e.message }
@@ -50,23 +49,33 @@ type Placer {
   kept: List<Id> = [],              // By the numbers in their labels.
   set_aside: Map<Int, Id> = Map(),  // By their old addresses.
   new_labels: Map<Text, Id> = Map(),
-  loose: Set<Id>,
+  is_loose: List<Bool>,                  // For each object, the new ones included.
   orphans: Map<(Text, Kind), List<Id>>,  // Those that were loose at first, by owner and type.
   openings: Openings,
-  groups: Map<Id, Group> = Map(),  // By their heads. They're only listed once a line drops one.
+  groups: List<Group>,
+  group_by_head: List<u32?>,  // For each of the plain run's objects, a position in `groups`.
   dropped: Set<Id> = Set(),
   plan: Plan = Plan {},
 }
 
 fn Placer.new(plain: Salvage, types: Layouts) -> Placer {
-  loose = loose_objects(plain, types)
+  groups = review.groups(plain.outcome, types)
+  var group_by_head: List<u32?> = List.filled(plain.outcome.fates.size, none)
+  for at, group in groups { group_by_head[group.head()] = u32(at) }
+
+  loose = loose_objects(plain, types, groups)
+  var is_loose = List.filled(plain.outcome.fates.size, false)
+  for id in loose { is_loose[id] = true }
+
   orphans = by_old_owner(plain, loose)
   var placer = Placer {
     plain,
     types,
-    loose: Set.of(loose),
+    is_loose,
     orphans,
     openings: openings_of(plain, types),
+    groups,
+    group_by_head,
   }
 
   for id, fate in plain.outcome.fates {
@@ -77,7 +86,7 @@ fn Placer.new(plain: Salvage, types: Layouts) -> Placer {
   placer
 }
 
-fn loose_objects(plain: Salvage, types: Layouts) -> List<Id> {
+fn loose_objects(plain: Salvage, types: Layouts, groups: [Group]) -> List<Id> {
   var is_owned = List.filled(plain.outcome.fates.size, false)
   for id, fate in plain.outcome.fates {
     if fate.survives() {
@@ -85,7 +94,7 @@ fn loose_objects(plain: Salvage, types: Layouts) -> List<Id> {
     }
   }
 
-  var loose = review.groups(plain.outcome, types).map(group => group.members[0])
+  var loose = groups.map(group => group.head())
   for id, fate in plain.outcome.fates {
     if fate is :kept and id != heap.root and not is_owned[id] { loose.push(Id(id)) }
   }
@@ -186,12 +195,14 @@ fn Placer.follow(edit self, line: Int, text: Str) fails Mistake {
 
 fn Placer.drop_group(edit self, line: Int, label: Str) {
   head = @look_up(label)
-  if @groups.is_empty() {
-    @groups = Map.of(review.groups(@plain.outcome, @types), group => (group.members[0], group))
+  some(some(at)) =
+    @group_by_head.get(head) else fail Mistake("{label} isn't the head of a review group")
+
+  group = @groups[at]
+  if not replace(edit @is_loose[head], false) {
+    fail Mistake("{label} isn't loose, so it can't be dropped")
   }
 
-  group = @groups.get(head) else fail Mistake("{label} isn't the head of a review group")
-  if not @loose.swap_remove(head) { fail Mistake("{label} isn't loose, so it can't be dropped") }
   @dropped.extend(group.members)
   @plan.drops.push(Drop { line, group })
 }
@@ -206,7 +217,7 @@ fn Placer.put(edit self, line: Int, subject: Subject, place: Place) {
 
   for target in targets {
     position = @take_position(spot)
-    if spot.slot.mode is :own { _ = @loose.swap_remove(target) }
+    if spot.slot.mode is :own { @is_loose[target] = false }
     is_new = subject is :new(_, _)
     @plan.placements.push(Placement { line, holder: spot.holder, position, target, is_new })
   }
@@ -222,7 +233,7 @@ fn Placer.check_type(self, label: Str, kind: Kind, spot: Spot) {
 fn Placer.one(self, label: Str, spot: Spot) -> Id {
   id = @look_up(label)
   @check_type(label, @kind(id), spot)
-  if spot.slot.mode is :own and not @loose.has(id) {
+  if spot.slot.mode is :own and not @is_loose[id] {
     fail Mistake("{label} isn't loose, so {spot.label} can't own it")
   }
 
@@ -230,7 +241,7 @@ fn Placer.one(self, label: Str, spot: Spot) -> Id {
 }
 
 fn Placer.all_of(self, owner: Str, kind: Kind) -> List<Id> {
-  left = @orphans.get((owner, kind))?.filter(id => @loose.has(id)) else []
+  left = @orphans.get((owner, kind))?.filter(id => @is_loose[id]) else []
   if left.is_empty() {
     fail Mistake("no loose {@types.types[kind].name} had an owner with the label {owner}")
   }
@@ -245,6 +256,7 @@ fn Placer.make(edit self, label: Str, type_name: Str, spot: Spot) -> Id {
   id = Id(@plain.outcome.fates.size + @plan.made.size)
   @plan.made.push(NewObject { label, kind })
   @new_labels[label] = id
+  @is_loose.push(false)
   match @types.types[kind].shape {
     :record(refs, _) => for position in 0..refs.size { @openings.add(id, position) }
     :list(_) => @openings.let_grow(id, 0)

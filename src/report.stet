@@ -79,7 +79,7 @@ fn Report.field(self, id: Id, position: Size) -> Text {
 }
 
 fn Report.heading(self, group: Group) -> Text {
-  "{@name(group.members[0])} ({group.members.size.with_noun("object", "objects")})"
+  "{@name(group.head())} ({group.members.size.with_noun("object", "objects")})"
 }
 
 // Whether its repairs and losses are listed. Dropping an object doesn't take those lines away.

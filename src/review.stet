@@ -10,10 +10,12 @@ import ./salvage { Findings, Outcome }
 // An orphan, and then all that it owns, directly or not.
 pub data Group { members: List<Id> }
 
+pub fn Group.head(self) -> Id { @members[0] }
+
 // Why it was set aside. An owner that's gone is named here, since the listing can't refer to it.
 pub fn Group.reason(self, findings: Findings, outcome: Outcome) -> Text {
   doubt = @first_doubt(findings.doubts, outcome.labels(findings)) else "another group refers to it"
-  head = @members[0]
+  head = @head()
   owner = findings.sites[head].header.owner
   is_owner_gone = owner != 0 and outcome.objects.objects[head].owner is none
   if is_owner_gone { "{doubt} (owner link: @old{owner})" } else { doubt }
@@ -66,7 +68,7 @@ pub fn text(findings: Findings, outcome: Outcome, types: Layouts, all_groups: [G
   labels = outcome.labels(findings)
   var out: Text = preface
   for group in all_groups {
-    out.add("\n# {labels.of(group.members[0])}: {group.reason(findings, outcome)}\n")
+    out.add("\n# {labels.of(group.head())}: {group.reason(findings, outcome)}\n")
     for id in group.members {
       listing.add_line(edit out, outcome.objects, types, id, each => labels.of(each))
     }
