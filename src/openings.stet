@@ -1,37 +1,35 @@
 // The places that decisions can still fill.
 import ./heap { Id }
 
-type Opening { holder: Id, position: Size, is_filled: Bool = false }
-
 pub type Openings {
-  places: List<Opening> = [],        // In order of holder, and then of position.
-  resume_at: Map<Id, Size> = Map(),  // Where in `places` to look for each list's next open slot.
-  ends: Map<Id, Size> = Map(),       // The length of each list that can grow.
+  is_open: Map<(Id, Size), Bool> = Map(),  // In order of holder, and then of position.
+  resume_at: Map<Id, Size> = Map(),        // The entry at which to look for each list's next slot.
+  ends: Map<Id, Size> = Map(),             // The length of each list that can grow.
 }
 
 pub fn Openings.new() -> Openings { Openings {} }
 
 // Places have to be added in order. A new object's always are, since it has the highest id.
 pub fn Openings.add(edit self, holder: Id, position: Size) {
-  require if @places.last() is some(last) { (last.holder, last.position) < (holder, position) }
+  require @is_open.is_empty() or @is_open.key_at(@is_open.size - 1) < (holder, position)
 
-  @places.push(Opening { holder, position })
+  @is_open[(holder, position)] = true
 }
 
 pub fn Openings.let_grow(edit self, list: Id, length: Size) { @ends[list] = length }
 
 // Returns false if the place isn't open.
 pub fn Openings.fill(edit self, holder: Id, position: Size) -> Bool {
-  edit place = @places.get(first_from(@places, holder, position)) else return false
-  place.holder == holder and place.position == position and not replace(edit place.is_filled, true)
+  edit is_open = @is_open.get((holder, position)) else return false
+  replace(edit is_open, false)
 }
 
 // Fills a list's first open slot, or else a new one at its end. Returns none if the list is full.
 pub fn Openings.fill_next(edit self, list: Id) -> Size? {
-  edit at = @resume_at.get_or_insert_by(list, () => first_from(@places, list, 0))
-  while edit @places.get(at) is some(place) and place.holder == list {
+  edit at = @resume_at.get_or_insert_by(list, () => first_entry(@is_open, list))
+  while at < @is_open.size and @is_open.key_at(at).0 == list {
     at += 1
-    if not replace(edit place.is_filled, true) { return place.position }
+    if replace(edit @is_open.value_at(at - 1), false) { return @is_open.key_at(at - 1).1 }
   }
 
   edit end = @ends.get(list) else return none
@@ -39,7 +37,7 @@ pub fn Openings.fill_next(edit self, list: Id) -> Size? {
   end - 1
 }
 
-// Where this place is among the others, or would be.
-fn first_from(places: [Opening], holder: Id, position: Size) -> Size {
-  places.partition_point(each => (each.holder, each.position) < (holder, position))
+// Where this holder's places start, or would.
+fn first_entry(places: Map<(Id, Size), Bool>, holder: Id) -> Size {
+  places.size.partition_point(at => places.key_at(at).0 < holder)
 }
