@@ -89,4 +89,4 @@ The heap is a series of objects with no gaps, and the first is the root. An obje
 | 3 | its *seal*: the XXH32 of its address and the three words above, seeded with the fingerprint |
 | 4 on | its references, each an address or 0 for null, and then its ints, or its text padded with zeros |
 
-If a reachable object owns another, the game has to keep that one's owner link pointing to it. The owner link of an object that has been dropped may be stale. An owner link keeps nothing alive.
+If a reachable object owns another, the game has to keep that one's owner link pointing to it. The owner link of an object that the game has abandoned may be stale. An owner link keeps nothing alive.

@@ -14,7 +14,7 @@
 @biscuit Pet name=@biscuit_name age=3
 @biscuit_name Name "Biscuit"
 
-# Garbage: a sword that Ann dropped, and a gem that she sold.
+# Garbage: a sword that Ann threw away, and a gem that she sold.
 @rusty Sword name=@rusty_name damage=3
 @rusty_name Name "Rusty"
 @sold Gem of @bag worth=10

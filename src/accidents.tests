@@ -32,7 +32,7 @@ pub data Accident {
   damaged: List<u8>,
 }
 
-// What the game leaves in an object that it drops.
+// What the game leaves in an object that it abandons.
 pub type Habit =
   | tidy      // It clears the owner link, but may leave `own` references.
   | untidy    // It leaves a stale owner link.
@@ -107,15 +107,16 @@ fn Game.grow(edit self, kind: Int, owner: Int?, depth: Int, limit: Int) -> Int {
 // Adds links, and has garbage hold objects that have since moved to another owner.
 fn Game.add_shared_references(edit self) {
   for index, thing in copy @things {
-    is_droppable = index > 0 and thing.owner is none and not @is_linkable(thing.kind)
+    is_abandoned = index > 0 and thing.owner is none and not @is_linkable(thing.kind)
     for position, ref in thing.refs {
       if ref is not none or @rng.chance(0.4) { continue }
-      if thing.pointer(position).is_link or is_droppable { @point_anywhere(index, position) }
+      if thing.pointer(position).is_link or is_abandoned { @point_anywhere(index, position) }
     }
   }
 }
 
-// Gives dropped objects former owners that could have held them, and things that have since moved.
+// Gives abandoned objects former owners that could have held them, and things that have since
+// moved.
 fn Game.add_stale_references(edit self) {
   live = reachable(@things.map(thing => thing.refs))
   for index, thing in copy @things {

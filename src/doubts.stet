@@ -11,6 +11,7 @@ import ./matching { Key }
 import ./reattaching { BrokenField, Reattachment, orphans_of }
 import ./survey { Survey }
 
+// The message for `stale` says "dropped" for what the code calls abandoned by the game.
 pub table Doubt  | message: Str {
   several_fields | "it fits more than one broken field"
   rivals         | "another orphan fits the same broken field"

@@ -171,7 +171,7 @@ test "a group that was set aside can be put back by hand" with scenarios {
   })
 }
 
-test "a salvaged save can be packed again, though a dropped Sword still has its Gem"
+test "a salvaged save can be packed again, though an abandoned Sword still has its Gem"
     with scenarios {
   with_tool(() => {
     game = "@hero Hero bag=@b\n@n Name \"\"\n@s Sword of @hero gem=@g\n@b Bag @g\n@g Gem"

@@ -15,7 +15,7 @@ pub data Repair { holder: Id, position: Size, orphan: Id }
 // Each orphan that fits a broken field is in one of these.
 pub data Reattachment {
   repairs: List<Repair>,
-  withheld: List<Repair>,  // Sole matches that may have been dropped before the damage.
+  withheld: List<Repair>,  // Sole matches that may have been abandoned before the damage.
   contested: Map<Id, Verdict>,
 }
 

@@ -94,7 +94,7 @@ test "what only a second owner reached is set aside" {
     == [:kept, :set_aside, :set_aside]
 }
 
-test "a dropped object isn't reattached if what it owned has moved" {
+test "an abandoned object isn't reattached if what it owned has moved" {
   game = "@0 Hero bag=@b\n@n Name \"\"\n@old Sword of @0 gem=@g\n@b Bag @g\n@g Gem worth=4"
   result = salvaged(ruin(save(game), [15]))
   expect saved_lines(result)[1..] == ["@1 Bag of @0 @2", "@2 Gem of @1 worth=4"]
@@ -110,7 +110,7 @@ test "neither holder is reattached if the owner link that would tell is ruined" 
   expect result.findings.doubts[1..3] == [Doubt.stale, Doubt.stale]
 }
 
-test "a dropped holder is believed if it's the only one left, and the owner link is ruined" {
+test "an abandoned holder is believed if it's the only one left, and the owner link is ruined" {
   game = "@0 Hero bag=@b\n@b Bag @g\n@old Sword of @0 gem=@g\n@n Name {padding(60)}\n@g Gem worth=4"
   expect saved_lines(salvaged(ruin(save(game), [15, 56])))[1..]
     == ["@1 Sword of @0 gem=@2 damage=1", "@2 Gem of @1 worth=4"]
@@ -206,8 +206,8 @@ fn check_against_model(accident: Accident, stamp: u32? = none) {
   }
 }
 
-// An owner link that survived is kept if its owner is. One that's ruined may go to a dropped object
-// that still held it, since nothing in the save says otherwise.
+// An owner link that survived is kept if its owner is. One that's ruined may go to an abandoned
+// object that still held it, since nothing in the save says otherwise.
 fn check_owner(accident: Accident, kept: [Int], index: Int, owner: Int?) {
   before = accident.things[index].owner
   if accident.has_header(index) {
@@ -236,7 +236,7 @@ fn check_for_harm(accident: Accident, is_tidy: Bool) {
     if accident.damaged == accident.original { expect fate is :kept | :garbage }
     if is_tidy and fate is :kept { expect was_live.has(origin[id]) }
 
-    // Only a ruined owner link can get a live object taken for a dropped one.
+    // Only a ruined owner link can get a live object taken for an abandoned one.
     if result.findings.doubts[id] == Doubt.stale and was_live.has(origin[id]) {
       behind = accidents.reachable(accident.things.map(thing => thing.refs), [origin[id]])
       expect behind.any(index => not accident.has_header(index))

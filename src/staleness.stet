@@ -1,7 +1,8 @@
-// Finds the orphans that show signs of having been dropped before the damage.
+// Finds the orphans that show signs of having been *abandoned*: the game had let go of them before
+// the damage. That has nothing to do with support's `drop`.
 //
 // The game keeps the rule for owners in all that it can reach. So if an orphan leads to a holder
-// that breaks the rule, the game had let go of it, and reattaching it would give something two
+// that breaks the rule, the game had abandoned it, and reattaching it would give something two
 // owners.
 import ./heap { Heap, Id }
 import ./survey { Survey }

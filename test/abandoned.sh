@@ -1,6 +1,6 @@
 #!/bin/sh
-# A dropped chain of half a million nodes is the sole match for a ruined field. Only its last node
-# shows that it was dropped, by owning a gem that has moved to the root.
+# An abandoned chain of half a million nodes is the sole match for a ruined field. Only its last node
+# shows that it was abandoned, by owning a gem that has moved to the root.
 set -eu
 
 printf 'record Node\n  next: own Node\n  gem: own Gem\ntext Gem\n' > types
