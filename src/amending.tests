@@ -1,8 +1,8 @@
 import random
-import ./accidents { Accident, Recipe }
+import ./random_games { Accident, Recipe }
 import ./clerk { Clerk }
 import ./listing
-import ./mishaps { decided, save, types }
+import ./decision_games { decided, save, types }
 import ./report { Account }
 import ./samples { ruin }
 import ./survey
@@ -17,7 +17,7 @@ fn shown(file: [u8], source: Str) -> List<Text> {
 
 test "no decisions give the plain run's save" {
   file = save("@0 Hero ring=? prized=@1\n@1 Gem of @0\n@2 Gem of @0")
-  expect decided(file, "").outcome.save == mishaps.plain_run(file).outcome.save
+  expect decided(file, "").outcome.save == decision_games.plain_run(file).outcome.save
 }
 
 test "kept objects come first, then those brought back, and then the new ones" {
@@ -253,7 +253,7 @@ test "decisions are refused or followed just as the plain model says" (
   has_bugs: Bool,
   may_drop: Bool,
 ) {
-  accident = accidents.accident(recipe)
+  accident = random_games.accident(recipe)
   _ = check_decisions(if has_bugs { accident.with_bugs(seed) } else { accident }, seed, may_drop)
 }
 
@@ -262,7 +262,7 @@ test "the same, on a fixed run of accidents that has every outcome" {
   (may_drop, outcome_count) = each((false, 10), (true, 15))
   var seen = Map<Text, Int>()
   for seed in 0..1800 {
-    accident = accidents.accident(Recipe.numbered(seed))
+    accident = random_games.accident(Recipe.numbered(seed))
     for outcome in check_decisions(
       if seed % 4 == 0 { accident.with_bugs(seed) } else { accident },
       seed,

@@ -1,4 +1,4 @@
-import ./accidents { Accident, Recipe }
+import ./random_games { Accident, Recipe }
 import ./samples { open, ruin, save, small_game }
 
 fn outline(file: [u8]) -> Text {
@@ -50,7 +50,7 @@ fn check_headers(accident: Accident) {
 }
 
 test "each header that can be known is found as it was written, and no other" (recipe: Recipe) {
-  check_headers(accidents.accident(recipe))
+  check_headers(random_games.accident(recipe))
 }
 
 // In the last three, the made-up record's references hold together, and only its end gives it away.
@@ -58,6 +58,8 @@ test "a record that a wild reference makes up doesn't hide a real object" {
   set_time_limit(120s)
   for seed in List.filled_by(1800, each => each) + [3068, 20396, 40293] {
     recipe = Recipe { seed, habit: :careless, has_drawn_layouts: seed % 3 > 0 }
-    check_headers(accidents.accident(recipe).with_references_into_damage(seed + 77) else continue)
+    check_headers(
+      random_games.accident(recipe).with_references_into_damage(seed + 77) else continue
+    )
   }
 }

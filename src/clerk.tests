@@ -1,7 +1,7 @@
 // A slow, plain model of decisions, written from FORMAT.md. Like support, it works from the plain
 // run's listing, review file and report.
 import random { Rng }
-import ./accidents { Accident, Thing, reachable }
+import ./random_games { Accident, Thing, reachable }
 import ./listing
 import ./plans { Plan }
 import ./report { Account }

@@ -1,6 +1,6 @@
 // A slow, plain salvager, written from the spec and FORMAT.md. It calls none of the program's code,
 // and doesn't search for objects, since it's told where they were.
-import ./accidents { Accident, Thing, reachable }
+import ./random_games { Accident, Thing, reachable }
 import ./plans { Plan }
 
 // `refs` and `words` are by the objects' original positions, and `repairs` are (holder, position).

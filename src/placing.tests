@@ -1,4 +1,4 @@
-import ./mishaps { plain_run, save, types }
+import ./decision_games { plain_run, save, types }
 
 // Each placement as "holder.position=target", by ids, or else the refusal.
 fn planned(file: [u8], source: Str) -> Text {

@@ -1,6 +1,6 @@
-import ./accidents { Accident, Recipe }
+import ./random_games { Accident, Recipe }
 import ./encoding
-import ./mishaps
+import ./decision_games
 import ./model { Expected }
 import ./survey
 import ./samples { ruin, save, scribble, small_game, types }
@@ -102,13 +102,13 @@ test "a file that's cut short, with and without its header" {
 }
 
 fn reported_after(file: [u8], decisions: Str) -> List<Text> {
-  result = mishaps.decided(file, decisions)
-  groups = review.groups(result.outcome, mishaps.types())
-  text(Account.of_decided(result), mishaps.types(), groups).lines().map(line => Text(line))
+  result = decision_games.decided(file, decisions)
+  groups = review.groups(result.outcome, decision_games.types())
+  text(Account.of_decided(result), decision_games.types(), groups).lines().map(line => Text(line))
 }
 
 test "each filled place gets a line with the new labels, in place of its loss" {
-  file = mishaps.save("""
+  file = decision_games.save("""
     @0 Hero bag=? box=? ring=?
     @old26 Box of @0 inner=? gem=?
     @old33 Box of @0
@@ -130,7 +130,7 @@ test "each filled place gets a line with the new labels, in place of its loss" {
 }
 
 test "each drop gets a line after the placements, and its group's other lines stay" {
-  file = mishaps.save("""
+  file = decision_games.save("""
     @0 Hero bag=? box=?
     @old26 Box of @0 inner=? gem=?
     @old33 Box of @0
@@ -155,7 +155,7 @@ fn unplaced_after(file: [u8], decisions: Str) -> List<Text> {
 }
 
 test "a kept orphan is unplaced until support gives it an owner" {
-  file = mishaps.save("@0 Hero bag=@1 prized=@2 wishes=?\n@1 Bag ? ?\n@2 Gem of @1")
+  file = decision_games.save("@0 Hero bag=@1 prized=@2 wishes=?\n@1 Bag ? ?\n@2 Gem of @1")
   for source in ["", "new @w Wishes in @0.wishes\nput @2 in @w"] {
     expect unplaced_after(file, source) == ["unplaced: Gem @2 (owner link: @1)"]
   }
@@ -164,13 +164,13 @@ test "a kept orphan is unplaced until support gives it an owner" {
 }
 
 test "its owner has the label that the rest of that report gives it" {
-  file = mishaps.save("@0 Hero bag=? prized=@1\n@old26 Bag ? ?\n@1 Gem of @old26")
+  file = decision_games.save("@0 Hero bag=? prized=@1\n@old26 Bag ? ?\n@1 Gem of @old26")
   expect unplaced_after(file, each("", "drop @old26")) == ["unplaced: Gem @1 (owner link: @old26)"]
   expect unplaced_after(file, "put @old26 in @0.bag") == ["unplaced: Gem @1 (owner link: @2)"]
 }
 
 test "an orphan that leaves review is unplaced, unless support put it somewhere" {
-  file = mishaps.save("""
+  file = decision_games.save("""
     @0 Hero bag=@1 prized=? wishes=?
     @1 Bag ? ?
     @old32 Gem of @1
@@ -182,13 +182,13 @@ test "an orphan that leaves review is unplaced, unless support put it somewhere"
 }
 
 test "the summary counts support's placements, even if there are none" {
-  expect reported_after(mishaps.save("@0 Hero"), "# Nothing to do.") == [
+  expect reported_after(decision_games.save("@0 Hero"), "# Nothing to do.") == [
     "undamaged: 1 kept, 0 set aside, 0 garbage, 0 destroyed; 0 orphans reattached; 0 placed by support",
   ]
 }
 
 test "a list that grows is still reported as the damage cut it" {
-  file = mishaps.save("@0 Hero bag=@1\n@1 Bag {"none ".repeat(20)}")[..192]
+  file = decision_games.save("@0 Hero bag=@1\n@1 Bag {"none ".repeat(20)}")[..192]
   expect reported_after(file, "new @a Gem in @1")[2..]
     == ["decided: new Gem @2 put in Bag @1[15]", "lost: Bag @1 was cut from a length of 20 to 15"]
 }
@@ -374,14 +374,14 @@ fn check_report(accident: Accident) -> List<Text> {
 }
 
 test "the report names each reset, repair and unplaced orphan, and no other" (recipe: Recipe) {
-  _ = check_report(accidents.accident(recipe))
+  _ = check_report(random_games.accident(recipe))
 }
 
 test "the same, on a fixed run of accidents that has every kind of loss" {
   set_time_limit(120s)
   var lines = List<Text>()
   for seed in 0..1800 {
-    lines += check_report(accidents.accident(Recipe.numbered(seed)))
+    lines += check_report(random_games.accident(Recipe.numbered(seed)))
   }
 
   for phrase in [

@@ -1,6 +1,6 @@
-import ./accidents { Accident, Recipe }
+import ./random_games { Accident, Recipe }
 import ./encoding
-import ./mishaps
+import ./decision_games
 import ./model
 import ./salvage { Salvage }
 import ./samples { save, scribble, types }
@@ -61,13 +61,13 @@ test "a group that's set aside for one of its members says which" {
 }
 
 test "an owner that support dropped is named in the reason, and not in the listing" {
-  file = mishaps.save("@0 Hero\n@old26 Bag ? ?\n@old32 Gem of @old26")
-  result = mishaps.decided(file, "drop @old26")
+  file = decision_games.save("@0 Hero\n@old26 Bag ? ?\n@old32 Gem of @old26")
+  result = decision_games.decided(file, "drop @old26")
   expect text(
     result.findings,
     result.outcome,
-    mishaps.types(),
-    groups(result.outcome, mishaps.types()),
+    decision_games.types(),
+    groups(result.outcome, decision_games.types()),
   ).lines()[3..]
     == ["# @old32: it fits more than one broken field (owner link: @old26)", "@old32 Gem worth=0"]
 }
@@ -121,14 +121,14 @@ fn check_review(accident: Accident) -> Int {
 }
 
 test "every doubtful object is listed once, with its values and references" (recipe: Recipe) {
-  _ = check_review(accidents.accident(recipe))
+  _ = check_review(random_games.accident(recipe))
 }
 
 test "the same, on a fixed run of accidents whose review files have many references" {
   set_time_limit(120s)
   var references = 0
   for seed in 0..1800 {
-    references += check_review(accidents.accident(Recipe.numbered(seed)))
+    references += check_review(random_games.accident(Recipe.numbered(seed)))
   }
 
   expect references > 1000

@@ -1,4 +1,4 @@
-import ./accidents { Accident, Recipe, Thing }
+import ./random_games { Accident, Recipe, Thing }
 import ./listing
 import ./model
 import ./samples { ruin, save, scribble, small_game, types }
@@ -218,7 +218,7 @@ fn check_owner(accident: Accident, kept: [Int], index: Int, owner: Int?) {
 }
 
 test "the salvaged save is the one that the plain model makes" (recipe: Recipe) {
-  check_against_model(accidents.accident(recipe))
+  check_against_model(random_games.accident(recipe))
 }
 
 // These rules don't depend on the model, or on how the program decides.
@@ -238,7 +238,7 @@ fn check_for_harm(accident: Accident, is_tidy: Bool) {
 
     // Only a ruined owner link can get a live object taken for an abandoned one.
     if result.findings.doubts[id] == Doubt.stale and was_live.has(origin[id]) {
-      behind = accidents.reachable(accident.things.map(thing => thing.refs), [origin[id]])
+      behind = random_games.reachable(accident.things.map(thing => thing.refs), [origin[id]])
       expect behind.any(index => not accident.has_header(index))
     }
   }
@@ -251,7 +251,7 @@ fn check_for_harm(accident: Accident, is_tidy: Bool) {
 }
 
 test "nothing live is called garbage, and true owner links give true repairs" (recipe: Recipe) {
-  check_for_harm(accidents.accident(recipe), recipe.habit is :tidy)
+  check_for_harm(random_games.accident(recipe), recipe.habit is :tidy)
 }
 
 test "the same, on a fixed run of accidents that has every outcome" {
@@ -259,7 +259,7 @@ test "the same, on a fixed run of accidents that has every outcome" {
   var fates = Set<Fate>(), seen = Set<Doubt>(), repairs = 0
   for seed in 0..1800 {
     recipe = Recipe.numbered(seed)
-    accident = accidents.accident(recipe)
+    accident = random_games.accident(recipe)
     check_against_model(accident)
     check_for_harm(accident, recipe.habit is :tidy)
     result = run(accident.damaged, accident.types) catch survey.Unreadable(_) { continue }
@@ -274,15 +274,15 @@ test "the same, on a fixed run of accidents that has every outcome" {
 
 test "an accident that once had two damaged checks outvote the sound sectors" {
   recipe = Recipe { seed: 26050, habit: :tidy, has_drawn_layouts: false }
-  check_against_model(accidents.accident(recipe))
+  check_against_model(random_games.accident(recipe))
 }
 
 // The model takes the earlier save's sectors for ruined ones, so none of their words may get
 // through. Returns whether the earlier save has most of the file.
 fn check_written_over(recipe: Recipe, seed: Int) -> Bool {
-  under = accidents.accident(Recipe { ..recipe, seed })
+  under = random_games.accident(Recipe { ..recipe, seed })
   earlier = under.original
-  accident = accidents.accident(recipe).written_over(earlier, seed) else return false
+  accident = random_games.accident(recipe).written_over(earlier, seed) else return false
   check_against_model(accident)
   check_for_harm(accident, recipe.habit is :tidy)
 
@@ -324,7 +324,7 @@ fn check_reached_come_back(accident: Accident) -> List<Int> {
   }
 
   refs = List.filled_by(accident.things.size, index => model.readable_refs(accident, index))
-  reached = accidents.reachable(refs).keys().filter(index => accident.has_header(index))
+  reached = random_games.reachable(refs).keys().filter(index => accident.has_header(index))
   for index in reached {
     thing = accident.things[index]
     expect copies.get(thing.address)?.kind == thing.kind
@@ -343,7 +343,7 @@ fn check_reached_come_back(accident: Accident) -> List<Int> {
 // Returns whether each look-alike overlaps the root or an object that it reaches. If so, they have
 // to make no difference at all.
 fn check_look_alikes(recipe: Recipe, seed: Int) -> Bool {
-  (accident, planted) = accidents.accident(recipe).with_look_alikes(seed)
+  (accident, planted) = random_games.accident(recipe).with_look_alikes(seed)
   reached = check_reached_come_back(accident)
   real = (reached + [0]).map(index => accident.things[index].extent())
   if not planted.all(look_alike => real.any(each => each.overlaps(look_alike))) { return false }
@@ -371,7 +371,7 @@ test "the same, on a fixed run of look-alikes that can often be told from object
 
 // Returns whether the accident could be salvaged.
 fn check_wild_reference(recipe: Recipe, seed: Int) -> Bool {
-  accident = accidents.accident(recipe).with_wild_reference(seed) else return false
+  accident = random_games.accident(recipe).with_wild_reference(seed) else return false
   result = run(accident.damaged, accident.types) catch survey.Unreadable(_) { return false }
   for index, thing in accident.things {
     if accident.has_header(index) {
@@ -427,7 +427,7 @@ fn check_owners_are_mended(accident: Accident) -> Bool {
   // Behind a ruined field, an object with the wrong owner link looks just like garbage. But
   // whatever sound references reach has to survive the mending.
   refs = List.filled_by(accident.things.size, index => model.readable_refs(accident, index))
-  reached = accidents.reachable(refs)
+  reached = random_games.reachable(refs)
   for id, index in accident.origins(result.findings.sites) {
     if reached.has(index) { expect result.outcome.fates[id] is not :garbage }
   }
@@ -439,7 +439,7 @@ test "whatever a game did with its references, each object ends with one owner a
   recipe: Recipe,
   seed: Int,
 ) {
-  accident = accidents.accident(recipe)
+  accident = random_games.accident(recipe)
   expect not check_owners_are_mended(accident)
   _ = check_owners_are_mended(accident.with_bugs(seed))
 }
@@ -448,7 +448,7 @@ test "the same, on a fixed run of games that often break the rule" {
   set_time_limit(120s)
   var mended = 0
   for seed in 0..1800 {
-    if check_owners_are_mended(accidents.accident(Recipe.numbered(seed)).with_bugs(seed)) {
+    if check_owners_are_mended(random_games.accident(Recipe.numbered(seed)).with_bugs(seed)) {
       mended += 1
     }
   }

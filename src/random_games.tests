@@ -24,6 +24,7 @@ pub fn Thing.pointer(self, position: Int) -> read Pointer {
   @plan.pointers[if @plan.form is :list { 0 } else { position }]
 }
 
+// One game, and its save before and after the damage.
 pub data Accident {
   plans: List<Frozen<Plan>>,
   types: Layouts,

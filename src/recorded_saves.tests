@@ -1,5 +1,5 @@
-// Some saves, as sectors in hex, with their layouts.
-import ./overwrites { decoded }
+// Saves that were recorded as sectors in hex, with their layouts. Most have ruined sectors.
+import ./overwritten_saves { decoded }
 
 pub data Adventure { layouts_text: Text, save: List<u8> }
 

@@ -1,4 +1,4 @@
-// Small damaged games for support to decide about.
+// Makes small damaged games from listings, for support to decide about.
 import ./amending { Decided }
 import ./encoding
 import ./layouts { Layouts }
