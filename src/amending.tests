@@ -4,7 +4,7 @@ import ./clerk { Clerk }
 import ./listing
 import ./decision_games { decided, save, types }
 import ./report { Account }
-import ./samples { ruin }
+import ./samples { ruin, salvaged }
 import ./survey
 
 // The new save's lines, without the fields that are none.
@@ -17,7 +17,7 @@ fn shown(file: [u8], source: Str) -> List<Text> {
 
 test "no decisions give the plain run's save" {
   file = save("@0 Hero ring=? prized=@1\n@1 Gem of @0\n@2 Gem of @0")
-  expect decided(file, "").outcome.save == decision_games.plain_run(file).outcome.save
+  expect decided(file, "").outcome.save == salvaged(file, types()).outcome.save
 }
 
 test "kept objects come first, then those brought back, and then the new ones" {

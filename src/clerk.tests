@@ -7,6 +7,7 @@ import ./plans { Plan }
 import ./report { Account }
 import ./review
 import ./salvage { Salvage }
+import ./samples { labels_in }
 import ./survey
 
 // What can be read in a run's folder. The kept objects come first. Owner links are left out.
@@ -16,10 +17,6 @@ pub data Papers {
   kept_count: Int,
   groups: List<List<Text>>,  // The labels in each of the review file's paragraphs.
   report: List<Text>,
-}
-
-fn labels_in(text: Str) -> List<Text> {
-  text.lines().filter(line => line.starts_with("@")).map(line => Text(line.cut(' ').0))
 }
 
 pub fn papers(account: Account, accident: Accident) -> Papers {

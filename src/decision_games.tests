@@ -4,10 +4,9 @@ import ./encoding
 import ./layouts { Layouts }
 import ./listing
 import ./placing
-import ./salvage { Salvage }
-import ./samples
+import ./samples { SavedGame }
 
-pub const layouts_text = """
+const layouts_text = """
   record Hero
     bag: own Bag
     box: own Box
@@ -32,11 +31,11 @@ pub fn types() -> Layouts {
 }
 
 // Saves a listing in which each ? is a reference that leads nowhere.
-pub fn save(game: Str) -> List<u8> {
-  objects = listing.parse(game.replace("?", "none"), types()) catch e { panic("{e}") }
+pub fn save(listing_text: Str) -> List<u8> {
+  objects = listing.parse(listing_text.replace("?", "none"), types()) catch e { panic("{e}") }
   var file = encoding.encode(objects, types()) catch e { panic("{e}") }
   var address = 15
-  for id, line in game.lines() {
+  for id, line in listing_text.lines() {
     object = objects.objects[id]
     layout = types().types[object.kind]
     words = line.words().list()
@@ -55,11 +54,11 @@ pub fn save(game: Str) -> List<u8> {
   file
 }
 
-pub fn plain_run(file: [u8]) -> Salvage {
-  salvage.run(file, types()) catch _ { panic("it should be salvaged") }
+pub fn saved_game(listing_text: Str) -> SavedGame {
+  SavedGame { layouts_text, save: save(listing_text) }
 }
 
 pub fn decided(file: [u8], source: Str) -> Decided {
-  plain = plain_run(file)
+  plain = samples.salvaged(file, types())
   amending.apply(plain, types(), placing.plan(plain, types(), source))
 }

@@ -3,10 +3,10 @@ import server/scenarios {
   CommandResult, check_all_or_nothing, check_concurrent, read_file, read_file_bytes, run_command,
   write_file,
 }
-import ./recorded_saves { Adventure }
+import ./recorded_saves
 import ./decision_games
 import ./overwritten_saves
-import ./samples
+import ./samples { SavedGame, labels_in }
 
 fn with_tool(scene: fn()) {
   files = [("types", samples.layouts_text), ("game.txt", samples.small_game)]
@@ -124,7 +124,7 @@ test "pack writes nothing if a Gem is owned twice" with scenarios {
 
 test "a file that's cut short loses just the objects past its end" with scenarios {
   thief = recorded_saves.undamaged_thief()
-  with_adventure(Adventure { ..thief, save: copy thief.save[..200] }, () => {
+  with_game(SavedGame { ..thief, save: copy thief.save[..200] }, () => {
     expect_repair("", 1, [
       "damaged: 3 kept, 0 set aside, 0 garbage, 1 destroyed; 0 orphans reattached",
     ])
@@ -197,10 +197,10 @@ test "repair replaces nothing, and writes nothing for a file that it can't read"
   })
 }
 
-fn with_quest(save: [u8], scene: fn()) {
+fn with_game(game: SavedGame, scene: fn()) {
   with_tool(() => {
-    write_file("game.layouts", overwritten_saves.layouts_text)
-    write_file("game.sav", save)
+    write_file("game.layouts", game.layouts_text)
+    write_file("game.sav", game.save)
     scene()
   })
 }
@@ -214,7 +214,7 @@ fn expect_repair(options: Str, exit_code: Int, lines: [Str]) {
 }
 
 test "a save with a ruined header is kept, and the one under it is named" with scenarios {
-  with_quest(overwritten_saves.flipped_header(), () => {
+  with_game(overwritten_saves.flipped_header(), () => {
     expect_repair("", 1, [
       "damaged: 3 kept, 0 set aside, 0 garbage, 0 destroyed; 0 orphans reattached",
       "other save: stamp 264e4c1b, 4 sectors in bytes 192 to 447",
@@ -232,7 +232,7 @@ test "a save with a ruined header is kept, and the one under it is named" with s
 }
 
 test "so is a write that stopped before halfway" with scenarios {
-  with_quest(overwritten_saves.stopped_write(), () => {
+  with_game(overwritten_saves.stopped_write(), () => {
     expect_repair("", 1, [
       "damaged: 2 kept, 0 set aside, 0 garbage, 1 destroyed; 0 orphans reattached",
       "other save: stamp 264e4c1b, 4 sectors in bytes 192 to 447",
@@ -241,7 +241,7 @@ test "so is a write that stopped before halfway" with scenarios {
 }
 
 test "a sound header that's ahead beats the root's save, which is named" with scenarios {
-  with_quest(overwritten_saves.header_never_written(), () => {
+  with_game(overwritten_saves.header_never_written(), () => {
     expect_repair("", 1, [
       "damaged: 2 kept, 0 set aside, 0 garbage, 0 destroyed; 1 orphan reattached",
       "other save: stamp 17375012, 2 sectors in bytes 64 to 191",
@@ -250,7 +250,7 @@ test "a sound header that's ahead beats the root's save, which is named" with sc
 }
 
 test "the root's sector alone isn't a save, so it's neither chosen nor named" with scenarios {
-  with_quest(overwritten_saves.only_the_root_written(), () => {
+  with_game(overwritten_saves.only_the_root_written(), () => {
     expect_repair("", 1, [
       "damaged: 2 kept, 0 set aside, 0 garbage, 0 destroyed; 1 orphan reattached",
     ])
@@ -258,7 +258,7 @@ test "the root's sector alone isn't a save, so it's neither chosen nor named" wi
 }
 
 test "no other save is named after one that's undamaged" with scenarios {
-  with_quest(overwritten_saves.undamaged(), () => {
+  with_game(overwritten_saves.undamaged(), () => {
     expect_repair("", 0, [
       "undamaged: 3 kept, 0 set aside, 0 garbage, 0 destroyed; 0 orphans reattached",
     ])
@@ -267,7 +267,7 @@ test "no other save is named after one that's undamaged" with scenarios {
 
 test "--stamp salvages the other save, and names the rule's choice" with scenarios {
   stamp = each("264e4c1b", "264E4C1B")
-  with_quest(overwritten_saves.flipped_header(), () => {
+  with_game(overwritten_saves.flipped_header(), () => {
     expect_repair("--stamp {stamp}", 1, [
       "damaged: 2 kept, 0 set aside, 0 garbage, 0 destroyed; 1 orphan reattached",
       "other save: stamp 721d6a3b, 2 sectors in bytes 64 to 191",
@@ -279,7 +279,7 @@ test "--stamp salvages the other save, and names the rule's choice" with scenari
 }
 
 test "--stamp overrules a sound header, which counts among its own save's sectors" with scenarios {
-  with_quest(overwritten_saves.header_never_written(), () => {
+  with_game(overwritten_saves.header_never_written(), () => {
     expect_repair("--stamp 17375012", 1, [
       "damaged: 2 kept, 0 set aside, 0 garbage, 1 destroyed; 0 orphans reattached",
       "other save: stamp 264e4c1b, 5 sectors in bytes 0 to 447",
@@ -288,7 +288,7 @@ test "--stamp overrules a sound header, which counts among its own save's sector
 }
 
 test "a save that's asked for can be undamaged" with scenarios {
-  with_quest(overwritten_saves.undamaged(), () => {
+  with_game(overwritten_saves.undamaged(), () => {
     expect_repair("--stamp 721d6a3b", 0, [
       "undamaged: 3 kept, 0 set aside, 0 garbage, 0 destroyed; 0 orphans reattached",
     ])
@@ -301,8 +301,8 @@ fn expect_refusal(arguments: Str, message: Str) {
 }
 
 test "a stamp that no save in the file has is repeated as it was given" with scenarios {
-  with_quest(overwritten_saves.flipped_header(), () => {
-    write_file("root.sav", overwritten_saves.only_the_root_written())
+  with_game(overwritten_saves.flipped_header(), () => {
+    write_file("root.sav", overwritten_saves.only_the_root_written().save)
     for (file, stamp) in [
       ("game.sav", "1234abcd"),
       ("game.sav", "0000ABcd"),
@@ -318,7 +318,7 @@ test "a stamp that no save in the file has is repeated as it was given" with sce
 }
 
 test "so is anything but eight hex digits" with scenarios {
-  with_quest(overwritten_saves.flipped_header(), () => {
+  with_game(overwritten_saves.flipped_header(), () => {
     for given in [
       "264e4c1", "0264e4c1b", "0x264e4c", "+264e4c1", "-abcdef0", "264e_c1b", "264e4c1g", "264e4cé",
     ] {
@@ -334,7 +334,7 @@ test "so is anything but eight hex digits" with scenarios {
 
 test "a refused save's message is followed by the other saves, even if it's undamaged"
     with scenarios {
-  with_quest(each(overwritten_saves.stopped_write(), overwritten_saves.undamaged()), () => {
+  with_game(each(overwritten_saves.stopped_write(), overwritten_saves.undamaged()), () => {
     write_file("later.layouts", "{overwritten_saves.layouts_text}\ntext Motto")
     message = "game.sav: it was saved with other layouts"
     expect_refusal(
@@ -347,7 +347,7 @@ test "a refused save's message is followed by the other saves, even if it's unda
 }
 
 test "a save that's asked for is refused like any other" with scenarios {
-  with_quest(overwritten_saves.stopped_write(), () => {
+  with_game(overwritten_saves.stopped_write(), () => {
     expect_refusal(
       "types game.sav --stamp 17375012",
       """
@@ -366,21 +366,13 @@ test "a save that's asked for is refused like any other" with scenarios {
   })
 }
 
-fn with_adventure(adventure: Adventure, scene: fn()) {
-  with_tool(() => {
-    write_file("game.layouts", adventure.layouts_text)
-    write_file("game.sav", adventure.save)
-    scene()
-  })
-}
-
 fn expect_shown(lines: [Str]) {
   expect run_command("show game.layouts out/salvaged.sav")
     == CommandResult { stdout: lines.join("\n") + "\n" }
 }
 
 test "ints that look like a header don't hide the objects after them" with scenarios {
-  with_adventure(recorded_saves.world(), () => {
+  with_game(recorded_saves.world(), () => {
     expect_repair("", 1, [
       "damaged: 5 kept, 0 set aside, 0 garbage, 0 destroyed; 0 orphans reattached",
     ])
@@ -396,7 +388,7 @@ test "ints that look like a header don't hide the objects after them" with scena
 }
 
 test "nor do a text's bytes" with scenarios {
-  with_adventure(recorded_saves.thief(), () => {
+  with_game(recorded_saves.thief(), () => {
     expect_repair("", 1, [
       "damaged: 3 kept, 0 set aside, 0 garbage, 1 destroyed; 0 orphans reattached",
     ])
@@ -410,7 +402,7 @@ test "nor do a text's bytes" with scenarios {
 }
 
 test "such bytes are no damage in themselves" with scenarios {
-  with_adventure(recorded_saves.undamaged_thief(), () => {
+  with_game(recorded_saves.undamaged_thief(), () => {
     expect_repair("", 0, [
       "undamaged: 4 kept, 0 set aside, 0 garbage, 0 destroyed; 0 orphans reattached",
     ])
@@ -431,7 +423,7 @@ fn orphan_lines() -> List<Text> {
 }
 
 test "a doubtful Gem that a link keeps is reported as unplaced" with scenarios {
-  with_adventure(recorded_saves.rogue(), () => {
+  with_game(recorded_saves.rogue(), () => {
     expect_repair("", 1, [
       "damaged: 2 kept, 2 set aside, 0 garbage, 1 destroyed; 0 orphans reattached",
     ])
@@ -447,7 +439,7 @@ test "a doubtful Gem that a link keeps is reported as unplaced" with scenarios {
 test "support makes a new Bag, and puts the old one's Gems in it" with scenarios {
   (start, line_end) = each(("", "\n"), ("\u{feff}", "\r\n"))
   source = "# The bag was destroyed.\nnew @bag Bag in @0.pack\n\nput all of @old28 in @bag\n"
-  with_adventure(recorded_saves.rogue(), () => {
+  with_game(recorded_saves.rogue(), () => {
     expect_decided(
       start + source.replace("\n", line_end),
       "damaged: 5 kept, 0 set aside, 0 garbage, 1 destroyed; 0 orphans reattached; 4 placed by support",
@@ -463,7 +455,7 @@ test "support makes a new Bag, and puts the old one's Gems in it" with scenarios
 }
 
 test "support fills slots, a new record and a link, and the rest stays in review" with scenarios {
-  with_adventure(recorded_saves.druid(), () => {
+  with_game(recorded_saves.druid(), () => {
     expect_decided(
       """
         new @chest Chest in @0.coffer
@@ -493,7 +485,7 @@ fn expect_refused_decisions(source: [u8], message: Str) {
 }
 
 test "a field that was empty before the damage can't be filled" with scenarios {
-  with_adventure(recorded_saves.rogue(), () => {
+  with_game(recorded_saves.rogue(), () => {
     expect_refused_decisions(
       "# This field was empty before the damage.\nput @old23 in @0.amulet\n",
       "line 2: @0.amulet isn't open, as the report doesn't say that it's now none",
@@ -502,7 +494,7 @@ test "a field that was empty before the damage can't be filled" with scenarios {
 }
 
 test "a list can't be overfilled, nor a Gem given two owners" with scenarios {
-  with_adventure(recorded_saves.druid(), () => {
+  with_game(recorded_saves.druid(), () => {
     expect_refused_decisions("put @old30 in @1[2]\nput all of @1 in @1\n", "line 2: @1 is full")
     expect_refused_decisions(
       "put @old30 in @1[1]\nnew @chest Chest in @0.coffer\nput @old30 in @chest.left\n",
@@ -512,8 +504,8 @@ test "a list can't be overfilled, nor a Gem given two owners" with scenarios {
 }
 
 test "decisions that are wrong only in the end are refused too" with scenarios {
-  save = decision_games.save("@0 Hero box=? ring=@g\n@old26 Box of @0 inner=? gem=@g\n@g Gem")
-  with_adventure(Adventure { layouts_text: decision_games.layouts_text, save }, () => {
+  game = decision_games.saved_game("@0 Hero box=? ring=@g\n@old26 Box of @0 inner=? gem=@g\n@g Gem")
+  with_game(game, () => {
     expect_refused_decisions("put @old26 in @0.box", "@1 would be owned twice")
     expect_refused_decisions(
       "new @a Box in @old26.inner",
@@ -523,7 +515,7 @@ test "decisions that are wrong only in the end are refused too" with scenarios {
 }
 
 test "support drops a Gem that was sold, and put all passes over it" with scenarios {
-  with_adventure(recorded_saves.rogue(), () => {
+  with_game(recorded_saves.rogue(), () => {
     expect_decided(
       "# This gem was sold.\ndrop @old23\nnew @bag Bag in @0.pack\nput all of @old28 in @bag\n",
       "damaged: 4 kept, 0 set aside, 0 garbage, 1 destroyed; 0 orphans reattached; 3 placed by support; 1 dropped by support",
@@ -538,7 +530,7 @@ test "support drops a Gem that was sold, and put all passes over it" with scenar
 }
 
 test "a second file of decisions is refused, and doesn't replace the first" with scenarios {
-  with_adventure(recorded_saves.rogue(), () => {
+  with_game(recorded_saves.rogue(), () => {
     write_file("first.txt", "drop @old23\n")
     write_file("second.txt", "new @bag Bag in @0.pack\nput all of @old28 in @bag\n")
     for arguments in [
@@ -558,7 +550,7 @@ test "a second file of decisions is refused, and doesn't replace the first" with
 }
 
 test "a CR alone ends a comment" with scenarios {
-  with_adventure(recorded_saves.rogue(), () => {
+  with_game(recorded_saves.rogue(), () => {
     write_file(
       "choices.txt",
       "# This gem was sold.\rdrop @old23\rnew @bag Bag in @0.pack\rput all of @old28 in @bag\r",
@@ -607,7 +599,7 @@ test "however decisions are laid out, each is followed, or the run is refused" (
     line_count += 1
   }
 
-  with_adventure(recorded_saves.rogue(), () => {
+  with_game(recorded_saves.rogue(), () => {
     var options = ""
     for at, source in sources {
       write_file("{at}.txt", source)
@@ -627,38 +619,32 @@ test "however decisions are laid out, each is followed, or the run is refused" (
   })
 }
 
-// The labels that review.txt lists.
-fn in_review() -> List<Text> {
-  listed = read_file("out/review.txt") else panic("it should be written")
-  listed.lines().filter(line => line.starts_with("@")).map(line => Text(line.cut(' ').0))
-}
-
 test "a Chest is dropped with all that it holds" with scenarios {
-  with_adventure(recorded_saves.player(), () => {
+  with_game(recorded_saves.player(), () => {
     expect_decided(
       "put @old30 in @0.box\ndrop @old42\n",
       "damaged: 2 kept, 0 set aside, 0 garbage, 0 destroyed; 0 orphans reattached; 1 placed by support; 3 dropped by support",
       ["@0 Player crate=none box=@1 level=0", "@1 Chest of @0 left=none right=none health=4"],
     )
 
-    expect in_review().is_empty()
+    expect read_file("out/review.txt").map(labels_in) == []
   })
 }
 
 test "the groups that aren't dropped stay in review" with scenarios {
-  with_adventure(recorded_saves.player(), () => {
+  with_game(recorded_saves.player(), () => {
     expect_decided(
       "drop @old30\n",
       "damaged: 1 kept, 3 set aside, 0 garbage, 0 destroyed; 0 orphans reattached; 0 placed by support; 1 dropped by support",
       ["@0 Player crate=none box=none level=0"],
     )
 
-    expect in_review() == ["@old42", "@old37", "@old49"]
+    expect read_file("out/review.txt").map(labels_in) == ["@old42", "@old37", "@old49"]
   })
 }
 
 test "what has been placed, or was kept, can't be dropped" with scenarios {
-  with_adventure(recorded_saves.rogue(), () => {
+  with_game(recorded_saves.rogue(), () => {
     expect_refused_decisions(
       "new @bag Bag in @0.pack\nput all of @old28 in @bag\ndrop @old23\n",
       "line 3: @old23 isn't loose, so it can't be dropped",
@@ -672,7 +658,7 @@ test "what has been placed, or was kept, can't be dropped" with scenarios {
 }
 
 test "part of a group can't be dropped, nor a dropped one put back" with scenarios {
-  with_adventure(recorded_saves.player(), () => {
+  with_game(recorded_saves.player(), () => {
     expect_refused_decisions(
       "drop @old30\ndrop @old37\n",
       "line 2: @old37 isn't the head of a review group",
@@ -686,8 +672,8 @@ test "part of a group can't be dropped, nor a dropped one put back" with scenari
 }
 
 test "a drop that would leave a reference dangling is refused by its line" with scenarios {
-  save = decision_games.save("@0 Hero\n@old26 Wishes ? @old32\n@old32 Gem")
-  with_adventure(Adventure { layouts_text: decision_games.layouts_text, save }, () => {
+  game = decision_games.saved_game("@0 Hero\n@old26 Wishes ? @old32\n@old32 Gem")
+  with_game(game, () => {
     expect_refused_decisions(
       "# This gem was sold.\ndrop @old32",
       "line 2: @old32 can't be dropped, as @old26[1] refers to it",
@@ -696,7 +682,7 @@ test "a drop that would leave a reference dangling is refused by its line" with 
 }
 
 test "decisions have to be readable, and a plain run has no copy of any" with scenarios {
-  with_adventure(recorded_saves.rogue(), () => {
+  with_game(recorded_saves.rogue(), () => {
     expect_refusal("game.layouts game.sav --decide nope", "\"nope\": no such file or folder")
     expect run_command("repair game.layouts game.sav -o out").exit_code == 1
     expect read_file("out/decisions.txt") is none
@@ -704,7 +690,7 @@ test "decisions have to be readable, and a plain run has no copy of any" with sc
 }
 
 test "decisions apply to the save that --stamp asks for" with scenarios {
-  with_quest(overwritten_saves.flipped_header(), () => {
+  with_game(overwritten_saves.flipped_header(), () => {
     write_file("choices.txt", "new @diary Diary in @0.history")
     expect_repair("--stamp 264e4c1b --decide choices.txt", 1, [
       "damaged: 3 kept, 0 set aside, 0 garbage, 0 destroyed; 1 orphan reattached; 1 placed by support",

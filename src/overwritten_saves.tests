@@ -1,6 +1,6 @@
 // Three saves of one small game, as sectors in hex, and the files that are left if one is written
 // over another.
-import codec
+import ./samples { SavedGame, from_hex }
 
 pub const layouts_text = """
   record Quest
@@ -51,9 +51,8 @@ const earlier_rest = """
   0f0000004741197f416e6e6162656c000000000000000000000000007f0c442a
   """
 
-pub fn decoded(hex: Str) -> List<u8> {
-  codec.from_hex(hex.replace("\n", "")) else panic("it's hex")
-}
+// The layouts, and the file that has these bytes.
+fn game(take save: List<u8>) -> SavedGame { SavedGame { layouts_text, save } }
 
 fn with_ruined_header(take file: List<u8>) -> List<u8> {
   var flipped = file
@@ -61,11 +60,14 @@ fn with_ruined_header(take file: List<u8>) -> List<u8> {
   flipped
 }
 
-pub fn undamaged() -> List<u8> { decoded(short_save) + decoded(earlier_rest)[64..] }
-pub fn flipped_header() -> List<u8> { with_ruined_header(undamaged()) }
-pub fn stopped_write() -> List<u8> { decoded(stopped_save) + decoded(earlier_rest)[64..] }
-pub fn header_never_written() -> List<u8> { decoded(earlier_header) + stopped_write()[64..] }
+pub fn undamaged() -> SavedGame { game(from_hex(short_save) + from_hex(earlier_rest)[64..]) }
+pub fn flipped_header() -> SavedGame { game(with_ruined_header(undamaged().save)) }
+pub fn stopped_write() -> SavedGame { game(from_hex(stopped_save) + from_hex(earlier_rest)[64..]) }
 
-pub fn only_the_root_written() -> List<u8> {
-  with_ruined_header(header_never_written()[..128] + decoded(earlier_rest))
+pub fn header_never_written() -> SavedGame {
+  game(from_hex(earlier_header) + stopped_write().save[64..])
+}
+
+pub fn only_the_root_written() -> SavedGame {
+  game(with_ruined_header(header_never_written().save[..128] + from_hex(earlier_rest)))
 }

@@ -1,8 +1,9 @@
-import ./decision_games { plain_run, save, types }
+import ./decision_games { save, types }
+import ./samples { salvaged }
 
 // Each placement as "holder.position=target", by ids, or else the refusal.
 fn planned(file: [u8], source: Str) -> Text {
-  made = plan(plain_run(file), types(), source) catch e { return "{e}" }
+  made = plan(salvaged(file, types()), types(), source) catch e { return "{e}" }
   made.placements.map(each => "{each.holder}.{each.position}={each.target}").join(" ")
 }
 

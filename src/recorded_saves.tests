@@ -1,36 +1,34 @@
 // Saves that were recorded as sectors in hex, with their layouts. Most have ruined sectors.
-import ./overwritten_saves { decoded }
-
-pub data Adventure { layouts_text: Text, save: List<u8> }
+import ./samples { SavedGame, from_hex }
 
 // The Bag is destroyed. A link still reaches one of its three Gems.
-pub fn rogue() -> Adventure {
-  Adventure { layouts_text: rogue_layouts, save: decoded(rogue_save) }
+pub fn rogue() -> SavedGame {
+  SavedGame { layouts_text: rogue_layouts, save: from_hex(rogue_save) }
 }
 
 // The root and the Chest are destroyed, and two of the Bag's slots are ruined.
-pub fn druid() -> Adventure {
-  Adventure { layouts_text: druid_layouts, save: decoded(druid_save) }
+pub fn druid() -> SavedGame {
+  SavedGame { layouts_text: druid_layouts, save: from_hex(druid_save) }
 }
 
 // The root is destroyed. Two Chests fit its fields, and the second has two Gems.
-pub fn player() -> Adventure {
-  Adventure { layouts_text: player_layouts, save: decoded(player_save) }
+pub fn player() -> SavedGame {
+  SavedGame { layouts_text: player_layouts, save: from_hex(player_save) }
 }
 
 // The Hero's header is ruined, and his ints look like a Name that covers the Village and the Pet.
-pub fn world() -> Adventure {
-  Adventure { layouts_text: world_layouts, save: decoded(world_save) }
+pub fn world() -> SavedGame {
+  SavedGame { layouts_text: world_layouts, save: from_hex(world_save) }
 }
 
 // A Note's header is ruined, and its bytes look like another Note that covers the Gem.
-pub fn thief() -> Adventure {
-  Adventure { layouts_text: thief_layouts, save: decoded(thief_save) }
+pub fn thief() -> SavedGame {
+  SavedGame { layouts_text: thief_layouts, save: from_hex(thief_save) }
 }
 
-// The same save, before the damage.
-pub fn undamaged_thief() -> Adventure {
-  Adventure { layouts_text: thief_layouts, save: decoded(undamaged_thief_save) }
+// The Thief's save, before the damage.
+pub fn undamaged_thief() -> SavedGame {
+  SavedGame { layouts_text: thief_layouts, save: from_hex(undamaged_thief_save) }
 }
 
 const rogue_layouts = """

@@ -3,10 +3,10 @@ import ./encoding
 import ./decision_games
 import ./model { Expected }
 import ./survey
-import ./samples { ruin, save, scribble, small_game, types }
+import ./samples { ruin, salvaged, save, scribble, small_game, types }
 
 fn reported(file: [u8]) -> List<Text> {
-  result = salvage.run(file, types()) catch _ { panic("it should be salvaged") }
+  result = salvaged(file)
   text(Account.of_plain(result), types(), review.groups(result.outcome, types()))
     .lines()
     .map(line => Text(line))

@@ -3,11 +3,11 @@ import ./encoding
 import ./decision_games
 import ./model
 import ./salvage { Salvage }
-import ./samples { save, scribble, types }
+import ./samples { salvaged, save, scribble, types }
 import ./survey
 
 fn reviewed(file: [u8]) -> List<Text> {
-  result = salvage.run(file, types()) catch _ { panic("it should be salvaged") }
+  result = salvaged(file)
   text(result.findings, result.outcome, types(), groups(result.outcome, types()))
     .lines()[2..]
     .map(line => Text(line))

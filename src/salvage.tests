@@ -1,11 +1,7 @@
 import ./random_games { Accident, Recipe, Thing }
 import ./listing
 import ./model
-import ./samples { ruin, save, scribble, small_game, types }
-
-fn salvaged(file: [u8]) -> Salvage {
-  run(file, types()) catch e { panic("it should be salvaged") }
-}
+import ./samples { ruin, salvaged, save, scribble, small_game, types }
 
 fn saved_lines(result: Salvage) -> List<Text> {
   loaded = survey.load(result.outcome.save, types()) catch e { panic("{e}") }

@@ -1,8 +1,10 @@
 // What several modules' tests share.
+import codec
 import ./encoding
 import ./heap { Heap, Id }
 import ./layouts { Layouts }
 import ./listing
+import ./salvage { Salvage }
 import ./sectors { Address, Image }
 
 pub const layouts_text = """
@@ -83,3 +85,20 @@ pub fn scribble(file: [u8], address: Address, word: u32) -> List<u8> {
 }
 
 pub fn open(file: [u8]) -> Image { Image.open(file) else panic("it should open") }
+
+pub fn salvaged(file: [u8], game_types: Layouts = types()) -> Salvage {
+  salvage.run(file, game_types) catch _ { panic("it should be salvaged") }
+}
+
+// The label of each object in a listing or a review file.
+pub fn labels_in(text: Str) -> List<Text> {
+  text.lines().filter(line => line.starts_with("@")).map(line => Text(line.cut(' ').0))
+}
+
+// The two files that support is given.
+pub data SavedGame { layouts_text: Text, save: List<u8> }
+
+// Line ends are skipped.
+pub fn from_hex(hex: Str) -> List<u8> {
+  codec.from_hex(hex.replace("\n", "")) else panic("it's hex")
+}
