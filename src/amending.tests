@@ -94,7 +94,7 @@ test "a group can't be dropped while a link that support filled leads into it" {
   )
 }
 
-test "nor while another group refers to it, unless that's dropped too" {
+test "a group can't be dropped while another refers to it, unless that's dropped too" {
   file =
     save("@0 Hero wishes=? prized=?\n@old26 Wishes of @0 @old31\n@old31 Gem\n@old36 Wishes of @0")
   put_back = each("", "put @old26 in @0.wishes")
@@ -257,7 +257,7 @@ test "decisions are refused or followed just as the plain model says" (
   _ = check_decisions(if has_bugs { accident.with_bugs(seed) } else { accident }, seed, may_drop)
 }
 
-test "the same, on a fixed run of accidents that has every outcome" {
+test "decisions match the plain model on a fixed run of accidents that has every outcome" {
   set_time_limit(120s)
   (may_drop, outcome_count) = each((false, 10), (true, 15))
   var seen = Map<Text, Int>()

@@ -231,7 +231,7 @@ test "a save with a ruined header is kept, and the one under it is named" with s
   })
 }
 
-test "so is a write that stopped before halfway" with scenarios {
+test "a write that stopped before halfway is kept, and the save under it is named" with scenarios {
   with_game(overwritten_saves.stopped_write(), () => {
     expect_repair("", 1, [
       "damaged: 2 kept, 0 set aside, 0 garbage, 1 destroyed; 0 orphans reattached",
@@ -317,7 +317,7 @@ test "a stamp that no save in the file has is repeated as it was given" with sce
   })
 }
 
-test "so is anything but eight hex digits" with scenarios {
+test "a stamp that isn't eight hex digits is repeated as it was given" with scenarios {
   with_game(overwritten_saves.flipped_header(), () => {
     for given in [
       "264e4c1", "0264e4c1b", "0x264e4c", "+264e4c1", "-abcdef0", "264e_c1b", "264e4c1g", "264e4cé",
@@ -387,7 +387,7 @@ test "ints that look like a header don't hide the objects after them" with scena
   })
 }
 
-test "nor do a text's bytes" with scenarios {
+test "a text's bytes that look like a header don't hide the objects after them" with scenarios {
   with_game(recorded_saves.thief(), () => {
     expect_repair("", 1, [
       "damaged: 3 kept, 0 set aside, 0 garbage, 1 destroyed; 0 orphans reattached",
@@ -401,7 +401,7 @@ test "nor do a text's bytes" with scenarios {
   })
 }
 
-test "such bytes are no damage in themselves" with scenarios {
+test "bytes that look like a header are no damage in themselves" with scenarios {
   with_game(recorded_saves.undamaged_thief(), () => {
     expect_repair("", 0, [
       "undamaged: 4 kept, 0 set aside, 0 garbage, 0 destroyed; 0 orphans reattached",

@@ -163,7 +163,7 @@ test "a kept orphan is unplaced until support gives it an owner" {
   expect unplaced_after(file, "put @2 in @1") == []
 }
 
-test "its owner has the label that the rest of that report gives it" {
+test "an unplaced orphan's owner has the label that the rest of that report gives it" {
   file = decision_games.save("@0 Hero bag=? prized=@1\n@old26 Bag ? ?\n@1 Gem of @old26")
   expect unplaced_after(file, each("", "drop @old26")) == ["unplaced: Gem @1 (owner link: @old26)"]
   expect unplaced_after(file, "put @old26 in @0.bag") == ["unplaced: Gem @1 (owner link: @2)"]
@@ -252,7 +252,7 @@ test "a damaged save's report names each other save in the file, in order" (sour
   _ = check_other_saves(gem_saves(), sources)
 }
 
-test "the same, for every file of seven sectors" {
+test "the report names each other save, for every file of seven sectors" {
   set_time_limit(120s)
   saves = gem_saves()
   var counts = Set<Int>()
@@ -377,7 +377,7 @@ test "the report names each reset, repair and unplaced orphan, and no other" (re
   _ = check_report(random_games.accident(recipe))
 }
 
-test "the same, on a fixed run of accidents that has every kind of loss" {
+test "the report names just what it should, on a fixed run that has every kind of loss" {
   set_time_limit(120s)
   var lines = List<Text>()
   for seed in 0..1800 {

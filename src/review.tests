@@ -124,7 +124,7 @@ test "every doubtful object is listed once, with its values and references" (rec
   _ = check_review(random_games.accident(recipe))
 }
 
-test "the same, on a fixed run of accidents whose review files have many references" {
+test "every doubtful object is listed, on a fixed run whose review files have many references" {
   set_time_limit(120s)
   var references = 0
   for seed in 0..1800 {

@@ -49,7 +49,7 @@ test "what only a lost link reached is set aside" {
   expect result.outcome.fates == [:kept, :set_aside, :set_aside, :garbage]
 }
 
-test "so is what an unknown object may have linked to" {
+test "what an unknown object may have linked to is set aside" {
   game = "@0 Hero pet=@1\n@2 Name \"\"\n@1 Pet friend=@4\n@3 Name {padding(16)}\n@4 Pet\n@5 Gem"
   result = salvaged(ruin(scribble(save(game), 22, 1), [30]))
   expect result.outcome.fates == [:kept, :garbage, :set_aside, :garbage]
@@ -250,7 +250,7 @@ test "nothing live is called garbage, and true owner links give true repairs" (r
   check_for_harm(random_games.accident(recipe), recipe.habit is :tidy)
 }
 
-test "the same, on a fixed run of accidents that has every outcome" {
+test "the save is the model's and nothing live is garbage, on a fixed run that has every outcome" {
   set_time_limit(120s)
   var fates = Set<Fate>(), seen = Set<Doubt>(), repairs = 0
   for seed in 0..1800 {
@@ -298,7 +298,7 @@ test "a save with an intact root comes back, whatever it was written over" (
   _ = check_written_over(recipe, seed)
 }
 
-test "the same, on a fixed run of saves that are often outnumbered" {
+test "a save with an intact root comes back, on a fixed run where it's often outnumbered" {
   set_time_limit(120s)
   var outnumbered = 0
   for seed in 0..1800 {
@@ -355,7 +355,7 @@ test "what the root reaches comes back, whatever the ints and texts hold" (
   _ = check_look_alikes(recipe, seed)
 }
 
-test "the same, on a fixed run of look-alikes that can often be told from objects" {
+test "what the root reaches comes back, on a fixed run of look-alikes that can often be told" {
   set_time_limit(120s)
   var told = 0
   for seed in 0..1800 {
@@ -390,7 +390,7 @@ test "wherever an own reference is pointed, nothing live is called garbage" (
   _ = check_wild_reference(recipe, seed)
 }
 
-test "the same, on a fixed run of wild references" {
+test "nothing live is called garbage, on a fixed run of wild references" {
   set_time_limit(120s)
   var salvaged_count = 0
   for seed in 0..1800 {
@@ -440,7 +440,7 @@ test "whatever a game did with its references, each object ends with one owner a
   _ = check_owners_are_mended(accident.with_bugs(seed))
 }
 
-test "the same, on a fixed run of games that often break the rule" {
+test "each object ends with one owner at most, on a fixed run of games that often break the rule" {
   set_time_limit(120s)
   var mended = 0
   for seed in 0..1800 {

@@ -48,7 +48,7 @@ test "a header that's left from an earlier save is outvoted" {
   expect image.header is none and image.ruined_spans() == [range(0, 64)]
 }
 
-test "but not if its save has the root's sector too" {
+test "an earlier save's header isn't outvoted if that save has the root's sector too" {
   var file = counting(4)
   file[..128].copy_from(counting(4, base: 1)[..128])
   image = open(file)
@@ -62,7 +62,7 @@ test "damage that's the same in most sectors doesn't win the vote" {
   expect open(file).ruined_spans() == [range(0, 8 * 64)]
 }
 
-test "nor does the same flipped bit in most checks" {
+test "the same flipped bit in most checks doesn't win the vote" {
   for bit in 0..32 {
     var file = counting(9)
     for sector in 0..8 { file[sector * 64 + 60 + bit / 8] ^= u8(1) << (bit % 8) }
@@ -179,7 +179,9 @@ test "the save that's read is the one asked for, a leading header's, the root's 
   check_choice(drawn_mix(sources, heap_sectors))
 }
 
-test "the same, for every small file" { each_small_mix(check_choice) }
+test "the save that's read is the one that FORMAT.md's rule chooses, for every small file" {
+  each_small_mix(check_choice)
+}
 
 test "a file that's cut short loses its last, partial sector" {
   file = counting(3)
