@@ -2,6 +2,7 @@
 # An abandoned chain of half a million nodes is the sole match for a ruined field. Only its last node
 # shows that it was abandoned, by owning a gem that has moved to the root.
 set -eu
+. "$(dirname "$0")/helpers.sh"
 
 printf 'record Node\n  next: own Node\n  gem: own Gem\ntext Gem\n' > types
 awk 'BEGIN {
@@ -15,9 +16,7 @@ awk 'BEGIN {
 "$PROGRAM" pack types game.txt -o game.sav
 dd if=/dev/zero of=game.sav bs=64 seek=1 count=1 conv=notrunc 2> /dev/null
 
-code=0
-"$PROGRAM" repair types game.sav -o out > summary || code=$?
-test $code = 1
-echo 'damaged: 2 kept, 500,000 set aside, 0 garbage, 0 destroyed; 1 orphan reattached' | diff - summary
+expect_exit 1 "$PROGRAM" repair types game.sav -o out
+echo 'damaged: 2 kept, 500,000 set aside, 0 garbage, 0 destroyed; 1 orphan reattached' | diff - stdout
 "$PROGRAM" show types out/salvaged.sav > shown
 printf '@0 Node next=none gem=@1\n@1 Gem of @0 "ruby"\n' | diff - shown

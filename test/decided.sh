@@ -2,6 +2,7 @@
 # Support puts half a million gems in a new bag with one line, and nests as many boxes with a line
 # for each. Then they drop every other gem, with a line for each.
 set -eu
+. "$(dirname "$0")/helpers.sh"
 
 cat > types << END
 record Hero
@@ -39,17 +40,13 @@ awk 'BEGIN {
 }' > start
 
 { cat start; echo 'put @old21 in @b500000.inner'; } > circle
-code=0
-"$PROGRAM" repair types game.sav --decide circle -o out 2> message || code=$?
-test $code = 2
-echo 'salvage: circle: line 500003: @old21 would own itself' | diff - message
+expect_exit 2 "$PROGRAM" repair types game.sav --decide circle -o out
+expect_error 'circle: line 500003: @old21 would own itself'
 test ! -e out
 
 { cat start; echo 'put @old21 in @0.box'; } > choices
-code=0
-"$PROGRAM" repair types game.sav --decide choices -o out > summary || code=$?
-test $code = 1
-diff - summary << END
+expect_exit 1 "$PROGRAM" repair types game.sav --decide choices -o out
+diff - stdout << END
 damaged: 1,000,003 kept, 1 set aside, 1 garbage, 3 destroyed; 0 orphans reattached; 1,000,002 placed by support
 END
 cmp choices out/decisions.txt
@@ -57,13 +54,11 @@ test "$(grep -c '^decided: ' out/report.txt)" = 1000002
 grep -qxF 'decided: Gem @500001 put in Bag @500002[499999]' out/report.txt
 test "$("$PROGRAM" show types out/salvaged.sav | grep -c ' Gem of @500002 ')" = 500000
 
-"$PROGRAM" repair types game.sav -o plain > /dev/null || test $? = 1
+expect_exit 1 "$PROGRAM" repair types game.sav -o plain
 awk '/^@old[0-9]+ Gem worth=[0-9]*[13579]$/ { print "drop", $1 }' plain/review.txt > drops
 head -n 2 start | cat drops - > choices
-code=0
-"$PROGRAM" repair types game.sav --decide choices -o even > summary || code=$?
-test $code = 1
-diff - summary << END
+expect_exit 1 "$PROGRAM" repair types game.sav --decide choices -o even
+diff - stdout << END
 damaged: 250,002 kept, 2 set aside, 1 garbage, 3 destroyed; 0 orphans reattached; 250,001 placed by support; 250,000 dropped by support
 END
 sed -n 's/^dropped: Gem \(.*\) (1 object)$/drop \1/p' even/report.txt | cmp - drops

@@ -1,26 +1,7 @@
 #!/bin/sh
-# Tests the output and exit codes of the built program, $PROGRAM. It runs in an empty folder.
+# Tests the output and exit codes of the built program.
 set -eu
-
-# Runs a command, saves what it prints in the files out and err, and checks its exit code.
-expect_exit() {
-  expected_code=$1
-  shift
-  code=0
-  "$@" > out 2> err || code=$?
-  if [ "$code" != "$expected_code" ]; then
-    echo "$*: expected exit code $expected_code, but got $code: $(cat err)"
-    exit 1
-  fi
-}
-
-expect_text() {
-  grep -qF -- "$2" "$1" || { echo "expected '$2' in $1, but got: $(cat "$1")"; exit 1; }
-}
-
-expect_error() {
-  printf 'salvage: %s\n' "$1" | diff - err
-}
+. "$(dirname "$0")/helpers.sh"
 
 # The README's example.
 demo=$(dirname "$0")/../demo
@@ -32,26 +13,26 @@ expect_exit 2 "$PROGRAM" show "$types" game.sav
 expect_error "game.sav: it's damaged, so repair it first"
 
 expect_exit 1 "$PROGRAM" repair "$types" game.sav -o salvaged
-expect_text out 'damaged: 10 kept, 3 set aside, 2 garbage, 2 destroyed; 2 orphans reattached'
+expect_text stdout 'damaged: 10 kept, 3 set aside, 2 garbage, 2 destroyed; 2 orphans reattached'
 expect_text salvaged/report.txt 'reattached: Stable @6 to Village @9.stable'
 expect_text salvaged/review.txt '@old79 Gem worth=120'
 cmp game.sav before.sav
 
 expect_exit 0 "$PROGRAM" show "$types" salvaged/salvaged.sav
-expect_text out '"Millbrook-under-Hill"'
+expect_text stdout '"Millbrook-under-Hill"'
 expect_exit 0 "$PROGRAM" repair "$types" salvaged/salvaged.sav -o again
 cmp salvaged/salvaged.sav again/salvaged.sav
 
 printf '# The bag was destroyed.\nnew @bag Bag in @2.bag\nput all of @old73 in @bag\n' > choices.txt
 expect_exit 1 "$PROGRAM" repair "$types" game.sav --decide choices.txt -o decided
-expect_text out '14 kept, 0 set aside, 2 garbage, 2 destroyed; 2 orphans reattached; 4 placed by support'
+expect_text stdout '14 kept, 0 set aside, 2 garbage, 2 destroyed; 2 orphans reattached; 4 placed by support'
 expect_text decided/report.txt 'decided: new Bag @13 put in Hero @2.bag'
 expect_text decided/report.txt 'decided: Gem @10 put in Bag @13[0]'
 cmp choices.txt decided/decisions.txt
 
 printf '# This gem was sold.\ndrop @old119\n' | cat - choices.txt > sold.txt
 expect_exit 1 "$PROGRAM" repair "$types" game.sav --decide sold.txt -o sold
-expect_text out '13 kept, 0 set aside, 2 garbage, 2 destroyed; 2 orphans reattached; 3 placed by support; 1 dropped by support'
+expect_text stdout '13 kept, 0 set aside, 2 garbage, 2 destroyed; 2 orphans reattached; 3 placed by support; 1 dropped by support'
 expect_text salvaged/review.txt '@old119 Gem worth=10'
 grep -E '^(decided|dropped): ' sold/report.txt > lines
 diff - lines << END
@@ -75,9 +56,9 @@ END
 expect_exit 0 "$PROGRAM" pack "$types" rich.txt -o rich.sav
 dd if=/dev/zero of=rich.sav bs=64 seek=2 count=1 conv=notrunc 2> /dev/null
 expect_exit 1 "$PROGRAM" repair "$types" rich.sav -o rich
-expect_text out 'damaged: 7 kept, 0 set aside, 0 garbage, 0 destroyed; 0 orphans reattached'
+expect_text stdout 'damaged: 7 kept, 0 set aside, 0 garbage, 0 destroyed; 0 orphans reattached'
 expect_exit 0 "$PROGRAM" show "$types" rich/salvaged.sav
-expect_text out 'gold=788289 health=811'
+expect_text stdout 'gold=788289 health=811'
 
 expect_exit 3 "$PROGRAM" repair "$types" game.sav -o salvaged
 expect_error '"salvaged": it already exists'
@@ -85,4 +66,4 @@ expect_exit 2 "$PROGRAM" repair "$types" missing -o other
 expect_error '"missing": no such file or folder'
 
 expect_exit 0 "$PROGRAM" --help
-expect_text out usage
+expect_text stdout usage

@@ -2,15 +2,10 @@
 # Records with very many fields. Each command takes about a second, and would take minutes if it
 # searched through the names for each one that it reads.
 set -eu
+. "$(dirname "$0")/helpers.sh"
 
-# Runs the program, and checks its exit code.
-quickly() {
-  expected_code=$1
-  shift
-  code=0
-  timeout 30 "$PROGRAM" "$@" > out || code=$?
-  test $code = "$expected_code" || { echo "$*: exit code $code (124 means too slow)"; exit 1; }
-}
+# Each run is stopped after this long, and then exits with 124.
+limit=30
 
 # A thousand records each give all of their 4,096 ints.
 awk 'BEGIN { print "record Chunk"; for (i = 0; i < 4096; i++) print "t" i ": int" }' > chunks.layouts
@@ -21,17 +16,17 @@ awk 'BEGIN {
     print ""
   }
 }' > chunks.txt
-quickly 0 pack chunks.layouts chunks.txt -o chunks.sav
-quickly 0 show chunks.layouts chunks.sav
-cmp out chunks.txt
+expect_exit 0 timeout $limit "$PROGRAM" pack chunks.layouts chunks.txt -o chunks.sav
+expect_exit 0 timeout $limit "$PROGRAM" show chunks.layouts chunks.sav
+cmp stdout chunks.txt
 
 # One record has 262,144 ints, and the listing names none.
 awk 'BEGIN { print "record Map"; for (i = 0; i < 262144; i++) print "t" i ": int" }' > map.layouts
 echo '@m Map' > map.txt
-quickly 0 pack map.layouts map.txt -o map.sav
-quickly 0 show map.layouts map.sav
-test "$(wc -w < out)" -eq 262146
-quickly 0 repair map.layouts map.sav -o map
+expect_exit 0 timeout $limit "$PROGRAM" pack map.layouts map.txt -o map.sav
+expect_exit 0 timeout $limit "$PROGRAM" show map.layouts map.sav
+test "$(wc -w < stdout)" -eq 262146
+expect_exit 0 timeout $limit "$PROGRAM" repair map.layouts map.sav -o map
 cmp map.sav map/salvaged.sav
 
 # Every kind of name, in every kind of file: the root has an int and a reference for each of 200,000
@@ -48,13 +43,13 @@ scattered() {
   scattered ' n%d=%d\n f%d=@t%d\n' | sort -r | tr -d '\n'
   scattered '\n@t%d T%d ""'
 } > hall.txt
-quickly 0 pack hall.layouts hall.txt -o hall.sav
-quickly 0 show hall.layouts hall.sav
-mv out hall.shown
+expect_exit 0 timeout $limit "$PROGRAM" pack hall.layouts hall.txt -o hall.sav
+expect_exit 0 timeout $limit "$PROGRAM" show hall.layouts hall.sav
+mv stdout hall.shown
 
 # Once all is ruined, support makes each object again, and gets the same save.
 dd if=/dev/zero of=hall.sav bs=64 seek=1 count=80001 conv=notrunc 2> /dev/null
 scattered 'new @t%d T%d in @0.f%d\n' > choices
-quickly 1 repair hall.layouts hall.sav --decide choices -o hall
-quickly 0 show hall.layouts hall/salvaged.sav
-cmp out hall.shown
+expect_exit 1 timeout $limit "$PROGRAM" repair hall.layouts hall.sav --decide choices -o hall
+expect_exit 0 timeout $limit "$PROGRAM" show hall.layouts hall/salvaged.sav
+cmp stdout hall.shown
