@@ -37,7 +37,6 @@ README.md explains the terms that are used here, and FORMAT.md has the file form
 
 ### Ruined fields
 - A ruined int gets its fallback, a ruined byte of text becomes `?`, and a broken slot of a list stays in place as null.
-- A reference whose sector is sound, but that leads to no object of its type, is a broken field too.
 - A list or a text is shortened only where the file ends inside it.
 
 ### Owner links
@@ -49,7 +48,7 @@ README.md explains the terms that are used here, and FORMAT.md has the file form
 ### Reattaching orphans
 - Only a field that owns its target can fit an orphan. A broken link is cleared and never repaired, since nothing says who linked to an object.
 - Each broken slot of a list is a field, so an orphan fits them all, and the list's order isn't guessed. The slots that were cut off count as several, even if there was one, so no orphan is put back there.
-- An orphan that a link still reaches is matched like any other, and counts as a rival. A rebuilt record never does, since it has no owner link. So an abandoned object can be reattached in its place, and no decision undoes that.
+- An orphan that a link still reaches is matched like any other, and counts as a rival. A rebuilt record never does, even then. If an abandoned object is reattached in its place, no decision undoes that.
 - The game needn't clear an owner link when it abandons an object, so the only sign of that is a stale `own` reference. A sole match is set aside, with all that it holds, if it or anything that it leads to has an `own` reference that its target's owner link doesn't vouch for. If that link is ruined, the reference is believed, unless the root or a sole match also leads to another that owns the same object.
 
 ### Review, garbage and the new save
